@@ -1,0 +1,114 @@
+// Points, lines and circles in the plane, and where they cross. As on a screen, y grows downward.
+
+pub const full_turn = 6.283185307179586
+
+// Points that are closer than this differ only by rounding.
+const hair = 1e-7
+
+// Lines are parallel if the sine of their angle is below this.
+const least_sine = 1e-9
+
+// Curves that miss or overlap by less than this share of their size are taken to touch. Without it,
+// rounding would make the point of contact of a constructed tangent flicker.
+const touching_share = 1e-11
+
+// A Point also serves as the vector from the origin to it.
+pub data Point { x: F64, y: F64 }
+
+// A line runs on forever, past both of its points.
+pub data Line { from: Point, to: Point }
+pub data Circle { center: Point, radius: F64 }
+pub type Curve = line(Line) | circle(Circle)
+
+pub fn Point.new(x: F64, y: F64) -> Point { Point { x, y } }
+pub fn Point.at_angle(angle: F64) -> Point { Point(angle.cos(), angle.sin()) }
+
+pub fn Point.plus(self, other: Point) -> Point { Point(@x + other.x, @y + other.y) }
+pub fn Point.minus(self, other: Point) -> Point { Point(@x - other.x, @y - other.y) }
+pub fn Point.times(self, factor: F64) -> Point { Point(@x * factor, @y * factor) }
+pub fn Point.dot(self, other: Point) -> F64 { @x * other.x + @y * other.y }
+pub fn Point.cross(self, other: Point) -> F64 { @x * other.y - @y * other.x }
+pub fn Point.length(self) -> F64 { @dot(self).sqrt() }
+pub fn Point.angle(self) -> F64 { @y.atan2(@x) }
+pub fn Point.turned_left(self) -> Point { Point(@y, -@x) }
+pub fn Point.distance_to(self, other: Point) -> F64 { other.minus(self).length() }
+pub fn Point.coincides_with(self, other: Point) -> Bool { @distance_to(other) < hair }
+
+// The point that's this share of the way to `other`.
+pub fn Point.toward(self, other: Point, share: F64) -> Point {
+  @plus(other.minus(self).times(share))
+}
+
+// The angle between two vectors, from 0 to half a turn.
+pub fn angle_between(a: Point, b: Point) -> F64 { a.cross(b).abs().atan2(a.dot(b)) }
+
+pub fn Line.span(self) -> Point { @to.minus(@from) }
+pub fn Line.direction(self) -> Point { @span().times(1.0 / @span().length()) }
+
+// On a line, `along` is 0 at its first point and 1 at its second. On a circle, it's an angle.
+pub fn Curve.point_at(self, along: F64) -> Point {
+  match self {
+    :line(line) => line.from.toward(line.to, along)
+    :circle(circle) => circle.center.plus(Point.at_angle(along).times(circle.radius))
+  }
+}
+
+// How far along the curve its nearest point to `point` is.
+pub fn Curve.along_to(self, point: Point) -> F64 {
+  match self {
+    :line(line) => point.minus(line.from).dot(line.span()) / line.span().dot(line.span())
+    :circle(circle) => point.minus(circle.center).angle()
+  }
+}
+
+pub fn Curve.distance_to(self, point: Point) -> F64 {
+  match self {
+    :line(line) => line.direction().cross(point.minus(line.from)).abs()
+    :circle(circle) => (circle.center.distance_to(point) - circle.radius).abs()
+  }
+}
+
+// Where two curves cross. If they meet at just one point, it's given twice. Curves that lie on top
+// of each other have no crossing.
+//
+// The order doesn't change as the curves move, so a crossing never swaps with its twin. Along a
+// line, the first comes first. For two circles, it's on the left as seen from the first center.
+pub fn crossings(a: Curve, b: Curve) -> (Point, Point)? {
+  match (a, b) {
+    (:line(first), :line(second)) => cross_lines(first, second).map(point => (point, point))
+    (:line(line), :circle(circle)) | (:circle(circle), :line(line)) => cut_circle(line, circle)
+    (:circle(first), :circle(second)) => cross_circles(first, second)
+  }
+}
+
+fn cross_lines(a: Line, b: Line) -> Point? {
+  sine = a.direction().cross(b.direction())
+  if sine.abs() < least_sine { return none }
+  a.from.plus(a.direction().times(b.from.minus(a.from).cross(b.direction()) / sine))
+}
+
+fn cut_circle(line: Line, circle: Circle) -> (Point, Point)? {
+  direction = line.direction()
+  middle = line.from.plus(direction.times(circle.center.minus(line.from).dot(direction)))
+  size = circle.radius + line.from.distance_to(circle.center)
+  reach = direction.times(try half_chord(circle.radius, middle.distance_to(circle.center), size))
+  (middle.minus(reach), middle.plus(reach))
+}
+
+fn cross_circles(a: Circle, b: Circle) -> (Point, Point)? {
+  if a.center.coincides_with(b.center) { return none }
+  apart = a.center.distance_to(b.center)
+  direction = Line { from: a.center, to: b.center }.direction()
+  to_chord = (apart + (a.radius - b.radius) * (a.radius + b.radius) / apart) / 2.0
+  middle = a.center.plus(direction.times(to_chord))
+  reach =
+    direction.turned_left().times(try half_chord(a.radius, to_chord.abs(), a.radius + b.radius))
+  (middle.plus(reach), middle.minus(reach))
+}
+
+// Half the length of the chord that's this far from a circle's center.
+fn half_chord(radius: F64, distance: F64, size: F64) -> F64? {
+  depth = radius - distance
+  if depth.abs() <= size * touching_share { return 0.0 }
+  if depth > 0.0 { (depth * (radius + distance)).sqrt() } else { none }
+}
