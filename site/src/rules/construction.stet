@@ -1,0 +1,91 @@
+// A construction is a list of steps, each of which makes one object from earlier ones. It holds no
+// positions but those of its movable points. figure.stet works out the rest.
+import ./recipe { Id, Recipe, Sort }
+
+// A point has a name. A line or a circle is called after its points, and its own name is empty.
+pub data Step { recipe: Recipe, name: Text = "" }
+
+pub type Refusal = wrong_parents | name_taken | name_missing
+
+// Other files can't write `steps`, so these rules hold of every construction that there is.
+pub type Construction { pub readonly steps: List<Step> }
+  // No step depends on a later one, or on itself.
+  claim every id, step in @steps {
+    every parent in step.recipe.parents() { parent < id }
+  }
+  // Curves are made from points, and crossings and riders from curves.
+  claim every step in @steps { has_right_parents(step.recipe, @steps) }
+  // No two points share a name.
+  claim every id, step in @steps {
+    every earlier in 0..id { step.name.is_empty() or step.name != @steps[earlier].name }
+  }
+
+pub fn Construction.new() -> Construction { Construction { steps: [] } }
+
+fn is_point(steps: [Step], id: Id) -> Bool { id < steps.size and steps[id].recipe.sort() == :point }
+fn is_curve(steps: [Step], id: Id) -> Bool { id < steps.size and steps[id].recipe.sort() != :point }
+
+pub fn has_right_parents(recipe: Recipe, steps: [Step]) -> Bool {
+  match recipe {
+    :free(_) => true
+    :rider(curve, _) => is_curve(steps, curve)
+    :crossing(one, other, :other_than(known)) => {
+      is_curve(steps, one) and is_curve(steps, other) and is_point(steps, known)
+    }
+    :crossing(one, other, _) => is_curve(steps, one) and is_curve(steps, other)
+    :line(from, to) => is_point(steps, from) and is_point(steps, to)
+    :circle(center, from, to) => {
+      is_point(steps, center) and is_point(steps, from) and is_point(steps, to)
+    }
+  }
+}
+
+pub fn Construction.sort_of(self, id: Id) -> Sort { @steps[id].recipe.sort() }
+
+pub fn Construction.has_name(self, name: Str) -> Bool { @steps.any(step => step.name == name) }
+
+// Adds a last step, and returns its id.
+pub fn Construction.add(edit self, step: Step) -> Id {
+  claim if succeeds {
+    identical(@steps, old @steps + [step]) and result == old @steps.size
+  }
+
+  claim if fails { identical(self, old self) }
+
+  if not has_right_parents(step.recipe, @steps) { fail Refusal.wrong_parents }
+  if step.recipe.sort() == :point and step.name.is_empty() { fail Refusal.name_missing }
+  if not step.name.is_empty() and @has_name(step.name) { fail Refusal.name_taken }
+  @steps.push(step)
+  @steps.size - 1
+}
+
+pub fn Construction.rename(edit self, id: Id, name: Str) {
+  require id < @steps.size
+  claim @steps.size == old @steps.size
+  claim every i, step in @steps { identical(step.recipe, (old @steps)[i].recipe) }
+  claim if succeeds { @steps[id].name == name } else { identical(self, old self) }
+
+  if name == @steps[id].name { return }
+  if name.is_empty() { fail Refusal.name_missing }
+  if @has_name(name) { fail Refusal.name_taken }
+  @steps[id].name = name
+}
+
+// Puts a movable point somewhere else.
+pub data Move { id: Id, to: Recipe }
+
+// A move that no drag could make is ignored.
+pub fn Construction.move(edit self, move: Move) {
+  claim @steps.size == old @steps.size
+  claim every id, step in old @steps {
+    if id == move.id and step.recipe.can_move_to(move.to) {
+      identical(@steps[id], Step { ..step, recipe: move.to })
+    } else {
+      identical(@steps[id], step)
+    }
+  }
+
+  if move.id < @steps.size and @steps[move.id].recipe.can_move_to(move.to) {
+    @steps[move.id].recipe = move.to
+  }
+}

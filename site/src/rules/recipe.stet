@@ -1,0 +1,56 @@
+// How one object of a construction is made from others.
+import ./geometry { Point }
+
+// A step's place in its construction, counted from 0.
+pub type Id = Size
+
+pub type Sort = point | line | circle
+
+// Which of two crossings is meant. If a point is known to be on both curves, it can be either of
+// them as the figure moves, so the new crossing has to be named as the other one.
+pub type Branch = first | second | other_than(Id)
+
+// A rider is a point that slides along a curve. A circle's radius is the distance between `from`
+// and `to`, so one that's drawn through a point has its own center as `from`.
+pub type Recipe =
+  | free(at: Point)
+  | rider(curve: Id, along: F64)
+  | crossing(one: Id, other: Id, branch: Branch)
+  | line(from: Id, to: Id)
+  | circle(center: Id, from: Id, to: Id)
+
+pub fn Recipe.sort(self) -> Sort {
+  match self {
+    :free(_) | :rider(_, _) | :crossing(_, _, _) => :point
+    :line(_, _) => :line
+    :circle(_, _, _) => :circle
+  }
+}
+
+pub fn Recipe.is_movable(self) -> Bool { self is :free(_) | :rider(_, _) }
+
+// The steps that this is made from.
+pub fn Recipe.parents(self) -> List<Id> {
+  match self {
+    :free(_) => []
+    :rider(curve, _) => [curve]
+    :crossing(one, other, :other_than(known)) => [one, other, known]
+    :crossing(one, other, _) => [one, other]
+    :line(from, to) => [from, to]
+    :circle(center, from, to) => [center, from, to]
+  }
+}
+
+// Whether a drag could turn this into `other`. A drag changes where a point is, and never what
+// it's made from.
+pub fn Recipe.can_move_to(self, other: Recipe) -> Bool {
+  claim if result {
+    @is_movable() and @sort() == other.sort() and @parents() == other.parents()
+  }
+
+  match (self, other) {
+    (:free(_), :free(_)) => true
+    (:rider(curve, _), :rider(other_curve, _)) => curve == other_curve
+    else => false
+  }
+}
