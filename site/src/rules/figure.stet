@@ -1,0 +1,124 @@
+// A figure is where each object of a construction is. It's worked out afresh from the steps every
+// time, and remembers nothing, which is why whatever vanishes with a crossing returns with it.
+import ./construction { Construction }
+import ./dependence { is_built_on }
+import ./geometry { Circle, Curve, Line, Point, crossings }
+import ./recipe { Branch, Id, Recipe }
+
+// `cause` is the step that has vanished, which is this one or one that it's built on.
+pub type Shape = point(Point) | curve(Curve) | undefined(cause: Id)
+
+pub type Figure { pub readonly shapes: List<Shape> }
+
+pub fn Shape.is_defined(self) -> Bool { self is not :undefined(_) }
+
+pub fn Shape.as_point(self) -> Point? {
+  if self is :point(point) { point } else { none }
+}
+
+pub fn Shape.as_curve(self) -> Curve? {
+  if self is :curve(curve) { curve } else { none }
+}
+
+pub fn Figure.point(self, id: Id) -> Point? { @shapes[id].as_point() }
+pub fn Figure.curve(self, id: Id) -> Curve? { @shapes[id].as_curve() }
+
+pub fn Figure.of(construction: Construction) -> Figure {
+  claim result.shapes.size == construction.steps.size
+  claim every id, step in construction.steps {
+    identical(result.shapes[id], shape_of(id, step.recipe, result.shapes[..id]))
+  }
+
+  var shapes = List<Shape>()
+  for id, step in construction.steps { shapes.push(shape_of(id, step.recipe, shapes)) }
+  Figure { shapes }
+}
+
+fn shape_of(id: Id, recipe: Recipe, earlier: [Shape]) -> Shape {
+  require every parent in recipe.parents() { parent < earlier.size }
+
+  for parent in recipe.parents() {
+    if earlier[parent] is :undefined(cause) { return :undefined(cause) }
+  }
+
+  draw(recipe, earlier) else :undefined(id)
+}
+
+// This is none for a crossing whose curves don't meet, and for a line whose points coincide.
+fn draw(recipe: Recipe, earlier: [Shape]) -> Shape? {
+  match recipe {
+    :free(at) => Shape.point(at)
+    :rider(curve, along) => Shape.point((try earlier[curve].as_curve()).point_at(along))
+    :crossing(one, other, branch) => {
+      pair = try crossings(try earlier[one].as_curve(), try earlier[other].as_curve())
+      Shape.point(try choose(pair, branch, earlier))
+    }
+    :line(from, to) => {
+      line = Line { from: try earlier[from].as_point(), to: try earlier[to].as_point() }
+      if line.from.coincides_with(line.to) { none } else { Shape.curve(:line(line)) }
+    }
+    :circle(center, from, to) => {
+      radius = (try earlier[from].as_point()).distance_to(try earlier[to].as_point())
+      Shape.curve(:circle(Circle { center: try earlier[center].as_point(), radius }))
+    }
+  }
+}
+
+fn choose(pair: (Point, Point), branch: Branch, earlier: [Shape]) -> Point? {
+  (first, second) = pair
+  match branch {
+    :first => first
+    :second => second
+    :other_than(id) => {
+      known = try earlier[id].as_point()
+      if known.distance_to(first) > known.distance_to(second) { first } else { second }
+    }
+  }
+}
+
+// A step has vanished if all that it's made from is there, and it still can't be drawn.
+spec fn has_vanished(construction: Construction, id: Id) -> Bool {
+  if id >= construction.steps.size { return false }
+  (recipe, shapes) = (construction.steps[id].recipe, Figure.of(construction).shapes)
+  (every parent in recipe.parents() { shapes[parent].is_defined() })
+    and draw(recipe, shapes[..id]) is none
+}
+
+// When a step vanishes, everything that's built on it is undefined.
+pub proof fn dependents_vanish(construction: Construction, id: Id, base: Id) {
+  require has_vanished(construction, base)
+
+  spec shapes = Figure.of(construction).shapes
+  claim if is_built_on(construction, id, base) { not shapes[id].is_defined() }
+
+  decreases id
+
+  if id < construction.steps.size {
+    prove every parent in construction.steps[id].recipe.parents() {
+      if is_built_on(construction, parent, base) { not shapes[parent].is_defined() }
+    } by {
+      dependents_vanish(construction, parent, base)
+    }
+  }
+}
+
+// Nothing else is: whatever is undefined names a step that has vanished, and is built on that.
+pub proof fn only_dependents_vanish(construction: Construction, id: Id) {
+  require id < construction.steps.size
+  claim is_explained(construction, id)
+  decreases id
+
+  prove every parent in construction.steps[id].recipe.parents() {
+    is_explained(construction, parent)
+  } by {
+    only_dependents_vanish(construction, parent)
+  }
+}
+
+spec fn is_explained(construction: Construction, id: Id) -> Bool {
+  if Figure.of(construction).shapes.get(id) is some(:undefined(cause)) {
+    has_vanished(construction, cause) and is_built_on(construction, id, cause)
+  } else {
+    true
+  }
+}

@@ -1,0 +1,54 @@
+import ./construction { Move, Step }
+import ./dependence { built_on }
+
+// Each point is named after its place, so step 0 is A.
+pub fn build(recipes: [Recipe]) -> Construction {
+  var construction = Construction()
+  for id, recipe in recipes {
+    name = if recipe.sort() == :point { "{Char(u8(65 + id))}" } else { "" }
+    _ = construction.add(Step { recipe, name }) catch _ { panic("step {id} was refused") }
+  }
+
+  construction
+}
+
+pub fn at(x: F64, y: F64) -> Recipe { :free(Point(x, y)) }
+
+// Circles of radius 5 about A and C cross at F. Steps 6 and 7 are built on F, and step 8 isn't.
+pub fn two_circles() -> Construction {
+  build([
+    at(0.0, 0.0), at(-5.0, 0.0), at(8.0, 0.0), :circle(0, 0, 1), :circle(2, 0, 1),
+    :crossing(3, 4, :first), :line(0, 5), :rider(6, 2.0), :line(0, 2),
+  ])
+}
+
+test "each object is drawn from its parents" {
+  figure = Figure.of(two_circles())
+  expect figure.curve(4) == :circle(Circle { center: Point(8.0, 0.0), radius: 5.0 })
+  expect figure.point(5) == Point(4.0, -3.0)
+  expect figure.point(7) == Point(8.0, -6.0)
+}
+
+test "a crossing takes just its dependents with it, and brings them back" {
+  var construction = two_circles()
+  construction.move(Move { id: 2, to: at(11.0, 0.0) })
+  gone: List<Bool> = [false, false, false, false, false, true, true, true, false]
+  expect Figure.of(construction).shapes.map(shape => shape == :undefined(5)) == gone
+  expect built_on(construction, 5) == gone
+
+  construction.move(Move { id: 2, to: at(6.0, 0.0) })
+  expect Figure.of(construction).point(7) == Point(6.0, -8.0)
+}
+
+test "there's no line through two points that coincide" {
+  expect Figure.of(build([at(1.0, 1.0), at(1.0, 1.0), :line(0, 1)])).shapes[2] == :undefined(2)
+}
+
+test "the other crossing stays apart from the known one as a line swings round" {
+  // Line BC cuts the circle about A at B, and again at (-4, 3).
+  figure = Figure.of(build([
+    at(0.0, 0.0), at(4.0, 3.0), at(each(-9.0, 9.0), 3.0), :circle(0, 0, 1), :line(1, 2),
+    :crossing(3, 4, :other_than(1)),
+  ]))
+  expect figure.point(5) == Point(-4.0, 3.0)
+}
