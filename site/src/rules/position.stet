@@ -1,0 +1,71 @@
+// A position says where some of a construction's movable points are, and a shake makes a new one.
+import random
+import ./construction { Construction, Move }
+import ./dependence { built_on, is_built_on }
+import ./geometry { Point, full_turn }
+import ./recipe { Id, Recipe }
+
+pub type Position = List<Move>
+
+// The same construction, with its points in another position.
+pub fn posed(construction: Construction, position: [Move]) -> Construction {
+  var moved = construction
+  for move in position { moved.move(move) }
+  moved
+}
+
+// The present position of every movable point that any of these objects is built on.
+pub fn position_behind(construction: Construction, objects: [Id]) -> Position {
+  claim every id, step in construction.steps {
+    if step.recipe.is_movable()
+        and any object in objects { is_built_on(construction, object, id) } {
+      any move in result { move.id == id }
+    }
+  }
+
+  var position = List<Move>()
+  for id, step in construction.steps {
+    if not step.recipe.is_movable() { continue }
+    is_built = built_on(construction, id)
+    if objects.any(object => is_built[object]) { position.push(Move { id, to: step.recipe }) }
+  }
+
+  position
+}
+
+// At a strength of 1, a free point may move by the whole width of the figure.
+pub fn shaken(
+  construction: Construction,
+  position: [Move],
+  strength: F64,
+  edit rng: random.Rng,
+) -> Position {
+  reach = strength * width_of(position)
+  position.map(move => {
+    swing = 2.0 * rng.float() - 1.0
+    to: Recipe = match move.to {
+      :free(at) => :free(at.plus(Point.at_angle(rng.float() * full_turn).times(swing * reach)))
+      :rider(curve, along) => {
+        stride = if construction.sort_of(curve) == :circle {
+          full_turn / 2.0
+        } else {
+          max(along.abs(), 1.0)
+        }
+
+        :rider(curve, along + swing * strength * stride)
+      }
+      else => move.to
+    }
+
+    Move { id: move.id, to }
+  })
+}
+
+// How far the free points spread from the first of them. It's at least 1, so that points which
+// were piled up are shaken apart.
+fn width_of(position: [Move]) -> F64 {
+  points = position.filter_map(move => if move.to is :free(at) { some(at) } else { none })
+  var width = 1.0
+  for point in points { width = max(width, point.distance_to(points[0])) }
+  width
+}
