@@ -1,0 +1,41 @@
+import ./figure { at, build, two_circles }
+import ./recipe { Recipe }
+
+pub fn sheet_of(construction: Construction) -> Sheet { Sheet { construction, assertions: [] } }
+
+// Claims that C is inside a circle about A whose radius is AB doubled ten times. That's false, but
+// no shake takes C so far.
+fn rarely_false() -> Sheet {
+  var recipes: List<Recipe> = [at(0.0, 0.0), at(1.0, 0.0), at(0.0, 2.0), :line(0, 1), :line(0, 2)]
+  var end: Id = 1
+  for _ in 0..10 {
+    recipes.push(:circle(end, end, 0))
+    recipes.push(:crossing(3, recipes.size - 1, :second))
+    end = recipes.size - 1
+  }
+
+  recipes.push(:circle(0, 0, end))
+  recipes.push(:crossing(4, recipes.size - 1, :second))
+  var sheet = sheet_of(build(recipes))
+  _ = sheet.assert(Conjecture { kind: :equal_angles, objects: [0, 2, recipes.size - 1, 0, 1, end] })
+  sheet
+}
+
+test "a claim that's made twice is listed once, and one about nothing is refused" {
+  var sheet = sheet_of(two_circles())
+  expect sheet.assert(Conjecture { kind: :lies_on, objects: [5, 3] }) == 0
+  expect sheet.assert(Conjecture { kind: :lies_on, objects: [5, 4] }) == 1
+  expect sheet.assert(Conjecture { kind: :lies_on, objects: [5, 3] }) == 0
+  expect sheet.assert(Conjecture { kind: :lies_on, objects: [5, 9] }) fails :wrong_parents
+  expect sheet.assertions.size == 2
+}
+
+test "a claim that a drag has broken stays failed, though the shakes miss that position" {
+  var sheet = rarely_false()
+  seed = each(0..5)
+  expect sheet.report(0, seed).verdict() == :survived
+  sheet.move(Move { id: 2, to: at(0.0, 2000.0) })
+  if each(true, false) { sheet.note_failures_here() } else { sheet.note_failed_trials(seed) }
+  sheet.move(Move { id: 2, to: at(0.0, 2.0) })
+  expect sheet.report(0, seed).count(:broken) == 1
+}
