@@ -1,0 +1,17 @@
+const board = Point(890.0, 590.0)
+
+test "a fitted circle is in the middle, and fills the clear part of the board" {
+  circle: Shape = :curve(:circle(Circle { center: Point(30.0, -7.0), radius: 10.0 }))
+  expect project_shape(circle, fit([circle], board))
+    == :curve(:circle(Circle { center: Point(0.0, 0.0), radius: 200.0 }))
+}
+
+test "whatever is fitted, the placement is usable" (shapes: List<Shape>) {
+  placement = fit(shapes, board)
+  expect placement.scale > 0.0 and (placement.x + placement.y).is_finite()
+}
+
+test "a line crosses the board even if its points are far off it" {
+  line = extended(Line { from: Point(9000.0, 5.0), to: Point(9001.0, 5.0) }, board)
+  expect line.from.x < -445.0 and line.to.x > 445.0 and line.from.y == 5.0
+}

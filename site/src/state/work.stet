@@ -1,0 +1,4 @@
+// The sheet that's being worked on.
+import ../lessons/examples
+
+pub var sheet = examples.two_triangles()
