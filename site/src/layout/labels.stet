@@ -10,22 +10,14 @@ const ample_room = 14.0
 
 // Returns the way from the point to the middle of its label. All of these are on the screen.
 pub fn label_offset(point: Point, shapes: [Shape]) -> Point {
-  near = shapes.filter(shape => distance_to(shape, point) < label_distance + ample_room)
+  near = shapes.filter(shape => shape.distance_to(point) < label_distance + ample_room)
   var best = Point(0.0, -label_distance), most_room = 0.0
   for turn in 0..directions {
     offset = Point.at_angle(full_turn * (F64(turn) / F64(directions) - 0.25)).times(label_distance)
     var room = ample_room
-    for shape in near { room = min(room, distance_to(shape, point.plus(offset))) }
+    for shape in near { room = min(room, shape.distance_to(point.plus(offset))) }
     if room > most_room + 0.5 { (best, most_room) = (offset, room) }
   }
 
   best
-}
-
-fn distance_to(shape: Shape, point: Point) -> F64 {
-  match shape {
-    :point(other) => other.distance_to(point)
-    :curve(curve) => curve.distance_to(point)
-    :undefined(_) => F64.infinity()
-  }
 }

@@ -20,6 +20,14 @@ pub fn Shape.as_curve(self) -> Curve? {
   if self is :curve(curve) { curve } else { none }
 }
 
+pub fn Shape.distance_to(self, point: Point) -> F64 {
+  match self {
+    :point(own) => own.distance_to(point)
+    :curve(curve) => curve.distance_to(point)
+    :undefined(_) => F64.infinity()
+  }
+}
+
 pub fn Figure.point(self, id: Id) -> Point? { @shapes[id].as_point() }
 pub fn Figure.curve(self, id: Id) -> Curve? { @shapes[id].as_curve() }
 

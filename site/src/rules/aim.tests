@@ -1,0 +1,32 @@
+import ./figure { at, build, two_circles }
+
+fn point_at(construction: Construction, x: F64, y: F64) -> Target {
+  figure = Figure.of(construction)
+  Aim { construction, figure, spot: Point(x, y), reach: 0.3 }.any_point()
+}
+
+test "a named point comes before a crossing, a crossing before a curve, and a curve before paper" {
+  expect point_at(two_circles(), 4.1, -3.1) == :existing(5)
+  expect point_at(two_circles(), 4.1, 3.1) == :new(:crossing(3, 4, :second))
+  expect point_at(two_circles(), 2.0, 0.2) == :new(:rider(8, 0.25))
+  expect point_at(two_circles(), 2.0, 0.4) == :new(at(2.0, 0.4))
+}
+
+test "a chord's far end is named as the crossing other than its near end" {
+  chord = build([at(0.0, 0.0), at(4.0, 3.0), at(9.0, 3.0), :circle(0, 0, 1), :line(1, 2)])
+  expect point_at(chord, -4.0, 3.0) == :new(:crossing(3, 4, :other_than(1)))
+}
+
+test "a crossing doesn't come to depend on a point that's on its twin by luck" {
+  lucky =
+    build([at(0.0, 0.0), at(4.0, 3.0), at(9.0, 3.0), at(5.0, 0.0), :circle(0, 0, 3), :line(1, 2)])
+  expect point_at(lucky, -4.0, 3.0) == :new(:crossing(4, 5, :first))
+}
+
+test "a movable point can be picked up from under a crossing" {
+  construction = build([
+    at(0.0, 0.0), at(1.0, 0.0), at(0.0, 1.0), :line(0, 1), :line(0, 2), :crossing(3, 4, :first),
+  ])
+  figure = Figure.of(construction)
+  expect Aim { construction, figure, spot: Point(0.0, 0.0), reach: 0.3 }.movable_point() == 0
+}
