@@ -9,7 +9,7 @@
   --panel: light-dark(#fffdf8, #212329);
   --rule: light-dark(#e6ddc8, #363941);
   --ink: light-dark(#26221c, #ece6d8);
-  --pencil: light-dark(#cfc5ae, #444853);
+  --pencil: light-dark(#4a3a1a38, #dfe6ff2b);
   --compass: light-dark(#9a8f78, #7b8191);
   --blue: light-dark(#1f5fa8, #6fb0f5);
   --gold: light-dark(#d18f00, #f2bd3f);

@@ -1,10 +1,13 @@
 // Compass and Straightedge: build a figure, drag it, and see which of its relationships survive.
-import icons { Icon }
+import widgets/tooltips
+import ./state/commands
 import ./views/board { Board }
+import ./views/top_bar { TopBar }
 
 view Page() {
-  <div class="app">
-    <header><h1><Icon name={icons.drafting_compass}/>"Compass and Straightedge"</h1></header>
+  <div class="app" on.keydown={commands.press(event)}>
+    <TopBar/>
     <main><Board/></main>
+    <tooltips.Tooltips/>
   </div>
 }

@@ -2,6 +2,8 @@
 import test_tabs { BrowserTab, css, open_tab, wait }
 import ./rules/geometry { Point }
 
+pub const paper = css("#paper")
+
 pub fn open_page() -> BrowserTab {
   tab = open_tab("/")
   wait(100ms)
@@ -21,4 +23,22 @@ pub fn number(text: Str?) -> F64 { (text else "").to_float() else panic("not a n
 
 pub fn apart(tab: BrowserTab, one: Str, other: Str) -> F64 {
   place_of(tab, one).distance_to(place_of(tab, other))
+}
+
+pub fn move_to(tab: BrowserTab, spot: Point) { tab.point_at(paper, spot.x, spot.y) }
+
+// Presses at one spot and moves to another, without letting go.
+pub fn pull(tab: BrowserTab, from: Point, to: Point) {
+  move_to(tab, from)
+  tab.pointer_down()
+  move_to(tab, to)
+}
+
+pub fn drag(tab: BrowserTab, name: Str, to: Point) {
+  pull(tab, place_of(tab, name), to)
+  tab.pointer_up()
+}
+
+pub fn is_at(tab: BrowserTab, name: Str, spot: Point) -> Bool {
+  place_of(tab, name).distance_to(spot) < 1.0
 }

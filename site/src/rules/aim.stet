@@ -8,7 +8,7 @@ import ./position { posed, position_behind, shaken }
 import ./recipe { Branch, Id, Recipe }
 
 // Anything within `reach` of the spot may be what's meant.
-pub data Aim { construction: read Construction, figure: read Figure, spot: Point, reach: F64 }
+pub data Aim { construction: Construction, figure: Figure, spot: Point, reach: F64 }
 
 pub type Target = existing(Id) | new(Recipe)
 

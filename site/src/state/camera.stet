@@ -1,5 +1,5 @@
 // Which part of the plane the board shows.
-import extra/gestures { Placement }
+import extra/gestures { Motion, Placement }
 import ../layout/screen
 import ../rules/figure { Figure }
 import ../rules/geometry { Point }
@@ -17,4 +17,19 @@ pub fn resize(size: Point) {
   is_new_width = size.x != @board.x
   @board = size
   if is_new_width { show_all() }
+}
+
+pub fn point_under(spot: Point) -> Point {
+  (x, y) = @placement.point_under(spot.x, spot.y)
+  Point(x, y)
+}
+
+// A motion is measured from the board's corner.
+pub fn follow(motion: Motion) {
+  centered = Motion { ..motion, x: motion.x - @board.x / 2.0, y: motion.y - @board.y / 2.0 }
+  @placement.follow(centered, min_scale: screen.least_scale, max_scale: screen.most_scale)
+}
+
+pub fn zoom(factor: F64) {
+  follow(Motion { x: @board.x / 2.0, y: @board.y / 2.0, scale: factor })
 }

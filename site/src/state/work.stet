@@ -1,4 +1,31 @@
-// The sheet that's being worked on.
+// The sheet that's being worked on, and its history.
+import extra/undo
 import ../lessons/examples
+import ../rules/sheet { Sheet }
+import ./hand
 
 pub var sheet = examples.two_triangles()
+var history = undo.History<Sheet>.new()
+
+pub live can_undo = @history.can_undo() or hand.is_busy
+pub live can_redo = @history.can_redo()
+
+// Makes `changed` the sheet, as one step that can be undone.
+pub fn commit(take changed: Sheet) {
+  @history.change(edit @sheet, it => it = copy changed)
+  settle()
+}
+
+// If something is half done, that's what is undone.
+pub fn step_back() {
+  if not hand.is_busy { @history.undo(edit @sheet) }
+  settle()
+}
+
+pub fn step_forward() {
+  @history.redo(edit @sheet)
+  settle()
+}
+
+// Whatever was under way refers to the sheet as it was, so every change ends it.
+fn settle() { hand.cancel() }

@@ -8,3 +8,8 @@
   touch-action: none;
   user-select: none;
 }
+
+#paper.can-grab { cursor: grab; }
+#paper.grabbing { cursor: grabbing; }
+
+.zoom { position: absolute; right: 0.5rem; bottom: 0.5rem; display: grid; }

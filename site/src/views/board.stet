@@ -1,8 +1,13 @@
 // The paper that the figure is drawn on.
+import icons { Icon }
 import page
 import ../rules/geometry { Point }
 import ../state/camera
+import ../state/commands
+import ../state/hand
+import ../state/pointer
 import ./drawing { Curves, Points }
+import ./icon_button { IconButton }
 
 pub view Board() {
   live size = camera.board
@@ -19,9 +24,32 @@ pub view Board() {
       viewBox="{-@size.x / 2.0} {-@size.y / 2.0} {@size.x} {@size.y}"
       role="img"
       aria-label="The figure"
+      class.can-grab={hand.hovered is not none}
+      class.grabbing={hand.grip is :paper | :point(_, _)}
+      on.pointerdown={pointer.press(event)}
+      on.pointermove={pointer.move(event)}
+      on.pointerup={pointer.lift(event)}
+      on.pointercancel={pointer.cancel(event)}
+      on.pointerleave={hand.point_at(none)}
+      on.wheel={pointer.wheel(event)}
     >
       <Curves/>
       <Points/>
     </svg>
+    <ZoomButtons/>
+  </div>
+}
+
+view ZoomButtons() {
+  <div class="zoom">
+    <IconButton label="Zoom in" on.click={commands.run(:zoom_in)}>
+      <Icon name={icons.plus}/>
+    </IconButton>
+    <IconButton label="Zoom out" on.click={commands.run(:zoom_out)}>
+      <Icon name={icons.minus}/>
+    </IconButton>
+    <IconButton label="Show everything" on.click={commands.run(:show_all)}>
+      <Icon name={icons.scan}/>
+    </IconButton>
   </div>
 }

@@ -11,6 +11,7 @@ line, circle { fill: none; stroke-linecap: round; }
 .point .halo { fill: var(--tint); opacity: 0; transition: opacity 120ms; }
 .free .dot, .rider .dot { fill: var(--tint); stroke: var(--paper); }
 .free .halo, .rider .halo { opacity: 0.14; }
+.point.lit .halo { opacity: 0.32; }
 
 text {
   font: italic 20px var(--font-heading);

@@ -4,6 +4,7 @@ import ../layout/screen
 import ../rules/construction { Step }
 import ../rules/geometry { Curve, Line, Point }
 import ../state/camera
+import ../state/hand
 import ../state/scene
 
 pub view Curves() {
@@ -16,7 +17,7 @@ pub view Curves() {
 pub view Points() {
   for id, step in scene.construction.steps key id {
     at = scene.on_screen[id].as_point() else continue
-    <Dot step={step} at={at}/>
+    <Dot step={step} at={at} is_lit={hand.hovered == id}/>
   }
 }
 
@@ -35,11 +36,12 @@ pub view Segment(line: Line, ...line) {
   <line x1={line.from.x} y1={line.from.y} x2={line.to.x} y2={line.to.y} .../>
 }
 
-view Dot(step: Step, at: Point) {
+view Dot(step: Step, at: Point, is_lit: Bool) {
   live offset = label_offset(at, scene.on_screen)
 
   <g
     class="point"
+    class.lit={is_lit}
     class.free={step.recipe is :free(_)}
     class.rider={step.recipe is :rider(_, _)}
     transform="translate({at.x.round_to(2)} {at.y.round_to(2)})"
