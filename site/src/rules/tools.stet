@@ -1,0 +1,95 @@
+// Each tool asks for a few objects, one pick at a time, and then draws or claims something.
+import ./aim { Aim, Target }
+import ./conjecture { Conjecture, Kind, Slot }
+import ./construction { Step }
+import ./names { next_name }
+import ./recipe { Id, Recipe }
+import ./sheet { Sheet }
+
+pub type Tool = move | point | line | circle | compass | assert(Kind)
+
+pub fn Tool.slots(self) -> List<Slot> {
+  match self {
+    :move => []
+    :point => [:point]
+    :line | :circle => [:point, :point]
+    :compass => [:point, :point, :point]
+    :assert(kind) => kind.slots
+  }
+}
+
+// Picks come in groups, such as the ends of a length, and those in a group have to differ.
+fn Tool.group_size(self) -> Int {
+  if self is :compass | :assert(:equal_lengths) { 2 } else { 3 }
+}
+
+// One use of a tool, on its own copy of the sheet.
+pub data Draft { tool: Tool, sheet: Sheet, picks: List<Id> = [] }
+
+pub type Progress = unfinished | drew | asserted(index: Size)
+pub type Slip = nothing_there | picked_twice | already_drawn
+
+pub fn Draft.picks_left(self) -> Int { @tool.slots().size - @picks.size }
+
+// What the next pick would be. A claim can name a crossing, but it can't make up a movable point.
+pub fn Draft.target(self, aim: Aim) -> Target? {
+  slot = try @tool.slots().get(@picks.size)
+  if slot != :point { return Target.existing(try aim.object(slot)) }
+  if @tool is :assert(_) { aim.determined_point() } else { aim.any_point() }
+}
+
+pub fn Draft.pick(edit self, aim: Aim) -> Progress {
+  // A slip costs nothing that was picked before it.
+  claim if fails { identical(self, old self) }
+
+  id = match @target(aim) else fail Slip.nothing_there {
+    :existing(id) => {
+      if @picks[@picks.size - @picks.size % @tool.group_size()..].has(id) { fail Slip.picked_twice }
+      if @would_repeat(id) { fail Slip.already_drawn }
+      id
+    }
+    :new(recipe) => @add(recipe)
+  }
+
+  @picks.push(id)
+  if @picks_left() > 0 { :unfinished } else { @finish() }
+}
+
+fn Draft.finish(edit self) -> Progress {
+  if curve_from(@tool, @picks) is some(recipe) { _ = @add(recipe) }
+  :assert(kind) = @tool else return :drew
+  index = @sheet.assert(Conjecture { kind, objects: @picks }) catch _ {
+    panic("picks fit their slots")
+  }
+
+  :asserted(index)
+}
+
+fn Draft.add(edit self, recipe: Recipe) -> Id {
+  name = if recipe.sort() == :point { next_name(@sheet.construction) } else { "" }
+  @sheet.add(Step { recipe, name }) catch _ { panic("picks fit their slots") }
+}
+
+fn curve_from(tool: Tool, picks: [Id]) -> Recipe? {
+  match (tool, picks) {
+    (:line, [from, to]) => Recipe.line(from, to)
+    (:circle, [center, through]) => Recipe.circle(center, center, through)
+    (:compass, [from, to, center]) => Recipe.circle(center, from, to)
+    else => none
+  }
+}
+
+fn Draft.would_repeat(self, pick: Id) -> Bool {
+  if @tool == :point { return true }
+  curve = curve_from(@tool, @picks + [pick]) else return false
+  @sheet.construction.steps.any(step => step.recipe == curve or step.recipe == reversed(curve))
+}
+
+// The same curve, made from its two points in the other order.
+fn reversed(curve: Recipe) -> Recipe {
+  match curve {
+    :line(from, to) => :line(to, from)
+    :circle(center, from, to) => :circle(center, to, from)
+    else => curve
+  }
+}

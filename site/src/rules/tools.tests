@@ -1,0 +1,58 @@
+import ./figure { Figure, at, two_circles }
+import ./geometry { Point }
+import ./sheet { sheet_of }
+
+type Small = Int where -2 <= it <= 2
+
+fn click(edit draft: Draft, x: F64, y: F64) -> ignorable Progress {
+  construction = draft.sheet.construction
+  draft.pick(Aim { construction, figure: Figure.of(construction), spot: Point(x, y), reach: 0.3 })
+}
+
+fn recipes(draft: Draft) -> List<Recipe> { draft.sheet.construction.steps.map(step => step.recipe) }
+
+test "the compass takes a radius and then a center, which may be an end of the radius" {
+  var draft = Draft { tool: :compass, sheet: Sheet() }
+  expect click(edit draft, 0.0, 0.0) == :unfinished
+  expect click(edit draft, 0.1, 0.0) fails :picked_twice
+  click(edit draft, 2.0, 0.0)
+  expect click(edit draft, 2.0, 0.0) == :drew
+  expect recipes(draft) == [at(0.0, 0.0), at(2.0, 0.0), :circle(1, 0, 1)]
+}
+
+test "a line isn't drawn twice, even backward" {
+  var draft = Draft { tool: :line, sheet: sheet_of(two_circles()) }
+  click(edit draft, 8.0, 0.0)
+  expect click(edit draft, 0.0, 0.0) fails :already_drawn
+}
+
+test "a claim can name a crossing, but can't be about blank paper" {
+  var draft = Draft { tool: :assert(:lies_on), sheet: sheet_of(two_circles()) }
+  expect click(edit draft, 1.0, 1.0) fails :nothing_there
+  click(edit draft, 4.0, 3.0)
+  expect click(edit draft, 0.0, 5.0) == :asserted(0)
+  expect draft.sheet.assertions[0].conjecture == Conjecture { kind: :lies_on, objects: [9, 3] }
+}
+
+test "names go on past Z" {
+  var sheet = Sheet()
+  for x in 0..28 {
+    var draft = Draft { tool: :point, sheet }
+    click(edit draft, F64(x), 0.0)
+    sheet = draft.sheet
+  }
+
+  expect sheet.construction.steps[25..].map(step => step.name) == ["Z", "A1", "B1"]
+}
+
+test "no clicks with any tools can panic" (uses: List<(Tool, List<(Small, Small)>)>) {
+  var sheet = Sheet()
+  for (tool, spots) in uses {
+    var draft = Draft { tool, sheet: copy sheet }
+    for (x, y) in spots {
+      _ = click(edit draft, F64(x), F64(y)) catch _ { continue }
+    }
+
+    if draft.picks_left() == 0 { sheet = draft.sheet }
+  }
+}
