@@ -15,6 +15,7 @@
   --gold: light-dark(#d18f00, #f2bd3f);
   --red: light-dark(#c0341d, #ff8a73);
   --green: light-dark(#23703f, #74d198);
+  --lifted: 0 2px 10px light-dark(#4a3a1a1a, #0006);
 }
 
 .app { display: grid; grid-template: auto minmax(0, 1fr) / minmax(0, 1fr); height: 100dvh; background: var(--panel); }

@@ -42,3 +42,23 @@ pub fn drag(tab: BrowserTab, name: Str, to: Point) {
 pub fn is_at(tab: BrowserTab, name: Str, spot: Point) -> Bool {
   place_of(tab, name).distance_to(spot) < 1.0
 }
+
+// A blank sheet has 50 pixels to a unit, and its origin in the middle.
+pub fn open_blank() -> BrowserTab {
+  tab = open_page()
+  tab.click("New sheet")
+  tab
+}
+
+pub fn click_at(tab: BrowserTab, spot: Point) {
+  move_to(tab, spot)
+  tab.pointer_down()
+  tab.pointer_up()
+}
+
+pub fn use_tool(tab: BrowserTab, tool: Str, spots: [(Int, Int)]) {
+  tab.click(tool)
+  for (x, y) in spots { click_at(tab, Point(F64(x), F64(y))) }
+}
+
+pub fn prompt(tab: BrowserTab) -> Text { tab.texts(css(".prompt p")).join("") }

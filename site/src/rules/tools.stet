@@ -2,6 +2,7 @@
 import ./aim { Aim, Target }
 import ./conjecture { Conjecture, Kind, Slot }
 import ./construction { Step }
+import ./figure { Figure, Shape }
 import ./names { next_name }
 import ./recipe { Id, Recipe }
 import ./sheet { Sheet }
@@ -53,6 +54,13 @@ pub fn Draft.pick(edit self, aim: Aim) -> Progress {
 
   @picks.push(id)
   if @picks_left() > 0 { :unfinished } else { @finish() }
+}
+
+// The shapes that a pick here would add.
+pub fn Draft.preview(self, aim: Aim) -> List<Shape> {
+  var next = copy self
+  _ = next.pick(aim) catch _ { return [] }
+  Figure.of(next.sheet.construction).shapes[@sheet.construction.steps.size..]
 }
 
 fn Draft.finish(edit self) -> Progress {

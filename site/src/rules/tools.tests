@@ -1,4 +1,4 @@
-import ./figure { Figure, at, two_circles }
+import ./figure { at, two_circles }
 import ./geometry { Point }
 import ./sheet { sheet_of }
 

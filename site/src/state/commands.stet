@@ -1,14 +1,20 @@
 // The keyboard's shortcuts.
 import widgets/shortcuts { Command }
+import ../rules/tools { Tool }
 import ./camera
 import ./hand
 import ./work
 
-pub type Order = cancel | undo | redo | zoom_in | zoom_out | show_all
+pub type Order = choose(Tool) | cancel | undo | redo | zoom_in | zoom_out | show_all
 
 const zoom_step = 1.4
 
 pub const commands: List<Command<Order>> = [
+  Command { id: Order.choose(:move), label: "Move", keys: "m" },
+  Command { id: Order.choose(:point), label: "Point", keys: "p" },
+  Command { id: Order.choose(:line), label: "Line", keys: "l" },
+  Command { id: Order.choose(:circle), label: "Circle", keys: "c" },
+  Command { id: Order.choose(:compass), label: "Compass", keys: "k" },
   Command { id: Order.cancel, label: "Cancel", keys: "escape" },
   Command { id: Order.undo, label: "Undo", keys: "mod+z" },
   Command { id: Order.redo, label: "Redo", keys: "mod+shift+z" },
@@ -25,7 +31,8 @@ pub fn press(event: KeyEvent) {
 
 pub fn run(order: Order) {
   match order {
-    :cancel => hand.cancel()
+    :choose(tool) => hand.choose(tool)
+    :cancel => hand.give_up()
     :undo => work.step_back()
     :redo => work.step_forward()
     :zoom_in => camera.zoom(zoom_step)

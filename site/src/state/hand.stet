@@ -1,39 +1,57 @@
-// What the person is in the middle of doing to the figure. Spots are on the screen.
+// What the person is in the middle of doing to the figure.
 import ../rules/aim { Aim }
 import ../rules/construction { Move }
-import ../rules/figure { Figure }
+import ../rules/figure { Figure, Shape }
 import ../rules/geometry { Point }
 import ../rules/recipe { Id, Recipe }
-import ../rules/sheet { Sheet }
+import ../rules/tools { Draft, Tool }
+import ../words/prompts
 import ./camera
 import ./work
 
-// A point is held by the spot where it was pressed, so that it doesn't jump to the pointer.
-pub type Grip = nothing | paper | point(id: Id, offset: Point)
+// A point is held by the spot where it was pressed, so that it doesn't jump to the pointer. A
+// stroke is a drag with a tool, which picks at both of its ends.
+pub type Grip =
+  | nothing
+  | paper
+  | point(id: Id, offset: Point)
+  | stroke(start: Cursor, has_picked: Bool)
 
-// Where the person is pointing, and within how many pixels.
+// Where on the screen the person is pointing, and within how many pixels.
 pub data Cursor { at: Point, reach: F64 }
 
+pub var tool = Tool.move
 pub var grip = Grip.nothing
 pub var cursor: Cursor? = none
 
+// Why the last press did nothing.
+pub var notice: Text? = none
+
 // Unfinished work is done on a copy of the sheet, so giving up leaves nothing behind.
-var draft: Sheet? = none
+var unfinished: Draft? = none
 
-pub live is_busy = @draft is not none
-pub live sheet = @draft else work.sheet
-pub live figure = Figure.of(@sheet.construction)
+pub live is_busy = @unfinished is not none
+pub live draft = @unfinished else Draft { tool: @tool, sheet: work.sheet }
+pub live figure = Figure.of(@draft.sheet.construction)
 
-// The point that's held, or that a press would pick up.
+// The object that's held, or that a press would pick.
 pub live hovered: Id? = match (@grip, @cursor) {
   (:point(id, _), _) => id
-  (_, some(cursor)) => aim(cursor).movable_point()
-  else => none
+  (_, none) => none
+  (_, some(cursor)) if @tool == :move => aim(cursor).movable_point()
+  (_, some(cursor)) => if @draft.target(aim(cursor)) is some(:existing(id)) { id } else { none }
+}
+
+// What a press would add to the figure.
+pub live preview: List<Shape> = if @cursor is some(cursor) {
+  @draft.preview(aim(cursor))
+} else {
+  []
 }
 
 fn aim(cursor: Cursor) -> Aim {
   Aim {
-    construction: @sheet.construction,
+    construction: @draft.sheet.construction,
     figure: @figure,
     spot: camera.point_under(cursor.at),
     reach: cursor.reach / camera.placement.scale,
@@ -42,39 +60,79 @@ fn aim(cursor: Cursor) -> Aim {
 
 pub fn point_at(cursor: Cursor?) { @cursor = cursor }
 
-pub fn cancel() {
-  @draft = none
-  @grip = :nothing
+pub fn cancel() { (@unfinished, @grip, @notice) = (none, :nothing, none) }
+
+pub fn choose(tool: Tool) {
+  cancel()
+  @tool = tool
+}
+
+// Drops a half-drawn object. If there's none, it puts the tool away.
+pub fn give_up() {
+  choose(if @is_busy and @tool is not :assert(_) { @tool } else { :move })
 }
 
 pub fn press(cursor: Cursor) {
-  @grip = :paper
-  if aim(cursor).movable_point() is some(id) and @figure.point(id) is some(point) {
-    @grip = :point(id, point.minus(camera.point_under(cursor.at)))
+  @notice = none
+  aimed = aim(cursor)
+  if @tool is :move | :point
+      and aimed.movable_point() is some(id)
+      and @figure.point(id) is some(point) {
+    @grip = :point(id, point.minus(aimed.spot))
+  } else if @tool != :move {
+    @grip = :stroke(cursor, false)
+  } else if aimed.object(:point) is some(id) {
+    @notice = "{aimed.construction.steps[id].name} is a crossing, so it follows its curves."
+  } else {
+    @grip = :paper
   }
 }
 
 // A second finger turns whatever the first was doing into a pinch.
 pub fn hold_paper() {
-  if @grip is :point(_, _) { cancel() }
+  if @grip is :point(_, _) | :stroke(_, true) { cancel() }
   @grip = :paper
 }
 
 pub fn drag(cursor: Cursor) {
-  :point(id, offset) = @grip else return
-  spot = camera.point_under(cursor.at).plus(offset)
-  to: Recipe = match @sheet.construction.steps[id].recipe {
+  match @grip {
+    :point(id, offset) => move_point(id, camera.point_under(cursor.at).plus(offset))
+    :stroke(start, false)
+        if @draft.picks_left() > 1 and start.at.distance_to(cursor.at) > 2.0 * start.reach => {
+      @grip = if pick(start) { :stroke(start, true) } else { :nothing }
+    }
+    else => {}
+  }
+}
+
+pub fn release(cursor: Cursor) {
+  match replace(edit @grip, :nothing) {
+    :point(_, _) => work.commit(@draft.sheet)
+    :stroke(_, _) => _ = pick(cursor)
+    else => {}
+  }
+}
+
+fn move_point(id: Id, spot: Point) {
+  to: Recipe = match @draft.sheet.construction.steps[id].recipe {
     :rider(curve, _) => :rider(curve, (@figure.curve(curve) else return).along_to(spot))
     else => :free(spot)
   }
 
-  var moved = @sheet
-  moved.move(Move { id, to })
-  moved.note_failures_here()
-  @draft = moved
+  var moved = @draft
+  moved.sheet.move(Move { id, to })
+  moved.sheet.note_failures_here()
+  @unfinished = moved
 }
 
-pub fn release() {
-  if @draft is some(moved) { work.commit(moved) }
-  @grip = :nothing
+// Returns false if the pick was refused.
+fn pick(cursor: Cursor) -> Bool {
+  var next = @draft
+  progress = next.pick(aim(cursor)) catch slip {
+    @notice = prompts.explain(slip)
+    return false
+  }
+
+  if progress == :unfinished { @unfinished = next } else { work.commit(next.sheet) }
+  true
 }

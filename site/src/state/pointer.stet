@@ -31,7 +31,7 @@ pub fn move(event: PointerEvent) {
 
 pub fn lift(event: PointerEvent) {
   @pointers.lift(event)
-  if @pointers.count() == 0 { hand.release() }
+  if @pointers.count() == 0 { hand.release(cursor_of(event)) }
 }
 
 pub fn cancel(event: PointerEvent) {

@@ -2,6 +2,7 @@
 import extra/undo
 import ../lessons/examples
 import ../rules/sheet { Sheet }
+import ./camera
 import ./hand
 
 pub var sheet = examples.two_triangles()
@@ -14,6 +15,13 @@ pub live can_redo = @history.can_redo()
 pub fn commit(take changed: Sheet) {
   @history.change(edit @sheet, it => it = copy changed)
   settle()
+}
+
+// Puts another sheet on the board. Undo brings back the one that it replaces.
+pub fn open(take other: Sheet) {
+  commit(other)
+  camera.show_all()
+  hand.choose(if @sheet.construction.steps.is_empty() { :point } else { :move })
 }
 
 // If something is half done, that's what is undone.

@@ -9,7 +9,18 @@
   user-select: none;
 }
 
+#paper.drawing { cursor: crosshair; }
 #paper.can-grab { cursor: grab; }
 #paper.grabbing { cursor: grabbing; }
 
 .zoom { position: absolute; right: 0.5rem; bottom: 0.5rem; display: grid; }
+
+/* Messages float over the paper, and presses go through to it. */
+.messages {
+  position: absolute;
+  inset: auto 3.25rem 0.75rem;
+  display: grid;
+  justify-items: center;
+  gap: 0.5rem;
+  pointer-events: none;
+}

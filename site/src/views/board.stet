@@ -6,8 +6,9 @@ import ../state/camera
 import ../state/commands
 import ../state/hand
 import ../state/pointer
-import ./drawing { Curves, Points }
+import ./drawing { Curves, Points, Preview }
 import ./icon_button { IconButton }
+import ./toolbar { Prompt, Toolbar }
 
 pub view Board() {
   live size = camera.board
@@ -19,12 +20,14 @@ pub view Board() {
   }
 
   <div class="board">
+    <Toolbar/>
     <svg
       id="paper"
       viewBox="{-@size.x / 2.0} {-@size.y / 2.0} {@size.x} {@size.y}"
       role="img"
       aria-label="The figure"
-      class.can-grab={hand.hovered is not none}
+      class.drawing={hand.tool != :move}
+      class.can-grab={hand.tool == :move and hand.hovered is not none}
       class.grabbing={hand.grip is :paper | :point(_, _)}
       on.pointerdown={pointer.press(event)}
       on.pointermove={pointer.move(event)}
@@ -34,8 +37,10 @@ pub view Board() {
       on.wheel={pointer.wheel(event)}
     >
       <Curves/>
+      <Preview/>
       <Points/>
     </svg>
+    <div class="messages"><Prompt/></div>
     <ZoomButtons/>
   </div>
 }

@@ -3,6 +3,7 @@ line, circle { fill: none; stroke-linecap: round; }
 .curve circle { stroke: var(--compass); stroke-width: 1.25; }
 .curve .pencil { stroke: var(--pencil); stroke-width: 1; }
 .curve .ink { stroke: var(--ink); stroke-width: 2; }
+.curve.lit :is(line, circle) { stroke: var(--blue); stroke-width: 2.5; }
 
 .point { --tint: var(--ink); }
 .point.free { --tint: var(--blue); }
@@ -24,3 +25,6 @@ text {
   paint-order: stroke;
   transition: translate 150ms;
 }
+
+.preview :is(line, circle) { stroke: var(--blue); stroke-width: 1.5; }
+.preview .pencil { stroke-width: 1; stroke-dasharray: 3 6; }

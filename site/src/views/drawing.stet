@@ -10,14 +10,14 @@ import ../state/scene
 pub view Curves() {
   for id, shape in scene.on_screen key id {
     curve = shape.as_curve() else continue
-    <g class="curve"><Stroke curve={curve}/></g>
+    <g class="curve" class.lit={scene.is_lit(id)}><Stroke curve={curve}/></g>
   }
 }
 
 pub view Points() {
   for id, step in scene.construction.steps key id {
     at = scene.on_screen[id].as_point() else continue
-    <Dot step={step} at={at} is_lit={hand.hovered == id}/>
+    <Dot step={step} at={at} is_lit={scene.is_lit(id)}/>
   }
 }
 
@@ -49,5 +49,17 @@ view Dot(step: Step, at: Point, is_lit: Bool) {
     <circle class="halo" r="14"/>
     <circle class="dot" r={if step.recipe.is_movable() { 7.0 } else { 4.0 }}/>
     <text style.translate="{@offset.x.round()}px {@offset.y.round()}px">{step.name}</text>
+  </g>
+}
+
+pub view Preview() {
+  <g class="preview">
+    for i, shape in hand.preview key i {
+      match screen.project_shape(shape, camera.placement) {
+        :point(at) => <circle class="spot" cx={at.x} cy={at.y} r="6"/>
+        :curve(curve) => <Stroke curve={curve}/>
+        :undefined(_) => {}
+      }
+    }
   </g>
 }

@@ -1,0 +1,56 @@
+// The drawing tools, and the line that says what to do with the chosen one.
+import icons { Icon }
+import ../rules/tools { Tool }
+import ../state/hand
+import ../words/prompts { prompt }
+
+pub view Toolbar() {
+  <div class="toolbar" role="group" aria-label="Tools">
+    <ToolButton tool={:move} label="Move" tip="Drag points" keys="M">
+      <Icon name={icons.mouse_pointer_2}/>
+    </ToolButton>
+    <ToolButton tool={:point} label="Point" tip="Place a point, or name a crossing" keys="P">
+      <Icon name={icons.locate_fixed}/>
+    </ToolButton>
+    <ToolButton tool={:line} label="Line" tip="A line through two points" keys="L">
+      <Icon name={icons.ruler}/>
+    </ToolButton>
+    <ToolButton
+      tool={:circle}
+      label="Circle"
+      tip="A circle about one point, through another"
+      keys="C"
+    >
+      <Icon name={icons.circle_dot}/>
+    </ToolButton>
+    <ToolButton tool={:compass} label="Compass" tip="Carry a length to a new center" keys="K">
+      <Icon name={icons.drafting_compass}/>
+    </ToolButton>
+  </div>
+}
+
+view ToolButton(tool: Tool, label: Str, tip: Str, keys: Str, children: view()) {
+  <button
+    type="button"
+    class="ghost"
+    aria-pressed={hand.tool == tool}
+    data-tip={tip}
+    data-tip-keys={keys}
+    on.click={hand.choose(tool)}
+  >
+    children()
+    {label}
+  </button>
+}
+
+pub view Prompt() {
+  <div class="prompt">
+    <p role="status">
+      if hand.notice is some(notice) { <strong>"{notice} "</strong> }
+      {prompt(hand.tool, hand.draft.picks.size)}
+    </p>
+    if not hand.draft.picks.is_empty() or hand.tool is :assert(_) {
+      <button type="button" class="link" on.click={hand.give_up()}>"Cancel"</button>
+    }
+  </div>
+}

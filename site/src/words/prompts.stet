@@ -1,0 +1,34 @@
+// What the board asks for at each pick, and what it says when a pick is no good.
+import ../rules/tools { Slip, Tool }
+
+pub table prompt(tool: Tool, picked: Int) -> Str {
+  :move                                 | _      => "Drag a blue or gold point, or drag the paper to pan."
+  :point                                | _      => "Place a point on blank paper, on a curve or at a crossing."
+  :line                                 | 0      => "Pick a point for the line to go through."
+  :line                                 | _      => "Pick the line's second point."
+  :circle                               | 0      => "Pick the circle's center."
+  :circle                               | _      => "Pick a point for the circle to go through."
+  :compass                              | 0      => "Pick one end of the length to copy."
+  :compass                              | 1      => "Pick its other end."
+  :compass                              | _      => "Pick the center of a circle with that radius."
+  :assert(:equal_lengths)               | 0      => "Pick one end of the first length."
+  :assert(:equal_lengths)               | 2      => "Pick one end of the second length."
+  :assert(:equal_lengths)               | _      => "Pick its other end."
+  :assert(:right_angle | :equal_angles) | 0      => "Pick a point on one arm of the angle."
+  :assert(:equal_angles)                | 3      => "Pick a point on one arm of the second angle."
+  :assert(:right_angle | :equal_angles) | 1 or 4 => "Pick the angle's corner."
+  :assert(:right_angle | :equal_angles) | _      => "Pick a point on its other arm."
+  :assert(:parallel | :perpendicular)   | 0      => "Pick the first line."
+  :assert(:parallel | :perpendicular)   | _      => "Pick the second line."
+  :assert(:collinear)                   | 0      => "Pick the first of three points."
+  :assert(:collinear)                   | 1      => "Pick the second point."
+  :assert(:collinear)                   | _      => "Pick the third point."
+  :assert(:lies_on)                     | 0      => "Pick the point."
+  :assert(:lies_on)                     | _      => "Pick the line or circle that it lies on."
+}
+
+pub table explain(slip: Slip) -> Str {
+  :nothing_there => "There's nothing of that kind there."
+  :picked_twice  => "You've just picked that one."
+  :already_drawn => "That's already in the figure."
+}
