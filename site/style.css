@@ -17,6 +17,3 @@
   --green: light-dark(#23703f, #74d198);
   --lifted: 0 2px 10px light-dark(#4a3a1a1a, #0006);
 }
-
-.app { display: grid; grid-template: auto minmax(0, 1fr) / minmax(0, 1fr); height: 100dvh; background: var(--panel); }
-.app > main { display: grid; }

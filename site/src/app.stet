@@ -1,13 +1,19 @@
 // Compass and Straightedge: build a figure, drag it, and see which of its relationships survive.
+import widgets/toasts
 import widgets/tooltips
 import ./state/commands
 import ./views/board { Board }
+import ./views/steps { Steps }
 import ./views/top_bar { TopBar }
 
 view Page() {
   <div class="app" on.keydown={commands.press(event)}>
     <TopBar/>
-    <main><Board/></main>
+    <main>
+      <Board/>
+      <aside><Steps/></aside>
+    </main>
+    <toasts.ToastList/>
     <tooltips.Tooltips/>
   </div>
 }

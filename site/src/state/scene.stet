@@ -8,4 +8,11 @@ pub live construction = hand.draft.sheet.construction
 pub live figure = hand.figure
 pub live on_screen = @figure.shapes.map(shape => screen.project_shape(shape, camera.placement))
 
-pub fn is_lit(id: Id) -> Bool { hand.hovered == id or hand.draft.picks.has(id) }
+// The step whose row in the list is under the pointer.
+var pointed_out: Id? = none
+
+pub fn point_out(id: Id?) { @pointed_out = id }
+
+pub fn is_lit(id: Id) -> Bool {
+  @pointed_out == id or hand.hovered == id or hand.draft.picks.has(id)
+}

@@ -24,3 +24,13 @@
   gap: 0.5rem;
   pointer-events: none;
 }
+
+.losses {
+  margin: 0;
+  padding: 0.3rem 0.9rem;
+  border: 1px dashed var(--red);
+  border-radius: 1rem;
+  background: var(--panel);
+  color: var(--red);
+  font-size: 0.875rem;
+}

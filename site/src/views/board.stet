@@ -6,6 +6,8 @@ import ../state/camera
 import ../state/commands
 import ../state/hand
 import ../state/pointer
+import ../state/scene
+import ../words/objects
 import ./drawing { Curves, Points, Preview }
 import ./icon_button { IconButton }
 import ./toolbar { Prompt, Toolbar }
@@ -40,7 +42,12 @@ pub view Board() {
       <Preview/>
       <Points/>
     </svg>
-    <div class="messages"><Prompt/></div>
+    <div class="messages">
+      if objects.losses(scene.construction, scene.figure) is some(losses) {
+        <p class="losses" role="status">{losses}</p>
+      }
+      <Prompt/>
+    </div>
     <ZoomButtons/>
   </div>
 }

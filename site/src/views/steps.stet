@@ -1,0 +1,59 @@
+// The construction, written out as numbered steps.
+import icons { Icon }
+import ../rules/construction { Step }
+import ../rules/recipe { Id }
+import ../state/edits
+import ../state/scene
+import ../state/work
+import ../words/objects
+
+pub view Steps() {
+  <section aria-label="Steps">
+    <header><h2>"Steps"</h2></header>
+    if work.sheet.construction.steps.is_empty() {
+      <p class="muted">
+        "Nothing yet. Place two points, and draw a circle about each through the other."
+      </p>
+    }
+    <ol tabindex="-1">
+      for id, step in work.sheet.construction.steps key id { <StepRow id={id} step={step}/> }
+    </ol>
+  </section>
+}
+
+view StepRow(id: Id, step: Step) {
+  live absence = objects.absence(scene.construction, scene.figure, id)
+
+  <li
+    class="step"
+    class.undefined={@absence is not none}
+    class.lit={scene.is_lit(id)}
+    on.pointerenter={scene.point_out(id)}
+    on.pointerleave={scene.point_out(none)}
+  >
+    <span class="place">"{id + 1}"</span>
+    match step.recipe.sort() {
+      :point => <NameField id={id} step={step}/>
+      :line => <Icon name={icons.slash}/>
+      :circle => <Icon name={icons.circle}/>
+    }
+    <div>
+      <p>{objects.describe(scene.construction, id)}</p>
+      if @absence is some(absence) { <small>{absence}</small> }
+    </div>
+  </li>
+}
+
+view NameField(id: Id, step: Step) {
+  <input
+    class.free={step.recipe is :free(_)}
+    class.rider={step.recipe is :rider(_, _)}
+    aria-label="Name of {step.name}"
+    data-tip="Rename"
+    maxlength="12"
+    autocomplete="off"
+    spellcheck="false"
+    value={step.name}
+    on.change={edits.rename(id, value)}
+  />
+}

@@ -1,0 +1,73 @@
+// What a construction's objects and steps are called.
+import ../rules/construction { Construction }
+import ../rules/figure { Figure }
+import ../rules/recipe { Id }
+
+// Points are run together, as in "AB", unless a longer name would make that hard to read.
+pub fn points(construction: Construction, ids: [Id]) -> Text {
+  names = ids.map(id => construction.steps[id].name)
+  names.join(if names.all(name => name.char_count() == 1) { "" } else { "–" })
+}
+
+// A circle is called by its center and its radius.
+pub fn title(construction: Construction, id: Id) -> Text {
+  match construction.steps[id].recipe {
+    :line(from, to) => "line {points(construction, [from, to])}"
+    :circle(center, from, to) => {
+      "circle ({construction.steps[center].name}, {points(construction, [from, to])})"
+    }
+    else => construction.steps[id].name
+  }
+}
+
+pub fn describe(construction: Construction, id: Id) -> Text {
+  match construction.steps[id].recipe {
+    :free(_) => "Free point"
+    :rider(curve, _) => "Slides on {title(construction, curve)}"
+    :crossing(one, other, branch) => {
+      besides = if branch is :other_than(known) {
+        ", other than {title(construction, known)}"
+      } else {
+        ""
+      }
+
+      "Where {title(construction, one)} meets {title(construction, other)}{besides}"
+    }
+    :line(from, to) => "Line {points(construction, [from, to])}"
+    :circle(center, from, to) => {
+      "Circle about {title(construction, center)}, radius {points(construction, [from, to])}"
+    }
+  }
+}
+
+// Why a step is undefined, if it is.
+pub fn absence(construction: Construction, figure: Figure, id: Id) -> Text? {
+  :undefined(cause) = figure.shapes[id] else return none
+  if cause != id {
+    return "Undefined: it depends on {title(construction, cause)}"
+  }
+
+  if construction.sort_of(id) == :line {
+    "Undefined: its points coincide"
+  } else {
+    "Undefined: they don't cross"
+  }
+}
+
+// A sentence on all that's missing from the figure, if anything is.
+pub fn losses(construction: Construction, figure: Figure) -> Text? {
+  var vanished = List<Text>(), dependents = 0
+  for id, shape in figure.shapes {
+    :undefined(cause) = shape else continue
+    if cause == id { vanished.push(title(construction, id)) } else { dependents += 1 }
+  }
+
+  if vanished.is_empty() { return none }
+  rest = if dependents == 0 {
+    ""
+  } else {
+    ", and {dependents.with_noun("dependent object", "dependent objects")}"
+  }
+
+  "Vanished for now: {vanished.join(", ")}{rest}."
+}

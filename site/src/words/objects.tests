@@ -1,0 +1,18 @@
+import ../rules/figure { at, build, two_circles }
+
+test "each kind of step is described" {
+  construction = two_circles()
+  expect describe(construction, 4) == "Circle about C, radius AB"
+  expect describe(construction, 5) == "Where circle (A, AB) meets circle (C, AB)"
+  expect describe(construction, 7) == "Slides on line AF"
+  chord = build([
+    at(0.0, 0.0), at(1.0, 0.0), :circle(0, 0, 1), :line(0, 1), :crossing(2, 3, :other_than(1)),
+  ])
+  expect describe(chord, 4) == "Where circle (A, AB) meets line AB, other than B"
+}
+
+test "a line whose points coincide says so" {
+  pinched = build([at(0.0, 0.0), at(0.0, 0.0), :line(0, 1)])
+  expect absence(pinched, Figure.of(pinched), 2) == "Undefined: its points coincide"
+  expect losses(pinched, Figure.of(pinched)) == "Vanished for now: line AB."
+}
