@@ -17,3 +17,5 @@
   --green: light-dark(#23703f, #74d198);
   --lifted: 0 2px 10px light-dark(#4a3a1a1a, #0006);
 }
+
+.toasts { --toasts-inset: auto auto 3.5rem 1rem; }

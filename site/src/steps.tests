@@ -66,3 +66,19 @@ test "pointing at a step lights its object" {
   tab.hover("Name of D")
   expect tab.texts(css(".point.lit")) == ["D"]
 }
+
+test "deleting a step takes what's built on it, until that's undone" {
+  tab = open_crossing_circles()
+  tab.click("Delete B")
+  expect tab.texts(css(".step p")) == ["Free point", "Free point", "Line AC"]
+  expect tab.is_visible("Deleted 6 steps. Undo brings them back.")
+  tab.click("Undo")
+  expect names(tab) == "A B C D E"
+}
+
+test "deleting a step ends a line that was half drawn from it" {
+  tab = open_crossing_circles()
+  use_tool(tab, "Line", [(-160, 120)])
+  tab.click("Delete E")
+  expect helpers.prompt(tab) == "Pick a point for the line to go through."
+}

@@ -1,3 +1,4 @@
+import random
 import ./construction { Move, Step }
 import ./dependence { built_on }
 
@@ -51,4 +52,48 @@ test "the other crossing stays apart from the known one as a line swings round" 
     :crossing(3, 4, :other_than(1)),
   ]))
   expect figure.point(5) == Point(-4.0, 3.0)
+}
+
+// A construction of thirty steps of every kind, which are chosen at random.
+pub fn tangle(seed: Int) -> Construction {
+  var rng = random.new(seed), recipes: List<Recipe> = [at(0.0, 0.0), at(1.0, 0.0), :line(0, 1)]
+  var points: List<Id> = [0, 1], curves: List<Id> = [2]
+  while recipes.size < 30 {
+    rng.shuffle(edit points)
+    rng.shuffle(edit curves)
+    (point, curve) = (points[points.size - 1], curves[curves.size - 1])
+    recipe: Recipe = match rng.below(7) {
+      0 => at(rng.normal(), rng.normal())
+      1 => :rider(curve, rng.normal())
+      2 => :line(points[0], points[1])
+      3 => :circle(point, points[0], points[1])
+      4 => :crossing(curves[0], curve, :other_than(point))
+      else => :crossing(curves[0], curve, if rng.chance(0.5) { :first } else { :second })
+    }
+
+    if recipe.sort() == :point { points.push(recipes.size) } else { curves.push(recipes.size) }
+    recipes.push(recipe)
+  }
+
+  build(recipes)
+}
+
+// A step and all that it's made from, found the slow way.
+pub fn ancestors(construction: Construction, id: Id) -> List<Id> {
+  construction.steps[id].recipe.parents().flat_map(parent => ancestors(construction, parent)) + [id]
+}
+
+test "moving a point changes only what's built on it, and moving it back restores everything" {
+  before = tangle(each(0..40))
+  shapes = Figure.of(before).shapes
+  for moved, step in before.steps {
+    var after = copy before
+    after.move(Move { id: moved, to: at(3.0, -2.0) })
+    for id, shape in Figure.of(after).shapes {
+      expect shape == shapes[id] or ancestors(before, id).has(moved)
+    }
+
+    after.move(Move { id: moved, to: step.recipe })
+    expect Figure.of(after).shapes == shapes
+  }
 }

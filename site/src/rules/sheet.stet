@@ -1,9 +1,11 @@
 // A sheet is a student's whole work: a construction, and what they've claimed about it.
 import ./conjecture { Conjecture }
 import ./construction { Construction, Move, Refusal, Step }
+import ./dependence { built_on }
 import ./figure { Figure }
 import ./position { Position, position_behind }
 import ./recipe { Id }
+import ./removal { new_id, renumbered, without }
 import ./trials { Report }
 
 // Fresh shakes could miss a rare failure, so the first one that's found is kept.
@@ -28,6 +30,33 @@ pub fn Sheet.assert(edit self, conjecture: Conjecture) -> Size {
 }
 
 pub fn Sheet.withdraw(edit self, index: Size) { _ = @assertions.remove(index) }
+
+// Deletes a step, all that's built on it, and whatever was claimed about those.
+pub fn Sheet.remove(edit self, id: Id) {
+  doomed = built_on(@construction, id)
+  construction = without(@construction, id)
+  var assertions = List<Assertion>()
+  for assertion in @assertions {
+    if assertion.conjecture.objects.any(object => doomed[object]) { continue }
+    kept = assertion.renumbered(doomed)
+    if not kept.conjecture.fits(construction) {
+      panic("a claim that's kept has all of its objects")
+    }
+
+    assertions.push(kept)
+  }
+
+  self = Sheet { construction, assertions }
+}
+
+fn Assertion.renumbered(self, doomed: [Bool]) -> Assertion {
+  objects = @conjecture.objects.map(id => new_id(doomed, id))
+  counterexample = @counterexample.map(position => {
+    position.map(move => Move { id: new_id(doomed, move.id), to: renumbered(move.to, doomed) })
+  })
+
+  Assertion { conjecture: Conjecture { kind: @conjecture.kind, objects }, counterexample }
+}
 
 // The trials of one assertion. A known counterexample takes the place of the last shake.
 pub fn Sheet.report(self, index: Size, seed: Int) -> Report {

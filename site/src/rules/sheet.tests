@@ -39,3 +39,22 @@ test "a claim that a drag has broken stays failed, though the shakes miss that p
   sheet.move(Move { id: 2, to: at(0.0, 2.0) })
   expect sheet.report(0, seed).count(:broken) == 1
 }
+
+test "deleting a step drops the claims about it, and the others keep their counterexamples" {
+  var sheet =
+    sheet_of(build([at(9.0, 9.0), at(0.0, 0.0), at(1.0, 0.0), :line(1, 2), :rider(3, 0.4)]))
+  _ = sheet.assert(Conjecture { kind: :lies_on, objects: [0, 3] })
+  _ = sheet.assert(Conjecture { kind: :equal_lengths, objects: [1, 4, 4, 2] })
+  sheet.note_failures_here()
+  sheet.remove(0)
+  expect sheet.assertions == [
+    Assertion {
+      conjecture: Conjecture { kind: :equal_lengths, objects: [0, 3, 3, 1] },
+      counterexample: [
+        Move { id: 0, to: at(0.0, 0.0) },
+        Move { id: 1, to: at(1.0, 0.0) },
+        Move { id: 3, to: :rider(2, 0.4) },
+      ],
+    },
+  ]
+}

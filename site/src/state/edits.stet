@@ -19,3 +19,16 @@ pub fn rename(id: Id, typed: Str) {
 
   work.commit(sheet)
 }
+
+pub fn delete(id: Id) {
+  var sheet = work.sheet
+  sheet.remove(id)
+  steps = work.sheet.construction.steps.size - sheet.construction.steps.size
+  claims = work.sheet.assertions.size - sheet.assertions.size
+  if steps + claims > 1 {
+    also = if claims > 0 { " and {claims.with_noun("claim", "claims")}" } else { "" }
+    toasts.show("Deleted {steps.with_noun("step", "steps")}{also}. Undo brings them back.")
+  }
+
+  work.commit(sheet)
+}

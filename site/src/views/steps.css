@@ -35,3 +35,7 @@ input {
 
 input.free { border-color: transparent; background: color-mix(in srgb, var(--blue) 18%, transparent); }
 input.rider { border-color: transparent; background: color-mix(in srgb, var(--gold) 26%, transparent); }
+
+.actions { display: flex; opacity: 0.35; }
+.step:is(:hover, :focus-within) .actions { opacity: 1; }
+@media (hover: none) { .actions { opacity: 0.8; } }

@@ -6,6 +6,7 @@ import ../state/edits
 import ../state/scene
 import ../state/work
 import ../words/objects
+import ./icon_button { IconButton }
 
 pub view Steps() {
   <section aria-label="Steps">
@@ -22,6 +23,7 @@ pub view Steps() {
 }
 
 view StepRow(id: Id, step: Step) {
+  live title = objects.title(scene.construction, id)
   live absence = objects.absence(scene.construction, scene.figure, id)
 
   <li
@@ -40,6 +42,11 @@ view StepRow(id: Id, step: Step) {
     <div>
       <p>{objects.describe(scene.construction, id)}</p>
       if @absence is some(absence) { <small>{absence}</small> }
+    </div>
+    <div class="actions">
+      <IconButton class="small" label="Delete {@title}" on.click={edits.delete(id)}>
+        <Icon name={icons.trash_2}/>
+      </IconButton>
     </div>
   </li>
 }

@@ -1,0 +1,48 @@
+// Deletes a step along with all that's built on it. The steps that are left close up.
+import ./construction { Construction, Step }
+import ./dependence { built_on, is_built_on }
+import ./recipe { Id, Recipe }
+
+// A step's id once the doomed ones have gone.
+pub fn new_id(doomed: [Bool], id: Id) -> Id { doomed[..id].count(is_doomed => not is_doomed) }
+
+pub fn renumbered(recipe: Recipe, doomed: [Bool]) -> Recipe {
+  // A step that's kept is made from the same objects as before.
+  claim result.sort() == recipe.sort()
+  claim result.parents() == recipe.parents().map(parent => new_id(doomed, parent))
+
+  match recipe {
+    :free(_) => recipe
+    :rider(curve, along) => :rider(new_id(doomed, curve), along)
+    :crossing(one, other, :other_than(known)) => {
+      :crossing(new_id(doomed, one), new_id(doomed, other), :other_than(new_id(doomed, known)))
+    }
+    :crossing(one, other, branch) => :crossing(new_id(doomed, one), new_id(doomed, other), branch)
+    :line(from, to) => :line(new_id(doomed, from), new_id(doomed, to))
+    :circle(center, from, to) =>
+      :circle(new_id(doomed, center), new_id(doomed, from), new_id(doomed, to))
+  }
+}
+
+pub fn without(construction: Construction, base: Id) -> Construction {
+  spec gone = built_on(construction, base)
+  claim result.steps.size == new_id(gone, construction.steps.size)
+  claim every id, step in construction.steps {
+    is_built_on(construction, id, base)
+      or (new_id(gone, id) < result.steps.size and identical(result.steps[new_id(gone, id)], Step {
+        ..step,
+        recipe: renumbered(step.recipe, gone),
+      }))
+  }
+
+  doomed = built_on(construction, base)
+  var kept = Construction()
+  for id, step in construction.steps {
+    if doomed[id] { continue }
+    _ = kept.add(Step { ..step, recipe: renumbered(step.recipe, doomed) }) catch _ {
+      panic("a step that's kept has all of its parents")
+    }
+  }
+
+  kept
+}
