@@ -15,6 +15,8 @@
   --gold: light-dark(#d18f00, #f2bd3f);
   --red: light-dark(#c0341d, #ff8a73);
   --green: light-dark(#23703f, #74d198);
+  --first: light-dark(#ef8a17, #f59e3a);
+  --second: light-dark(#8a5cd0, #b794f6);
   --lifted: 0 2px 10px light-dark(#4a3a1a1a, #0006);
 }
 

@@ -3,6 +3,7 @@ import widgets/toasts
 import widgets/tooltips
 import ./state/commands
 import ./views/board { Board }
+import ./views/claim_list { ClaimList }
 import ./views/steps { Steps }
 import ./views/top_bar { TopBar }
 
@@ -11,7 +12,10 @@ view Page() {
     <TopBar/>
     <main>
       <Board/>
-      <aside><Steps/></aside>
+      <aside>
+        <ClaimList/>
+        <Steps/>
+      </aside>
     </main>
     <toasts.ToastList/>
     <tooltips.Tooltips/>

@@ -62,3 +62,12 @@ pub fn use_tool(tab: BrowserTab, tool: Str, spots: [(Int, Int)]) {
 }
 
 pub fn prompt(tab: BrowserTab) -> Text { tab.texts(css(".prompt p")).join("") }
+
+// Picks the points that have these one-letter names.
+pub fn make_claim(tab: BrowserTab, kind: Str, points: Str) {
+  tab.click("Make a claim")
+  tab.click(kind)
+  for name in points.chars { click_at(tab, place_of(tab, "{name}")) }
+}
+
+pub fn verdicts(tab: BrowserTab) -> List<Text> { tab.texts(css(".verdict")) }

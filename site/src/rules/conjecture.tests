@@ -2,7 +2,7 @@ import ./figure { at, build, two_circles }
 
 // ABCD is a rectangle of 4 by 3, and E is on line AB. Then come lines AB, CD and BC, and the circle
 // about A through C.
-fn rectangle() -> Construction {
+pub fn rectangle() -> Construction {
   build([
     at(0.0, 0.0), at(4.0, 0.0), at(4.0, 3.0), at(0.0, 3.0), at(-5.0, 0.0),
     :line(0, 1), :line(2, 3), :line(1, 2), :circle(0, 0, 2),

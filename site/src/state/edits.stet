@@ -32,3 +32,9 @@ pub fn delete(id: Id) {
 
   work.commit(sheet)
 }
+
+pub fn withdraw(index: Size) {
+  var sheet = work.sheet
+  sheet.withdraw(index)
+  work.commit(sheet)
+}

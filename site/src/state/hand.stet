@@ -134,5 +134,6 @@ fn pick(cursor: Cursor) -> Bool {
   }
 
   if progress == :unfinished { @unfinished = next } else { work.commit(next.sheet) }
+  if progress is :asserted(_) { @tool = :move }
   true
 }

@@ -8,8 +8,14 @@ import ./hand
 pub var sheet = examples.two_triangles()
 var history = undo.History<Sheet>.new()
 
+// This decides the shakes.
+var seed = 0
+
+pub live reports = List.filled_by(@sheet.assertions.size, index => @sheet.report(index, @seed))
 pub live can_undo = @history.can_undo() or hand.is_busy
 pub live can_redo = @history.can_redo()
+
+task start { settle() }
 
 // Makes `changed` the sheet, as one step that can be undone.
 pub fn commit(take changed: Sheet) {
@@ -36,4 +42,7 @@ pub fn step_forward() {
 }
 
 // Whatever was under way refers to the sheet as it was, so every change ends it.
-fn settle() { hand.cancel() }
+fn settle() {
+  hand.cancel()
+  @sheet.note_failed_trials(@seed)
+}

@@ -1,0 +1,64 @@
+import test_tabs { css, in_row, wait }
+import ./helpers {
+  click_at, drag, make_claim, names, open_blank, open_page, prompt, use_tool, verdicts,
+}
+import ./rules/geometry { Point }
+
+with test_tabs
+
+test "the constructed triangle survives, the placed one fails, and nothing is called proved" {
+  tab = open_page()
+  expect tab.texts(css(".claim h3")) == ["AC = BC", "PR = QR"]
+  expect verdicts(tab) == ["Survived 200 trials", "Failed 199 of 200 trials"]
+  expect tab.count(css("#claim-0 .held")) == 200 and tab.count(css("#claim-1 .broken")) == 199
+  expect tab.texts(css(".claim small"))
+    == ["That's evidence, not a proof.", "It looks right as drawn, but it doesn't stay right."]
+  expect not tab.screen().lower_ascii().contains("prove")
+}
+
+test "a claim's measurements follow the figure" {
+  tab = open_blank()
+  use_tool(tab, "Circle", [(0, 0), (100, 0)])
+  use_tool(tab, "Point", [(0, 100)])
+  make_claim(tab, "Equal lengths", "ABAC")
+  wait(2s)
+  expect tab.texts(css(".measured span")) == ["AB = 2.00", "AC = 2.00"]
+  drag(tab, "B", Point(150.0, 0.0))
+  expect tab.texts(css(".measured span")) == ["AB = 3.00", "AC = 3.00"]
+}
+
+test "trials without the crossing aren't counted as survived" {
+  tab = open_blank()
+  use_tool(tab, "Circle", [(0, 0), (0, 100)])
+  use_tool(tab, "Compass", [(0, 0), (0, 100), (160, 0)])
+  use_tool(tab, "Point", [(80, -60)])
+  make_claim(tab, "Equal lengths", "ADCD")
+  wait(2s)
+  skipped = tab.count(css(".trials .unclear"))
+  expect skipped > 1 and verdicts(tab) == ["Survived {200 - skipped} trials"]
+  expect tab.has_text(css(".claim small"), "In {skipped} trials, something was undefined")
+  drag(tab, "C", Point(300.0, 0.0))
+  expect tab.is_visible("It can't be measured in this position.")
+}
+
+test "a claim that's given up doesn't keep the crossing that it named" {
+  tab = open_blank()
+  use_tool(tab, "Circle", [(-50, 0), (50, 0), (50, 0), (-50, 0)])
+  make_claim(tab, "Right angle", "A")
+  click_at(tab, Point(300.0, 200.0))
+  expect prompt(tab) == "There's nothing of that kind there. Pick the angle's corner."
+  click_at(tab, Point(0.0, 86.0))
+  expect names(tab) == "A B C"
+  tab.press("escape")
+  expect names(tab) == "A B" and verdicts(tab).is_empty()
+}
+
+test "a claim goes when it's withdrawn, or when one of its objects is deleted" {
+  tab = open_page()
+  tab.click(in_row("PR = QR", "Withdraw this claim"))
+  expect verdicts(tab) == ["Survived 200 trials"]
+  tab.click("Undo")
+  tab.click("Delete A")
+  expect tab.texts(css(".claim h3")) == ["PR = QR"]
+  expect tab.is_visible("Deleted 7 steps and 1 claim. Undo brings them back.")
+}
