@@ -43,7 +43,7 @@ fn clear_area(board: Point) -> Point {
 }
 
 // Shows all of these points and circles, in the middle of the board.
-pub fn fit(shapes: [Shape], board: Point) -> Placement {
+pub fn fit(shapes: [Shape], board: Point, largest_scale: F64 = most_fitted_scale) -> Placement {
   corners = shapes.flat_map(corners_of).filter(corner => corner.length().is_finite())
   var low = corners.first() else return Placement { scale: usual_scale }
   var high = low
@@ -54,7 +54,7 @@ pub fn fit(shapes: [Shape], board: Point) -> Placement {
 
   (size, middle, room) = (high.minus(low), low.toward(high, 0.5), clear_area(board))
   scale =
-    min(room.x / max(size.x, 1.0), room.y / max(size.y, 1.0)).clamp(least_scale, most_fitted_scale)
+    min(room.x / max(size.x, 1.0), room.y / max(size.y, 1.0)).clamp(least_scale, largest_scale)
   Placement { x: -middle.x * scale, y: -middle.y * scale, scale }
 }
 
@@ -66,4 +66,17 @@ fn corners_of(shape: Shape) -> List<Point> {
     }
     else => []
   }
+}
+
+// The same placement if it shows all of these points, and otherwise one that does.
+pub fn including(placement: Placement, points: [Point], board: Point) -> Placement {
+  limit = clear_area(board).times(0.5)
+  spots = points.map(point => project(point, placement))
+  if spots.all(spot => spot.x.abs() <= limit.x and spot.y.abs() <= limit.y) { return placement }
+  fit(points.map(point => Shape.point(point)), board, largest_scale: placement.scale)
+}
+
+pub fn blend(from: Placement, to: Placement, share: F64) -> Placement {
+  origin = Point(from.x, from.y).toward(Point(to.x, to.y), share)
+  Placement { x: origin.x, y: origin.y, scale: from.scale + (to.scale - from.scale) * share }
 }

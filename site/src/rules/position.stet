@@ -69,3 +69,15 @@ fn width_of(position: [Move]) -> F64 {
   for point in points { width = max(width, point.distance_to(points[0])) }
   width
 }
+
+// A position that's this share of the way from the construction's own to `goal`.
+pub fn partway(construction: Construction, goal: [Move], share: F64) -> Position {
+  goal.map(move => match (construction.steps[move.id].recipe, move.to) {
+    (:free(from), :free(to)) => Move { id: move.id, to: :free(from.toward(to, share)) }
+    (:rider(curve, from), :rider(_, to)) => Move {
+      id: move.id,
+      to: :rider(curve, from + (to - from) * share),
+    }
+    else => move
+  })
+}

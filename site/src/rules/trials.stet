@@ -13,6 +13,9 @@ pub const fewest_to_survive = 20
 const gentlest_shake = 0.01
 const wildest_shake = 2.5
 
+// Anyone can see a gap this large without measuring.
+const plain_gap = 0.3
+
 pub data Trial { position: Position, outcome: Outcome }
 pub type Report { pub readonly trials: List<Trial> }
 
@@ -69,4 +72,29 @@ pub fn Report.verdict(self) -> Verdict {
 
   if @count(:broken) > 0 { return :failed }
   if @count(:held) >= fewest_to_survive { :survived } else { :undecided }
+}
+
+// The numbers of the trials that failed.
+pub fn Report.failures(self) -> List<Size> {
+  claim every number, trial in @trials { result.has(number) == (trial.outcome == :broken) }
+  claim every number in result { number < @trials.size }
+
+  var numbers = List<Size>()
+  for number, trial in @trials {
+    if trial.outcome == :broken { numbers.push(number) }
+  }
+
+  numbers
+}
+
+// The failure to show first: the gentlest shake that fails plainly, or else the one that's most
+// off.
+pub fn Report.clearest_failure(self, construction: Construction, conjecture: Conjecture) -> Size? {
+  claim (result is not none) == (@verdict() == :failed)
+  claim if result is some(number) { @trials[number].outcome == :broken }
+
+  @failures().min_by(number => {
+    reading = conjecture.measure(Figure.of(posed(construction, @trials[number].position)))
+    -min(reading?.gap() else 0.0, plain_gap)
+  })
 }

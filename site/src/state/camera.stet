@@ -33,3 +33,5 @@ pub fn follow(motion: Motion) {
 pub fn zoom(factor: F64) {
   follow(Motion { x: @board.x / 2.0, y: @board.y / 2.0, scale: factor })
 }
+
+pub fn place(placement: Placement) { @placement = placement }

@@ -7,6 +7,7 @@ import ../rules/recipe { Id, Recipe }
 import ../rules/tools { Draft, Tool }
 import ../words/prompts
 import ./camera
+import ./review
 import ./work
 
 // A point is held by the spot where it was pressed, so that it doesn't jump to the pointer. A
@@ -32,12 +33,13 @@ var unfinished: Draft? = none
 
 pub live is_busy = @unfinished is not none
 pub live draft = @unfinished else Draft { tool: @tool, sheet: work.sheet }
-pub live figure = Figure.of(@draft.sheet.construction)
+live figure = Figure.of(@draft.sheet.construction)
 
 // The object that's held, or that a press would pick.
 pub live hovered: Id? = match (@grip, @cursor) {
   (:point(id, _), _) => id
   (_, none) => none
+  _ if review.current is not none => none
   (_, some(cursor)) if @tool == :move => aim(cursor).movable_point()
   (_, some(cursor)) => if @draft.target(aim(cursor)) is some(:existing(id)) { id } else { none }
 }
@@ -62,8 +64,14 @@ pub fn point_at(cursor: Cursor?) { @cursor = cursor }
 
 pub fn cancel() { (@unfinished, @grip, @notice) = (none, :nothing, none) }
 
+pub fn put_away() {
+  cancel()
+  @tool = :move
+}
+
 pub fn choose(tool: Tool) {
   cancel()
+  review.close()
   @tool = tool
 }
 
@@ -134,6 +142,6 @@ fn pick(cursor: Cursor) -> Bool {
   }
 
   if progress == :unfinished { @unfinished = next } else { work.commit(next.sheet) }
-  if progress is :asserted(_) { @tool = :move }
+  if progress is :asserted(index) { review.shake(index) }
   true
 }

@@ -3,6 +3,7 @@ import extra/gestures { Motion }
 import ../rules/geometry { Point }
 import ./camera
 import ./hand { Cursor }
+import ./review
 
 const mouse_reach = 13.0
 const finger_reach = 22.0
@@ -20,7 +21,13 @@ pub fn press(event: PointerEvent) {
   if event.button != 0 { return }
   @pointers.press(event)
   hand.point_at(cursor_of(event))
-  if @pointers.count() == 1 { hand.press(cursor_of(event)) } else { hand.hold_paper() }
+
+  // A trial's position can be looked at, but not drawn on.
+  if @pointers.count() == 1 and review.current is none {
+    hand.press(cursor_of(event))
+  } else {
+    hand.hold_paper()
+  }
 }
 
 pub fn move(event: PointerEvent) {

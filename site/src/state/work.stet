@@ -4,6 +4,7 @@ import ../lessons/examples
 import ../rules/sheet { Sheet }
 import ./camera
 import ./hand
+import ./review
 
 pub var sheet = examples.two_triangles()
 var history = undo.History<Sheet>.new()
@@ -41,8 +42,14 @@ pub fn step_forward() {
   settle()
 }
 
+pub fn draw_new_shakes() {
+  @seed = Random.below(1 << 30)
+  settle()
+}
+
 // Whatever was under way refers to the sheet as it was, so every change ends it.
 fn settle() {
   hand.cancel()
+  review.close()
   @sheet.note_failed_trials(@seed)
 }

@@ -1,4 +1,5 @@
-.board { position: relative; overflow: hidden; background: var(--paper); }
+.board { position: relative; overflow: hidden; background: var(--paper); transition: background 300ms; }
+.board.failing { --paper: light-dark(#fbece3, #271c1d); }
 
 #paper {
   position: absolute;

@@ -6,10 +6,12 @@ import ../state/camera
 import ../state/commands
 import ../state/hand
 import ../state/pointer
+import ../state/review
 import ../state/scene
 import ../words/objects
 import ./drawing { Curves, Points, Preview }
 import ./icon_button { IconButton }
+import ./review_bar { ReviewBar }
 import ./toolbar { Prompt, Toolbar }
 
 pub view Board() {
@@ -21,8 +23,12 @@ pub view Board() {
     })
   }
 
-  <div class="board">
-    <Toolbar/>
+  <div class="board" class.failing={review.current?.stage is some(:failure(_))}>
+    if review.current is some(shown) and shown.stage is :failure(trial) {
+      <ReviewBar index={shown.index} trial={trial}/>
+    } else {
+      <Toolbar/>
+    }
     <svg
       id="paper"
       viewBox="{-@size.x / 2.0} {-@size.y / 2.0} {@size.x} {@size.y}"

@@ -26,3 +26,11 @@ small { color: var(--muted-foreground); line-height: 1.35; }
 .held { border-radius: 50%; background: var(--green); opacity: 0.75; }
 .broken { background: var(--red); opacity: 0.85; }
 .unclear { border-radius: 50%; background: var(--compass); scale: 0.5; }
+
+footer { display: flex; flex-wrap: wrap; gap: 0.4rem; margin-top: 0.4rem; }
+.show { border-color: currentColor; color: var(--red); }
+
+.shaking .verdict { color: var(--muted-foreground); }
+.shaking small { visibility: hidden; }
+.shaking .trials { animation: fill-in 1s linear; }
+@keyframes fill-in { from { clip-path: inset(0 100% 0 0); } to { clip-path: inset(0); } }

@@ -5,6 +5,7 @@ import ../rules/conjecture { Conjecture, Kind }
 import ../rules/trials { Report, trial_count }
 import ../state/edits
 import ../state/hand
+import ../state/review
 import ../state/scene
 import ../state/work
 import ../words/claims
@@ -35,8 +36,10 @@ pub view ClaimList() {
 view ClaimCard(index: Size, conjecture: Conjecture, report: Report) {
   live statement = claims.statement(conjecture, scene.construction)
   live verdict = report.verdict()
+  live is_shaking =
+    review.current is some(shown) and shown.index == index and shown.stage == :shaking
 
-  <article id="claim-{index}" class="claim {@verdict.name}">
+  <article id="claim-{index}" class="claim {@verdict.name}" class.shaking={@is_shaking}>
     <header>
       <h3>{@statement}</h3>
       <IconButton class="small" label="Withdraw this claim" on.click={edits.withdraw(index)}>
@@ -45,8 +48,20 @@ view ClaimCard(index: Size, conjecture: Conjecture, report: Report) {
     </header>
     <Measurements conjecture={conjecture}/>
     <TrialGrid report={report}/>
-    <p class="verdict" role="status">{claims.headline(report)}</p>
+    <p class="verdict" role="status">
+      if @is_shaking { "Shaking…" } else { {claims.headline(report)} }
+    </p>
     <small>{claims.caveat(report)}</small>
+    <footer>
+      <button type="button" class="small" on.click={review.shake_again(index)}>
+        <Icon name={icons.dices}/>"Shake again"
+      </button>
+      if @verdict == :failed and not @is_shaking {
+        <button type="button" class="small show" on.click={review.show_failure(index)}>
+          <Icon name={icons.search}/>"Show where it fails"
+        </button>
+      }
+    </footer>
   </article>
 }
 

@@ -2,6 +2,7 @@
 import icons { Icon }
 import ../rules/tools { Tool }
 import ../state/hand
+import ../state/review
 import ../words/prompts { prompt }
 
 pub view Toolbar() {
@@ -47,7 +48,11 @@ pub view Prompt() {
   <div class="prompt">
     <p role="status">
       if hand.notice is some(notice) { <strong>"{notice} "</strong> }
-      {prompt(hand.tool, hand.draft.picks.size)}
+      match review.current?.stage {
+        none => { {prompt(hand.tool, hand.draft.picks.size)} }
+        some(:shaking) => "Shaking the points that the claim is built on…"
+        some(:failure(_)) => "This is one of the trials. Your own figure hasn't changed."
+      }
     </p>
     if not hand.draft.picks.is_empty() or hand.tool is :assert(_) {
       <button type="button" class="link" on.click={hand.give_up()}>"Cancel"</button>

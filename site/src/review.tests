@@ -1,0 +1,93 @@
+import test_tabs { BrowserTab, css, in_row, role, wait }
+import ./helpers {
+  apart, drag, is_at, make_claim, number, open_blank, open_page, place_of, use_tool, verdicts,
+}
+import ./rules/geometry { Point, angle_between }
+
+with test_tabs
+
+// The angle ABC is exactly right as it's placed, and the board ends on a position where it isn't.
+fn open_failure() -> BrowserTab {
+  tab = open_blank()
+  use_tool(tab, "Point", [(150, 0), (0, 0), (0, -100)])
+  make_claim(tab, "Right angle", "ABC")
+  expect verdicts(tab) == ["Shaking…"]
+  wait(2s)
+  tab
+}
+
+fn drawn_angle(tab: BrowserTab) -> F64 {
+  corner = place_of(tab, "B")
+  angle_between(place_of(tab, "A").minus(corner), place_of(tab, "C").minus(corner)).to_degrees()
+}
+
+fn stated_angle(tab: BrowserTab) -> F64 {
+  number(tab.texts(css(".measured span"))[0].replace("°", ""))
+}
+
+test "a claim that fails is shown failing plainly, and the figure comes back untouched" {
+  tab = open_failure()
+  expect (drawn_angle(tab) - 90.0).abs() > 15.0
+  expect stated_angle(tab).is_near(drawn_angle(tab), 0.1)
+  drag(tab, "A", Point(200.0, 200.0))
+  tab.click("Back to my figure")
+  expect is_at(tab, "A", Point(150.0, 0.0)) and stated_angle(tab) == 90.0
+}
+
+test "the failing positions can be stepped through, and even the wildest is in view" {
+  tab = open_failure()
+  first = tab.texts(css(".review strong"))[0].words().list()[2].to_int() else panic("no number")
+  for _ in 0..first {
+    tab.press_in(role(:button, name: "Previous failing position"), "enter")
+  }
+
+  wait(1s)
+  expect tab.is_visible("Failing position 199 of 199")
+  expect stated_angle(tab).is_near(drawn_angle(tab), 0.1)
+  for name in ["A", "B", "C"] {
+    expect place_of(tab, name).x.abs() < 420.0 and place_of(tab, name).y.abs() < 300.0
+  }
+
+  tab.click("Next failing position")
+  wait(1s)
+  expect tab.is_visible("Failing position 1 of 199") and stated_angle(tab) != 90.0
+}
+
+test "a failing position can be kept, and that can be undone" {
+  tab = open_failure()
+  (angle, corner) = (stated_angle(tab), place_of(tab, "B"))
+  tab.click("Keep this position")
+  expect stated_angle(tab) == angle and is_at(tab, "B", corner)
+  expect tab.is_visible("It's off even as drawn.")
+  tab.click("Undo")
+  expect stated_angle(tab) == 90.0
+}
+
+test "a claim that survives is shaken, and left as it was" {
+  tab = open_page()
+  start = place_of(tab, "A")
+  tab.click(in_row("AC = BC", "Shake again"))
+  wait(700ms)
+  expect place_of(tab, "A") != start and apart(tab, "A", "C").is_near(apart(tab, "B", "C"), 0.1)
+  wait(1s)
+  expect place_of(tab, "A") == start and verdicts(tab)[0] == "Survived 200 trials"
+  expect tab.is_disabled("Undo")
+}
+
+test "a change in the middle of a shake ends it" {
+  set_time_limit(120s)
+  tab = open_failure()
+  tab.click("Shake again")
+  wait(300ms)
+  tab.click(each("Undo", "Delete C", "Withdraw this claim", "Line"))
+  wait(2s)
+  expect is_at(tab, "A", Point(150.0, 0.0)) and tab.count(css(".review")) == 0
+}
+
+test "with reduced motion, the failing position comes at once" {
+  tab = open_page()
+  tab.set_reduced_motion(true)
+  tab.click(in_row("PR = QR", "Shake again"))
+  wait(100ms)
+  expect (apart(tab, "P", "R") - apart(tab, "Q", "R")).abs() > 20.0
+}
