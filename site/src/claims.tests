@@ -1,6 +1,7 @@
 import test_tabs { css, in_row, wait }
 import ./helpers {
-  click_at, drag, make_claim, names, open_blank, open_page, prompt, use_tool, verdicts,
+  click_at, drag, make_claim, names, number, open_blank, open_page, place_of, prompt, use_tool,
+  verdicts,
 }
 import ./rules/geometry { Point }
 
@@ -61,4 +62,13 @@ test "a claim goes when it's withdrawn, or when one of its objects is deleted" {
   tab.click("Delete A")
   expect tab.texts(css(".claim h3")) == ["PR = QR"]
   expect tab.is_visible("Deleted 7 steps and 1 claim. Undo brings them back.")
+}
+
+test "pointing at a claim marks its two lengths on the board" {
+  tab = open_page()
+  tab.hover(css("h3", text: "PR = QR"))
+  for (mark, start) in [(".marks g:not(.second) line", "P"), (".marks .second line", "Q")] {
+    expect number(tab.attribute(css(mark), "x1")).is_near(place_of(tab, start).x, 0.1)
+    expect number(tab.attribute(css(mark), "x2")).is_near(place_of(tab, "R").x, 0.1)
+  }
 }

@@ -29,6 +29,7 @@ test "a claim that fails is shown failing plainly, and the figure comes back unt
   tab = open_failure()
   expect (drawn_angle(tab) - 90.0).abs() > 15.0
   expect stated_angle(tab).is_near(drawn_angle(tab), 0.1)
+  expect tab.count(css(".trail")) == 3
   drag(tab, "A", Point(200.0, 200.0))
   tab.click("Back to my figure")
   expect is_at(tab, "A", Point(150.0, 0.0)) and stated_angle(tab) == 90.0

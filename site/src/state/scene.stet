@@ -1,10 +1,19 @@
-// What's on the board right now.
+// What's on the board right now: the sheet, with any unfinished work, or else one of its trials.
+import ../layout/marks { Mark, marks }
 import ../layout/screen
+import ../rules/conjecture { Conjecture }
 import ../rules/figure { Figure }
+import ../rules/geometry { Line }
 import ../rules/recipe { Id }
 import ./camera
 import ./hand
 import ./review
+import ./work
+
+// A row of the side panel.
+pub type Row = step(Id) | assertion(index: Size)
+
+var pointed_out: Row? = none
 
 pub live construction = if review.current is none {
   hand.draft.sheet.construction
@@ -15,11 +24,40 @@ pub live construction = if review.current is none {
 pub live figure = Figure.of(@construction)
 pub live on_screen = @figure.shapes.map(shape => screen.project_shape(shape, camera.placement))
 
-// The step whose row in the list is under the pointer.
-var pointed_out: Id? = none
+// The claim that's on trial, or else the one that's pointed at.
+pub live marked_index: Size? = match (review.current, @pointed_out) {
+  (some(shown), _) => shown.index
+  (_, some(:assertion(index))) => index
+  else => none
+}
 
-pub fn point_out(id: Id?) { @pointed_out = id }
+pub live claim_marks: List<Mark> = match marked_conjecture() {
+  some(Conjecture { kind, objects }) => marks(kind, objects.map(id => @on_screen[id]))
+  none => []
+}
+
+// In a trial, these lead from where each movable point was drawn to where it has been shaken.
+pub live trails: List<Line> = if review.current is none { [] } else { find_trails() }
+
+pub fn point_out(row: Row?) { @pointed_out = row }
 
 pub fn is_lit(id: Id) -> Bool {
-  @pointed_out == id or hand.hovered == id or hand.draft.picks.has(id)
+  @pointed_out == Row.step(id) or hand.hovered == id or hand.draft.picks.has(id)
+}
+
+fn marked_conjecture() -> Conjecture? {
+  if hand.tool is :assert(kind) { return Conjecture { kind, objects: hand.draft.picks } }
+  work.sheet.assertions.get(try @marked_index)?.conjecture
+}
+
+fn find_trails() -> List<Line> {
+  drawn = Figure.of(work.sheet.construction)
+  var found = List<Line>()
+  for id, step in @construction.steps {
+    (some(home), some(to)) = (drawn.point(id), @on_screen[id].as_point()) else continue
+    from = screen.project(home, camera.placement)
+    if step.recipe.is_movable() and from != to { found.push(Line { from, to }) }
+  }
+
+  found
 }

@@ -10,6 +10,7 @@ import ../state/review
 import ../state/scene
 import ../words/objects
 import ./drawing { Curves, Points, Preview }
+import ./highlights { Highlights }
 import ./icon_button { IconButton }
 import ./review_bar { ReviewBar }
 import ./toolbar { Prompt, Toolbar }
@@ -44,6 +45,7 @@ pub view Board() {
       on.pointerleave={hand.point_at(none)}
       on.wheel={pointer.wheel(event)}
     >
+      <Highlights/>
       <Curves/>
       <Preview/>
       <Points/>

@@ -8,6 +8,7 @@ section { outline: none; }
   border-radius: 10px;
 }
 
+.claim.marked { border-color: var(--compass); box-shadow: var(--lifted); }
 .claim header { margin-right: -0.4rem; }
 h3 { margin: 0; font: italic 500 1.25rem / 1.2 var(--font-heading); letter-spacing: 0; }
 small { color: var(--muted-foreground); line-height: 1.35; }

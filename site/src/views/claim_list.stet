@@ -39,7 +39,20 @@ view ClaimCard(index: Size, conjecture: Conjecture, report: Report) {
   live is_shaking =
     review.current is some(shown) and shown.index == index and shown.stage == :shaking
 
-  <article id="claim-{index}" class="claim {@verdict.name}" class.shaking={@is_shaking}>
+  task come_into_view {
+    run while review.current?.index == index
+
+    Window.scroll_into_view("claim-{index}")
+  }
+
+  <article
+    id="claim-{index}"
+    class="claim {@verdict.name}"
+    class.shaking={@is_shaking}
+    class.marked={scene.marked_index == index}
+    on.pointerenter={scene.point_out(:assertion(index))}
+    on.pointerleave={scene.point_out(none)}
+  >
     <header>
       <h3>{@statement}</h3>
       <IconButton class="small" label="Withdraw this claim" on.click={edits.withdraw(index)}>

@@ -30,7 +30,7 @@ view StepRow(id: Id, step: Step) {
     class="step"
     class.undefined={@absence is not none}
     class.lit={scene.is_lit(id)}
-    on.pointerenter={scene.point_out(id)}
+    on.pointerenter={scene.point_out(:step(id))}
     on.pointerleave={scene.point_out(none)}
   >
     <span class="place">"{id + 1}"</span>
