@@ -11,7 +11,7 @@ aside { position: relative; overflow-y: auto; overflow-wrap: anywhere; border-le
 aside > :global(section) { display: grid; gap: 0.6rem; padding: 0.9rem 1rem; }
 aside > :global(section + section) { border-top: 1px solid var(--rule); }
 aside :global(header) { display: flex; align-items: center; justify-content: space-between; gap: 0.5rem; }
-aside :global(h2) { margin: 0; font-size: 1.2rem; font-weight: 600; letter-spacing: 0; }
+aside :global(h2) { margin: 0; font: 600 1.3rem / 1.2 var(--font-heading); letter-spacing: 0; }
 aside :global(p) { margin: 0; font-size: 0.875rem; }
 
 @media (width < 60rem) and (orientation: portrait) {

@@ -82,3 +82,14 @@ test "deleting a step ends a line that was half drawn from it" {
   tab.click("Delete E")
   expect helpers.prompt(tab) == "Pick a point for the line to go through."
 }
+
+test "a hidden circle can't be picked, but what's built on it stays" {
+  tab = open_crossing_circles()
+  tab.click("Hide circle (A, AB)")
+  use_tool(tab, "Point", [(-100, -20)])
+  expect tab.count(css(".curve")) == 3 and names(tab) == "A B C D E F"
+  expect tab.texts(css(".step p")).last() == "Free point"
+  tab.click("Show circle (A, AB)")
+  move_to(tab, Point(0.0, 200.0))
+  expect tab.count(css(".curve")) == 4
+}

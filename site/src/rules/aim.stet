@@ -16,6 +16,7 @@ pub type Target = existing(Id) | new(Recipe)
 fn Aim.in_reach(self, slot: Slot) -> List<Id> {
   var found = List<Id>()
   for id, step in reverse @construction.steps {
+    if step.is_hidden { continue }
     if accepts(slot, step.recipe.sort()) and @distance_to(id) <= @reach { found.push(id) }
   }
 

@@ -3,7 +3,7 @@
 import ./recipe { Id, Recipe, Sort }
 
 // A point has a name. A line or a circle is called after its points, and its own name is empty.
-pub data Step { recipe: Recipe, name: Text = "" }
+pub data Step { recipe: Recipe, name: Text = "", is_hidden: Bool = false }
 
 pub type Refusal = wrong_parents | name_taken | name_missing
 
@@ -88,4 +88,8 @@ pub fn Construction.move(edit self, move: Move) {
   if move.id < @steps.size and @steps[move.id].recipe.can_move_to(move.to) {
     @steps[move.id].recipe = move.to
   }
+}
+
+pub fn Construction.set_hidden(edit self, id: Id, is_hidden: Bool) {
+  @steps[id].is_hidden = is_hidden
 }

@@ -21,6 +21,10 @@ pub fn Sheet.add(edit self, step: Step) -> Id { @construction.add(step) }
 pub fn Sheet.rename(edit self, id: Id, name: Str) { @construction.rename(id, name) }
 pub fn Sheet.move(edit self, move: Move) { @construction.move(move) }
 
+pub fn Sheet.set_hidden(edit self, id: Id, is_hidden: Bool) {
+  @construction.set_hidden(id, is_hidden)
+}
+
 // Returns the assertion's index. One that has been made already isn't added again.
 pub fn Sheet.assert(edit self, conjecture: Conjecture) -> Size {
   if not conjecture.fits(@construction) { fail Refusal.wrong_parents }

@@ -2,6 +2,7 @@
 import unicode
 import widgets/toasts
 import ../rules/recipe { Id }
+import ./scene
 import ./work
 
 pub fn rename(id: Id, typed: Str) {
@@ -37,4 +38,13 @@ pub fn withdraw(index: Size) {
   var sheet = work.sheet
   sheet.withdraw(index)
   work.commit(sheet)
+}
+
+pub fn set_hidden(id: Id, is_hidden: Bool) {
+  var sheet = work.sheet
+  sheet.set_hidden(id, is_hidden)
+  work.commit(sheet)
+
+  // The pointer is on the step's row, which would keep it showing.
+  scene.point_out(none)
 }

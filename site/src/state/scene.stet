@@ -61,3 +61,10 @@ fn find_trails() -> List<Line> {
 
   found
 }
+
+// A hidden object still shows while its row is pointed at, or a claim about it is marked.
+pub fn is_shown(id: Id) -> Bool {
+  not @construction.steps[id].is_hidden
+    or is_lit(id)
+    or (marked_conjecture()?.objects.has(id) else false)
+}

@@ -9,6 +9,7 @@ import ../state/scene
 
 pub view Curves() {
   for id, shape in scene.on_screen key id {
+    if not scene.is_shown(id) { continue }
     curve = shape.as_curve() else continue
     <g class="curve" class.lit={scene.is_lit(id)}><Stroke curve={curve}/></g>
   }
@@ -16,6 +17,7 @@ pub view Curves() {
 
 pub view Points() {
   for id, step in scene.construction.steps key id {
+    if not scene.is_shown(id) { continue }
     at = scene.on_screen[id].as_point() else continue
     <Dot step={step} at={at} is_lit={scene.is_lit(id)}/>
   }

@@ -17,6 +17,7 @@ ol { margin: 0 -0.5rem; padding: 0; list-style: none; outline: none; }
 .step > :global(svg) { justify-self: center; color: var(--compass); }
 .place { color: var(--muted-foreground); font-size: 0.75rem; text-align: right; }
 
+.concealed p { color: var(--muted-foreground); }
 .undefined p { color: var(--muted-foreground); text-decoration: line-through; }
 .undefined small { color: var(--red); }
 

@@ -29,6 +29,7 @@ view StepRow(id: Id, step: Step) {
   <li
     class="step"
     class.undefined={@absence is not none}
+    class.concealed={step.is_hidden}
     class.lit={scene.is_lit(id)}
     on.pointerenter={scene.point_out(:step(id))}
     on.pointerleave={scene.point_out(none)}
@@ -44,6 +45,13 @@ view StepRow(id: Id, step: Step) {
       if @absence is some(absence) { <small>{absence}</small> }
     </div>
     <div class="actions">
+      <IconButton
+        class="small"
+        label={if step.is_hidden { "Show {@title}" } else { "Hide {@title}" }}
+        on.click={edits.set_hidden(id, not step.is_hidden)}
+      >
+        if step.is_hidden { <Icon name={icons.eye_off}/> } else { <Icon name={icons.eye}/> }
+      </IconButton>
       <IconButton class="small" label="Delete {@title}" on.click={edits.delete(id)}>
         <Icon name={icons.trash_2}/>
       </IconButton>
