@@ -6,7 +6,7 @@ import ./camera
 import ./hand
 import ./review
 
-pub var sheet = examples.two_triangles()
+pub var sheet = examples.Example.two_triangles.build()
 var history = undo.History<Sheet>.new()
 
 // This decides the shakes.
