@@ -13,7 +13,7 @@ test "theorems survive and false claims fail, whichever shakes are drawn" {
   sheet = example.build()
   expect Figure.of(sheet.construction).shapes.all(shape => shape.is_defined())
   for seed in 0..50 {
-    verdicts = List.filled_by(sheet.assertions.size, index => sheet.report(index, seed).verdict())
+    verdicts = sheet.reports(seed).map(report => report.verdict())
     expect verdicts == expected_verdicts(example)
   }
 }

@@ -70,6 +70,10 @@ pub fn Sheet.report(self, index: Size, seed: Int) -> Report {
   trials.run(@construction, conjecture, positions)
 }
 
+pub fn Sheet.reports(self, seed: Int) -> List<Report> {
+  List.filled_by(@assertions.size, index => @report(index, seed))
+}
+
 // Keeps a counterexample for each assertion that fails one of these trials.
 pub fn Sheet.note_failed_trials(edit self, seed: Int) {
   for index in 0..@assertions.size {

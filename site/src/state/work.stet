@@ -12,7 +12,7 @@ var history = undo.History<Sheet>.new()
 // This decides the shakes.
 var seed = 0
 
-pub live reports = List.filled_by(@sheet.assertions.size, index => @sheet.report(index, @seed))
+pub live reports = @sheet.reports(@seed)
 pub live can_undo = @history.can_undo() or hand.is_busy
 pub live can_redo = @history.can_redo()
 

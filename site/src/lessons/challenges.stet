@@ -1,0 +1,97 @@
+// Things to construct. An answer is checked by making claims about it, so one that's only placed
+// by eye is shown failing.
+import ../rules/conjecture { Conjecture, Kind, Slot }
+import ../rules/recipe { Id }
+import ../rules/sheet { Sheet }
+import ../rules/trials { Report }
+import ./script { Script }
+
+pub table Challenge | title: Str             | answer: Slot {
+  equilateral       | "Equilateral triangle" | :point
+  midpoint          | "Midpoint"             | :point
+  perpendicular     | "Perpendicular"        | :line
+  bisector          | "Half an angle"        | :point
+  square_corner     | "Corner of a square"   | :point
+  parallel          | "Parallel"             | :line
+  circumcircle      | "Circle through three" | :circle
+  tangent           | "Tangent"              | :point
+}
+
+pub table task_of(challenge: Challenge) -> Str {
+  :equilateral   => "Construct a point that makes an equilateral triangle with A and B."
+  :midpoint      => "Construct the point that's halfway between A and B."
+  :perpendicular => "Construct the line through C that's at right angles to AB."
+  :bisector      => "Construct a point on the line that cuts angle BAC in half."
+  :square_corner => "AB is one side of a square. Construct the corner that comes after B."
+  :parallel      => "Construct the line through C that never meets AB."
+  :circumcircle  => "Construct the circle that goes through A, B and C."
+  :tangent       => "Construct a point where a line from C would just touch the circle."
+}
+
+// The givens always come in this order, so that the goals can refer to them.
+const a: Id = 0
+const b: Id = 1
+const c: Id = 2
+const given_curve: Id = 3
+
+pub fn Challenge.givens(self) -> Sheet {
+  var script = Script {}
+  script.free("A", -1.5, 0.6)
+  script.free("B", if self == :tangent { 0.1 } else { 1.5 }, 0.6)
+  if self is not :equilateral | :midpoint | :square_corner { script.free("C", 0.6, -1.6) }
+  match self {
+    :bisector => for end in [b, c] { script.line(a, end) }
+    :circumcircle => script.polygon([a, b, c])
+    :tangent => script.circle(a, b)
+    else => script.line(a, b)
+  }
+
+  script.sheet
+}
+
+// What has to be true of the answer.
+fn Challenge.goals(self, answer: Id) -> List<Conjecture> {
+  match self {
+    :equilateral => [
+      goal(:equal_lengths, [a, answer, a, b]),
+      goal(:equal_lengths, [b, answer, a, b]),
+    ]
+    :midpoint => [goal(:equal_lengths, [a, answer, answer, b]), goal(:collinear, [a, answer, b])]
+    :perpendicular => [goal(:perpendicular, [answer, given_curve]), goal(:lies_on, [c, answer])]
+    :bisector => [goal(:equal_angles, [b, a, answer, answer, a, c])]
+    :square_corner => [goal(:right_angle, [a, b, answer]), goal(:equal_lengths, [a, b, b, answer])]
+    :parallel => [goal(:parallel, [answer, given_curve]), goal(:lies_on, [c, answer])]
+    :circumcircle => [a, b, c].map(corner => goal(:lies_on, [corner, answer]))
+    :tangent => [goal(:right_angle, [a, answer, c]), goal(:lies_on, [answer, given_curve])]
+  }
+}
+
+fn goal(kind: Kind, objects: [Id]) -> Conjecture { Conjecture { kind, objects } }
+
+// Claims the goals of `answer`, in place of those of any earlier answer.
+pub fn Challenge.submit(self, edit sheet: Sheet, answer: Id) {
+  for earlier in 0..sheet.construction.steps.size {
+    indexes = @indexes_of_goals(sheet, earlier) else continue
+    for index in reverse indexes.sorted() { sheet.withdraw(index) }
+  }
+
+  for conjecture in @goals(answer) {
+    _ = sheet.assert(conjecture) catch _ { panic("a challenge ends if its givens are deleted") }
+  }
+}
+
+// Where the goals of `answer` are among the sheet's assertions, if all of them are there.
+fn Challenge.indexes_of_goals(self, sheet: Sheet, answer: Id) -> List<Size>? {
+  goals = @goals(answer)
+  indexes: List<Size> =
+    goals.filter_map(wanted => sheet.assertions.find_where(made => made.conjecture == wanted))
+  if indexes.size == goals.size { indexes } else { none }
+}
+
+// `reports` has one report for each of the sheet's assertions.
+pub fn Challenge.is_met(self, sheet: Sheet, reports: [Report]) -> Bool {
+  any answer in 0..sheet.construction.steps.size {
+    @indexes_of_goals(sheet, answer) is some(indexes)
+      and indexes.all(index => reports[index].verdict() == :survived)
+  }
+}
