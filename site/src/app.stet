@@ -2,8 +2,10 @@
 import widgets/toasts
 import widgets/tooltips
 import ./state/commands
+import ./state/work
 import ./views/board { Board }
 import ./views/claim_list { ClaimList }
+import ./views/lesson_note { LessonNote }
 import ./views/steps { Steps }
 import ./views/top_bar { TopBar }
 
@@ -13,6 +15,7 @@ view Page() {
     <main>
       <Board/>
       <aside>
+        if work.lesson is some(lesson) { <LessonNote lesson={lesson}/> }
         <ClaimList/>
         <Steps/>
       </aside>

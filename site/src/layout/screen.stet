@@ -7,7 +7,6 @@ import ../rules/geometry { Circle, Line, Point }
 pub const usual_scale = 50.0
 pub const least_scale = 0.01
 pub const most_scale = 2000.0
-const most_fitted_scale = 90.0
 
 pub fn project(point: Point, placement: Placement) -> Point {
   Point(placement.x, placement.y).plus(point.times(placement.scale))
@@ -38,12 +37,12 @@ pub fn extended(line: Line, board: Point) -> Line {
 }
 
 // The part of the board that's clear of its toolbars, with room for labels.
-fn clear_area(board: Point) -> Point {
+pub fn clear_area(board: Point) -> Point {
   Point(max(board.x - 90.0, 50.0), max(board.y - 190.0, board.y * 0.6))
 }
 
-// Shows all of these points and circles, in the middle of the board.
-pub fn fit(shapes: [Shape], board: Point, largest_scale: F64 = most_fitted_scale) -> Placement {
+// Shows all of these points and circles, in the middle of a room of this size.
+pub fn fit(shapes: [Shape], room: Point, largest_scale: F64) -> Placement {
   corners = shapes.flat_map(corners_of).filter(corner => corner.length().is_finite())
   var low = corners.first() else return Placement { scale: usual_scale }
   var high = low
@@ -52,7 +51,7 @@ pub fn fit(shapes: [Shape], board: Point, largest_scale: F64 = most_fitted_scale
     high = Point(max(high.x, corner.x), max(high.y, corner.y))
   }
 
-  (size, middle, room) = (high.minus(low), low.toward(high, 0.5), clear_area(board))
+  (size, middle) = (high.minus(low), low.toward(high, 0.5))
   scale =
     min(room.x / max(size.x, 1.0), room.y / max(size.y, 1.0)).clamp(least_scale, largest_scale)
   Placement { x: -middle.x * scale, y: -middle.y * scale, scale }
@@ -68,12 +67,15 @@ fn corners_of(shape: Shape) -> List<Point> {
   }
 }
 
+pub fn is_in_view(point: Point, placement: Placement, room: Point) -> Bool {
+  spot = project(point, placement)
+  spot.x.abs() <= room.x / 2.0 and spot.y.abs() <= room.y / 2.0
+}
+
 // The same placement if it shows all of these points, and otherwise one that does.
 pub fn including(placement: Placement, points: [Point], board: Point) -> Placement {
-  limit = clear_area(board).times(0.5)
-  spots = points.map(point => project(point, placement))
-  if spots.all(spot => spot.x.abs() <= limit.x and spot.y.abs() <= limit.y) { return placement }
-  fit(points.map(point => Shape.point(point)), board, largest_scale: placement.scale)
+  if points.all(point => is_in_view(point, placement, clear_area(board))) { return placement }
+  fit(points.map(point => Shape.point(point)), clear_area(board), placement.scale)
 }
 
 pub fn blend(from: Placement, to: Placement, share: F64) -> Placement {

@@ -2,12 +2,12 @@ const board = Point(890.0, 590.0)
 
 test "a fitted circle is in the middle, and fills the clear part of the board" {
   circle: Shape = :curve(:circle(Circle { center: Point(30.0, -7.0), radius: 10.0 }))
-  expect project_shape(circle, fit([circle], board))
+  expect project_shape(circle, fit([circle], clear_area(board), 90.0))
     == :curve(:circle(Circle { center: Point(0.0, 0.0), radius: 200.0 }))
 }
 
 test "whatever is fitted, the placement is usable" (shapes: List<Shape>) {
-  placement = fit(shapes, board)
+  placement = fit(shapes, board, 90.0)
   expect placement.scale > 0.0 and (placement.x + placement.y).is_finite()
 }
 

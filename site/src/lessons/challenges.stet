@@ -68,16 +68,16 @@ fn Challenge.goals(self, answer: Id) -> List<Conjecture> {
 
 fn goal(kind: Kind, objects: [Id]) -> Conjecture { Conjecture { kind, objects } }
 
-// Claims the goals of `answer`, in place of those of any earlier answer.
-pub fn Challenge.submit(self, edit sheet: Sheet, answer: Id) {
+// Claims the goals of `answer`, in place of those of any earlier answer, and returns their indexes.
+pub fn Challenge.submit(self, edit sheet: Sheet, answer: Id) -> ignorable List<Size> {
   for earlier in 0..sheet.construction.steps.size {
     indexes = @indexes_of_goals(sheet, earlier) else continue
     for index in reverse indexes.sorted() { sheet.withdraw(index) }
   }
 
-  for conjecture in @goals(answer) {
-    _ = sheet.assert(conjecture) catch _ { panic("a challenge ends if its givens are deleted") }
-  }
+  @goals(answer).map(conjecture => {
+    sheet.assert(conjecture) catch _ { panic("a challenge ends if its givens are deleted") }
+  })
 }
 
 // Where the goals of `answer` are among the sheet's assertions, if all of them are there.

@@ -7,7 +7,7 @@ import ./names { next_name }
 import ./recipe { Id, Recipe }
 import ./sheet { Sheet }
 
-pub type Tool = move | point | line | circle | compass | assert(Kind)
+pub type Tool = move | point | line | circle | compass | assert(Kind) | answer(Slot)
 
 pub fn Tool.slots(self) -> List<Slot> {
   match self {
@@ -16,8 +16,11 @@ pub fn Tool.slots(self) -> List<Slot> {
     :line | :circle => [:point, :point]
     :compass => [:point, :point, :point]
     :assert(kind) => kind.slots
+    :answer(slot) => [slot]
   }
 }
+
+pub fn Tool.makes_claims(self) -> Bool { self is :assert(_) | :answer(_) }
 
 // Picks come in groups, such as the ends of a length, and those in a group have to differ.
 fn Tool.group_size(self) -> Int {
@@ -27,7 +30,7 @@ fn Tool.group_size(self) -> Int {
 // One use of a tool, on its own copy of the sheet.
 pub data Draft { tool: Tool, sheet: Sheet, picks: List<Id> = [] }
 
-pub type Progress = unfinished | drew | asserted(index: Size)
+pub type Progress = unfinished | drew | asserted(index: Size) | answered(Id)
 pub type Slip = nothing_there | picked_twice | already_drawn
 
 pub fn Draft.picks_left(self) -> Int { @tool.slots().size - @picks.size }
@@ -36,7 +39,7 @@ pub fn Draft.picks_left(self) -> Int { @tool.slots().size - @picks.size }
 pub fn Draft.target(self, aim: Aim) -> Target? {
   slot = try @tool.slots().get(@picks.size)
   if slot != :point { return Target.existing(try aim.object(slot)) }
-  if @tool is :assert(_) { aim.determined_point() } else { aim.any_point() }
+  if @tool.makes_claims() { aim.determined_point() } else { aim.any_point() }
 }
 
 pub fn Draft.pick(edit self, aim: Aim) -> Progress {
@@ -65,6 +68,7 @@ pub fn Draft.preview(self, aim: Aim) -> List<Shape> {
 
 fn Draft.finish(edit self) -> Progress {
   if curve_from(@tool, @picks) is some(recipe) { _ = @add(recipe) }
+  if @tool is :answer(_) { return :answered(@picks[0]) }
   :assert(kind) = @tool else return :drew
   index = @sheet.assert(Conjecture { kind, objects: @picks }) catch _ {
     panic("picks fit their slots")

@@ -8,8 +8,22 @@ import ./work
 pub var board = Point(1.0, 1.0)
 pub var placement = Placement { scale: screen.usual_scale }
 
+// However small the figure is, the view has this many units each way, to leave room to build in.
+const least_units_shown = 7.0
+
 pub fn show_all() {
-  @placement = screen.fit(Figure.of(work.sheet.construction).shapes, @board)
+  room = screen.clear_area(@board)
+  shapes = Figure.of(work.sheet.construction).shapes
+  @placement = screen.fit(shapes, room, min(room.x, room.y) / least_units_shown)
+}
+
+// Shows everything, but only if none of the figure's points is in view.
+pub fn find_figure() {
+  points = Figure.of(work.sheet.construction).shapes.filter_map(shape => shape.as_point())
+  if not points.any(point => screen.is_in_view(point, @placement, @board))
+      and not points.is_empty() {
+    show_all()
+  }
 }
 
 // A change of height alone, as when a phone's keyboard opens, leaves the view as it is.

@@ -7,6 +7,7 @@ import ../rules/recipe { Id, Recipe }
 import ../rules/tools { Draft, Tool }
 import ../words/prompts
 import ./camera
+import ./edits
 import ./review
 import ./work
 
@@ -77,7 +78,7 @@ pub fn choose(tool: Tool) {
 
 // Drops a half-drawn object. If there's none, it puts the tool away.
 pub fn give_up() {
-  choose(if @is_busy and @tool is not :assert(_) { @tool } else { :move })
+  choose(if @is_busy and not @tool.makes_claims() { @tool } else { :move })
 }
 
 pub fn press(cursor: Cursor) {
@@ -143,5 +144,6 @@ fn pick(cursor: Cursor) -> Bool {
 
   if progress == :unfinished { @unfinished = next } else { work.commit(next.sheet) }
   if progress is :asserted(index) { review.shake(index) }
+  if progress is :answered(id) { edits.submit_answer(id) }
   true
 }

@@ -54,7 +54,7 @@ pub view Prompt() {
         some(:failure(_)) => "This is one of the trials. Your own figure hasn't changed."
       }
     </p>
-    if not hand.draft.picks.is_empty() or hand.tool is :assert(_) {
+    if not hand.draft.picks.is_empty() or hand.tool.makes_claims() {
       <button type="button" class="link" on.click={hand.give_up()}>"Cancel"</button>
     }
   </div>

@@ -1,13 +1,18 @@
 // The page's title, and the buttons that act on the whole sheet.
 import icons { Icon }
-import ../rules/sheet { Sheet }
 import ../state/work
+import ./gallery { Gallery }
 import ./icon_button { IconButton }
 
 pub view TopBar() {
+  var shows_gallery = false
+
   <header>
     <h1><Icon name={icons.drafting_compass}/><span>"Compass and Straightedge"</span></h1>
-    <IconButton label="New sheet" on.click={work.open(Sheet())}>
+    <button type="button" on.click={@shows_gallery = true}>
+      <Icon name={icons.book_open}/>"Gallery"
+    </button>
+    <IconButton label="New sheet" on.click={work.open(none)}>
       <Icon name={icons.file_plus}/>
     </IconButton>
     <IconButton label="Undo" disabled={not work.can_undo} on.click={work.step_back()}>
@@ -17,4 +22,5 @@ pub view TopBar() {
       <Icon name={icons.redo_2}/>
     </IconButton>
   </header>
+  if @shows_gallery { <Gallery on.close={@shows_gallery = false}/> }
 }

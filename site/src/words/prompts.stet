@@ -25,6 +25,9 @@ pub table prompt(tool: Tool, picked: Int) -> Str {
   :assert(:collinear)                   | _      => "Pick the third point."
   :assert(:lies_on)                     | 0      => "Pick the point."
   :assert(:lies_on)                     | _      => "Pick the line or circle that it lies on."
+  :answer(:point)                       | _      => "Pick the point that's your answer."
+  :answer(:line)                        | _      => "Pick the line that's your answer."
+  :answer(_)                            | _      => "Pick the circle that's your answer."
 }
 
 pub table explain(slip: Slip) -> Str {

@@ -1,0 +1,58 @@
+import test_tabs { BrowserTab, css, wait }
+import ./helpers { click_at, names, open_page, place_of, prompt, verdicts }
+import ./rules/geometry { Point }
+
+with test_tabs
+
+fn open_lesson(title: Str) -> BrowserTab {
+  tab = open_page()
+  tab.click("Gallery")
+  tab.click(title)
+  tab
+}
+
+fn apex(tab: BrowserTab) -> Point {
+  (a, b) = (place_of(tab, "A"), place_of(tab, "B"))
+  Point((a.x + b.x) / 2.0, a.y - (b.x - a.x) * 0.866)
+}
+
+fn answer(tab: BrowserTab, spot: Point) {
+  tab.click("Check my answer")
+  click_at(tab, spot)
+  wait(2s)
+}
+
+test "a constructed answer meets the challenge" {
+  tab = open_lesson("Equilateral triangle")
+  tab.click("Circle")
+  for name in ["A", "B", "B", "A"] { click_at(tab, place_of(tab, name)) }
+  answer(tab, apex(tab))
+  expect tab.texts(css(".claim h3")) == ["AC = AB", "BC = AB"]
+  expect tab.texts(css(".met")) == ["Well done. Your answer survived the trials."]
+}
+
+test "an answer that's placed by eye is shown failing" {
+  tab = open_lesson("Equilateral triangle")
+  tab.click("Point")
+  click_at(tab, apex(tab))
+  answer(tab, apex(tab))
+  expect verdicts(tab).count(verdict => verdict.starts_with("Failed")) == 2
+  expect tab.count(css(".met")) == 0 and tab.is_visible("Back to my figure")
+}
+
+test "deleting a given ends the challenge, even while an answer is being picked" {
+  tab = open_lesson("Midpoint")
+  tab.click("Check my answer")
+  tab.click("Delete B")
+  expect not tab.is_visible("Check my answer") and prompt(tab).starts_with("Drag")
+  tab.click("Undo")
+  expect tab.is_visible("Check my answer")
+}
+
+test "Next opens the next lesson, and Undo brings back the sheet before" {
+  tab = open_lesson("Thales' circle")
+  tab.click("Next")
+  expect tab.is_visible("Angles on a chord") and names(tab) == "O A B P Q"
+  tab.click("Undo")
+  expect tab.is_visible("Thales' circle") and names(tab) == "O B C P"
+}

@@ -1,0 +1,43 @@
+// An example or a challenge, which a sheet can start from.
+import ../rules/sheet { Sheet }
+import ./challenges { Challenge, task_of }
+import ./examples { Example, note }
+
+pub type Lesson = example(Example) | challenge(Challenge)
+
+pub const example_lessons: List<Lesson> = Example.all.map(example => Lesson.example(example))
+pub const challenge_lessons: List<Lesson> = Challenge.all.map(task => Lesson.challenge(task))
+
+pub fn Lesson.title(self) -> Text {
+  match self {
+    :example(example) => example.title
+    :challenge(challenge) => challenge.title
+  }
+}
+
+pub fn Lesson.introduction(self) -> Text {
+  match self {
+    :example(example) => note(example)
+    :challenge(challenge) => task_of(challenge)
+  }
+}
+
+pub fn Lesson.sheet(self) -> Sheet {
+  match self {
+    :example(example) => example.build()
+    :challenge(challenge) => challenge.givens()
+  }
+}
+
+pub fn Lesson.next(self) -> Lesson? {
+  all = example_lessons + challenge_lessons
+  all.get((try all.find(self)) + 1)
+}
+
+// Whether the sheet still begins with the lesson's steps, wherever their points have been dragged.
+pub fn Lesson.is_intact_on(self, sheet: Sheet) -> Bool {
+  (given, steps) = (@sheet().construction.steps, sheet.construction.steps)
+  given.size <= steps.size and every id, step in given {
+    step.recipe == steps[id].recipe or step.recipe.can_move_to(steps[id].recipe)
+  }
+}

@@ -1,0 +1,29 @@
+.gallery { width: min(50rem, 100% - 1.5rem); max-width: none; background: var(--panel); }
+
+header { display: flex; align-items: center; justify-content: space-between; }
+h2 { font: 600 1.3rem / 1.2 var(--font-heading); }
+h2 small { color: var(--muted-foreground); font: italic 1.05rem var(--font-heading); }
+
+.tiles { display: grid; grid-template-columns: repeat(4, 1fr); gap: 0.6rem; }
+
+.tile {
+  position: relative;
+  display: grid;
+  align-content: start;
+  padding: 0.2rem 0 0.4rem;
+  border: 1px solid var(--rule);
+  border-radius: 10px;
+  background: var(--paper);
+  font-size: 0.85rem;
+  text-align: center;
+}
+
+.tile:hover { border-color: var(--blue); box-shadow: var(--lifted); }
+.tile > svg { width: 100%; height: 5.75rem; }
+
+circle { fill: none; stroke: var(--compass); stroke-width: 0.75; }
+.side { stroke: var(--ink); stroke-width: 1.1; }
+.dot { fill: var(--ink); stroke: none; }
+.dot.movable { fill: var(--blue); stroke: var(--blue); stroke-width: 1.5; }
+
+@media (width < 40rem) { .tiles { grid-template-columns: 1fr 1fr; } }

@@ -1,0 +1,29 @@
+// What the open example shows, or what the open challenge asks for.
+import icons { Icon }
+import ../lessons/lesson { Lesson }
+import ../state/hand
+import ../state/review
+import ../state/work
+
+pub view LessonNote(lesson: Lesson) {
+  <section aria-label="Lesson">
+    <header>
+      <h2>{lesson.title()}</h2>
+      if lesson.next() is some(next) {
+        <button type="button" class="ghost small" on.click={work.open(next)}>
+          "Next" <Icon name={icons.arrow_right}/>
+        </button>
+      }
+    </header>
+    <p>{lesson.introduction()}</p>
+    if work.is_challenge_met and review.current?.stage is not some(:shaking) {
+      <p class="met" role="status">
+        <Icon name={icons.award}/>"Well done. Your answer survived the trials."
+      </p>
+    } else if lesson is :challenge(challenge) {
+      <button type="button" class="primary" on.click={hand.choose(:answer(challenge.answer))}>
+        "Check my answer"
+      </button>
+    }
+  </section>
+}
