@@ -1,14 +1,18 @@
 // The sheet that's being worked on, its history and its trials.
+import storage
 import extra/undo
+import ../lessons/document { Document }
 import ../lessons/lesson { Lesson }
 import ../rules/sheet { Sheet }
 import ./camera
 import ./hand
 import ./review
 
-data Document { sheet: Sheet, lesson: Lesson? }
+// Each tab keeps its own sheet through a reload, and a new tab starts from the last that changed.
+live latest = storage.slot("sheet", Document.start_from(Lesson.example(:two_triangles)))
+live own = storage.slot("sheet", Document.start_from(none), area: :session)
 
-var document = start_from(Lesson.example(:two_triangles))
+pub var document = @own.found else @latest.value
 var history = undo.History<Document>.new()
 
 // This decides the shakes.
@@ -24,21 +28,16 @@ pub live is_challenge_met =
 pub live can_undo = @history.can_undo() or hand.is_busy
 pub live can_redo = @history.can_redo()
 
-task start { settle() }
-
-fn start_from(chosen: Lesson?) -> Document {
-  Document { sheet: chosen?.sheet() else Sheet(), lesson: chosen }
-}
+task start { tidy() }
 
 // Makes `changed` the sheet, as one step that can be undone.
-pub fn commit(take changed: Sheet) {
-  is_intact = @lesson?.is_intact_on(changed) else false
-  record(Document { sheet: changed, lesson: if is_intact { @lesson } else { none } })
-}
+pub fn commit(take changed: Sheet) { record(Document { sheet: changed, lesson: @lesson }) }
 
 // Puts a lesson or a blank sheet on the board. Undo brings back what it replaces.
-pub fn open(chosen: Lesson?) {
-  record(start_from(chosen))
+pub fn open(chosen: Lesson?) { open_document(Document.start_from(chosen)) }
+
+pub fn open_document(other: Document) {
+  record(other)
   camera.show_all()
   hand.choose(if @sheet.construction.steps.is_empty() { :point } else { :move })
 }
@@ -71,5 +70,12 @@ fn settle() {
   hand.cancel()
   if hand.tool is :answer(_) { hand.put_away() }
   review.close()
+  tidy()
+  @own.set(@document)
+  @latest.set(@document)
+}
+
+fn tidy() {
+  @document.end_broken_lesson()
   @document.sheet.note_failed_trials(@seed)
 }

@@ -1,5 +1,6 @@
 // The page's title, and the buttons that act on the whole sheet.
 import icons { Icon }
+import ../state/sharing
 import ../state/work
 import ./gallery { Gallery }
 import ./icon_button { IconButton }
@@ -20,6 +21,9 @@ pub view TopBar() {
     </IconButton>
     <IconButton label="Redo" disabled={not work.can_redo} on.click={work.step_forward()}>
       <Icon name={icons.redo_2}/>
+    </IconButton>
+    <IconButton label="Copy a link" on.click={sharing.copy_link()}>
+      <Icon name={icons.link}/>
     </IconButton>
   </header>
   if @shows_gallery { <Gallery on.close={@shows_gallery = false}/> }

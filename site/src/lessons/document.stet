@@ -1,0 +1,34 @@
+// A sheet and the lesson that it started from. This is what's saved, shared and undone.
+import codec
+import json { Json }
+import ../rules/sheet { Sheet }
+import ./lesson { Lesson }
+
+// A stranger's link mustn't be able to keep the page busy with trials for minutes.
+pub const most_shared_steps = 500
+pub const most_shared_claims = 30
+
+pub data Document { sheet: Sheet, lesson: Lesson? }
+pub Document is Json
+
+pub fn Document.start_from(chosen: Lesson?) -> Document {
+  Document { sheet: chosen?.sheet() else Sheet(), lesson: chosen }
+}
+
+// A lesson ends once any of its own steps has been deleted.
+pub fn Document.end_broken_lesson(edit self) {
+  if @lesson?.is_intact_on(@sheet) == false { @lesson = none }
+}
+
+pub fn Document.is_shareable(self) -> Bool {
+  @sheet.construction.steps.size <= most_shared_steps
+    and @sheet.assertions.size <= most_shared_claims
+}
+
+// The part of a link that comes after the #.
+pub fn Document.to_fragment(self) -> Text { codec.base64_url(json.encode(self)) }
+
+pub fn Document.from_fragment(fragment: Str) -> Document? {
+  document = try json.try_decode<Document>(try (try codec.from_base64(fragment)).utf8())
+  if document.is_shareable() { document } else { none }
+}

@@ -1,0 +1,38 @@
+import ../rules/construction { Step }
+import ../rules/figure { at }
+import ./lesson { challenge_lessons, example_lessons }
+
+fn with_failures_noted(chosen: Lesson) -> Document {
+  var document = Document.start_from(chosen)
+  document.sheet.note_failed_trials(0)
+  document
+}
+
+test "every lesson reads back from its link" {
+  for chosen in example_lessons + challenge_lessons {
+    document = with_failures_noted(chosen)
+    expect Document.from_fragment(document.to_fragment()) == document
+  }
+}
+
+test "a link that breaks a rule is refused" {
+  text = json.encode(with_failures_noted(:example(:two_triangles)))
+  (right, wrong) = each(
+    (`"line":[0,1]`, `"line":[0,8]`),
+    (`"line":[0,1]`, `"line":[0,2]`),
+    (`"name":"B"`, `"name":"A"`),
+    (`"objects":[0,4,1,4]`, `"objects":[0,4,1,99]`),
+    (`"id":8`, `"id":99`),
+  )
+  expect Document.from_fragment(codec.base64_url(text.replace(right, wrong))) is none
+}
+
+test "a link may have 500 steps, and no more" {
+  var document = Document.start_from(none)
+  for count in 1..=501 {
+    _ = document.sheet.add(Step { recipe: at(0.0, 0.0), name: "P{count}" })
+    if count >= 500 {
+      expect (Document.from_fragment(document.to_fragment()) is none) == (count == 501)
+    }
+  }
+}

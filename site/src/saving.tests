@@ -1,0 +1,49 @@
+import json
+import test_tabs { open_blank_tab, open_tab, wait }
+import ./helpers { names, open_blank, open_page, use_tool, verdicts }
+import ./lessons/document { Document }
+import ./lessons/lesson { Lesson }
+
+with test_tabs
+
+test "each tab keeps its own sheet through a reload, and a new tab gets the latest" {
+  first = open_blank()
+  use_tool(first, "Line", [(0, 0), (90, 0)])
+  second = open_page()
+  expect names(second) == "A B"
+  use_tool(second, "Point", [(0, 200)])
+  first.reload()
+  expect names(first) == "A B" and names(open_page()) == "A B C"
+}
+
+test "a shared link opens elsewhere, and a reload doesn't open it again" {
+  tab = open_page()
+  tab.click("Next")
+  tab.click("Copy a link")
+  fragment = (tab.copied() else "").cut('#').1 else panic("no link was copied")
+  friend = open_tab("/#{fragment}", browser: "friend")
+  wait(100ms)
+  expect friend.is_visible("Three sticks") and verdicts(friend) == verdicts(tab)
+  friend.click("Undo")
+  friend.reload()
+  expect friend.is_visible("Two triangles")
+}
+
+test "a damaged link or save is passed over" {
+  tab = open_blank_tab()
+  tab.store(:local, "sheet", `{"sheet":{"steps":[{"recipe":{"line":[1,2]}}],"assertions":[]}}`)
+  tab.visit("/#eyJzaGVl")
+  expect tab.is_visible("That link doesn't hold a sheet. It may have been cut short.")
+  expect names(tab) == "A B C P Q R"
+}
+
+test "a sheet whose numbers overflow can be opened, shaken and drawn on" {
+  tab = open_blank_tab()
+  text = json.encode(Document.start_from(Lesson.example(:thales)))
+  tab.store(:local, "sheet", text.replace(`"x":-3`, `"x":-1e308`))
+  tab.visit("/")
+  tab.click("Shake again")
+  wait(2s)
+  expect verdicts(tab) == ["Undecided"]
+  use_tool(tab, "Line", [(0, 200), (90, 200)])
+}
