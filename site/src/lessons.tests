@@ -29,6 +29,10 @@ test "a constructed answer meets the challenge" {
   answer(tab, apex(tab))
   expect tab.texts(css(".claim h3")) == ["AC = AB", "BC = AB"]
   expect tab.texts(css(".met")) == ["Well done. Your answer survived the trials."]
+  tab.click("Next")
+  tab.reload()
+  tab.click("Gallery")
+  expect tab.texts(css(".tile:has(.badge) span")) == ["Equilateral triangle", "Solved"]
 }
 
 test "an answer that's placed by eye is shown failing" {
@@ -55,4 +59,15 @@ test "Next opens the next lesson, and Undo brings back the sheet before" {
   expect tab.is_visible("Angles on a chord") and names(tab) == "O A B P Q"
   tab.click("Undo")
   expect tab.is_visible("Thales' circle") and names(tab) == "O B C P"
+}
+
+test "a solution can be shown, and its line checked after a wrong one" {
+  tab = open_lesson("Parallel")
+  tab.click("Show a solution")
+  answer(tab, place_of(tab, "A").toward(place_of(tab, "B"), 0.5))
+  expect tab.count(css(".met")) == 0
+  tab.click("Back to my figure")
+  answer(tab, place_of(tab, "C").toward(place_of(tab, "E"), 0.5))
+  expect tab.texts(css(".claim h3")) == ["line CE ∥ line AB", "C lies on line CE"]
+  expect tab.count(css(".met")) == 1
 }

@@ -1,5 +1,6 @@
 // Things to construct. An answer is checked by making claims about it, so one that's only placed
 // by eye is shown failing.
+import json { Json }
 import ../rules/conjecture { Conjecture, Kind, Slot }
 import ../rules/recipe { Id }
 import ../rules/sheet { Sheet }
@@ -17,6 +18,8 @@ pub table Challenge | title: Str             | answer: Slot {
   tangent           | "Tangent"              | :point
 }
 
+pub Challenge is Json
+
 pub table task_of(challenge: Challenge) -> Str {
   :equilateral   => "Construct a point that makes an equilateral triangle with A and B."
   :midpoint      => "Construct the point that's halfway between A and B."
@@ -29,10 +32,10 @@ pub table task_of(challenge: Challenge) -> Str {
 }
 
 // The givens always come in this order, so that the goals can refer to them.
-const a: Id = 0
-const b: Id = 1
-const c: Id = 2
-const given_curve: Id = 3
+pub const a: Id = 0
+pub const b: Id = 1
+pub const c: Id = 2
+pub const given_curve: Id = 3
 
 pub fn Challenge.givens(self) -> Sheet {
   var script = Script {}
@@ -50,7 +53,7 @@ pub fn Challenge.givens(self) -> Sheet {
 }
 
 // What has to be true of the answer.
-fn Challenge.goals(self, answer: Id) -> List<Conjecture> {
+pub fn Challenge.goals(self, answer: Id) -> List<Conjecture> {
   match self {
     :equilateral => [
       goal(:equal_lengths, [a, answer, a, b]),

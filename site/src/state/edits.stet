@@ -4,7 +4,6 @@ import widgets/toasts
 import ../rules/recipe { Id }
 import ./scene
 import ./work
-import ./review
 
 pub fn rename(id: Id, typed: Str) {
   name = unicode.trim(typed)
@@ -48,13 +47,4 @@ pub fn set_hidden(id: Id, is_hidden: Bool) {
 
   // The pointer is on the step's row, which would keep it showing.
   scene.point_out(none)
-}
-
-// Claims what the challenge asks of this object, and shakes a claim that fails if there is one.
-pub fn submit_answer(id: Id) {
-  some(:challenge(challenge)) = work.lesson else return
-  var sheet = work.sheet
-  goals = challenge.submit(edit sheet, id)
-  work.commit(sheet)
-  review.shake(goals.first_where(index => work.reports[index].verdict() == :failed) else goals[0])
 }

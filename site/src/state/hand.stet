@@ -7,7 +7,7 @@ import ../rules/recipe { Id, Recipe }
 import ../rules/tools { Draft, Tool }
 import ../words/prompts
 import ./camera
-import ./edits
+import ./progress { submit_answer }
 import ./review
 import ./work
 
@@ -137,13 +137,13 @@ fn move_point(id: Id, spot: Point) {
 // Returns false if the pick was refused.
 fn pick(cursor: Cursor) -> Bool {
   var next = @draft
-  progress = next.pick(aim(cursor)) catch slip {
+  reached = next.pick(aim(cursor)) catch slip {
     @notice = prompts.explain(slip)
     return false
   }
 
-  if progress == :unfinished { @unfinished = next } else { work.commit(next.sheet) }
-  if progress is :asserted(index) { review.shake(index) }
-  if progress is :answered(id) { edits.submit_answer(id) }
+  if reached == :unfinished { @unfinished = next } else { work.commit(next.sheet) }
+  if reached is :asserted(index) { review.shake(index) }
+  if reached is :answered(id) { submit_answer(id) }
   true
 }

@@ -19,11 +19,6 @@ h2 small { color: var(--muted-foreground); font: italic 1.05rem var(--font-headi
 }
 
 .tile:hover { border-color: var(--blue); box-shadow: var(--lifted); }
-.tile > svg { width: 100%; height: 5.75rem; }
-
-circle { fill: none; stroke: var(--compass); stroke-width: 0.75; }
-.side { stroke: var(--ink); stroke-width: 1.1; }
-.dot { fill: var(--ink); stroke: none; }
-.dot.movable { fill: var(--blue); stroke: var(--blue); stroke-width: 1.5; }
+.badge { position: absolute; top: 0.4rem; left: 0.4rem; }
 
 @media (width < 40rem) { .tiles { grid-template-columns: 1fr 1fr; } }

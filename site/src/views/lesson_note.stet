@@ -2,6 +2,7 @@
 import icons { Icon }
 import ../lessons/lesson { Lesson }
 import ../state/hand
+import ../state/progress
 import ../state/review
 import ../state/work
 
@@ -21,9 +22,14 @@ pub view LessonNote(lesson: Lesson) {
         <Icon name={icons.award}/>"Well done. Your answer survived the trials."
       </p>
     } else if lesson is :challenge(challenge) {
-      <button type="button" class="primary" on.click={hand.choose(:answer(challenge.answer))}>
-        "Check my answer"
-      </button>
+      <div class="row">
+        <button type="button" class="primary" on.click={hand.choose(:answer(challenge.answer))}>
+          "Check my answer"
+        </button>
+        <button type="button" class="ghost" on.click={progress.show_solution(challenge)}>
+          "Show a solution"
+        </button>
+      </div>
     }
   </section>
 }
