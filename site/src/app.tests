@@ -1,5 +1,6 @@
-import test_tabs { css }
-import ./helpers { apart, names, open_page }
+import test_tabs { css, wait }
+import ./helpers { apart, is_at, names, open_blank, open_page, paper, place_of }
+import ./rules/geometry { Point }
 
 with test_tabs
 
@@ -12,4 +13,33 @@ test "the first screen has two triangles that look alike" {
   for (one, other) in [("A", "C"), ("B", "C"), ("P", "Q"), ("P", "R"), ("Q", "R")] {
     expect apart(tab, one, other).is_near(side, 0.02)
   }
+}
+
+test "a circle can be drawn and dragged with the keyboard alone" {
+  tab = open_blank()
+  for key in [
+    "c", "enter", "shift+right", "right", "enter", "m", "enter", "shift+up", "enter", "left",
+  ] {
+    tab.press_in(paper, key)
+  }
+
+  expect is_at(tab, "B", Point(60.0, -50.0)) and tab.is_visible("Circle about A, radius AB")
+
+  // Leaving the board with a point in hand puts it back.
+  for key in ["enter", "shift+down", "tab"] { tab.press_in(paper, key) }
+  expect is_at(tab, "B", Point(60.0, -50.0))
+}
+
+test "the page and its help fit a phone" {
+  tab = open_page()
+  tab.resize(360, 740)
+  wait(100ms)
+  expect not tab.overflows_horizontally(css("html")) and place_of(tab, "Q").x < 160.0
+  tab.click("Help")
+  expect not tab.overflows_horizontally(css("dialog"))
+}
+
+test "random use doesn't break the page" {
+  set_time_limit(120s)
+  open_page().run_random_steps(80)
 }

@@ -2,6 +2,7 @@
 import extra/gestures { Motion }
 import ../rules/geometry { Point }
 import ./camera
+import ./crosshair
 import ./hand { Cursor }
 import ./review
 
@@ -19,6 +20,7 @@ fn cursor_of(event: PointerEvent) -> Cursor {
 
 pub fn press(event: PointerEvent) {
   if event.button != 0 { return }
+  crosshair.put_away()
   @pointers.press(event)
   hand.point_at(cursor_of(event))
 

@@ -5,7 +5,7 @@ import ../lessons/document { Document }
 import ../lessons/solutions { Solution }
 import ./review
 import ./work
-import ../rules/recipe
+import ../rules/recipe { Id }
 
 live store = storage.slot("solved", List<Challenge>())
 pub live solved = @store.value
@@ -19,7 +19,7 @@ task note_solved {
 }
 
 // Claims what the challenge asks of this object, and shakes a claim that fails if there is one.
-pub fn submit_answer(id: recipe.Id) {
+pub fn submit_answer(id: Id) {
   some(:challenge(challenge)) = work.lesson else return
   var sheet = work.sheet
   goals = challenge.submit(edit sheet, id)

@@ -35,3 +35,7 @@
   color: var(--red);
   font-size: 0.875rem;
 }
+
+#paper:focus { outline: none; }
+#paper:focus-visible { outline: 2px solid var(--compass); outline-offset: -2px; }
+.crosshair { stroke: var(--red); stroke-width: 1.5; }

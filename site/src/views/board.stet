@@ -4,6 +4,7 @@ import page
 import ../rules/geometry { Point }
 import ../state/camera
 import ../state/commands
+import ../state/crosshair
 import ../state/hand
 import ../state/pointer
 import ../state/review
@@ -33,7 +34,8 @@ pub view Board() {
     <svg
       id="paper"
       viewBox="{-@size.x / 2.0} {-@size.y / 2.0} {@size.x} {@size.y}"
-      role="img"
+      role="application"
+      tabindex="0"
       aria-label="The figure"
       class.drawing={hand.tool != :move}
       class.can-grab={hand.tool == :move and hand.hovered is not none}
@@ -43,12 +45,17 @@ pub view Board() {
       on.pointerup={pointer.lift(event)}
       on.pointercancel={pointer.cancel(event)}
       on.pointerleave={hand.point_at(none)}
+      on.keydown={crosshair.press(event)}
+      on.blur={crosshair.put_away()}
       on.wheel={pointer.wheel(event)}
     >
       <Highlights/>
       <Curves/>
       <Preview/>
       <Points/>
+      if crosshair.spot is some(at) {
+        <path class="crosshair" d="M{at.x - 14.0} {at.y}h28m-14-14v28"/>
+      }
     </svg>
     <div class="messages">
       if objects.losses(scene.construction, scene.figure) is some(losses) {

@@ -17,3 +17,9 @@ h1 {
 }
 
 h1 :global(svg) { color: var(--red); }
+
+@media (width < 36rem) {
+  header { gap: 0; padding: 0.35rem 0.25rem 0.35rem 0.75rem; }
+  h1 { font-size: 0.95rem; line-height: 1.05; }
+  h1 :global(svg) { display: none; }
+}

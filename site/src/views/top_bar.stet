@@ -3,10 +3,12 @@ import icons { Icon }
 import ../state/sharing
 import ../state/work
 import ./gallery { Gallery }
+import ./help { Help }
 import ./icon_button { IconButton }
 
 pub view TopBar() {
   var shows_gallery = false
+  var shows_help = false
 
   <header>
     <h1><Icon name={icons.drafting_compass}/><span>"Compass and Straightedge"</span></h1>
@@ -25,6 +27,10 @@ pub view TopBar() {
     <IconButton label="Copy a link" on.click={sharing.copy_link()}>
       <Icon name={icons.link}/>
     </IconButton>
+    <IconButton label="Help" on.click={@shows_help = true}>
+      <Icon name={icons.circle_question_mark}/>
+    </IconButton>
   </header>
+  if @shows_help { <Help on.close={@shows_help = false}/> }
   if @shows_gallery { <Gallery on.close={@shows_gallery = false}/> }
 }

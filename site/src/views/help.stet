@@ -1,0 +1,34 @@
+// How the page works, and its shortcuts.
+import widgets/dialog
+import widgets/shortcuts
+import ../rules/trials { trial_count }
+import ../state/commands
+
+pub view Help(on.close) {
+  <dialog.Dialog class="help" aria-label="How it works" on.close={on.close()}>
+    <div class="columns">
+      <section class="wide">
+        <h2 tabindex="-1" autofocus>"How it works"</h2>
+        <ul>
+          <li class="free"><b>"Free points"</b>" go wherever you drag them."</li>
+          <li class="rider"><b>"Points on a curve"</b>" slide along it."</li>
+          <li><b>"Crossings"</b>" follow their curves, and vanish if those part."</li>
+        </ul>
+        <p>
+          "Draw lines and circles through points. Pick a crossing with any drawing tool, and it gets a name that you can change under Steps."
+        </p>
+        <p>
+          "A claim is tried as drawn, and in {trial_count - 1} shaken positions. One failure settles it. Surviving them all doesn't, because the next position might be the one that fails. For that, you need a proof."
+        </p>
+        <p>
+          "Scroll to pan, and pinch or Ctrl-scroll to zoom. With a keyboard, Tab to the figure, aim with the arrows, and press Enter to pick, lift or drop."
+        </p>
+      </section>
+      <section>
+        <h2>"Keys"</h2>
+        <shortcuts.Sheet commands={commands.commands}/>
+      </section>
+    </div>
+    <footer><button type="button" class="primary" on.click={on.close()}>"Close"</button></footer>
+  </dialog.Dialog>
+}
