@@ -3,7 +3,7 @@ import ./conjecture { Conjecture }
 import ./construction { Construction, Move, Refusal, Step }
 import ./dependence { built_on }
 import ./figure { Figure }
-import ./position { Position, position_behind }
+import ./position { Position, posed, position_behind }
 import ./recipe { Id }
 import ./removal { new_id, renumbered, without }
 import ./trials { Report }
@@ -62,11 +62,20 @@ fn Assertion.renumbered(self, doomed: [Bool]) -> Assertion {
   Assertion { conjecture: Conjecture { kind: @conjecture.kind, objects }, counterexample }
 }
 
-// The trials of one assertion. A known counterexample takes the place of the last shake.
+// The trials of one assertion. If the shakes miss a known counterexample, it takes the last one's
+// place.
 pub fn Sheet.report(self, index: Size, seed: Int) -> Report {
+  // Nothing survives while a position is known in which it's false.
+  claim if @assertions[index].counterexample is some(known) {
+    @assertions[index].conjecture.judge(Figure.of(posed(@construction, known))) != :broken
+      or result.verdict() == :failed
+  }
+
   Assertion { conjecture, counterexample } = @assertions[index]
   var positions = trials.positions_to_try(@construction, conjecture, seed)
-  if counterexample is some(known) { positions[positions.size - 1] = known }
+  report = trials.run(@construction, conjecture, positions)
+  if report.verdict() == :failed { return report }
+  positions[positions.size - 1] = counterexample else return report
   trials.run(@construction, conjecture, positions)
 }
 

@@ -58,3 +58,11 @@ test "deleting a step drops the claims about it, and the others keep their count
     },
   ]
 }
+
+test "a failure that's been noted isn't counted twice" {
+  var sheet = rarely_false()
+  sheet.move(Move { id: 2, to: at(0.0, 1024.5) })
+  before = sheet.report(0, 0)
+  sheet.note_failed_trials(0)
+  expect before.verdict() == :failed and sheet.report(0, 0) == before
+}
