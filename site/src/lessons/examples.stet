@@ -84,7 +84,7 @@ fn hexagon() -> Sheet {
   var corners: List<Id> = [a, script.crossing("B", rim, script.circle(a, o))]
   for i, name in ["C", "D", "E", "F"] {
     stride = script.circle(corners[i + 1], o)
-    corners.push(script.crossing(name, rim, stride, branch: :other_than(corners[i])))
+    corners.push(script.crossing(name, rim, stride, branch: :away_from(corners[i])))
   }
 
   script.circle(corners[5], o)
@@ -99,8 +99,8 @@ fn pentagon() -> Sheet {
   (left, right) = (script.circle(a, b), script.circle(b, a))
   (p, q) = (script.crossing("P", left, right), script.crossing("Q", left, right, branch: :second))
   (axis, low) = (script.line(p, q), script.circle(q, a))
-  r = script.crossing("R", left, low, branch: :other_than(b))
-  s = script.crossing("S", right, low, branch: :other_than(a))
+  r = script.crossing("R", left, low, branch: :away_from(b))
+  s = script.crossing("S", right, low, branch: :away_from(a))
   t = script.crossing("T", axis, low)
   (rising, falling) = (script.line(r, t), script.line(s, t))
   c = script.crossing("C", right, rising, branch: :second)

@@ -38,7 +38,7 @@ fn solve(edit script: Script, challenge: Challenge) -> Id {
     }
     :bisector => {
       d = script.crossing("D", line_ac, script.circle(a, b), branch: :second)
-      script.crossing("X", script.circle(b, a), script.circle(d, a), branch: :other_than(a))
+      script.crossing("X", script.circle(b, a), script.circle(d, a), branch: :away_from(a))
     }
     :square_corner => {
       circle = script.circle(b, a)
@@ -49,7 +49,7 @@ fn solve(edit script: Script, challenge: Challenge) -> Id {
       d = script.crossing("D", given_curve, script.circle(a, c), branch: :second)
       script.line(
         c,
-        script.crossing("E", script.circle(c, a), script.circle(d, a), branch: :other_than(a)),
+        script.crossing("E", script.circle(c, a), script.circle(d, a), branch: :away_from(a)),
       )
     }
     :circumcircle => {

@@ -1,11 +1,10 @@
 // Works out what a person means by pointing at a spot in the figure.
-import random
-import ./conjecture { Conjecture, Slot, accepts }
+import ./branches { Meeting }
+import ./conjecture { Slot, accepts }
 import ./construction { Construction }
 import ./figure { Figure }
 import ./geometry { Point, crossings }
-import ./position { posed, position_behind, shaken }
-import ./recipe { Branch, Id, Recipe }
+import ./recipe { Id, Recipe }
 
 // Anything within `reach` of the spot may be what's meant.
 pub data Aim { construction: Construction, figure: Figure, spot: Point, reach: F64 }
@@ -49,54 +48,19 @@ pub fn Aim.any_point(self) -> Target {
   :new(:free(@spot))
 }
 
-// A place where two curves cross, and the other place where they do.
-data Meeting { one: Id, other: Id, branch: Branch, at: Point, twin: Point }
-
 fn Aim.crossing(self) -> Recipe? {
   curves = @in_reach(:curve).sorted()
   var meetings = List<Meeting>()
   for i, one in curves {
     for other in curves[i + 1..] {
       (first, second) = crossings(try @figure.curve(one), try @figure.curve(other)) else continue
-      meetings.push(Meeting { one, other, branch: :first, at: first, twin: second })
-      meetings.push(Meeting { one, other, branch: :second, at: second, twin: first })
+      meetings.push(Meeting { one, other, order: :first, at: first, twin: second })
+      meetings.push(Meeting { one, other, order: :second, at: second, twin: first })
     }
   }
 
   // Where three curves meet, the two earliest are chosen.
   meetings.retain(meeting => meeting.at.distance_to(@spot) <= @reach)
   nearest = try meetings.min_by(meeting => @rank(meeting.at.distance_to(@spot)))
-  Recipe.crossing(nearest.one, nearest.other, @branch_of(nearest))
-}
-
-fn Aim.branch_of(self, meeting: Meeting) -> Branch {
-  Meeting { one, other, branch, at, twin } = meeting
-  if at.coincides_with(twin) { return branch }
-  for id, step in @construction.steps {
-    if not (@figure.point(id) else continue).coincides_with(twin) { continue }
-
-    // Twins that are both named by their order stay apart, and needn't depend on each other.
-    if step.recipe is :crossing(a, b, :first | :second) and (min(a, b), max(a, b)) == (one, other) {
-      break
-    }
-
-    if stays_on(@construction, id, one) and stays_on(@construction, id, other) {
-      return :other_than(id)
-    }
-  }
-
-  branch
-}
-
-// Whether a point is on a curve by construction, and not by luck. A few nudges tell them apart.
-fn stays_on(construction: Construction, point: Id, curve: Id) -> Bool {
-  conjecture = Conjecture { kind: :lies_on, objects: [point, curve] }
-  drawn = position_behind(construction, conjecture.objects)
-  var rng = random.new(0)
-  for _ in 0..3 {
-    nudged = posed(construction, shaken(construction, drawn, 1e-3, edit rng))
-    if conjecture.judge(Figure.of(nudged)) != :held { return false }
-  }
-
-  true
+  Recipe.crossing(nearest.one, nearest.other, nearest.branch(@construction, @figure))
 }

@@ -1,3 +1,4 @@
+import ./construction { Move, Step }
 import ./figure { at, build, two_circles }
 
 fn point_at(construction: Construction, x: F64, y: F64) -> Target {
@@ -12,9 +13,9 @@ test "a named point comes before a crossing, a crossing before a curve, and a cu
   expect point_at(two_circles(), 2.0, 0.4) == :new(at(2.0, 0.4))
 }
 
-test "a chord's far end is named as the crossing other than its near end" {
+test "a chord's far end is named as the crossing away from its near end" {
   chord = build([at(0.0, 0.0), at(4.0, 3.0), at(9.0, 3.0), :circle(0, 0, 1), :line(1, 2)])
-  expect point_at(chord, -4.0, 3.0) == :new(:crossing(3, 4, :other_than(1)))
+  expect point_at(chord, -4.0, 3.0) == :new(:crossing(3, 4, :away_from(1)))
 }
 
 test "a crossing doesn't come to depend on a point that's on its twin by luck" {
@@ -29,4 +30,13 @@ test "a movable point can be picked up from under a crossing" {
   ])
   figure = Figure.of(construction)
   expect Aim { construction, figure, spot: Point(0.0, 0.0), reach: 0.3 }.movable_point() == 0
+}
+
+test "a parallelogram's last corner is still one when the figure is turned over" {
+  var construction =
+    build([at(0.0, 0.0), at(4.0, 0.0), at(1.0, -2.0), :circle(2, 0, 1), :circle(1, 0, 2)])
+  :new(recipe) = point_at(construction, 5.0, -2.0) else panic("there's no point there yet")
+  corner = construction.add(Step { recipe, name: "X" })
+  construction.move(Move { id: 2, to: at(1.0, 3.0) })
+  expect Figure.of(construction).point(corner)?.coincides_with(Point(5.0, 3.0)) == true
 }

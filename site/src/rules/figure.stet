@@ -77,7 +77,7 @@ fn choose(pair: (Point, Point), branch: Branch, earlier: [Shape]) -> Point? {
   match branch {
     :first => first
     :second => second
-    :other_than(id) => {
+    :away_from(id) => {
       known = try earlier[id].as_point()
       if known.distance_to(first) > known.distance_to(second) { first } else { second }
     }

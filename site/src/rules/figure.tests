@@ -49,7 +49,7 @@ test "the other crossing stays apart from the known one as a line swings round" 
   // Line BC cuts the circle about A at B, and again at (-4, 3).
   figure = Figure.of(build([
     at(0.0, 0.0), at(4.0, 3.0), at(each(-9.0, 9.0), 3.0), :circle(0, 0, 1), :line(1, 2),
-    :crossing(3, 4, :other_than(1)),
+    :crossing(3, 4, :away_from(1)),
   ]))
   expect figure.point(5) == Point(-4.0, 3.0)
 }
@@ -67,7 +67,7 @@ pub fn tangle(seed: Int) -> Construction {
       1 => :rider(curve, rng.normal())
       2 => :line(points[0], points[1])
       3 => :circle(point, points[0], points[1])
-      4 => :crossing(curves[0], curve, :other_than(point))
+      4 => :crossing(curves[0], curve, :away_from(point))
       else => :crossing(curves[0], curve, if rng.chance(0.5) { :first } else { :second })
     }
 

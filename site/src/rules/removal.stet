@@ -14,8 +14,8 @@ pub fn renumbered(recipe: Recipe, doomed: [Bool]) -> Recipe {
   match recipe {
     :free(_) => recipe
     :rider(curve, along) => :rider(new_id(doomed, curve), along)
-    :crossing(one, other, :other_than(known)) => {
-      :crossing(new_id(doomed, one), new_id(doomed, other), :other_than(new_id(doomed, known)))
+    :crossing(one, other, :away_from(known)) => {
+      :crossing(new_id(doomed, one), new_id(doomed, other), :away_from(new_id(doomed, known)))
     }
     :crossing(one, other, branch) => :crossing(new_id(doomed, one), new_id(doomed, other), branch)
     :line(from, to) => :line(new_id(doomed, from), new_id(doomed, to))

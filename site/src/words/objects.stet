@@ -25,8 +25,8 @@ pub fn describe(construction: Construction, id: Id) -> Text {
     :free(_) => "Free point"
     :rider(curve, _) => "Slides on {title(construction, curve)}"
     :crossing(one, other, branch) => {
-      besides = if branch is :other_than(known) {
-        ", other than {title(construction, known)}"
+      besides = if branch is :away_from(known) {
+        ", away from {title(construction, known)}"
       } else {
         ""
       }

@@ -6,9 +6,9 @@ test "each kind of step is described" {
   expect describe(construction, 5) == "Where circle (A, AB) meets circle (C, AB)"
   expect describe(construction, 7) == "Slides on line AF"
   chord = build([
-    at(0.0, 0.0), at(1.0, 0.0), :circle(0, 0, 1), :line(0, 1), :crossing(2, 3, :other_than(1)),
+    at(0.0, 0.0), at(1.0, 0.0), :circle(0, 0, 1), :line(0, 1), :crossing(2, 3, :away_from(1)),
   ])
-  expect describe(chord, 4) == "Where circle (A, AB) meets line AB, other than B"
+  expect describe(chord, 4) == "Where circle (A, AB) meets line AB, away from B"
 }
 
 test "a line whose points coincide says so" {

@@ -1,0 +1,60 @@
+// Two curves may cross twice, and a step has to say which crossing it means in every position.
+// Their order usually does that. But in two common figures the crossings pass through each other,
+// and the one that a person means is the one that's away from some known point.
+import random
+import ./conjecture { Conjecture, Kind }
+import ./construction { Construction }
+import ./figure { Figure }
+import ./geometry { Point }
+import ./position { posed, position_behind, shaken }
+import ./recipe { Branch, Id }
+
+// A place where two curves cross, its order, and the other place where they do.
+pub data Meeting { one: Id, other: Id, order: Branch, at: Point, twin: Point }
+
+pub fn Meeting.branch(self, construction: Construction, figure: Figure) -> Branch {
+  if @at.coincides_with(@twin) { return @order }
+  for id, step in construction.steps {
+    // Twins that are both named by their order stay apart, and needn't depend on each other.
+    if step.recipe is :crossing(a, b, :first | :second)
+        and (min(a, b), max(a, b)) == (@one, @other) {
+      return @order
+    }
+
+    if @is_twin(id, construction, figure) or @is_opposite_corner(id, construction, figure) {
+      return :away_from(id)
+    }
+  }
+
+  @order
+}
+
+// Whether this step is always the other crossing, as the near end of a chord is.
+fn Meeting.is_twin(self, id: Id, construction: Construction, figure: Figure) -> Bool {
+  point = figure.point(id) else return false
+  point.coincides_with(@twin)
+    and is_constructed(construction, :lies_on, [id, @one])
+    and is_constructed(construction, :lies_on, [id, @other])
+}
+
+// Whether this step, the centers of the two circles and their crossing make a parallelogram.
+fn Meeting.is_opposite_corner(self, id: Id, construction: Construction, figure: Figure) -> Bool {
+  :circle(left, left_from, left_to) = construction.steps[@one].recipe else return false
+  :circle(right, right_from, right_to) = construction.steps[@other].recipe else return false
+  [corner, a, b] = [id, left, right].filter_map(step => figure.point(step)) else return false
+  corner.plus(@at).coincides_with(a.plus(b))
+    and is_constructed(construction, :equal_lengths, [left_from, left_to, id, right])
+    and is_constructed(construction, :equal_lengths, [right_from, right_to, id, left])
+}
+
+// Whether something holds by construction, and not by luck. A few nudges tell them apart.
+fn is_constructed(construction: Construction, kind: Kind, objects: [Id]) -> Bool {
+  drawn = position_behind(construction, objects)
+  var rng = random.new(0)
+  for _ in 0..3 {
+    nudged = posed(construction, shaken(construction, drawn, 1e-3, edit rng))
+    if Conjecture { kind, objects }.judge(Figure.of(nudged)) != :held { return false }
+  }
+
+  true
+}
