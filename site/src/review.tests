@@ -92,3 +92,13 @@ test "with reduced motion, the failing position comes at once" {
   wait(100ms)
   expect (apart(tab, "P", "R") - apart(tab, "Q", "R")).abs() > 20.0
 }
+
+test "a failure that comes from the choice of crossing says so" {
+  tab = open_blank()
+  use_tool(tab, "Circle", [(0, 0), (0, 100)])
+  use_tool(tab, "Line", [(0, 0), (200, 0)])
+  use_tool(tab, "Point", [(-100, 0)])
+  make_claim(tab, "Equal angles", "BACBAD")
+  wait(2s)
+  expect helpers.prompt(tab) == "It would hold here if D were the other crossing of its two curves."
+}

@@ -58,3 +58,17 @@ fn is_constructed(construction: Construction, kind: Kind, objects: [Id]) -> Bool
 
   true
 }
+
+// Many textbook constructions rely on taking the crossing on a certain side. This finds a crossing
+// whose twin would make a failing conjecture hold, so that the student can be told why it failed.
+pub fn crossing_to_blame(construction: Construction, conjecture: Conjecture) -> Id? {
+  if conjecture.judge(Figure.of(construction)) != :broken { return none }
+  for id, step in reverse construction.steps {
+    if step.recipe is not :crossing(_, _, :first | :second) { continue }
+    var swapped = copy construction
+    swapped.swap_crossing(id)
+    if conjecture.judge(Figure.of(swapped)) == :held { return id }
+  }
+
+  none
+}

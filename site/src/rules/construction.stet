@@ -93,3 +93,12 @@ pub fn Construction.move(edit self, move: Move) {
 pub fn Construction.set_hidden(edit self, id: Id, is_hidden: Bool) {
   @steps[id].is_hidden = is_hidden
 }
+
+// Makes a crossing that's named by its order mean its twin.
+pub fn Construction.swap_crossing(edit self, id: Id) {
+  match @steps[id].recipe {
+    :crossing(one, other, :first) => @steps[id].recipe = :crossing(one, other, :second)
+    :crossing(one, other, :second) => @steps[id].recipe = :crossing(one, other, :first)
+    else => {}
+  }
+}

@@ -2,8 +2,10 @@
 // chooses to keep a position.
 import extra/gestures { Placement }
 import ../layout/screen
+import ../rules/branches { crossing_to_blame }
 import ../rules/figure { Figure }
 import ../rules/position { Position, partway, posed }
+import ../rules/recipe { Id }
 import ./camera
 import ./hand
 import ./work
@@ -22,6 +24,15 @@ pub var current: Review? = none
 var pose: Position = []
 
 pub live construction = posed(work.sheet.construction, @pose)
+
+// The crossing whose twin would mend the failure that's shown, if there is one.
+pub live blamed: Id? = match @current {
+  some(Review { index, stage: :failure(trial), .. }) => crossing_to_blame(
+    posed(work.sheet.construction, position_in(index, trial)),
+    work.sheet.assertions[index].conjecture,
+  )
+  else => none
+}
 
 // Acts out the shakes, and ends on a failing position if there is one.
 pub fn shake(index: Size) { play(index, :shaking) }

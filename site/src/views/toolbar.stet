@@ -51,6 +51,9 @@ pub view Prompt() {
       match review.current?.stage {
         none => { {prompt(hand.tool, hand.draft.picks.size)} }
         some(:shaking) => "Shaking the points that the claim is built on…"
+        some(:failure(_)) if review.blamed is some(id) => {
+          "It would hold here if {review.construction.steps[id].name} were the other crossing of its two curves."
+        }
         some(:failure(_)) => "This is one of the trials. Your own figure hasn't changed."
       }
     </p>
