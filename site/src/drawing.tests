@@ -75,3 +75,13 @@ test "a pinch draws nothing" {
   tab.finger_up(finger: 2)
   expect names(tab) == ""
 }
+
+test "nothing new is offered while the Point tool drags a rider" {
+  tab = open_blank()
+  use_tool(tab, "Circle", [(0, 0), (100, 0)])
+  use_tool(tab, "Point", [(0, 100)])
+  pull(tab, Point(0.0, 100.0), Point(-200.0, 0.0))
+  expect tab.count(css(".preview .spot")) == 0
+  tab.pointer_up()
+  expect tab.count(css(".preview .spot")) == 1
+}

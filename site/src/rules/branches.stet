@@ -49,11 +49,12 @@ fn Meeting.is_opposite_corner(self, id: Id, construction: Construction, figure: 
 
 // Whether something holds by construction, and not by luck. A few nudges tell them apart.
 fn is_constructed(construction: Construction, kind: Kind, objects: [Id]) -> Bool {
+  conjecture = Conjecture { kind, objects }
   drawn = position_behind(construction, objects)
   var rng = random.new(0)
   for _ in 0..3 {
     nudged = posed(construction, shaken(construction, drawn, 1e-3, edit rng))
-    if Conjecture { kind, objects }.judge(Figure.of(nudged)) != :held { return false }
+    if conjecture.judge(Figure.of(nudged)) != :held { return false }
   }
 
   true

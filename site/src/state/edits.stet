@@ -2,7 +2,6 @@
 import unicode
 import widgets/toasts
 import ../rules/recipe { Id }
-import ./scene
 import ./work
 
 pub fn rename(id: Id, typed: Str) {
@@ -44,7 +43,4 @@ pub fn set_hidden(id: Id, is_hidden: Bool) {
   var sheet = work.sheet
   sheet.set_hidden(id, is_hidden)
   work.commit(sheet)
-
-  // The pointer is on the step's row, which would keep it showing.
-  scene.point_out(none)
 }

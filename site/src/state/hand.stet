@@ -46,7 +46,7 @@ pub live hovered: Id? = match (@grip, @cursor) {
 }
 
 // What a press would add to the figure.
-pub live preview: List<Shape> = if @cursor is some(cursor) {
+pub live preview: List<Shape> = if @grip is :nothing | :stroke(_, _) and @cursor is some(cursor) {
   @draft.preview(aim(cursor))
 } else {
   []

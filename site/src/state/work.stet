@@ -7,6 +7,7 @@ import ../rules/sheet { Sheet }
 import ./camera
 import ./hand
 import ./review
+import ./scene
 
 // Each tab keeps its own sheet through a reload, and a new tab starts from the last that changed.
 live latest = storage.slot("sheet", Document.start_from(Lesson.example(:two_triangles)))
@@ -70,6 +71,7 @@ fn settle() {
   hand.cancel()
   if hand.tool is :answer(_) { hand.put_away() }
   review.close()
+  scene.point_out(none)
   tidy()
   @own.set(@document)
   @latest.set(@document)
