@@ -5,12 +5,12 @@
 /* The colors are after Oliver Byrne's Euclid of 1847. */
 :root {
   --font-heading: "Iowan Old Style", "Palatino Linotype", Palatino, Georgia, "Liberation Serif", serif;
-  --paper: light-dark(#fbf6ea, #191b20);
-  --panel: light-dark(#fffdf8, #212329);
-  --rule: light-dark(#e6ddc8, #363941);
+  --paper: light-dark(#fbf6ea, #1b1916);
+  --panel: light-dark(#fffdf8, #23201c);
+  --rule: light-dark(#e6ddc8, #3b3730);
   --ink: light-dark(#26221c, #ece6d8);
-  --pencil: light-dark(#4a3a1a38, #dfe6ff2b);
-  --compass: light-dark(#9a8f78, #7b8191);
+  --pencil: light-dark(#4a3a1a38, #fff3d92b);
+  --compass: light-dark(#9a8f78, #8d8573);
   --blue: light-dark(#1f5fa8, #6fb0f5);
   --gold: light-dark(#d18f00, #f2bd3f);
   --red: light-dark(#c0341d, #ff8a73);

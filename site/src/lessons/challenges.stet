@@ -39,9 +39,9 @@ pub const given_curve: Id = 3
 
 pub fn Challenge.givens(self) -> Sheet {
   var script = Script {}
-  script.free("A", -1.5, 0.6)
-  script.free("B", if self == :tangent { 0.1 } else { 1.5 }, 0.6)
-  if self is not :equilateral | :midpoint | :square_corner { script.free("C", 0.6, -1.6) }
+  script.free("A", -1.1, 0.5)
+  script.free("B", if self == :tangent { 0.1 } else { 1.1 }, 0.5)
+  if self is not :equilateral | :midpoint | :square_corner { script.free("C", 0.5, -1.2) }
   match self {
     :bisector => for end in [b, c] { script.line(a, end) }
     :circumcircle => script.polygon([a, b, c])

@@ -108,7 +108,7 @@ fn pentagon() -> Sheet {
   high = script.circle(c, b)
   d = script.crossing("D", axis, high)
   script.polygon([a, b, c, d, e])
-  script.hide([p, axis, high])
+  script.hide(high)
   script.assert(:equal_lengths, [a, b, d, e])
   script.assert(:equal_angles, [a, b, c, b, c, d])
   script.sheet

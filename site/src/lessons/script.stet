@@ -47,6 +47,4 @@ pub fn Script.assert(edit self, kind: Kind, objects: [Id]) {
   _ = @sheet.assert(Conjecture { kind, objects }) catch _ { panic("a script's claim was refused") }
 }
 
-pub fn Script.hide(edit self, ids: [Id]) {
-  for id in ids { @sheet.set_hidden(id, true) }
-}
+pub fn Script.hide(edit self, id: Id) { @sheet.set_hidden(id, true) }

@@ -15,7 +15,11 @@ pub view ClaimList() {
   <section aria-label="Claims" tabindex="-1">
     <header>
       <h2>"Claims"</h2>
-      <menus.Menu class="primary small" disabled={work.sheet.construction.steps.is_empty()}>
+      <menus.Menu
+        class="small"
+        class.primary={work.lesson is not some(:challenge(_))}
+        disabled={work.sheet.construction.steps.is_empty()}
+      >
         view label() { "Make a claim" <Icon name={icons.chevron_down}/> }
         for kind in Kind.all {
           <menus.MenuItem on.click={hand.choose(:assert(kind))}>{kind.title}</menus.MenuItem>

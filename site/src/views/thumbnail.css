@@ -5,5 +5,5 @@ circle { fill: none; stroke: var(--compass); stroke-width: 0.75; }
 .dot { fill: var(--ink); stroke: none; }
 .dot.movable { fill: var(--blue); stroke: var(--blue); stroke-width: 1.5; }
 
-.wanted :is(.side, circle) { stroke: var(--red); stroke-width: 1.1; stroke-dasharray: 3 3; }
-.wanted .dot { fill: var(--red); stroke-width: 2; stroke-dasharray: none; }
+.wanted :is(.side, circle) { stroke: var(--red); stroke-width: 1; }
+.wanted .dot { fill: var(--red); stroke-width: 2; }

@@ -10,7 +10,7 @@ import ../rules/geometry { Point }
 import ./drawing { Segment }
 
 const room = Point(150.0, 88.0)
-const largest_scale = 24.0
+const largest_scale = 32.0
 
 pub view Thumbnail(lesson: Lesson) {
   construction = lesson.sheet().construction
