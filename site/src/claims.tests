@@ -1,9 +1,12 @@
 import test_tabs { css, in_row, wait }
 import ./helpers {
-  click_at, drag, make_claim, names, number, open_blank, open_page, place_of, prompt, use_tool,
-  verdicts,
+  click_at, drag, make_claim, move_to, names, number, open_blank, open_page, open_sheet, place_of,
+  prompt, pull, use_tool, verdicts,
 }
+import ./lessons/examples { Example }
+import ./rules/construction { Move }
 import ./rules/geometry { Point }
+import ./rules/sheet { rarely_false }
 
 with test_tabs
 
@@ -71,4 +74,34 @@ test "pointing at a claim marks its two lengths on the board" {
     expect number(tab.attribute(css(mark), "x1")).is_near(place_of(tab, start).x, 0.1)
     expect number(tab.attribute(css(mark), "x2")).is_near(place_of(tab, "R").x, 0.1)
   }
+}
+
+test "a failure that a drag only passes through is kept" {
+  tab = open_sheet(rarely_false())
+  expect verdicts(tab) == ["Survived 200 trials"]
+  pull(tab, Point(0.0, 5.0), Point(0.0, 330.0))
+  move_to(tab, Point(0.0, 5.0))
+  tab.pointer_up()
+  expect verdicts(tab) == ["Failed 1 of 200 trials"]
+}
+
+test "a claim that has failed isn't rescued by dragging away from the failure" {
+  var sheet = rarely_false()
+  sheet.move(Move { id: 2, to: :free(Point(0.0, 1500.0)) })
+  tab = open_sheet(sheet)
+  drag(tab, "C", place_of(tab, "A").plus(Point(0.0, 1.0)))
+  tab.reload()
+  expect verdicts(tab) == ["Failed 1 of 200 trials"]
+}
+
+test "Shake again tries new positions" {
+  tab = open_sheet(Example.same_chord.build())
+  var seen = Set.of(verdicts(tab))
+  for _ in 0..3 {
+    tab.click("Shake again")
+    tab.press("escape")
+    seen.add(verdicts(tab)[0])
+  }
+
+  expect seen.size > 1
 }

@@ -52,6 +52,7 @@ test "panning and zooming change the view, and not the sheet" {
   expect is_at(tab, "A", start.plus(Point(40.0, -20.0)))
   tab.click("Zoom out")
   expect apart(tab, "A", "B").is_near(side / 1.4, 0.1)
+  expect is_at(tab, "A", start.plus(Point(40.0, -20.0)).times(1.0 / 1.4))
   tab.click("Show everything")
   expect is_at(tab, "A", start) and tab.is_disabled("Undo")
 }
@@ -66,4 +67,13 @@ test "a second finger turns a drag into a pinch" {
   tab.finger_up(finger: 2)
   tab.finger_up()
   expect apart(tab, "A", "B").is_near(side / 2.0, 1.0) and tab.is_disabled("Undo")
+}
+
+test "Undo finds a figure that's out of view" {
+  tab = open_page()
+  start = place_of(tab, "A")
+  tab.click("New sheet")
+  tab.scroll_by(paper, 0.0, 900.0)
+  tab.click("Undo")
+  expect is_at(tab, "A", start)
 }

@@ -1,6 +1,6 @@
 import test_tabs { css }
 import ./helpers {
-  click_at, drag, is_at, move_to, names, number, open_blank, paper, prompt, pull, use_tool,
+  click_at, drag, drawn, is_at, move_to, names, number, open_blank, paper, prompt, pull, use_tool,
 }
 import ./rules/geometry { Point }
 
@@ -84,4 +84,12 @@ test "nothing new is offered while the Point tool drags a rider" {
   expect tab.count(css(".preview .spot")) == 0
   tab.pointer_up()
   expect tab.count(css(".preview .spot")) == 1
+}
+
+test "lines and circles are drawn through their points" {
+  tab = open_blank()
+  use_tool(tab, "Line", [(-100, 20), (-40, 100)])
+  use_tool(tab, "Circle", [(-40, 100), (-100, 20)])
+  expect drawn(tab, ".curve .ink", ["x1", "y1", "x2", "y2"]) == [-100.0, 20.0, -40.0, 100.0]
+  expect drawn(tab, ".curve circle", ["cx", "cy", "r"]) == [-40.0, 100.0, 100.0]
 }

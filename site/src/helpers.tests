@@ -1,6 +1,9 @@
 // Steps and questions that the page tests share. Positions are pixels from the middle of the board.
-import test_tabs { BrowserTab, css, open_tab, wait }
+import json
+import test_tabs { BrowserTab, css, open_blank_tab, open_tab, wait }
+import ./lessons/document { Document }
 import ./rules/geometry { Point }
+import ./rules/sheet { Sheet }
 
 pub const paper = css("#paper")
 
@@ -71,3 +74,16 @@ pub fn make_claim(tab: BrowserTab, kind: Str, points: Str) {
 }
 
 pub fn verdicts(tab: BrowserTab) -> List<Text> { tab.texts(css(".verdict")) }
+
+pub fn open_sheet(sheet: Sheet) -> BrowserTab {
+  tab = open_blank_tab()
+  tab.store(:local, "sheet", json.encode(Document { sheet, lesson: none }))
+  tab.visit("/")
+  wait(100ms)
+  tab
+}
+
+// The attributes of one element of the drawing, to the nearest pixel.
+pub fn drawn(tab: BrowserTab, selector: Str, attributes: [Str]) -> List<F64> {
+  attributes.map(name => number(tab.attribute(css(selector), name)).round())
+}

@@ -102,3 +102,14 @@ test "a failure that comes from the choice of crossing says so" {
   wait(2s)
   expect helpers.prompt(tab) == "It would hold here if D were the other crossing of its two curves."
 }
+
+test "a failing position is brought into view, and the view goes back afterward" {
+  tab = open_page()
+  tab.scroll_by(helpers.paper, 0.0, 900.0)
+  away = place_of(tab, "R")
+  tab.click("Show where it fails")
+  wait(1s)
+  expect away.length() > 600.0 and place_of(tab, "R").length() < 300.0
+  tab.press("escape")
+  expect place_of(tab, "R") == away
+}

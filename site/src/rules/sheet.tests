@@ -5,7 +5,7 @@ pub fn sheet_of(construction: Construction) -> Sheet { Sheet { construction, ass
 
 // Claims that C is inside a circle about A whose radius is AB doubled ten times. That's false, but
 // no shake takes C so far.
-fn rarely_false() -> Sheet {
+pub fn rarely_false() -> Sheet {
   var recipes: List<Recipe> = [at(0.0, 0.0), at(1.0, 0.0), at(0.0, 2.0), :line(0, 1), :line(0, 2)]
   var end: Id = 1
   for _ in 0..10 {
