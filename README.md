@@ -20,9 +20,9 @@ It works with a mouse, touch or the keyboard, and Help lists the keys. The sheet
 
 | Rule | Proved | Only tested |
 |-|-|-|
-| No step depends on a later one. | It holds of every construction, including one that's loaded or has had steps deleted. A drag changes only the position of the dragged point's step. | That the tools add the steps that you meant. |
-| When a crossing vanishes, exactly its dependents become undefined, and they return when it does. | In any position, all that's built on a vanished step is undefined, and all that's undefined is built on a vanished step. | Whether and where two curves cross. |
-| A claim is tried in many positions, and any failing one is shown. | There are 200 positions to try, starting with the one that's drawn. Each trial reports the outcome in its own position. One failure fails the claim, the list of failures leaves none out, and the one that's chosen to show first is a failure. | Measuring a claim, that the shakes really move the points, and putting a failure on the board. |
+| No step depends on a later one. | It holds of every construction, including one that's loaded or has had steps deleted. Moving a point changes no other step, nor what the point is made from. | That the tools add the steps that you meant. |
+| When a crossing vanishes, exactly its dependents become undefined, and they return when it does. | In any position, all that's built on a vanished step is undefined, and all that's undefined is built on a vanished step. | Whether a step whose parents are there can be drawn, and where it goes. |
+| A claim is tried in many positions, and any failing one is shown. | There are 200 positions to try, starting with the one that's drawn. Each trial reports the outcome in its own position. One failure fails the claim, the list of failures leaves none out, and the one that's chosen to show first is a failure. | Measuring a claim, shaking the points and moving the figure to each position, and putting a failure on the board. |
 | A claim that passes has survived, and is never called proved. | It survives only if no trial failed and at least 20 held. A trial in which one of its objects is undefined counts neither way. Its headline is then "Survived N trials", where N is those that held. | The rest of the page's words. |
 | A claim that has been seen to fail stays failed. | A claim fails whenever the position that's kept for it breaks it. | Finding and keeping that position. Undo, or a canceled drag, can forget it. |
 | Deleting a step deletes just what's built on it. | The other steps stay, in order, and are made from the same objects. That they and their claims still fit together is checked on every call. | Which claims go with it. |
