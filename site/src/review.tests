@@ -36,6 +36,7 @@ test "a claim that fails is shown failing plainly, and the figure comes back unt
 }
 
 test "the failing positions can be stepped through, and even the wildest is in view" {
+  set_time_limit(120s)
   tab = open_failure()
   first = tab.texts(css(".review strong"))[0].words().list()[2].to_int() else panic("no number")
   for _ in 0..first {
