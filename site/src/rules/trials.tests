@@ -1,6 +1,7 @@
 import ./conjecture { Kind }
 import ./construction { Move }
 import ./figure { at, build, two_circles }
+import ./position { comes_up_to, shift, sliders }
 import ./recipe { Id }
 
 fn report(construction: Construction, kind: Kind, objects: [Id], seed: Int) -> Report {
@@ -46,4 +47,32 @@ test "a claim about a crossing that's never there doesn't survive" {
 test "only the points that a claim is built on are shaken" {
   expect position_behind(two_circles(), [8]).map(move => move.id) == [0, 2]
   expect position_behind(two_circles(), [7]).map(move => move.id) == [0, 1, 2, 7]
+}
+
+test "the shakes grow from a hundredth of the figure's width to two and a half times it" {
+  construction = sliders(100.0, 0.5)
+  conjecture = Conjecture { kind: :collinear, objects: [0, 1, 3] }
+  runs = List.filled_by(20, seed => positions_to_try(construction, conjecture, seed))
+  for (last_trial, limit) in [(2, 1.03), (100, 64.0), (199, 250.0)] {
+    moves = runs.flat_map(positions => positions[..last_trial + 1].map(position => position[0]))
+    expect comes_up_to(moves.map(move => shift(construction, move).length()), limit)
+  }
+}
+
+test "the shakes carry a point on a line past each of the line's own points" {
+  // E is between A and B, so from either end it's in the same direction as the other end.
+  between = build([at(0.0, 0.0), at(4.0, 0.0), at(1.0, 3.0), :line(0, 1), :rider(3, 0.5)])
+  (end, other) = each((0, 1), (1, 0))
+  found = report(between, :equal_angles, [2, end, 4, 2, end, other], each(0..10))
+  expect found.trials[0].outcome == :held and found.count(:broken) > 10
+}
+
+test "the shakes find a failure that takes a free point far from where it was drawn" {
+  // C is inside the circle about A through B, so G is beyond it. That ends if C leaves the circle.
+  inside = build([
+    at(0.0, 0.0), at(40.0, 0.0), at(0.0, 1.0), :circle(0, 0, 1), :line(0, 1), :line(0, 2),
+    :crossing(5, 3, :second), :crossing(4, 3, :first),
+  ])
+  found = report(inside, :equal_angles, [0, 2, 6, 1, 0, 7], each(0..10))
+  expect found.trials[..50].all(trial => trial.outcome == :held) and found.count(:broken) > 15
 }
