@@ -68,6 +68,13 @@ pub fn Conjecture.judge(self, figure: Figure) -> Outcome {
     every id in @objects { figure.shapes[id].is_defined() }
   }
 
+  // It holds if it's off by at most 1e-8, and fails from 1e-4.
+  claim match @measure(figure) {
+    some(reading) => (result == :held) == (reading.gap() <= 1e-8)
+      and (result == :broken) == (reading.gap() >= 1e-4)
+    none => result == :unclear
+  }
+
   gap = (@measure(figure) else return :unclear).gap()
   if gap <= rounding_gap { :held } else if gap >= real_gap { :broken } else { :unclear }
 }

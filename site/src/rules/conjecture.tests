@@ -35,6 +35,60 @@ test "a near miss never holds" {
   }
 }
 
+// One claim of each kind about `askew`, and "lies on" for both sorts of curve.
+const askew_claims: List<Conjecture> = [
+  Conjecture { kind: :equal_lengths, objects: [0, 1, 0, 4] },
+  Conjecture { kind: :right_angle, objects: [2, 0, 3] },
+  Conjecture { kind: :equal_angles, objects: [2, 0, 1, 2, 0, 3] },
+  Conjecture { kind: :parallel, objects: [5, 7] },
+  Conjecture { kind: :perpendicular, objects: [6, 7] },
+  Conjecture { kind: :collinear, objects: [0, 1, 3] },
+  Conjecture { kind: :lies_on, objects: [3, 5] },
+  Conjecture { kind: :lies_on, objects: [4, 8] },
+]
+
+// AB and AC are at right angles. D is beside B and E is beyond it, by `error` times AB. Then come
+// lines AB, AC and DA, and the circle about A through B.
+fn askew(size: F64, error: F64) -> Figure {
+  Figure.of(build([
+    at(0.0, 0.0),
+    at(size, 0.0),
+    at(0.0, size),
+    at(size, size * error),
+    at(size + size * error, 0.0),
+    :line(0, 1),
+    :line(0, 2),
+    :line(3, 0),
+    :circle(0, 0, 1),
+  ]))
+}
+
+test "every kind holds up to 1e-8 and fails from 1e-4, to either side and at any size" {
+  (error, expected) =
+    each((0.9e-8, Outcome.held), (1.1e-8, :unclear), (0.9e-4, :unclear), (1.1e-4, :broken))
+  figure = askew(each(1.0, 7.0, 50000.0), each(error, -error))
+  for conjecture in askew_claims { expect conjecture.judge(figure) == expected }
+}
+
+test "three points are as far out of line in any order" {
+  triangle = Figure.of(build([at(0.0, 0.0), at(8.0, 0.0), at(3.0, 2.0)]))
+  objects: List<Id> = each([0, 1, 2], [0, 2, 1], [1, 0, 2], [1, 2, 0], [2, 0, 1], [2, 1, 0])
+  expect Conjecture { kind: :collinear, objects }.measure(triangle) == :miss(2.0, 8.0)
+}
+
+test "lengths that are both only rounding are equal, and their points are in a line" {
+  speck = build([at(0.0, 0.0), at(1e-12, 0.0), at(0.0, 3e-12)])
+  expect outcome(speck, :equal_lengths, [0, 1, 0, 2]) == :held
+  expect outcome(speck, :collinear, [0, 1, 2]) == :held
+}
+
+test "an angle is measured only if both of its arms are 1e-4 long" {
+  (arm, expected) = each((0.9e-4, Outcome.unclear), (1.1e-4, :held))
+  corner = build([at(arm, 0.0), at(0.0, 0.0), at(0.0, 4.0)])
+  expect outcome(corner, :right_angle, [0, 1, 2]) == expected
+  expect outcome(corner, :right_angle, [2, 1, 0]) == expected
+}
+
 test "what can't be measured neither holds nor fails" {
   pinched = build([at(0.0, 0.0), at(0.0, 0.0), at(0.0, 4.0), :line(0, 1)])
   expect outcome(pinched, :right_angle, [0, 1, 2]) == :unclear
