@@ -12,6 +12,9 @@ const real_gap = 1e-4
 // An angle whose arm is shorter than this can't be measured reliably.
 const shortest_arm = 1e-4
 
+// Much farther out than this, a squared length overflows, and any gap is lost beside it.
+const farthest = 1e150
+
 // What may be picked at some place in a conjecture or a tool.
 pub type Slot = point | line | circle | curve
 
@@ -83,6 +86,7 @@ pub fn Conjecture.measure(self, figure: Figure) -> Reading? {
   if not @objects.all(id => figure.shapes[id].is_defined()) { return none }
   points = @objects.filter_map(id => figure.point(id))
   curves = @objects.filter_map(id => figure.curve(id))
+  if not points.all(is_in_range) or not curves.all(is_curve_in_range) { return none }
   match (@kind, points[..], curves[..]) {
     (:equal_lengths, [a, b, c, d], _) => Reading.lengths(a.distance_to(b), c.distance_to(d))
     (:right_angle, [a, b, c], _) => Reading.angle(try angle_at(a, b, c), full_turn / 4.0)
@@ -96,6 +100,15 @@ pub fn Conjecture.measure(self, figure: Figure) -> Reading? {
     (:collinear, [a, b, c], _) => flatness(a, b, c)
     (:lies_on, [point], [curve]) => Reading.miss(curve.distance_to(point), size_near(curve, point))
     else => none
+  }
+}
+
+fn is_in_range(point: Point) -> Bool { point.length() < farthest }
+
+fn is_curve_in_range(curve: Curve) -> Bool {
+  match curve {
+    :line(line) => is_in_range(line.from) and is_in_range(line.to)
+    :circle(circle) => is_in_range(circle.center) and circle.radius < farthest
   }
 }
 

@@ -70,6 +70,20 @@ test "every kind holds up to 1e-8 and fails from 1e-4, to either side and at any
   for conjecture in askew_claims { expect conjecture.judge(figure) == expected }
 }
 
+test "a false claim doesn't come to hold when its figure is so large that it overflows" {
+  (size, expected) = each((1e149, Outcome.broken), (1e155, :unclear), (1e308, :unclear))
+  for conjecture in askew_claims { expect conjecture.judge(askew(size, 0.001)) == expected }
+}
+
+test "one object that's too far out is enough to stop a measurement" {
+  far = build([
+    at(0.0, 0.0), at(1.0, 0.0), at(0.0, 1e200), :line(0, 1), :line(0, 2), :line(2, 0),
+    :circle(0, 0, 2), :circle(2, 0, 1),
+  ])
+  objects: List<Id> = each([2, 3], [1, 4], [1, 5], [1, 6], [1, 7])
+  expect Conjecture { kind: :lies_on, objects }.measure(Figure.of(far)) is none
+}
+
 test "three points are as far out of line in any order" {
   triangle = Figure.of(build([at(0.0, 0.0), at(8.0, 0.0), at(3.0, 2.0)]))
   objects: List<Id> = each([0, 1, 2], [0, 2, 1], [1, 0, 2], [1, 2, 0], [2, 0, 1], [2, 1, 0])
