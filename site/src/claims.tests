@@ -45,6 +45,18 @@ test "trials without the crossing aren't counted as survived" {
   expect tab.is_visible("It can't be measured in this position.")
 }
 
+test "trials without the crossing aren't counted as failed, or shown as failures" {
+  tab = open_blank()
+  use_tool(tab, "Circle", [(0, 0), (0, 100)])
+  use_tool(tab, "Compass", [(0, 0), (0, 100), (160, 0)])
+  use_tool(tab, "Point", [(80, -60)])
+  make_claim(tab, "Right angle", "ADC")
+  wait(2s)
+  skipped = tab.count(css(".trials .unclear"))
+  expect skipped > 1 and verdicts(tab) == ["Failed {200 - skipped} of 200 trials"]
+  expect tab.texts(css(".review strong"))[0].ends_with(" of {200 - skipped}")
+}
+
 test "a claim that's given up doesn't keep the crossing that it named" {
   tab = open_blank()
   use_tool(tab, "Circle", [(-50, 0), (50, 0), (50, 0), (-50, 0)])

@@ -60,6 +60,9 @@ pub fn run(construction: Construction, conjecture: Conjecture, positions: [Posit
 }
 
 pub fn Report.count(self, outcome: Outcome) -> Int {
+  // The claims about the page's words rest on this one.
+  claim result == @trials.filter(trial => trial.outcome == outcome).size
+
   @trials.count(trial => trial.outcome == outcome)
 }
 

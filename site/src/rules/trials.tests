@@ -9,6 +9,20 @@ fn report(construction: Construction, kind: Kind, objects: [Id], seed: Int) -> R
   run(construction, conjecture, positions_to_try(construction, conjecture, seed))
 }
 
+// A report whose trials have these outcomes.
+pub fn report_of(outcomes: [Outcome]) -> Report {
+  corner = build([at(4.0, 0.0), at(0.0, 0.0), at(0.0, 3.0)])
+  var positions = List<Position>()
+  for outcome in outcomes { positions.push([Move { id: 2, to: at(lean(outcome), 3.0) }]) }
+  run(corner, Conjecture { kind: :right_angle, objects: [0, 1, 2] }, positions)
+}
+
+table lean(outcome: Outcome) -> F64 {
+  :held    => 0.0
+  :unclear => 1e-6
+  :broken  => 1.0
+}
+
 test "Euclid's triangle survives every trial" {
   euclid =
     build([at(0.0, 0.0), at(4.0, 0.0), :circle(0, 0, 1), :circle(1, 1, 0), :crossing(2, 3, :first)])

@@ -67,6 +67,13 @@ pub fn headline(report: Report) -> Text {
   // A claim that passes is said to have survived, and only the trials where it held are counted.
   claim if report.verdict() == :survived { result == "Survived {report.count(:held)} trials" }
 
+  // A trial that counts neither way isn't called a failure.
+  claim if report.verdict() == :failed {
+    result == "Failed {report.count(:broken)} of {report.trials.size} trials"
+  }
+
+  claim if report.verdict() == :undecided { result == "Undecided" }
+
   match report.verdict() {
     :failed => "Failed {report.count(:broken)} of {report.trials.size} trials"
     :survived => "Survived {report.count(:held)} trials"
@@ -75,6 +82,9 @@ pub fn headline(report: Report) -> Text {
 }
 
 pub fn caveat(report: Report) -> Text {
+  // Nobody is left to think that surviving is a proof.
+  claim if report.verdict() == :survived { result.starts_with("That's evidence, not a proof.") }
+
   unclear = report.count(:unclear).with_noun("trial", "trials")
   skipped = if report.count(:unclear) == 0 {
     ""

@@ -1,6 +1,7 @@
-import ../rules/conjecture { Kind, rectangle }
+import ../rules/conjecture { Kind, Outcome, rectangle }
 import ../rules/figure { at, build }
 import ../rules/recipe { Id }
+import ../rules/trials { report_of }
 
 fn worded(construction: Construction, kind: Kind, objects: [Id]) -> Text {
   conjecture = Conjecture { kind, objects }
@@ -23,4 +24,21 @@ test "each kind is stated and measured" {
 test "a narrow failure gets enough places to be seen" {
   near = build([at(0.0, 0.0), at(4.0, 0.0), at(0.0, 4.001)])
   expect worded(near, :equal_lengths, [0, 1, 0, 2]) == "AB = AC: AB = 4.000, AC = 4.001"
+}
+
+// The headline and the caveat for trials that come in runs of one outcome.
+fn verdict_on(runs: [(Int, Outcome)]) -> Text {
+  report = report_of(runs.flat_map(((count, outcome)) => List.filled(count, outcome)))
+  "{headline(report)}. {caveat(report)}"
+}
+
+const skipped = "something was undefined or too close to call."
+
+test verdict_on {
+  [(200, :held)]                              => "Survived 200 trials. That's evidence, not a proof."
+  [(180, :unclear), (20, :held)]              => "Survived 20 trials. That's evidence, not a proof. In 180 trials, {skipped}"
+  [(19, :held), (181, :unclear)]              => "Undecided. Too few positions could be measured. In 181 trials, {skipped}"
+  [(199, :held), (1, :broken)]                => "Failed 1 of 200 trials. It looks right as drawn, but it doesn't stay right."
+  [(7, :broken), (1, :unclear), (192, :held)] => "Failed 7 of 200 trials. It's off even as drawn. In 1 trial, {skipped}"
+  [(198, :unclear), (2, :broken)]             => "Failed 2 of 200 trials. One failure is enough. In 198 trials, {skipped}"
 }
