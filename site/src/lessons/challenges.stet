@@ -91,8 +91,20 @@ fn Challenge.indexes_of_goals(self, sheet: Sheet, answer: Id) -> List<Size>? {
   if indexes.size == goals.size { indexes } else { none }
 }
 
-// `reports` has one report for each of the sheet's assertions.
 pub fn Challenge.is_met(self, sheet: Sheet, reports: [Report]) -> Bool {
+  require reports.size == sheet.assertions.size
+
+  // One object has to meet all of the goals.
+  claim if result {
+    any answer in 0..sheet.construction.steps.size {
+      every wanted in @goals(answer) {
+        any index, made in sheet.assertions {
+          made.conjecture == wanted and reports[index].verdict() == :survived
+        }
+      }
+    }
+  }
+
   any answer in 0..sheet.construction.steps.size {
     @indexes_of_goals(sheet, answer) is some(indexes)
       and indexes.all(index => reports[index].verdict() == :survived)

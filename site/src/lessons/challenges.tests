@@ -1,4 +1,6 @@
 import ../rules/conjecture { accepts }
+import ../rules/construction { Move }
+import ../rules/figure { Figure, at }
 import ./solutions { Solution }
 
 fn passes(challenge: Challenge, edit sheet: Sheet, answer: Id, seed: Int) -> Bool {
@@ -29,4 +31,97 @@ test "a midpoint isn't met by a point that's placed exactly, or that's only equa
   }
 
   expect not passes(:midpoint, edit script.sheet, answer, 0)
+}
+
+// Adds to a challenge's solution, and returns answers that each meet all of its task but one part.
+fn near_misses(challenge: Challenge, edit script: Script, answer: Id) -> List<Id> {
+  match challenge {
+    :equilateral => [
+      rider_on(script.circle(a, b), edit script),
+      rider_on(script.circle(b, a), edit script),
+    ]
+    :midpoint => [
+      rider_on(script.line(a, b), edit script),
+      script.crossing("Y", script.circle(a, b), script.circle(b, a)),
+    ]
+    :perpendicular => [script.line(a, c), axis(a, b, edit script)]
+    :bisector => [rider_on(axis(b, c, edit script), edit script)]
+    :square_corner => [
+      rider_on(script.circle(b, a), edit script),
+      rider_on(script.line(b, answer), edit script),
+    ]
+    :parallel => [script.line(a, c), given_curve]
+    :circumcircle => [(a, b), (b, c), (c, a)].map(((one, other)) => {
+      script.circle(rider_on(axis(one, other, edit script), edit script), one)
+    })
+    // The solution's last curve is the circle that has AC as a diameter.
+    :tangent => [rider_on(given_curve, edit script), rider_on(answer - 1, edit script)]
+  }
+}
+
+fn rider_on(curve: Id, edit script: Script) -> Id { script.rider("R{curve}", curve, 0.7) }
+
+// The perpendicular bisector of two points.
+fn axis(from: Id, to: Id, edit script: Script) -> Id {
+  (one, other) = (script.circle(from, to), script.circle(to, from))
+  first = script.crossing("P{one}", one, other)
+  script.line(first, script.crossing("Q{one}", one, other, branch: :second))
+}
+
+test "an answer that's constructed to meet only part of a task fails on the rest" {
+  challenge = each(Challenge.all)
+  solution = Solution.of(challenge)
+  var script = Script { sheet: solution.sheet }
+  for answer in near_misses(challenge, edit script, solution.answer) {
+    expect not passes(challenge, edit script.sheet, answer, 0)
+    verdicts = script.sheet.reports(0).map(report => report.verdict())
+    expect verdicts.filter(verdict => verdict != :survived) == [:failed]
+  }
+}
+
+test "a solution still passes after its givens have been dragged" {
+  challenge = each(Challenge.all)
+  solution = Solution.of(challenge)
+  var sheet = copy solution.sheet
+  sheet.move(each(Move { id: a, to: at(9.0, -4.0) }, Move { id: c, to: at(-30.0, 20.0) }))
+  expect passes(challenge, edit sheet, solution.answer, 0)
+}
+
+test "an answer that's never there doesn't pass" {
+  var script = Script { sheet: Challenge.midpoint.givens() }
+  circle = script.circle(a, b)
+  answer = script.crossing("X", circle, circle)
+  expect not passes(:midpoint, edit script.sheet, answer, 0)
+}
+
+// The givens, with A at the origin and B to its right.
+fn on_a_grid(challenge: Challenge, b_x: F64, c_x: F64, c_y: F64) -> Script {
+  var sheet = challenge.givens()
+  for id, to in [at(0.0, 0.0), at(b_x, 0.0), at(c_x, c_y)] { sheet.move(Move { id, to }) }
+  Script { sheet }
+}
+
+// Which points of a grid meet all of a challenge's goals as they're drawn.
+fn right_points(challenge: Challenge, givens: Script, row_height: F64 = 1.0) -> List<(Int, Int)> {
+  var found = List<(Int, Int)>()
+  for x in -6..=6 {
+    for y in -6..=6 {
+      var script = copy givens
+      answer = script.free("X", F64(x), F64(y) * row_height)
+      figure = Figure.of(script.sheet.construction)
+      if challenge.goals(answer).all(wanted => wanted.judge(figure) == :held) { found.push((x, y)) }
+    }
+  }
+
+  found
+}
+
+test "the goals for a point hold of just the points that the task describes" {
+  pair = on_a_grid(:midpoint, 4.0, 0.0, 0.0)
+  expect right_points(:equilateral, pair, row_height: 3.0.sqrt()) == [(2, -2), (2, 2)]
+  expect right_points(:midpoint, pair) == [(2, 0)]
+  expect right_points(:square_corner, pair) == [(4, -4), (4, 4)]
+  expect right_points(:bisector, on_a_grid(:bisector, 4.0, -3.0, 4.0))
+    == [(-3, -6), (-2, -4), (-1, -2), (1, 2), (2, 4), (3, 6)]
+  expect right_points(:tangent, on_a_grid(:tangent, 5.0, 7.0, 1.0)) == [(3, 4), (4, -3)]
 }
