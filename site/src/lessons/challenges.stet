@@ -74,6 +74,8 @@ fn goal(kind: Kind, objects: [Id]) -> Conjecture { Conjecture { kind, objects } 
 // Claims the goals of `answer`, in place of those of any earlier answer, and returns their indexes.
 pub fn Challenge.submit(self, edit sheet: Sheet, answer: Id) -> ignorable List<Size> {
   for earlier in 0..sheet.construction.steps.size {
+    // Withdrawing this answer's own goals would lose their counterexamples.
+    if earlier == answer { continue }
     indexes = @indexes_of_goals(sheet, earlier) else continue
     for index in reverse indexes.sorted() { sheet.withdraw(index) }
   }

@@ -94,6 +94,17 @@ test "an answer that's never there doesn't pass" {
   expect not passes(:midpoint, edit script.sheet, answer, 0)
 }
 
+test "checking the same answer again doesn't forget where it failed" {
+  var script = Script { sheet: Challenge.midpoint.givens() }
+  answer = script.rider("M", 2, 0.4)
+  Challenge.midpoint.submit(edit script.sheet, answer)
+  script.sheet.note_failures_here()
+  var again = copy script.sheet
+  expect Challenge.midpoint.submit(edit again, answer) == [0, 1]
+  expect again.assertions[0].counterexample is not none
+  expect again == script.sheet
+}
+
 // The givens, with A at the origin and B to its right.
 fn on_a_grid(challenge: Challenge, b_x: F64, c_x: F64, c_y: F64) -> Script {
   var sheet = challenge.givens()
