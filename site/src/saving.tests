@@ -1,7 +1,7 @@
 import json
 import test_tabs { open_blank_tab, open_tab, wait }
-import ./helpers { names, open_blank, open_page, use_tool, verdicts }
-import ./lessons/document { Document }
+import ./helpers { names, open_blank, open_page, open_sheet, use_tool, verdicts }
+import ./lessons/document { Document, with_claims }
 import ./lessons/lesson { Lesson }
 
 with test_tabs
@@ -27,6 +27,14 @@ test "a shared link opens elsewhere, and a reload doesn't open it again" {
   friend.click("Undo")
   friend.reload()
   expect friend.is_visible("Two triangles")
+}
+
+test "a sheet that's too large for a link is kept, but can't be shared" {
+  set_time_limit(120s)
+  tab = open_sheet(with_claims(31).sheet)
+  expect verdicts(tab).size == 31
+  tab.click("Copy a link")
+  expect tab.is_visible("A link holds up to 500 steps and 30 claims.") and tab.copied() is none
 }
 
 test "a damaged link or save is passed over" {

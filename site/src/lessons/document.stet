@@ -21,6 +21,8 @@ pub fn Document.end_broken_lesson(edit self) {
 }
 
 pub fn Document.is_shareable(self) -> Bool {
+  claim result == (@sheet.construction.steps.size <= 500 and @sheet.assertions.size <= 30)
+
   @sheet.construction.steps.size <= most_shared_steps
     and @sheet.assertions.size <= most_shared_claims
 }
@@ -29,6 +31,10 @@ pub fn Document.is_shareable(self) -> Bool {
 pub fn Document.to_fragment(self) -> Text { codec.base64_url(json.encode(self)) }
 
 pub fn Document.from_fragment(fragment: Str) -> Document? {
+  claim if result is some(opened) {
+    opened.sheet.construction.steps.size <= 500 and opened.sheet.assertions.size <= 30
+  }
+
   document = try json.try_decode<Document>(try (try codec.from_base64(fragment)).utf8())
   if document.is_shareable() { document } else { none }
 }

@@ -1,6 +1,7 @@
 import ../rules/construction { Step }
 import ../rules/figure { at }
 import ./lesson { challenge_lessons, example_lessons }
+import ./script { Script }
 
 fn with_failures_noted(chosen: Lesson) -> Document {
   var document = Document.start_from(chosen)
@@ -35,4 +36,20 @@ test "a link may have 500 steps, and no more" {
       expect (Document.from_fragment(document.to_fragment()) is none) == (count == 501)
     }
   }
+}
+
+// A line, and this many points that are each claimed to lie on it.
+pub fn with_claims(count: Int) -> Document {
+  var script = Script {}
+  line = script.line(script.free("A", 0.0, 0.0), script.free("B", 1.0, 0.0))
+  for number in 0..count {
+    script.assert(:lies_on, [script.rider("P{number}", line, F64(number + 2)), line])
+  }
+
+  Document { sheet: script.sheet, lesson: none }
+}
+
+test "a link may have 30 claims, and no more" {
+  expect Document.from_fragment(with_claims(30).to_fragment()) == with_claims(30)
+  expect Document.from_fragment(with_claims(31).to_fragment()) is none
 }
