@@ -35,6 +35,15 @@ test "a constructed answer meets the challenge" {
   expect tab.texts(css(".tile:has(.badge) span")) == ["Equilateral triangle", "Solved"]
 }
 
+test "two tabs each keep what the other has solved" {
+  set_time_limit(120s)
+  (one, other) = (open_lesson("Midpoint"), open_lesson("Tangent"))
+  for tab in [one, other] { tab.click("Show a solution") }
+  for tab in [one, other] { answer(tab, place_of(tab, "X")) }
+  one.click("Gallery")
+  expect one.texts(css(".tile:has(.badge) span")) == ["Midpoint", "Solved", "Tangent", "Solved"]
+}
+
 test "an answer that's placed by eye is shown failing" {
   tab = open_lesson("Equilateral triangle")
   tab.click("Point")

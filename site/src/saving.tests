@@ -16,6 +16,15 @@ test "each tab keeps its own sheet through a reload, and a new tab gets the late
   expect names(first) == "A B" and names(open_page()) == "A B C"
 }
 
+test "a tab keeps its sheet through a reload even if it has only looked at it" {
+  first = open_blank()
+  use_tool(first, "Line", [(0, 0), (90, 0)])
+  second = open_page()
+  first.click("New sheet")
+  second.reload()
+  expect names(second) == "A B" and names(open_page()) == ""
+}
+
 test "a shared link opens elsewhere, and a reload doesn't open it again" {
   tab = open_page()
   tab.click("Next")

@@ -29,7 +29,10 @@ pub live is_challenge_met =
 pub live can_undo = @history.can_undo() or hand.is_busy
 pub live can_redo = @history.can_redo()
 
-task start { tidy() }
+task start {
+  tidy()
+  @own.set(@document)
+}
 
 // Makes `changed` the sheet, as one step that can be undone.
 pub fn commit(take changed: Sheet) { record(Document { sheet: changed, lesson: @lesson }) }
