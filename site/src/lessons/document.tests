@@ -16,6 +16,25 @@ test "every lesson reads back from its link" {
   }
 }
 
+// This has every kind of step, and a counterexample. Students have saves and links like it.
+const first_version = [
+  `{"sheet":{"steps":[`,
+  `{"recipe":{"free":{"x":0,"y":0}},"name":"A","is_hidden":false},`,
+  `{"recipe":{"free":{"x":2.5,"y":0}},"name":"B","is_hidden":false},`,
+  `{"recipe":{"circle":[0,0,1]},"name":"","is_hidden":true},`,
+  `{"recipe":{"line":[0,1]},"name":"","is_hidden":false},`,
+  `{"recipe":{"rider":[3,0.5]},"name":"C","is_hidden":false},`,
+  `{"recipe":{"crossing":[2,3,"first"]},"name":"D","is_hidden":false},`,
+  `{"recipe":{"crossing":[2,3,{"away_from":5}]},"name":"E","is_hidden":false}],`,
+  `"assertions":[{"conjecture":{"kind":"lies_on","objects":[0,2]},"counterexample":[`,
+  `{"id":0,"to":{"free":{"x":1,"y":1}}},{"id":1,"to":{"free":{"x":3,"y":0}}}]}]},`,
+  `"lesson":{"example":"thales"}}`,
+].join("")
+
+test "a sheet that the first version of the page wrote is still read in full" {
+  expect json.encode(json.decode<Document>(first_version)) == first_version
+}
+
 test "a link that breaks a rule is refused" {
   text = json.encode(with_failures_noted(:example(:two_triangles)))
   (right, wrong) = each(
@@ -23,9 +42,18 @@ test "a link that breaks a rule is refused" {
     (`"line":[0,1]`, `"line":[0,2]`),
     (`"name":"B"`, `"name":"A"`),
     (`"objects":[0,4,1,4]`, `"objects":[0,4,1,99]`),
+    (`"name":"B"`, `"name":""`),
     (`"id":8`, `"id":99`),
+    (`"id":8`, `"id":9`),
   )
   expect Document.from_fragment(codec.base64_url(text.replace(right, wrong))) is none
+}
+
+test "a link is refused if its counterexample doesn't place just the claim's points" {
+  move = `,{"id":1,"to":{"free":{"x":3,"y":0}}}`
+  wrong: Text = each("", "{move}{move}", `,{"id":1,"to":{"rider":[99,0.5]}}`)
+  expect Document.from_fragment(codec.base64_url(first_version)) is not none
+  expect Document.from_fragment(codec.base64_url(first_version.replace(move, wrong))) is none
 }
 
 test "a link may have 500 steps, and no more" {
