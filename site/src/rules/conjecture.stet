@@ -1,7 +1,7 @@
 // What a student can claim about a figure, and how that's measured in one position. The page calls
 // these claims, but in the code that word belongs to Stet.
 import ./construction { Construction }
-import ./figure { Figure }
+import ./figure { Figure, Shape }
 import ./geometry { Curve, Point, angle_between, full_turn }
 import ./recipe { Id, Sort }
 
@@ -66,6 +66,9 @@ pub fn Reading.gap(self) -> F64 {
 pub type Outcome = held | broken | unclear
 
 pub fn Conjecture.judge(self, figure: Figure) -> Outcome {
+  require every id in @objects { id < figure.shapes.size }
+  claim never panics
+
   // Nothing counts for or against a conjecture while one of its objects is undefined.
   claim if result != :unclear {
     every id in @objects { figure.shapes[id].is_defined() }
@@ -83,11 +86,15 @@ pub fn Conjecture.judge(self, figure: Figure) -> Outcome {
 }
 
 pub fn Conjecture.measure(self, figure: Figure) -> Reading? {
-  if not @objects.all(id => figure.shapes[id].is_defined()) { return none }
-  points = @objects.filter_map(id => figure.point(id))
-  curves = @objects.filter_map(id => figure.curve(id))
+  reading_of(@kind, @objects.map(id => figure.shapes[id]))
+}
+
+fn reading_of(kind: Kind, shapes: [Shape]) -> Reading? {
+  if not shapes.all(shape => shape.is_defined()) { return none }
+  points = shapes.filter_map(shape => shape.as_point())
+  curves = shapes.filter_map(shape => shape.as_curve())
   if not points.all(is_in_range) or not curves.all(is_curve_in_range) { return none }
-  match (@kind, points[..], curves[..]) {
+  match (kind, points[..], curves[..]) {
     (:equal_lengths, [a, b, c, d], _) => Reading.lengths(a.distance_to(b), c.distance_to(d))
     (:right_angle, [a, b, c], _) => Reading.angle(try angle_at(a, b, c), full_turn / 4.0)
     (:equal_angles, [a, b, c, d, e, f], _) => {
@@ -131,4 +138,18 @@ fn size_near(curve: Curve, point: Point) -> F64 {
     :line(line) => line.from.distance_to(point)
     :circle(circle) => circle.radius
   }
+}
+
+// A conjecture is judged by its own objects alone.
+pub proof fn same_shapes_same_outcome(conjecture: Conjecture, one: Figure, other: Figure) {
+  require every id in conjecture.objects {
+    id < one.shapes.size and id < other.shapes.size and identical(one.shapes[id], other.shapes[id])
+  }
+
+  claim conjecture.judge(one) == conjecture.judge(other)
+
+  prove identical(
+    conjecture.objects.map(id => one.shapes[id]),
+    conjecture.objects.map(id => other.shapes[id]),
+  )
 }

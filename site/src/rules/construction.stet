@@ -15,7 +15,8 @@ pub type Construction { pub readonly steps: List<Step> }
   }
   // Curves are made from points, and crossings and riders from curves.
   claim every step in @steps { has_right_parents(step.recipe, @steps) }
-  // No two points share a name.
+  // Every point has a name, and no two share one.
+  claim every step in @steps { step.recipe.sort() != :point or not step.name.is_empty() }
   claim every id, step in @steps {
     every earlier in 0..id { step.name.is_empty() or step.name != @steps[earlier].name }
   }

@@ -4,6 +4,7 @@ import ./recipe { Id }
 
 // Whether step `id` is `base`, or is made from it through any number of steps.
 pub spec fn is_built_on(construction: Construction, id: Id, base: Id) -> Bool {
+  claim if result { base <= id }
   decreases id
 
   if id >= construction.steps.size { return false }

@@ -130,3 +130,22 @@ spec fn is_explained(construction: Construction, id: Id) -> Bool {
     true
   }
 }
+
+// An object's place depends only on the steps that it's built on. So a drag moves nothing else, and
+// whatever has vanished is back where it was as soon as those steps are.
+pub proof fn same_steps_same_shape(one: Construction, other: Construction, id: Id) {
+  require id < one.steps.size, id < other.steps.size
+  require every base in 0..=id {
+    if is_built_on(one, id, base) { identical(one.steps[base].recipe, other.steps[base].recipe) }
+  }
+
+  claim identical(Figure.of(one).shapes[id], Figure.of(other).shapes[id])
+  decreases id
+
+  prove identical(one.steps[id].recipe, other.steps[id].recipe)
+  prove every parent in one.steps[id].recipe.parents() {
+    identical(Figure.of(one).shapes[parent], Figure.of(other).shapes[parent])
+  } by {
+    same_steps_same_shape(one, other, parent)
+  }
+}

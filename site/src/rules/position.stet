@@ -1,26 +1,49 @@
 // A position says where some of a construction's movable points are, and a shake makes a new one.
 import random
-import ./construction { Construction, Move }
+import ./construction { Construction, Move, Step }
 import ./dependence { built_on, is_built_on }
 import ./geometry { Point, full_turn }
 import ./recipe { Id, Recipe }
 
 pub type Position = List<Move>
 
+// Where a position puts step `id`. Its last move counts, and with none it stays as it's drawn.
+pub spec fn recipe_in(position: [Move], id: Id, drawn: Recipe) -> Recipe {
+  claim identical(result, drawn) or drawn.can_move_to(result)
+
+  move = position.last() else return drawn
+  if move.id == id and drawn.can_move_to(move.to) { return move.to }
+  recipe_in(position[..position.size - 1], id, drawn)
+}
+
 // The same construction, with its points in another position.
 pub fn posed(construction: Construction, position: [Move]) -> Construction {
+  claim result.steps.size == construction.steps.size
+  claim every id, step in construction.steps {
+    identical(result.steps[id], Step { ..step, recipe: recipe_in(position, id, step.recipe) })
+  }
+
   var moved = construction
   for move in position { moved.move(move) }
   moved
 }
 
-// The present position of every movable point that any of these objects is built on.
-pub fn position_behind(construction: Construction, objects: [Id]) -> Position {
-  claim every id, step in construction.steps {
+// Whether a position says where to put every movable point that any of these objects is built on.
+pub spec fn places_all(position: [Move], construction: Construction, objects: [Id]) -> Bool {
+  every id, step in construction.steps {
     if step.recipe.is_movable()
         and any object in objects { is_built_on(construction, object, id) } {
-      any move in result { move.id == id }
+      any move in position { move.id == id and step.recipe.can_move_to(move.to) }
     }
+  }
+}
+
+// The present position of every movable point that any of these objects is built on.
+pub fn position_behind(construction: Construction, objects: [Id]) -> Position {
+  claim places_all(result, construction, objects)
+  claim identical(posed(construction, result), construction)
+  claim every move in result {
+    move.id < construction.steps.size and identical(move.to, construction.steps[move.id].recipe)
   }
 
   var position = List<Move>()
@@ -40,6 +63,11 @@ pub fn shaken(
   strength: F64,
   edit rng: random.Rng,
 ) -> Position {
+  claim result.size == position.size
+  claim every i, move in position {
+    result[i].id == move.id and move.to.can_move_to(result[i].to) == move.to.is_movable()
+  }
+
   reach = strength * width_of(position)
   position.map(move => {
     swing = 2.0 * rng.float() - 1.0

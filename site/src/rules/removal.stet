@@ -1,5 +1,5 @@
 // Deletes a step along with all that's built on it. The steps that are left close up.
-import ./construction { Construction, Step }
+import ./construction { Construction, Step, has_right_parents }
 import ./dependence { built_on, is_built_on }
 import ./recipe { Id, Recipe }
 
@@ -7,6 +7,8 @@ import ./recipe { Id, Recipe }
 pub fn new_id(doomed: [Bool], id: Id) -> Id { doomed[..id].count(is_doomed => not is_doomed) }
 
 pub fn renumbered(recipe: Recipe, doomed: [Bool]) -> Recipe {
+  require every parent in recipe.parents() { parent < doomed.size }
+
   // A step that's kept is made from the same objects as before.
   claim result.sort() == recipe.sort()
   claim result.parents() == recipe.parents().map(parent => new_id(doomed, parent))
@@ -25,6 +27,8 @@ pub fn renumbered(recipe: Recipe, doomed: [Bool]) -> Recipe {
 }
 
 pub fn without(construction: Construction, base: Id) -> Construction {
+  claim never panics
+
   spec gone = built_on(construction, base)
   claim result.steps.size == new_id(gone, construction.steps.size)
   claim every id, step in construction.steps {
@@ -38,11 +42,46 @@ pub fn without(construction: Construction, base: Id) -> Construction {
   doomed = built_on(construction, base)
   var kept = Construction()
   for id, step in construction.steps {
+    invariant every made in kept.steps {
+      any earlier in 0..id { made.name == construction.steps[earlier].name }
+    }
+
+    invariant kept.steps.size == new_id(doomed, id)
+    invariant every earlier in 0..id {
+      doomed[earlier]
+        or (new_id(doomed, earlier) < kept.steps.size
+          and kept.sort_of(new_id(doomed, earlier)) == construction.sort_of(earlier))
+    }
+
     if doomed[id] { continue }
+    prove every parent in step.recipe.parents() {
+      new_id(doomed, parent) < kept.steps.size
+        and kept.sort_of(new_id(doomed, parent)) == construction.sort_of(parent)
+    } by {
+      prove parent < id and not doomed[parent]
+    }
+
+    proof keeps_right_parents(step.recipe, doomed, construction, kept)
+    prove step.name.is_empty() or not kept.has_name(step.name)
     _ = kept.add(Step { ..step, recipe: renumbered(step.recipe, doomed) }) catch _ {
       panic("a step that's kept has all of its parents")
     }
   }
 
   kept
+}
+
+proof fn keeps_right_parents(
+  recipe: Recipe,
+  doomed: [Bool],
+  before: Construction,
+  after: Construction,
+) {
+  require has_right_parents(recipe, before.steps), doomed.size == before.steps.size
+  require every parent in recipe.parents() {
+    new_id(doomed, parent) < after.steps.size
+      and after.sort_of(new_id(doomed, parent)) == before.sort_of(parent)
+  }
+
+  claim has_right_parents(renumbered(recipe, doomed), after.steps)
 }

@@ -1,10 +1,11 @@
 // A sheet is a student's whole work: a construction, and what they've claimed about it.
 import ./conjecture { Conjecture }
 import ./construction { Construction, Move, Refusal, Step }
-import ./dependence { built_on }
+import ./dependence { built_on, is_built_on }
 import ./figure { Figure }
 import ./position { Position, posed, position_behind }
 import ./recipe { Id }
+import ./refutation { refutes, still_refutes }
 import ./removal { new_id, renumbered, without }
 import ./trials { Report }
 
@@ -14,15 +15,53 @@ pub data Assertion { conjecture: Conjecture, counterexample: Position? = none }
 pub type Sheet { pub readonly construction: Construction, pub readonly assertions: List<Assertion> }
   // Nothing is claimed about an object that isn't there.
   claim every assertion in @assertions { assertion.conjecture.fits(@construction) }
+  // No change rescues a claim that has been seen to fail.
+  claim every method except [withdraw, remove] { keeps_failures(old self, self) }
+
+spec fn is_refuted(assertion: Assertion, construction: Construction) -> Bool {
+  assertion.counterexample is some(known) and refutes(known, assertion.conjecture, construction)
+}
+
+spec fn keeps_failures(before: Sheet, after: Sheet) -> Bool {
+  before.assertions.size <= after.assertions.size and every index, assertion in before.assertions {
+    if is_refuted(assertion, before.construction) {
+      identical(after.assertions[index], assertion) and is_refuted(assertion, after.construction)
+    }
+  }
+}
+
+proof fn stay_refuted(before: Sheet, later: Construction) {
+  require refutation.carries_on(before.construction, later)
+  claim every assertion in before.assertions {
+    if is_refuted(assertion, before.construction) { is_refuted(assertion, later) }
+  } by {
+    if assertion.counterexample is some(known) {
+      still_refutes(known, assertion.conjecture, before.construction, later)
+    }
+  }
+}
 
 pub fn Sheet.new() -> Sheet { Sheet { construction: Construction(), assertions: [] } }
 
-pub fn Sheet.add(edit self, step: Step) -> Id { @construction.add(step) }
-pub fn Sheet.rename(edit self, id: Id, name: Str) { @construction.rename(id, name) }
-pub fn Sheet.move(edit self, move: Move) { @construction.move(move) }
+pub fn Sheet.add(edit self, step: Step) -> Id {
+  id = @construction.add(step)
+  proof stay_refuted(old self, @construction)
+  id
+}
+
+pub fn Sheet.rename(edit self, id: Id, name: Str) {
+  @construction.rename(id, name)
+  proof stay_refuted(old self, @construction)
+}
+
+pub fn Sheet.move(edit self, move: Move) {
+  @construction.move(move)
+  proof stay_refuted(old self, @construction)
+}
 
 pub fn Sheet.set_hidden(edit self, id: Id, is_hidden: Bool) {
   @construction.set_hidden(id, is_hidden)
+  proof stay_refuted(old self, @construction)
 }
 
 // Returns the assertion's index. One that has been made already isn't added again.
@@ -37,6 +76,18 @@ pub fn Sheet.withdraw(edit self, index: Size) { _ = @assertions.remove(index) }
 
 // Deletes a step, all that's built on it, and whatever was claimed about those.
 pub fn Sheet.remove(edit self, id: Id) {
+  spec before = old @construction
+  spec gone = built_on(before, id)
+  spec spared = (old @assertions).filter(assertion => {
+    not any object in assertion.conjecture.objects { is_built_on(before, object, id) }
+  })
+
+  claim identical(@construction, without(before, id))
+  claim @assertions.size == spared.size
+  claim every index, assertion in spared {
+    identical(@assertions[index], assertion.renumbered(gone))
+  }
+
   doomed = built_on(@construction, id)
   construction = without(@construction, id)
   var assertions = List<Assertion>()
@@ -65,6 +116,13 @@ fn Assertion.renumbered(self, doomed: [Bool]) -> Assertion {
 // The trials of one assertion. If the shakes miss a known counterexample, it takes the last one's
 // place.
 pub fn Sheet.report(self, index: Size, seed: Int) -> Report {
+  spec claimed = @assertions[index].conjecture
+  claim result.trials.size == 200
+  claim result.trials[0].outcome == claimed.judge(Figure.of(@construction))
+  claim every trial in result.trials {
+    trial.outcome == claimed.judge(Figure.of(posed(@construction, trial.position)))
+  }
+
   // Nothing survives while a position is known in which it's false.
   claim if @assertions[index].counterexample is some(known) {
     @assertions[index].conjecture.judge(Figure.of(posed(@construction, known))) != :broken
@@ -80,21 +138,62 @@ pub fn Sheet.report(self, index: Size, seed: Int) -> Report {
 }
 
 pub fn Sheet.reports(self, seed: Int) -> List<Report> {
+  claim result.size == @assertions.size
+  claim every index, report in result { identical(report, @report(index, seed)) }
+
   List.filled_by(@assertions.size, index => @report(index, seed))
 }
 
-// Keeps a counterexample for each assertion that fails one of these trials.
+// Keeps a counterexample for each assertion that fails one of these trials, and for no other.
 pub fn Sheet.note_failed_trials(edit self, seed: Int) {
-  for index in 0..@assertions.size {
-    if @assertions[index].counterexample is not none { continue }
-    report = @report(index, seed)
-    failure = report.trials.first_where(trial => trial.outcome == :broken) else continue
-    @assertions[index].counterexample = failure.position
+  claim identical(@construction, old @construction) and @assertions.size == old @assertions.size
+  claim every index, assertion in @assertions {
+    identical(assertion, (old self).after_trials(index, seed))
   }
+
+  @assertions = List.filled_by(@assertions.size, index => @after_trials(index, seed))
+}
+
+fn Sheet.after_trials(self, index: Size, seed: Int) -> Assertion {
+  claim result.conjecture == @assertions[index].conjecture
+  claim if @assertions[index].is_known_false(@construction) {
+    identical(result, @assertions[index])
+  } else if @report(index, seed).verdict() == :failed {
+    is_refuted(result, @construction)
+  } else {
+    result.counterexample is none
+  }
+
+  assertion = @assertions[index]
+  if assertion.is_known_false(@construction) { return assertion }
+  for trial in @report(index, seed).trials {
+    if trial.outcome == :broken {
+      return Assertion { ..assertion, counterexample: trial.position }
+    }
+  }
+
+  Assertion { conjecture: assertion.conjecture }
+}
+
+// A counterexample that came in a link or a save may not be one.
+fn Assertion.is_known_false(self, construction: Construction) -> Bool {
+  @counterexample is some(known)
+    and @conjecture.judge(Figure.of(posed(construction, known))) == :broken
 }
 
 // The same for just the position that's drawn, which is quick enough to do all through a drag.
 pub fn Sheet.note_failures_here(edit self) {
+  claim identical(@construction, old @construction) and @assertions.size == old @assertions.size
+  claim every index, assertion in old @assertions {
+    if assertion.counterexample is none
+        and assertion.conjecture.judge(Figure.of(@construction)) == :broken {
+      @assertions[index].conjecture == assertion.conjecture
+        and is_refuted(@assertions[index], @construction)
+    } else {
+      identical(@assertions[index], assertion)
+    }
+  }
+
   figure = Figure.of(@construction)
   for index in 0..@assertions.size {
     Assertion { conjecture, counterexample } = @assertions[index]

@@ -1,4 +1,4 @@
-import ./figure { at, build, two_circles }
+import ./figure { ancestors, at, build, tangle, two_circles }
 import ./recipe { Recipe }
 
 pub fn sheet_of(construction: Construction) -> Sheet { Sheet { construction, assertions: [] } }
@@ -65,4 +65,51 @@ test "a failure that's been noted isn't counted twice" {
   before = sheet.report(0, 0)
   sheet.note_failed_trials(0)
   expect before.verdict() == :failed and sheet.report(0, 0) == before
+}
+
+test "a loaded counterexample that isn't one doesn't stop a real one being kept" {
+  var saved = rarely_false().stand_in()
+  objects = saved.assertions[0].conjecture.objects
+  saved.assertions[0].counterexample = position_behind(rarely_false().construction, objects)
+  var sheet = Sheet.from_stand_in(saved) else panic("the sheet was refused")
+  sheet.note_failed_trials(0)
+  expect sheet.report(0, 0).verdict() == :survived
+  sheet.move(Move { id: 2, to: at(0.0, 2000.0) })
+  sheet.note_failures_here()
+  sheet.move(Move { id: 2, to: at(0.0, 2.0) })
+  expect sheet.report(0, 0).verdict() == :failed
+}
+
+// A tangle in which each point is claimed to lie on the last curve that was drawn before it, and to
+// be as far from A as from B.
+fn tangle_of_claims(seed: Int) -> Sheet {
+  construction = tangle(seed)
+  var sheet = sheet_of(construction), curve: Id = 2
+  for id, step in construction.steps {
+    if step.recipe.sort() == :point {
+      _ = sheet.assert(Conjecture { kind: :lies_on, objects: [id, curve] })
+      _ = sheet.assert(Conjecture { kind: :equal_lengths, objects: [0, id, 1, id] })
+    } else {
+      curve = id
+    }
+  }
+
+  sheet.note_failures_here()
+  sheet
+}
+
+test "after any deletion, a sheet can be loaded again and its failed claims still fail" {
+  before = tangle_of_claims(each(0..10))
+  expect before.assertions.any(made => made.counterexample is not none)
+  for base in 0..before.construction.steps.size {
+    spared = before.assertions.filter(made => {
+      made.conjecture.objects.all(id => not ancestors(before.construction, id).has(base))
+    })
+
+    var after = copy before
+    after.remove(base)
+    expect Sheet.from_stand_in(after.stand_in()) == after
+    expect after.assertions.map(made => made.is_known_false(after.construction))
+      == spared.map(made => made.counterexample is not none)
+  }
 }

@@ -3,7 +3,7 @@ import random
 import ./conjecture { Conjecture, Outcome }
 import ./construction { Construction }
 import ./figure { Figure }
-import ./position { Position, posed, position_behind, shaken }
+import ./position { Position, places_all, posed, position_behind, shaken }
 
 pub const trial_count = 200
 
@@ -30,6 +30,7 @@ pub fn positions_to_try(
 ) -> List<Position> {
   claim result.size == 200
   claim identical(result[0], position_behind(construction, conjecture.objects))
+  claim every position in result { places_all(position, construction, conjecture.objects) }
 
   drawn = position_behind(construction, conjecture.objects)
   var rng = random.new(seed), positions: List<Position> = [drawn]
