@@ -97,3 +97,46 @@ test "moving a point changes only what's built on it, and moving it back restore
     expect Figure.of(after).shapes == shapes
   }
 }
+
+// Whether a step whose parents are all there is where it should be, or has a reason to be missing.
+fn is_drawn_right(recipe: Recipe, shape: Shape, parents: [Shape]) -> Bool {
+  match (recipe, shape, parents) {
+    (:free(spot), :point(point), []) => point == spot
+    (:rider(_, along), :point(point), [:curve(curve)]) => point == curve.point_at(along)
+    (:crossing(_, _, _), :undefined(_), [:curve(a), :curve(b), ..]) => crossings(a, b) is none
+    (:crossing(_, _, branch), :point(point), [:curve(a), :curve(b), ..]) => {
+      (first, second) = crossings(a, b) else return false
+      match branch {
+        :first => point == first
+        :second => point == second
+        :away_from(_) => [first, second].has(point)
+          and [first, second].all(
+            twin => parents[2].distance_to(twin) <= parents[2].distance_to(point)
+          )
+      }
+    }
+    (:line(_, _), :undefined(_), [:point(a), :point(b)]) => a.distance_to(b) < 1e-7
+    (:line(_, _), :curve(:line(line)), [:point(a), :point(b)]) => (line.from, line.to) == (a, b)
+    (:circle(_, _, _), :curve(:circle(circle)), [:point(center), :point(a), :point(b)]) => {
+      circle == Circle { center, radius: a.distance_to(b) }
+    }
+    else => false
+  }
+}
+
+test "only crossings and lines ever vanish, and all else is drawn where its step says" {
+  construction = tangle(each(0..200))
+  shapes = Figure.of(construction).shapes
+  for id, step in construction.steps {
+    parents = step.recipe.parents().map(parent => shapes[parent])
+    if parents.all(parent => parent.is_defined()) {
+      expect is_drawn_right(step.recipe, shapes[id], parents)
+    }
+  }
+}
+
+test "a line vanishes only when its points differ by no more than rounding" {
+  (apart, is_there) = each((0.9e-7, false), (1.1e-7, true))
+  figure = Figure.of(build([at(1.0, 1.0), at(1.0, 1.0 + apart), :line(0, 1)]))
+  expect figure.shapes[2].is_defined() == is_there
+}

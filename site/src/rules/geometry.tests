@@ -7,8 +7,13 @@ fn line(x: F64, y: F64, to_x: F64, to_y: F64) -> Curve {
 
 fn circle(x: F64, y: F64, radius: F64) -> Curve { :circle(Circle { center: Point(x, y), radius }) }
 
-fn Sketch.curve(self) -> Curve? {
-  (from, to) = (Point(F64(@x), F64(@y)), Point(F64(@to_x), F64(@to_y)))
+fn on_grid(unit: Point, x: Int, y: Int) -> Point {
+  unit.times(F64(x)).plus(Point(-unit.y, unit.x).times(F64(y)))
+}
+
+// `unit` is one step along the grid's x axis.
+fn Sketch.curve(self, unit: Point = Point(1.0, 0.0)) -> Curve? {
+  (from, to) = (on_grid(unit, @x, @y), on_grid(unit, @to_x, @to_y))
   if not @is_line { return circle(from.x, from.y, from.distance_to(to)) }
   if from == to { none } else { Curve.line(Line { from, to }) }
 }
@@ -48,6 +53,84 @@ test "a crossing is on both curves" (one: Sketch, other: Sketch) {
   expect (crossings(a, b) is none) == (crossings(b, a) is none)
   (first, second) = crossings(a, b) else return
   for point in [first, second] { expect a.distance_to(point) + b.distance_to(point) < 1e-9 }
+}
+
+fn Sketch.run(self) -> Int { @to_x - @x }
+fn Sketch.rise(self) -> Int { @to_y - @y }
+fn Sketch.squared_length(self) -> Int { @run() * @run() + @rise() * @rise() }
+
+// How many times two curves cross. This uses whole numbers, so nothing is rounded.
+fn exact_count(one: Sketch, other: Sketch) -> Int {
+  (across, down) = (other.x - one.x, other.y - one.y)
+  (first, second) = (one.squared_length(), other.squared_length())
+  overlap = match (one.is_line, other.is_line) {
+    (true, true) => return if one.run() * other.rise() == one.rise() * other.run() { 0 } else { 1 }
+    (false, true) => return exact_count(other, one)
+    (true, false) => first * second - (one.run() * down - one.rise() * across).pow(2)
+    (false, false) => 4 * first * second - (across * across + down * down - first - second).pow(2)
+  }
+
+  if overlap > 0 {
+    2
+  } else if overlap == 0 and (one.is_line or (across, down) != (0, 0)) {
+    1
+  } else {
+    0
+  }
+}
+
+// Every line and circle that two points of a small grid make.
+fn grid_sketches() -> List<Sketch> {
+  var sketches = List<Sketch>()
+  for from in 0..16 {
+    for to in 0..16 {
+      for is_line in [true, false] {
+        sketches.push(Sketch { is_line, x: from % 4, y: from / 4, to_x: to % 4, to_y: to / 4 })
+      }
+    }
+  }
+
+  sketches
+}
+
+test "curves cross just as often as exact arithmetic says, however the grid is turned or scaled" {
+  unit = each(Point(1.0, 0.0), Point(0.003, 0.007), Point(-700.1, 1300.3))
+  sketches = grid_sketches()
+  for one in sketches {
+    for other in sketches {
+      (some(a), some(b)) = (one.curve(unit: unit), other.curve(unit: unit)) else continue
+      count = crossings(a, b).map(((first, second)) => if first == second { 1 } else { 2 }) else 0
+      expect (one, other, count) == (one, other, exact_count(one, other))
+    }
+  }
+}
+
+test "curves that only just cross do, and those that only just miss don't" {
+  expect crossings(line(0.0, 0.0, 1.0, 0.0), line(0.0, 1.0, 1.0, 1.0 + 1e-8)) is not none
+  for gap in [1e-9, -1e-9] {
+    for other in [
+      line(0.0, 1.0 + gap, 1.0, 1.0 + gap),
+      circle(3.0 + gap, 0.0, 2.0),
+      circle(0.5 - gap, 0.0, 0.5),
+    ] {
+      found = crossings(circle(0.0, 0.0, 1.0), other)
+      expect if gap > 0.0 {
+        found is none
+      } else {
+        found is some((first, second)) and first != second
+      }
+    }
+  }
+}
+
+test "the first crossing is always on the same side" (one: Sketch, other: Sketch) {
+  (some(a), some(b)) = (one.curve(), other.curve()) else return
+  (first, second) = crossings(a, b) else return
+  onward = second.minus(first)
+  match (a, b) {
+    (:line(along), _) | (_, :line(along)) => expect along.span().dot(onward) >= 0.0
+    (:circle(from), :circle(to)) => expect to.center.minus(from.center).cross(onward) >= 0.0
+  }
 }
 
 test "along_to finds a curve's nearest point" (sketch: Sketch, x: Small, y: Small) {
