@@ -40,3 +40,31 @@ test "a parallelogram's last corner is still one when the figure is turned over"
   construction.move(Move { id: 2, to: at(1.0, 3.0) })
   expect Figure.of(construction).point(corner)?.coincides_with(Point(5.0, 3.0)) == true
 }
+
+test "a crossing doesn't come to depend on a point that's on just the earlier curve" {
+  lucky =
+    build([at(0.0, 0.0), at(4.0, 3.0), at(9.0, 3.0), at(5.0, 0.0), :line(1, 2), :circle(0, 0, 3)])
+  expect point_at(lucky, -4.0, 3.0) == :new(:crossing(4, 5, :first))
+}
+
+test "a crossing doesn't come to depend on a corner that makes a parallelogram by luck" {
+  // AD is as long as AB, and AE as AC, but only as they're drawn.
+  (one, other): (Id, Id) = each((3, 2), (1, 4))
+  lucky = build([
+    at(0.0, 0.0), at(4.0, 0.0), at(1.0, -2.0), at(-4.0, 0.0), at(-1.0, 2.0),
+    :circle(2, 0, one), :circle(1, 0, other),
+  ])
+  expect point_at(lucky, 5.0, -2.0) == :new(:crossing(5, 6, :first))
+}
+
+test "of two points, curves or crossings within reach, the nearer is meant" {
+  // Lines AB and AC fan out, and line DE cuts them at (8, 0) and (8, 0.25).
+  fan = build([
+    at(0.0, 0.0), at(4.0, 0.0), at(4.0, 0.125), at(8.0, 2.0), at(8.0, 4.0),
+    :line(0, 1), :line(0, 2), :line(3, 4),
+  ])
+  (y, point, line): (F64, Id, Id) = each((0.0, 1, 5), (0.2, 2, 6))
+  expect point_at(fan, 4.0, y) == :existing(point)
+  expect point_at(fan, 6.0, y) is :new(:rider(curve, _)) and curve == line
+  expect point_at(fan, 8.0, y) == :new(:crossing(line, 7, :first))
+}

@@ -109,6 +109,11 @@ test "what can't be measured neither holds nor fails" {
   expect outcome(pinched, :lies_on, [0, 3]) == :unclear
 }
 
+test "a slot takes just its own sort, and one for a curve takes lines and circles" {
+  expect Slot.all.map(slot => Sort.all.filter(sort => accepts(slot, sort)))
+    == [[:point], [:line], [:circle], [:line, :circle]]
+}
+
 test "a conjecture fits only if its objects are there, and of the right sorts" {
   expect Conjecture { kind: :parallel, objects: [6, 8] }.fits(two_circles())
   objects: List<Id> = each([6], [6, 3], [6, 9], [6, 8, 8])

@@ -34,6 +34,12 @@ test "a claim can name a crossing, but can't be about blank paper" {
   expect draft.sheet.assertions[0].conjecture == Conjecture { kind: :lies_on, objects: [9, 3] }
 }
 
+test "an answer can't be a point that's made up on the spot" {
+  var draft = Draft { tool: :answer(:point), sheet: sheet_of(two_circles()) }
+  expect click(edit draft, 1.0, each(0.0, 1.0)) fails :nothing_there
+  expect click(edit draft, 4.0, -3.0) == :answered(5)
+}
+
 test "names go on past Z" {
   var sheet = Sheet()
   for x in 0..28 {
