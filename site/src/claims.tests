@@ -117,3 +117,19 @@ test "Shake again tries new positions" {
 
   expect seen.size > 1
 }
+
+test "a failure that only fresh shakes find is still there after a reload" {
+  set_time_limit(120s)
+
+  // About one set of shakes in ten finds it.
+  tab = open_sheet(rarely_false(doublings: 5))
+  expect verdicts(tab) == ["Survived 200 trials"]
+  for _ in 0..100 {
+    tab.click("Shake again")
+    tab.press("escape")
+    if verdicts(tab)[0].starts_with("Failed") { break }
+  }
+
+  tab.reload()
+  expect verdicts(tab) == ["Failed 1 of 200 trials"]
+}

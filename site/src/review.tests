@@ -1,7 +1,9 @@
 import test_tabs { BrowserTab, css, in_row, role, wait }
 import ./helpers {
-  apart, drag, is_at, make_claim, number, open_blank, open_page, place_of, use_tool, verdicts,
+  apart, drag, is_at, make_claim, number, open_blank, open_page, open_sheet, place_of, use_tool,
+  verdicts,
 }
+import ./lessons/examples { Example }
 import ./rules/geometry { Point, angle_between }
 
 with test_tabs
@@ -25,6 +27,11 @@ fn stated_angle(tab: BrowserTab) -> F64 {
   number(tab.texts(css(".measured span"))[0].replace("°", ""))
 }
 
+// Which of the failing positions is on the board, counted from 1.
+fn failure_number(tab: BrowserTab) -> Int {
+  tab.texts(css(".review strong"))[0].words().list()[2].to_int() else panic("no number")
+}
+
 test "a claim that fails is shown failing plainly, and the figure comes back untouched" {
   tab = open_failure()
   expect (drawn_angle(tab) - 90.0).abs() > 15.0
@@ -38,7 +45,7 @@ test "a claim that fails is shown failing plainly, and the figure comes back unt
 test "the failing positions can be stepped through, and even the wildest is in view" {
   set_time_limit(120s)
   tab = open_failure()
-  first = tab.texts(css(".review strong"))[0].words().list()[2].to_int() else panic("no number")
+  first = failure_number(tab)
   for _ in 0..first {
     tab.press_in(role(:button, name: "Previous failing position"), "enter")
   }
@@ -63,6 +70,38 @@ test "a failing position can be kept, and that can be undone" {
   expect tab.is_visible("It's off even as drawn.")
   tab.click("Undo")
   expect stated_angle(tab) == 90.0
+}
+
+test "stepping through the failures passes over the trials that held" {
+  set_time_limit(120s)
+  tab = open_sheet(Example.same_chord.build())
+  tab.set_reduced_motion(true)
+  tab.click("Show where it fails")
+  first = failure_number(tab)
+  for turns in 1..=6 {
+    tab.click("Next failing position")
+    wait(100ms)
+    expect failure_number(tab) == first + turns
+
+    // The angles differ when P and Q are on opposite arcs, and then they add up to 180°.
+    (a, b) = (place_of(tab, "A"), place_of(tab, "B"))
+    angles = [place_of(tab, "P"), place_of(tab, "Q")].map(
+      corner => angle_between(a.minus(corner), b.minus(corner)).to_degrees()
+    )
+    expect (angles[0] + angles[1]).is_near(180.0, 1.0)
+  }
+
+  for _ in 0..first + 5 { tab.click("Previous failing position") }
+  expect failure_number(tab) == 1
+}
+
+test "the position that's kept is that of the claim on show, and not of the first" {
+  tab = open_page()
+  tab.click("Show where it fails")
+  wait(1s)
+  measured = tab.texts(css(".measured span"))
+  tab.click("Keep this position")
+  expect tab.texts(css(".measured span")) == measured and tab.is_visible("It's off even as drawn.")
 }
 
 test "a claim that survives is shaken, and left as it was" {

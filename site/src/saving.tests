@@ -61,6 +61,6 @@ test "a sheet whose numbers overflow can be opened, shaken and drawn on" {
   tab.visit("/")
   tab.click("Shake again")
   wait(2s)
-  expect verdicts(tab) == ["Undecided"]
+  expect verdicts(tab) == ["Undecided"] and not tab.is_visible("Show where it fails")
   use_tool(tab, "Line", [(0, 200), (90, 200)])
 }

@@ -3,12 +3,12 @@ import ./recipe { Recipe }
 
 pub fn sheet_of(construction: Construction) -> Sheet { Sheet { construction, assertions: [] } }
 
-// Claims that C is inside a circle about A whose radius is AB doubled ten times. That's false, but
-// no shake takes C so far.
-pub fn rarely_false() -> Sheet {
+// Claims that C is inside a circle about A whose radius is AB doubled many times. That's false, but
+// with ten doublings no shake takes C so far.
+pub fn rarely_false(doublings: Int = 10) -> Sheet {
   var recipes: List<Recipe> = [at(0.0, 0.0), at(1.0, 0.0), at(0.0, 2.0), :line(0, 1), :line(0, 2)]
   var end: Id = 1
-  for _ in 0..10 {
+  for _ in 0..doublings {
     recipes.push(:circle(end, end, 0))
     recipes.push(:crossing(3, recipes.size - 1, :second))
     end = recipes.size - 1
