@@ -74,6 +74,9 @@ test "a claim goes when it's withdrawn, or when one of its objects is deleted" {
   tab.click(in_row("PR = QR", "Withdraw this claim"))
   expect verdicts(tab) == ["Survived 200 trials"]
   tab.click("Undo")
+  tab.click(in_row("AC = BC", "Withdraw this claim"))
+  expect verdicts(tab) == ["Failed 199 of 200 trials"]
+  tab.click("Undo")
   tab.click("Delete A")
   expect tab.texts(css(".claim h3")) == ["PR = QR"]
   expect tab.is_visible("Deleted 7 steps and 1 claim. Undo brings them back.")

@@ -105,6 +105,15 @@ test "checking the same answer again doesn't forget where it failed" {
   expect again == script.sheet
 }
 
+test "a new answer replaces the last one's goals, and leaves the student's own claims" {
+  var script = Script { sheet: Challenge.midpoint.givens() }
+  (first, second) = (script.rider("M", 2, 0.4), script.rider("N", 2, 0.6))
+  script.assert(:lies_on, [first, 2])
+  for answer in [first, second] { Challenge.midpoint.submit(edit script.sheet, answer) }
+  expect script.sheet.assertions.map(made => made.conjecture)
+    == [goal(:lies_on, [first, 2])] + Challenge.midpoint.goals(second)
+}
+
 // The givens, with A at the origin and B to its right.
 fn on_a_grid(challenge: Challenge, b_x: F64, c_x: F64, c_y: F64) -> Script {
   var sheet = challenge.givens()

@@ -66,13 +66,22 @@ pub fn Sheet.set_hidden(edit self, id: Id, is_hidden: Bool) {
 
 // Returns the assertion's index. One that has been made already isn't added again.
 pub fn Sheet.assert(edit self, conjecture: Conjecture) -> Size {
+  claim succeeds == conjecture.fits(old @construction)
+  claim if succeeds { @assertions[result].conjecture == conjecture }
+
   if not conjecture.fits(@construction) { fail Refusal.wrong_parents }
   if @assertions.find_where(made => made.conjecture == conjecture) is some(index) { return index }
   @assertions.push(Assertion { conjecture })
   @assertions.size - 1
 }
 
-pub fn Sheet.withdraw(edit self, index: Size) { _ = @assertions.remove(index) }
+pub fn Sheet.withdraw(edit self, index: Size) {
+  require index < @assertions.size
+  claim identical(@construction, old @construction)
+  claim identical(@assertions, (old @assertions)[..index] + (old @assertions)[index + 1..])
+
+  _ = @assertions.remove(index)
+}
 
 // Deletes a step, all that's built on it, and whatever was claimed about those.
 pub fn Sheet.remove(edit self, id: Id) {
