@@ -51,6 +51,8 @@ test "an answer that's placed by eye is shown failing" {
   answer(tab, apex(tab))
   expect verdicts(tab).count(verdict => verdict.starts_with("Failed")) == 2
   expect tab.count(css(".met")) == 0 and tab.is_visible("Back to my figure")
+  tab.click("Gallery")
+  expect tab.count(css(".tile")) == 16 and tab.count(css(".tile:has(.badge)")) == 0
 }
 
 test "deleting a given ends the challenge, even while an answer is being picked" {

@@ -1,4 +1,4 @@
-import ../rules/construction { Step }
+import ../rules/construction { Move, Step }
 import ../rules/figure { at }
 import ./lesson { challenge_lessons, example_lessons }
 import ./script { Script }
@@ -80,4 +80,21 @@ pub fn with_claims(count: Int) -> Document {
 test "a link may have 30 claims, and no more" {
   expect Document.from_fragment(with_claims(30).to_fragment()) == with_claims(30)
   expect Document.from_fragment(with_claims(31).to_fragment()) is none
+}
+
+test "a lesson goes on when its points are dragged or renamed" {
+  chosen = each(example_lessons + challenge_lessons)
+  var document = Document.start_from(chosen)
+  document.sheet.move(Move { id: 0, to: at(7.0, 7.0) })
+  document.sheet.rename(1, "mine")
+  document.end_broken_lesson()
+  expect document.lesson == chosen
+}
+
+test "a lesson ends when a given is deleted, even if another step takes its place" {
+  var document = Document.start_from(Lesson.challenge(:perpendicular))
+  _ = document.sheet.add(Step { recipe: :line(0, 2) })
+  document.sheet.remove(3)
+  document.end_broken_lesson()
+  expect document.lesson is none
 }
