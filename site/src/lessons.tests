@@ -1,5 +1,6 @@
 import test_tabs { BrowserTab, css, wait }
 import ./helpers { click_at, names, open_page, place_of, prompt, verdicts }
+import ./lessons/lesson { challenge_lessons, example_lessons }
 import ./rules/geometry { Point }
 
 with test_tabs
@@ -81,4 +82,18 @@ test "a solution can be shown, and its line checked after a wrong one" {
   answer(tab, place_of(tab, "C").toward(place_of(tab, "E"), 0.5))
   expect tab.texts(css(".claim h3")) == ["line CE ∥ line AB", "C lies on line CE"]
   expect tab.count(css(".met")) == 1
+}
+
+test "no lesson calls anything proved, and Help says that surviving isn't enough" {
+  set_time_limit(120s)
+  tab = open_page()
+  for chosen in example_lessons + challenge_lessons {
+    expect tab.is_visible(chosen.introduction())
+      and not tab.screen().lower_ascii().contains("prove")
+    if tab.is_visible("Next") { tab.click("Next") }
+  }
+
+  tab.click("Help")
+  expect tab.has_text(css("dialog"), "For that, you need a proof.")
+  expect not tab.screen().lower_ascii().contains("prove")
 }

@@ -26,6 +26,13 @@ test "a narrow failure gets enough places to be seen" {
   expect worded(near, :equal_lengths, [0, 1, 0, 2]) == "AB = AC: AB = 4.000, AC = 4.001"
 }
 
+test "rounding neither hides a gap that's too close to call, nor shows one where there's none" {
+  unclear = build([at(0.0, 0.0), at(4.0, 0.0), at(0.0, 4.000001)])
+  expect worded(unclear, :equal_lengths, [0, 1, 0, 2]) == "AB = AC: AB = 4.000000, AC = 4.000001"
+  equal = build([at(0.0, 0.0), at(4.125 - 1e-12, 0.0), at(0.0, 4.125 + 1e-12)])
+  expect worded(equal, :equal_lengths, [0, 1, 0, 2]) == "AB = AC: AB = 4.13, AC = 4.13"
+}
+
 // The headline and the caveat for trials that come in runs of one outcome.
 fn verdict_on(runs: [(Int, Outcome)]) -> Text {
   report = report_of(runs.flat_map(((count, outcome)) => List.filled(count, outcome)))
