@@ -147,9 +147,4 @@ pub proof fn same_shapes_same_outcome(conjecture: Conjecture, one: Figure, other
   }
 
   claim conjecture.judge(one) == conjecture.judge(other)
-
-  prove identical(
-    conjecture.objects.map(id => one.shapes[id]),
-    conjecture.objects.map(id => other.shapes[id]),
-  )
 }

@@ -37,23 +37,9 @@ pub proof fn still_refutes(
     same_bases(earlier, later, object)
   }
 
-  prove every id, step in later.steps {
-    if step.recipe.is_movable()
-        and any object in conjecture.objects { is_built_on(later, object, id) } {
-      any move in position { move.id == id and step.recipe.can_move_to(move.to) }
-    }
-  } by {
-    prove any object in conjecture.objects { is_built_on(earlier, object, id) }
-    prove id < earlier.steps.size
-    prove earlier.steps[id].recipe.can_move_to(step.recipe)
-    prove any move in position {
-      move.id == id and earlier.steps[id].recipe.can_move_to(move.to)
-    }
-  }
-
+  // Once both are posed, they agree on every step that the objects are built on.
   spec one = posed(earlier, position)
   spec other = posed(later, position)
-  prove carries_on(earlier, one)
   prove every object in conjecture.objects {
     identical(Figure.of(one).shapes[object], Figure.of(other).shapes[object])
   } by {
@@ -81,7 +67,6 @@ proof fn same_bases(earlier: Construction, later: Construction, id: Id) {
 
   decreases id
 
-  prove earlier.steps[id].recipe.parents() == later.steps[id].recipe.parents()
   prove every parent in earlier.steps[id].recipe.parents() {
     every base: Id {
       is_built_on(earlier, parent, base) == is_built_on(later, parent, base)

@@ -42,10 +42,12 @@ pub fn without(construction: Construction, base: Id) -> Construction {
   doomed = built_on(construction, base)
   var kept = Construction()
   for id, step in construction.steps {
+    // The names so far are those of earlier steps, so this one's is free.
     invariant every made in kept.steps {
       any earlier in 0..id { made.name == construction.steps[earlier].name }
     }
 
+    // Its parents have been kept, and are of the same sorts.
     invariant kept.steps.size == new_id(doomed, id)
     invariant every earlier in 0..id {
       doomed[earlier]
@@ -57,8 +59,6 @@ pub fn without(construction: Construction, base: Id) -> Construction {
     prove every parent in step.recipe.parents() {
       new_id(doomed, parent) < kept.steps.size
         and kept.sort_of(new_id(doomed, parent)) == construction.sort_of(parent)
-    } by {
-      prove parent < id and not doomed[parent]
     }
 
     proof keeps_right_parents(step.recipe, doomed, construction, kept)
