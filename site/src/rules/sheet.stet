@@ -114,6 +114,10 @@ pub fn Sheet.remove(edit self, id: Id) {
 }
 
 fn Assertion.renumbered(self, doomed: [Bool]) -> Assertion {
+  // It says the same thing about the same objects.
+  claim result.conjecture.kind == @conjecture.kind
+  claim result.conjecture.objects == @conjecture.objects.map(id => new_id(doomed, id))
+
   objects = @conjecture.objects.map(id => new_id(doomed, id))
   counterexample = @counterexample.map(position => {
     position.map(move => Move { id: new_id(doomed, move.id), to: renumbered(move.to, doomed) })
