@@ -1,5 +1,5 @@
 import json
-import test_tabs { open_blank_tab, open_tab, wait }
+import test_tabs { BrowserTab, css, open_blank_tab, open_tab, wait }
 import ./helpers { names, open_blank, open_page, open_sheet, use_tool, verdicts }
 import ./lessons/document { Document, with_claims }
 import ./lessons/lesson { Lesson }
@@ -63,4 +63,25 @@ test "a sheet whose numbers overflow can be opened, shaken and drawn on" {
   wait(2s)
   expect verdicts(tab) == ["Undecided"] and not tab.is_visible("Show where it fails")
   use_tool(tab, "Line", [(0, 200), (90, 200)])
+}
+
+fn link_to(chosen: Lesson) -> Text { "/#{Document.start_from(chosen).to_fragment()}" }
+
+// Closes the tab, and opens the gallery in a new one.
+fn come_back_later(tab: BrowserTab) -> BrowserTab {
+  wait(100ms)
+  tab.close()
+  later = open_page()
+  later.click("Gallery")
+  later
+}
+
+test "a student's sheet isn't lost by looking at a link on another day" {
+  set_time_limit(120s)
+  monday = open_blank()
+  use_tool(monday, "Line", [(0, 0), (90, 0)])
+  monday.close()
+  wednesday = come_back_later(open_tab(link_to(:example(:thales))))
+  wednesday.click(css(".kept"))
+  expect names(wednesday) == "A B" and wednesday.is_visible("Line AB")
 }
