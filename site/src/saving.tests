@@ -1,4 +1,5 @@
 import json
+import random
 import test_tabs { BrowserTab, css, open_blank_tab, open_tab, wait }
 import ./helpers { names, open_blank, open_page, open_sheet, use_tool, verdicts }
 import ./lessons/document { Document, with_claims }
@@ -84,4 +85,60 @@ test "a student's sheet isn't lost by looking at a link on another day" {
   wednesday = come_back_later(open_tab(link_to(:example(:thales))))
   wednesday.click(css(".kept"))
   expect names(wednesday) == "A B" and wednesday.is_visible("Line AB")
+}
+
+type Visit = draw | new_sheet | gallery | link | peek | reload
+
+test "however two tabs take turns, each sheet that was worked on is kept once, as it was left" {
+  set_time_limit(180s)
+  tabs = [open_blank(), open_blank()]
+  var rng = random.new(each(0..2)), visits = List<(Int, Visit)>()
+  for visit in Visit.all { visits.extend([(0, visit), (1, visit)]) }
+  rng.shuffle(edit visits)
+
+  // How many steps each sheet has, and which sheet is in each tab.
+  var sizes: List<Int> = [0, 0], shown = [0, 1]
+  for turn, (which, visit) in visits {
+    tab = tabs[which]
+    match visit {
+      :draw => {}
+      :new_sheet => tab.click("New sheet")
+      :gallery => for label in ["Gallery", "Tangent"] { tab.click(label) }
+      :link => tab.visit(link_to(:challenge(:midpoint)))
+      :peek => for label in ["Gallery", "Three sticks", "Undo"] { tab.click(label) }
+      :reload => tab.reload()
+    }
+
+    wait(100ms)
+    if visit is :new_sheet | :gallery | :link {
+      shown[which] = sizes.size
+      sizes.push(tab.count(css(".step")))
+    }
+
+    use_tool(tab, "Point", [(30 * turn - 380, -200)])
+    sizes[shown[which]] += 1
+  }
+
+  tabs[0].close()
+  expect come_back_later(tabs[1]).texts(css(".kept small")).sorted()
+    == sizes.filter(size => size > 0).map(size => size.with_noun("step", "steps")).sorted()
+}
+
+test "when two tabs change one sheet in different ways, both are kept" {
+  set_time_limit(120s)
+  first = open_blank()
+  use_tool(first, "Line", [(0, 0), (90, 0)])
+  second = open_page()
+  use_tool(second, "Line", [(0, 200), (90, 200)])
+  use_tool(first, "Point", [(0, 200)])
+  second.close()
+  expect come_back_later(first).texts(css(".kept small")).sorted() == ["4 steps", "6 steps"]
+}
+
+test "a press that changes nothing in an old tab doesn't make its sheet the latest" {
+  set_time_limit(120s)
+  idle = open_page()
+  use_tool(open_blank(), "Line", [(0, 0), (90, 0)])
+  idle.press("ctrl+z")
+  expect names(open_page()) == "A B"
 }
