@@ -14,7 +14,7 @@ A web page for seeing the difference between a figure that looks right and one t
 - **Make a claim,** such as equal lengths or a right angle. It's tried as drawn and in 199 shaken positions. If it fails, the board goes to a failing position, and you can step through the others or keep one.
 - **The gallery** has eight examples, some of them false, and eight challenges whose answers are checked by the same trials.
 
-It works with a mouse, touch or the keyboard, and Help lists the keys. The sheet is saved in the browser, and a link can carry one of up to 500 steps and 30 claims. There's one sheet to a tab. Opening another replaces it, and Undo brings it back until the page is reloaded.
+It works with a mouse, touch or the keyboard, and Help lists the keys. The sheet is saved in the browser, and a link can carry one of up to 500 steps and 30 claims. There's one sheet to a tab, and a new tab starts from the last that changed. The gallery keeps every sheet that has been worked on, until all of its steps are deleted. Just dragging or shaking a lesson doesn't count as work.
 
 ## Its rules
 

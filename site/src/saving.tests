@@ -142,3 +142,24 @@ test "a press that changes nothing in an old tab doesn't make its sheet the late
   idle.press("ctrl+z")
   expect names(open_page()) == "A B"
 }
+
+test "the gallery has the newest sheet first, and drops one whose steps are all deleted" {
+  set_time_limit(120s)
+  tab = open_sheet(with_claims(1).sheet)
+  tab.click("New sheet")
+  wait(1s)
+  use_tool(tab, "Point", [(0, 0)])
+  tab.click("Gallery")
+  expect tab.texts(css(".kept small")) == ["1 step", "4 steps"]
+  tab.click(css(".kept:last-child"))
+  for label in ["Delete A", "Delete B"] { tab.click(label) }
+  expect come_back_later(tab).texts(css(".kept small")) == ["1 step"]
+}
+
+test "a sheet that was saved before the gallery kept any outlasts a link too" {
+  set_time_limit(120s)
+  tab = open_blank_tab()
+  tab.store(:local, "sheet", json.encode(with_claims(1)))
+  tab.visit(link_to(:example(:thales)))
+  expect come_back_later(tab).texts(css(".kept small")) == ["4 steps"]
+}

@@ -1,6 +1,7 @@
 // A sheet and the lesson that it started from. This is what's saved, shared and undone.
 import codec
 import json { Json }
+import ../rules/construction { Move }
 import ../rules/sheet { Sheet }
 import ./lesson { Lesson }
 
@@ -18,6 +19,14 @@ pub fn Document.start_from(chosen: Lesson?) -> Document {
 // A lesson ends once any of its own steps has been deleted.
 pub fn Document.end_broken_lesson(edit self) {
   if @lesson?.is_intact_on(@sheet) == false { @lesson = none }
+}
+
+// Whether anything has been done to a lesson or a blank sheet, besides dragging and shaking it.
+pub fn Document.has_own_work(self) -> Bool {
+  given = Document.start_from(@lesson).sheet
+  var undragged = copy @sheet.construction
+  for id, step in given.construction.steps { undragged.move(Move { id, to: step.recipe }) }
+  undragged != given.construction or @sheet.conjectures() != given.conjectures()
 }
 
 pub fn Document.is_shareable(self) -> Bool {

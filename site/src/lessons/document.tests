@@ -1,3 +1,4 @@
+import ../rules/conjecture { Conjecture }
 import ../rules/construction { Move, Step }
 import ../rules/figure { at }
 import ./lesson { challenge_lessons, example_lessons }
@@ -97,4 +98,19 @@ test "a lesson ends when a given is deleted, even if another step takes its plac
   document.sheet.remove(3)
   document.end_broken_lesson()
   expect document.lesson is none
+}
+
+test "any change to a lesson is a student's own work, but a drag or a shake isn't" {
+  expect not Document.start_from(none).has_own_work() and with_claims(0).has_own_work()
+  var document = with_failures_noted(each(example_lessons + challenge_lessons))
+  document.sheet.move(Move { id: 0, to: at(7.0, 7.0) })
+  expect not document.has_own_work()
+  match each(0..4) {
+    0 => document.sheet.rename(1, "mine")
+    1 => document.sheet.set_hidden(1, true)
+    2 => _ = document.sheet.add(Step { recipe: :line(0, 1) })
+    else => _ = document.sheet.assert(Conjecture { kind: :equal_lengths, objects: [0, 1, 1, 0] })
+  }
+
+  expect document.has_own_work()
 }

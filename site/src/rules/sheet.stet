@@ -43,6 +43,8 @@ proof fn stay_refuted(before: Sheet, later: Construction) {
 
 pub fn Sheet.new() -> Sheet { Sheet { construction: Construction(), assertions: [] } }
 
+pub fn Sheet.conjectures(self) -> List<Conjecture> { @assertions.map(made => made.conjecture) }
+
 pub fn Sheet.add(edit self, step: Step) -> Id {
   id = @construction.add(step)
   proof stay_refuted(old self, @construction)

@@ -8,17 +8,22 @@ import ./camera
 import ./hand
 import ./review
 import ./scene
+import ./shelf
 
 // Each tab keeps its own sheet through a reload, and a new tab starts from the last that changed.
 live latest = storage.slot("sheet", Document.start_from(Lesson.example(:two_triangles)))
 live own = storage.slot("sheet", Document.start_from(none), area: :session)
 
-pub var document = @own.found else @latest.value
-var history = undo.History<Document>.new()
+// `number` goes up when another sheet is opened, which tells that from a change to this one.
+data Version { document: Document, number: Int = 0 }
+
+var current = Version { document: @own.found else @latest.value }
+var history = undo.History<Version>.new()
 
 // This decides the shakes.
 var seed = 0
 
+pub live document = @current.document
 pub live sheet = @document.sheet
 pub live lesson = @document.lesson
 pub live reports = @sheet.reports(@seed)
@@ -35,52 +40,75 @@ task start {
 }
 
 // Makes `changed` the sheet, as one step that can be undone.
-pub fn commit(take changed: Sheet) { record(Document { sheet: changed, lesson: @lesson }) }
+pub fn commit(take changed: Sheet) {
+  record(Version { ..@current, document: Document { sheet: changed, lesson: @lesson } })
+}
 
 // Puts a lesson or a blank sheet on the board. Undo brings back what it replaces.
 pub fn open(chosen: Lesson?) { open_document(Document.start_from(chosen)) }
 
 pub fn open_document(other: Document) {
-  record(other)
+  record(
+    if other == @document {
+      @current
+    } else {
+      Version { document: other, number: @current.number + 1 }
+    }
+  )
   camera.show_all()
   hand.choose(if @sheet.construction.steps.is_empty() { :point } else { :move })
 }
 
-fn record(next: Document) {
-  @history.change(edit @document, it => it = copy next)
-  settle()
+fn record(next: Version) {
+  before = @current
+  @history.change(edit @current, it => it = copy next)
+  settle(before)
 }
 
 // If something is half done, that's what is undone.
 pub fn step_back() {
-  if not hand.is_busy { @history.undo(edit @document) }
-  settle()
+  before = @current
+  if not hand.is_busy { @history.undo(edit @current) }
+  settle(before)
   camera.find_figure()
 }
 
 pub fn step_forward() {
-  @history.redo(edit @document)
-  settle()
+  before = @current
+  @history.redo(edit @current)
+  settle(before)
   camera.find_figure()
 }
 
 pub fn draw_new_shakes() {
   @seed = Random.below(1 << 30)
-  settle()
+  settle(@current)
 }
 
 // Whatever was under way refers to the sheet as it was, so every change ends it.
-fn settle() {
+fn settle(take before: Version) {
   hand.cancel()
   if hand.tool is :answer(_) { hand.put_away() }
   review.close()
   scene.point_out(none)
   tidy()
+  save(before)
+}
+
+fn save(before: Version) {
+  if @current == before { return }
   @own.set(@document)
   @latest.set(@document)
+  if before.number == @current.number {
+    shelf.remove(before.document)
+  } else {
+    shelf.put(before.document)
+  }
+
+  shelf.put(@document)
 }
 
 fn tidy() {
-  @document.end_broken_lesson()
-  @document.sheet.note_failed_trials(@seed)
+  @current.document.end_broken_lesson()
+  @current.document.sheet.note_failed_trials(@seed)
 }

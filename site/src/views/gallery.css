@@ -6,7 +6,7 @@ h2 small { color: var(--muted-foreground); font: italic 1.05rem var(--font-headi
 
 .tiles { display: grid; grid-template-columns: repeat(4, 1fr); gap: 0.6rem; }
 
-.tile {
+.tile, .kept {
   position: relative;
   display: grid;
   align-content: start;
@@ -18,7 +18,7 @@ h2 small { color: var(--muted-foreground); font: italic 1.05rem var(--font-headi
   text-align: center;
 }
 
-.tile:hover { border-color: var(--blue); box-shadow: var(--lifted); }
+:is(.tile, .kept):hover { border-color: var(--blue); box-shadow: var(--lifted); }
 .badge { position: absolute; top: 0.4rem; left: 0.4rem; }
 
 @media (width < 40rem) { .tiles { grid-template-columns: 1fr 1fr; } }

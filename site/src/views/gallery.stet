@@ -1,10 +1,11 @@
-// The examples and challenges to choose from, each with a small picture.
+// The examples, challenges and student's own sheets to choose from, each with a small picture.
 import icons { Icon }
 import widgets/dialog
 import ../lessons/lesson { Lesson, challenge_lessons, example_lessons }
 import ../state/progress
+import ../state/shelf
 import ../state/work
-import ./thumbnail { Thumbnail }
+import ./thumbnail { Miniature, Thumbnail }
 
 pub view Gallery(on.close) {
   <dialog.Dialog class="gallery" aria-label="Gallery" on.close={on.close()}>
@@ -17,7 +18,8 @@ pub view Gallery(on.close) {
     <Tiles lessons={example_lessons} on.open={on.close()}/>
     <h2>"Challenges " <small>"to construct yourself"</small></h2>
     <Tiles lessons={challenge_lessons} on.open={on.close()}/>
-    <p class="muted">"Opening one replaces your sheet, and Undo brings that back."</p>
+    <h2>"Your sheets " <small>"are kept here as you work on them"</small></h2>
+    <KeptSheets on.open={on.close()}/>
   </dialog.Dialog>
 }
 
@@ -37,6 +39,25 @@ view Tiles(lessons: [Lesson], on.open) {
         if lesson is :challenge(challenge) and progress.solved.has(challenge) {
           <span class="badge success">"Solved"</span>
         }
+      </button>
+    }
+  </div>
+}
+
+view KeptSheets(on.open) {
+  <div class="tiles">
+    for i, kept in shelf.documents key i {
+      <button
+        type="button"
+        class="plain kept"
+        on.click={
+          work.open_document(kept)
+          on.open()
+        }
+      >
+        <Miniature construction={kept.sheet.construction}/>
+        <span>{kept.lesson?.title() else "Sheet"}</span>
+        <small class="muted">{kept.sheet.construction.steps.size.with_noun("step", "steps")}</small>
       </button>
     }
   </div>

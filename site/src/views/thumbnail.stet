@@ -1,4 +1,4 @@
-// A small picture of a lesson. A challenge's also shows what's wanted.
+// A small picture of a lesson or a sheet. A challenge's also shows what's wanted.
 import ../layout/marks { marks }
 import ../layout/screen
 import ../lessons/challenges { Challenge }
@@ -14,14 +14,21 @@ const largest_scale = 32.0
 
 pub view Thumbnail(lesson: Lesson) {
   construction = lesson.sheet().construction
+
+  match lesson {
+    :example(_) => <Miniature construction={construction}/>
+    :challenge(challenge) => <Frame><Task challenge={challenge} givens={construction}/></Frame>
+  }
+}
+
+pub view Miniature(construction: Construction) {
   shapes = Figure.of(construction).shapes
 
-  <svg viewBox="-90 -52 180 104" aria-hidden="true">
-    match lesson {
-      :example(_) => <Objects construction={construction} shapes={shrunk(shapes, shapes)}/>
-      :challenge(challenge) => <Task challenge={challenge} givens={construction}/>
-    }
-  </svg>
+  <Frame><Objects construction={construction} shapes={shrunk(shapes, shapes)}/></Frame>
+}
+
+view Frame(children: view()) {
+  <svg viewBox="-90 -52 180 104" aria-hidden="true">children()</svg>
 }
 
 // The shapes at the size that fits `framed` in the picture.
