@@ -136,3 +136,11 @@ test "a failure that only fresh shakes find is still there after a reload" {
   tab.reload()
   expect verdicts(tab) == ["Failed 1 of 200 trials"]
 }
+
+test "a claim that a drag has broken isn't rescued by Undo" {
+  tab = open_sheet(rarely_false())
+  pull(tab, Point(0.0, 5.0), Point(0.0, 330.0))
+  tab.pointer_up()
+  tab.click("Undo")
+  expect verdicts(tab) == ["Failed 1 of 200 trials"] and tab.is_disabled("Undo")
+}
