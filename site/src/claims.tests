@@ -1,8 +1,10 @@
-import test_tabs { css, in_row, wait }
+import random
+import test_tabs { BrowserTab, css, in_row, wait }
 import ./helpers {
   click_at, drag, make_claim, move_to, names, number, open_blank, open_page, open_sheet, place_of,
   prompt, pull, use_tool, verdicts,
 }
+import ./lessons/document { Document }
 import ./lessons/examples { Example }
 import ./rules/construction { Move }
 import ./rules/geometry { Point }
@@ -143,4 +145,56 @@ test "a claim that a drag has broken isn't rescued by Undo" {
   tab.pointer_up()
   tab.click("Undo")
   expect verdicts(tab) == ["Failed 1 of 200 trials"] and tab.is_disabled("Undo")
+}
+
+test "a claim fails as soon as a drag breaks it, and for good, however the drag is given up" {
+  set_time_limit(120s)
+  tab = open_sheet(rarely_false())
+  tab.finger_down(helpers.paper, 0.0, 5.0)
+  tab.finger_move(helpers.paper, 0.0, 330.0)
+  expect verdicts(tab) == ["Failed 1 of 200 trials"]
+  way_out: Text? = each("escape", "ctrl+z", "l", none)
+  if way_out is some(key) { tab.press(key) } else { tab.cancel_touch() }
+  expect place_of(tab, "C").length() < 5.0 and tab.is_disabled("Undo")
+  tab.reload()
+  expect verdicts(tab) == ["Failed 1 of 200 trials"]
+}
+
+// Makes the claim of `rarely_false`, some of whose points can only be told apart from close up.
+fn claim_rarely_false(tab: BrowserTab) {
+  make_claim(tab, "Equal angles", "")
+  for (near, far) in [("C", "["), ("B", "Y")] {
+    for _ in 0..14 { tab.press("=") }
+    for name in ["A", near] { click_at(tab, place_of(tab, name)) }
+    tab.press("0")
+    click_at(tab, place_of(tab, far))
+  }
+}
+
+// Ways to leave a claim, and come back to it.
+type Detour = undo_all | claim_again | new_sheet | first_link
+
+test "no detours make a claim survive once it has been seen to fail" {
+  set_time_limit(180s)
+  tab = open_sheet(rarely_false())
+  pull(tab, Point(0.0, 5.0), Point(0.0, 330.0))
+  move_to(tab, Point(0.0, 5.5))
+  tab.pointer_up()
+
+  var rng = random.new(each(0..2)), detours: List<Detour> = Detour.all
+  rng.shuffle(edit detours)
+  for detour in detours {
+    match detour {
+      :undo_all => while not tab.is_disabled("Undo") { tab.click("Undo") }
+      :claim_again => {
+        tab.click("Withdraw this claim")
+        claim_rarely_false(tab)
+        tab.press("escape")
+      }
+      :new_sheet => for label in ["New sheet", "Undo"] { tab.click(label) }
+      :first_link => tab.visit("/#{Document { sheet: rarely_false(), lesson: none }.to_fragment()}")
+    }
+
+    expect (detour, verdicts(tab)) == (detour, ["Failed 1 of 200 trials"])
+  }
 }
