@@ -98,6 +98,25 @@ fn width_of(position: [Move]) -> F64 {
   width
 }
 
+// Puts the points of `drawn` where `seen` has its own. They're matched by their order, which a
+// deletion doesn't change, though it does change their ids.
+pub fn retraced(drawn: [Move], seen: [Move]) -> Position {
+  claim result.size == drawn.size
+  claim every i, move in drawn {
+    result[i].id == move.id and move.to.can_move_to(result[i].to) == move.to.is_movable()
+  }
+
+  claim every i, move in seen {
+    if i < drawn.size and drawn[i].to.can_move_to(move.to) { identical(result[i].to, move.to) }
+  }
+
+  List.filled_by(drawn.size, i => match (drawn[i].to, seen.get(i)?.to) {
+    (:free(_), some(:free(at))) => Move { id: drawn[i].id, to: :free(at) }
+    (:rider(curve, _), some(:rider(_, along))) => Move { id: drawn[i].id, to: :rider(curve, along) }
+    else => drawn[i]
+  })
+}
+
 // A position that's this share of the way from the construction's own to `goal`.
 pub fn partway(construction: Construction, goal: [Move], share: F64) -> Position {
   goal.map(move => match (construction.steps[move.id].recipe, move.to) {

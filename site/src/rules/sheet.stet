@@ -3,7 +3,7 @@ import ./conjecture { Conjecture }
 import ./construction { Construction, Move, Refusal, Step }
 import ./dependence { built_on, is_built_on }
 import ./figure { Figure }
-import ./position { Position, posed, position_behind }
+import ./position { Position, posed, position_behind, retraced }
 import ./recipe { Id }
 import ./refutation { refutes, still_refutes }
 import ./removal { new_id, renumbered, without }
@@ -216,6 +216,40 @@ pub fn Sheet.note_failures_here(edit self) {
       @assertions[index].counterexample = position_behind(@construction, conjecture.objects)
     }
   }
+}
+
+// The same for positions in which claims were seen to fail, on this version of the sheet or
+// another.
+pub fn Sheet.note_failures_in(edit self, seen: [Position]) {
+  claim identical(@construction, old @construction) and @assertions.size == old @assertions.size
+  claim every index, assertion in old @assertions {
+    identical(@assertions[index], assertion.after_retracing(@construction, seen))
+  }
+
+  @assertions = @assertions.map(assertion => assertion.after_retracing(@construction, seen))
+}
+
+fn Assertion.after_retracing(self, construction: Construction, seen: [Position]) -> Assertion {
+  spec behind = position_behind(construction, @conjecture.objects)
+  spec is_broken = any known in seen {
+    @conjecture.judge(Figure.of(posed(construction, retraced(behind, known)))) == :broken
+  }
+
+  claim result.conjecture == @conjecture
+  claim if @counterexample is none and is_broken {
+    is_refuted(result, construction)
+  } else {
+    identical(result, self)
+  }
+
+  if @counterexample is not none { return self }
+  drawn = position_behind(construction, @conjecture.objects)
+  for known in seen {
+    tried = Assertion { ..self, counterexample: retraced(drawn, known) }
+    if tried.is_known_false(construction) { return tried }
+  }
+
+  self
 }
 
 pub data SavedSheet { steps: List<Step>, assertions: List<Assertion> }

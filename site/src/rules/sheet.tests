@@ -1,3 +1,4 @@
+import random
 import ./figure { ancestors, at, build, tangle, two_circles }
 import ./recipe { Recipe }
 
@@ -112,4 +113,32 @@ test "after any deletion, a sheet can be loaded again and its failed claims stil
     expect after.assertions.map(made => made.is_known_false(after.construction))
       == spared.map(made => made.counterexample is not none)
   }
+}
+
+test "failures that are found after a deletion still count once it's undone" {
+  noted = tangle_of_claims(each(0..5))
+  for base in 0..noted.construction.steps.size by 3 {
+    var after = copy noted
+    after.remove(base)
+    spared = noted.assertions.filter(made => {
+      made.conjecture.objects.all(id => not ancestors(noted.construction, id).has(base))
+    })
+
+    for index, made in spared {
+      found = after.assertions[index].counterexample else continue
+      var rng = random.new(0)
+      drawn = position_behind(noted.construction, made.conjecture.objects)
+      dragged = position.shaken(noted.construction, drawn, 1.0, edit rng)
+      expect retraced(dragged, found) == made.counterexample
+    }
+  }
+}
+
+test "positions that broke other claims don't count against a true one" {
+  var sheet = sheet_of(two_circles())
+  _ = sheet.assert(Conjecture { kind: :lies_on, objects: [7, 6] })
+  sheet.note_failures_in(
+    tangle_of_claims(each(0..5)).assertions.filter_map(made => made.counterexample)
+  )
+  expect sheet.assertions[0].counterexample is none
 }

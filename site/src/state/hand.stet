@@ -131,6 +131,7 @@ fn move_point(id: Id, spot: Point) {
   var moved = @draft
   moved.sheet.move(Move { id, to })
   moved.sheet.note_failures_here()
+  if moved.sheet.assertions != @draft.sheet.assertions { work.learn_from(moved.sheet) }
   @unfinished = moved
 }
 

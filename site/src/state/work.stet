@@ -3,6 +3,7 @@ import storage
 import extra/undo
 import ../lessons/document { Document }
 import ../lessons/lesson { Lesson }
+import ../rules/position { Position }
 import ../rules/sheet { Sheet }
 import ./camera
 import ./hand
@@ -22,6 +23,9 @@ var history = undo.History<Version>.new()
 
 // This decides the shakes.
 var seed = 0
+
+// Where claims have been seen to fail. Undo doesn't take these back, and nor does anything else.
+var failures = List<Position>()
 
 pub live document = @current.document
 pub live sheet = @document.sheet
@@ -85,6 +89,22 @@ pub fn draw_new_shakes() {
   settle(@current)
 }
 
+// Keeps the failures that a drag has found on its own copy of the sheet, even if it's given up.
+pub fn learn_from(dragged: Sheet) {
+  before = @current
+  remember_failures(dragged)
+  tidy()
+  save(before)
+}
+
+fn remember_failures(tried: Sheet) {
+  for assertion in tried.assertions {
+    if assertion.counterexample is some(known) and not @failures.has(known) {
+      @failures.push(known)
+    }
+  }
+}
+
 // Whatever was under way refers to the sheet as it was, so every change ends it.
 fn settle(take before: Version) {
   hand.cancel()
@@ -111,4 +131,6 @@ fn save(before: Version) {
 fn tidy() {
   @current.document.end_broken_lesson()
   @current.document.sheet.note_failed_trials(@seed)
+  remember_failures(@sheet)
+  @current.document.sheet.note_failures_in(@failures)
 }
