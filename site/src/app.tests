@@ -43,3 +43,9 @@ test "random use doesn't break the page" {
   set_time_limit(120s)
   open_page().run_random_steps(80)
 }
+
+test "a claim that has the focus is marked on the board" {
+  tab = open_page()
+  tab.focus("Show where it fails")
+  expect tab.count(css(".marks line")) == 2
+}
