@@ -1,4 +1,4 @@
-import test_tabs { css, wait }
+import test_tabs { BrowserTab, css, wait }
 import ./helpers { apart, is_at, names, open_blank, open_page, paper, place_of }
 import ./rules/geometry { Point }
 
@@ -48,4 +48,28 @@ test "a claim that has the focus is marked on the board" {
   tab = open_page()
   tab.focus("Show where it fails")
   expect tab.count(css(".marks line")) == 2
+}
+
+fn highlights(tab: BrowserTab) -> (List<Text>, Int) {
+  (
+    tab.texts(css(".point.lit, .step.lit .place, .marked h3")),
+    tab.count(css(".curve.lit, .marks g")),
+  )
+}
+
+test "every row of the side panel shows the focus just what it shows the pointer" {
+  set_time_limit(120s)
+  tab = open_page()
+  tab.click("Hide C")
+  rows = List.filled_by(tab.count(css(".claim")), index => "#claim-{index}")
+    + List.filled_by(tab.count(css(".step")), id => ".step:nth-child({id + 1})")
+  for row in rows {
+    tab.hover(css(row))
+    pointed = highlights(tab)
+    tab.hover("Help")
+    tab.focus(css("{row} :is(header, .actions) button:last-child"))
+    expect highlights(tab) == pointed and pointed != ([], 0)
+    tab.focus("Help")
+    expect highlights(tab) == ([], 0)
+  }
 }
