@@ -13,6 +13,7 @@ import ./work
 // A row of the side panel.
 pub type Row = step(Id) | assertion(index: Size)
 
+// The row that the pointer or the focus last went to.
 var pointed_out: Row? = none
 
 pub live construction = if review.current is none {

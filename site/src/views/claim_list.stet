@@ -56,6 +56,8 @@ view ClaimCard(index: Size, conjecture: Conjecture, report: Report) {
     class.marked={scene.marked_index == index}
     on.pointerenter={scene.point_out(:assertion(index))}
     on.pointerleave={scene.point_out(none)}
+    on.focusin={scene.point_out(:assertion(index))}
+    on.focusout={scene.point_out(none)}
   >
     <header>
       <h3>{@statement}</h3>

@@ -18,7 +18,7 @@ pub view Help(on.close) {
           "Draw lines and circles through points. Pick a crossing with any drawing tool, and it gets a name that you can change under Steps."
         </p>
         <p>
-          "A claim is tried as drawn, and in {trial_count - 1} shaken positions. One failure settles it. Surviving them all doesn't, because the next position might be the one that fails. For that, you need a proof."
+          "A claim is tried as drawn, and in {trial_count - 1} shaken positions, with a mark for each, from gentle shakes to wild ones. One failure settles it. Surviving them all doesn't, because the next position might be the one that fails. For that, you need a proof."
         </p>
         <p>
           "Scroll to pan, and pinch or Ctrl-scroll to zoom. With a keyboard, Tab to the figure, aim with the arrows, and press Enter to pick, lift or drop."

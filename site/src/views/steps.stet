@@ -33,6 +33,8 @@ view StepRow(id: Id, step: Step) {
     class.lit={scene.is_lit(id)}
     on.pointerenter={scene.point_out(:step(id))}
     on.pointerleave={scene.point_out(none)}
+    on.focusin={scene.point_out(:step(id))}
+    on.focusout={scene.point_out(none)}
   >
     <span class="place">"{id + 1}"</span>
     match step.recipe.sort() {
