@@ -73,3 +73,12 @@ test "every row of the side panel shows the focus just what it shows the pointer
     expect highlights(tab) == ([], 0)
   }
 }
+
+test "the crosshair isn't left off the board when the window narrows" {
+  tab = open_blank()
+  for _ in 0..8 { tab.press_in(paper, "shift+right") }
+  tab.resize(500, 800)
+  wait(100ms)
+  for key in ["shift+left", "enter"] { tab.press_in(paper, key) }
+  expect place_of(tab, "A").x.is_near(200.0, 2.0)
+}
