@@ -1,3 +1,4 @@
+import random
 import test_tabs { BrowserTab, css, wait }
 import ./helpers { apart, is_at, names, open_blank, open_page, paper, place_of }
 import ./rules/geometry { Point }
@@ -81,4 +82,20 @@ test "the crosshair isn't left off the board when the window narrows" {
   wait(100ms)
   for key in ["shift+left", "enter"] { tab.press_in(paper, key) }
   expect place_of(tab, "A").x.is_near(200.0, 2.0)
+}
+
+test "the crosshair is on the board after any arrows and changes of size" {
+  set_time_limit(120s)
+  tab = open_blank()
+  var rng = random.new(0)
+  for way in ["left", "up", "right", "down"] {
+    tab.resize(1200, 800)
+    wait(100ms)
+    for _ in 0..12 { tab.press_in(paper, "shift+{way}") }
+    tab.resize(320 + rng.below(200), 320 + rng.below(200))
+    wait(100ms)
+    (board, cross) = (tab.bounding_box(paper), tab.bounding_box(css(".crosshair")))
+    expect 0.0 < cross.x + cross.width / 2.0 - board.x < board.width
+    expect 0.0 < cross.y + cross.height / 2.0 - board.y < board.height
+  }
 }
