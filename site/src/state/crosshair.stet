@@ -11,7 +11,15 @@ const long_stride = 50.0
 const reach = 13.0
 
 // This is none until a key is used on the board.
-pub var spot: Point? = none
+var aimed: Point? = none
+
+// The board may have shrunk since the crosshair last moved.
+pub live spot = @aimed.map(at => Point(within(at.x, camera.board.x), within(at.y, camera.board.y)))
+
+fn within(offset: F64, room: F64) -> F64 {
+  limit = max(room / 2.0 - 1.0, 0.0)
+  offset.clamp(-limit, limit)
+}
 
 table direction(key: Str) -> Point? {
   "ArrowLeft"  => Point(-1.0, 0.0)
@@ -37,7 +45,7 @@ pub fn press(event: KeyEvent) {
 // A point that the crosshair was carrying goes back to where it was.
 pub fn put_away() {
   if @spot is not none and hand.grip is :point(_, _) { hand.cancel() }
-  @spot = none
+  @aimed = none
 }
 
 fn cursor() -> Cursor { Cursor { at: @spot else Point(0.0, 0.0), reach } }
@@ -46,7 +54,7 @@ fn cursor() -> Cursor { Cursor { at: @spot else Point(0.0, 0.0), reach } }
 fn move_by(way: Point) {
   to = cursor().at.plus(way)
   if to.x.abs() < camera.board.x / 2.0 and to.y.abs() < camera.board.y / 2.0 {
-    @spot = to
+    @aimed = to
   } else {
     camera.follow(Motion { x: 0.0, y: 0.0, dx: -way.x, dy: -way.y })
   }
@@ -57,7 +65,7 @@ fn move_by(way: Point) {
 
 // A point that's picked up is carried until the next click.
 fn click() {
-  @spot = cursor().at
+  @aimed = cursor().at
   if hand.grip is :point(_, _) { return hand.release(cursor()) }
   hand.press(cursor())
   if hand.grip is not :point(_, _) { hand.release(cursor()) }
