@@ -114,3 +114,9 @@ test "any change to a lesson is a student's own work, but a drag or a shake isn'
 
   expect document.has_own_work()
 }
+
+test "a link with a name of 20,000 letters is refused" {
+  var document = with_claims(1)
+  document.sheet.rename(0, "A".repeat(20000))
+  expect Document.from_fragment(document.to_fragment()) is none
+}
