@@ -41,7 +41,9 @@ pub fn Document.to_fragment(self) -> Text { codec.base64_url(json.encode(self)) 
 
 pub fn Document.from_fragment(fragment: Str) -> Document? {
   claim if result is some(opened) {
-    opened.sheet.construction.steps.size <= 500 and opened.sheet.assertions.size <= 30
+    opened.sheet.construction.steps.size <= 500
+      and opened.sheet.assertions.size <= 30
+      and every step in opened.sheet.construction.steps { step.name.char_count() <= 12 }
   }
 
   document = try json.try_decode<Document>(try (try codec.from_base64(fragment)).utf8())
