@@ -28,7 +28,7 @@ It works with a mouse, touch or the keyboard, and Help lists the keys. The sheet
 | A claim that has been seen to fail stays failed. | When failures are noted, a claim that fails and has no position kept gets one that breaks it. That position still breaks it after any drag, new step, new claim, renaming, hiding or fresh shakes. A claim fails whenever its kept position breaks it. One with none kept gets one if a position that the tab remembers breaks it. | That the page notes, remembers and saves failures, so that they outlast deleting another step, Undo, a canceled drag and making the claim again. A reload forgets those of claims that are no longer on the sheet. |
 | Deleting a step deletes just what's built on it. | The other steps stay, in order, and are made from the same objects, and closing them up never panics. Just the claims about a deleted object go, and the rest are about the same objects. That those still fit their objects is checked on every call. | That the other objects stay where they were. |
 | A challenge passes only an answer that's constructed right. | It's met only if all of its goals are claimed of one object, and all have survived. | That the goals say what the task does, that a right answer passes, and that one which meets only part of the task fails. |
-| A link carries up to 500 steps and 30 claims. | A sheet counts as shareable just when it's within both limits, and no link is read as a larger one. | That a link or a save reads back as the sheet that wrote it. |
+| A link carries up to 500 steps and 30 claims. | A sheet counts as shareable just when it's within both limits and no name has over 12 characters, and no link is read as a larger one. | That a link or a save reads back as the sheet that wrote it. |
 
 The proofs are in site/src/rules, site/src/lessons and site/src/words/claims.stet. Most of them speak only of calls that return, so they don't rule out a panic. The handlers, views and saving are only tested.
 

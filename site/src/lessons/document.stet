@@ -2,6 +2,7 @@
 import codec
 import json { Json }
 import ../rules/construction { Move }
+import ../rules/names { longest_name }
 import ../rules/sheet { Sheet }
 import ./lesson { Lesson }
 
@@ -30,10 +31,14 @@ pub fn Document.has_own_work(self) -> Bool {
 }
 
 pub fn Document.is_shareable(self) -> Bool {
-  claim result == (@sheet.construction.steps.size <= 500 and @sheet.assertions.size <= 30)
+  claim result
+    == (@sheet.construction.steps.size <= 500
+      and @sheet.assertions.size <= 30
+      and every step in @sheet.construction.steps { step.name.char_count() <= 12 })
 
   @sheet.construction.steps.size <= most_shared_steps
     and @sheet.assertions.size <= most_shared_claims
+    and @sheet.construction.steps.all(step => step.name.char_count() <= longest_name)
 }
 
 // The part of a link that comes after the #.

@@ -120,3 +120,9 @@ test "a link with a name of 20,000 letters is refused" {
   document.sheet.rename(0, "A".repeat(20000))
   expect Document.from_fragment(document.to_fragment()) is none
 }
+
+test "a link carries any name that can be typed" {
+  var document = with_claims(1)
+  document.sheet.rename(0, each("A", "Ω", "点").repeat(12))
+  expect Document.from_fragment(document.to_fragment()) == document
+}

@@ -1,6 +1,9 @@
 // The names of points.
 import ./construction { Construction }
 
+// In characters.
+pub const longest_name = 12
+
 const alphabet = "ABCDEFGHIJKLMNOPQRSTUVWXYZ"
 
 // The first name that's free, out of A to Z, then A1 to Z1, and so on.

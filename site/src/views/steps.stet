@@ -1,6 +1,7 @@
 // The construction, written out as numbered steps.
 import icons { Icon }
 import ../rules/construction { Step }
+import ../rules/names { longest_name }
 import ../rules/recipe { Id }
 import ../state/edits
 import ../state/scene
@@ -67,7 +68,7 @@ view NameField(id: Id, step: Step) {
     class.rider={step.recipe is :rider(_, _)}
     aria-label="Name of {step.name}"
     data-tip="Rename"
-    maxlength="12"
+    maxlength={longest_name}
     autocomplete="off"
     spellcheck="false"
     value={step.name}
