@@ -97,3 +97,12 @@ test "no lesson calls anything proved, and Help says that surviving isn't enough
   expect tab.has_text(css("dialog"), "For that, you need a proof.")
   expect not tab.screen().lower_ascii().contains("prove")
 }
+
+test "deleting a given ends the challenge, even if the student's own steps are just like it" {
+  tab = open_lesson("Midpoint")
+  tab.click("Line")
+  for spot in [place_of(tab, "A"), Point(0.0, -200.0)] { click_at(tab, spot) }
+  expect tab.is_visible("Check my answer")
+  tab.click("Delete B")
+  expect names(tab) == "A C" and not tab.is_visible("Check my answer")
+}
