@@ -3,6 +3,7 @@ import codec
 import json { Json }
 import ../rules/construction { Move }
 import ../rules/names { longest_name }
+import ../rules/recipe { Id }
 import ../rules/sheet { Sheet }
 import ./lesson { Lesson }
 
@@ -17,7 +18,16 @@ pub fn Document.start_from(chosen: Lesson?) -> Document {
   Document { sheet: chosen?.sheet() else Sheet(), lesson: chosen }
 }
 
-// A lesson ends once any of its own steps has been deleted.
+pub fn Document.remove(edit self, id: Id) {
+  // A lesson ends when one of its own steps is deleted.
+  spec is_given = old @lesson is some(begun) and id < begun.sheet().construction.steps.size
+  claim if is_given { @lesson is none }
+
+  @sheet.remove(id)
+  @end_broken_lesson()
+}
+
+// A link or a save may name a lesson whose steps it doesn't have.
 pub fn Document.end_broken_lesson(edit self) {
   if @lesson?.is_intact_on(@sheet) == false { @lesson = none }
 }

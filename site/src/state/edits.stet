@@ -21,16 +21,16 @@ pub fn rename(id: Id, typed: Str) {
 }
 
 pub fn delete(id: Id) {
-  var sheet = work.sheet
-  sheet.remove(id)
-  steps = work.sheet.construction.steps.size - sheet.construction.steps.size
-  claims = work.sheet.assertions.size - sheet.assertions.size
+  var document = work.document
+  document.remove(id)
+  steps = work.sheet.construction.steps.size - document.sheet.construction.steps.size
+  claims = work.sheet.assertions.size - document.sheet.assertions.size
   if steps + claims > 1 {
     also = if claims > 0 { " and {claims.with_noun("claim", "claims")}" } else { "" }
     toasts.show("Deleted {steps.with_noun("step", "steps")}{also}. Undo brings them back.")
   }
 
-  work.commit(sheet)
+  work.commit_document(document)
 }
 
 pub fn withdraw(index: Size) {

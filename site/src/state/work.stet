@@ -45,8 +45,10 @@ task start {
 
 // Makes `changed` the sheet, as one step that can be undone.
 pub fn commit(take changed: Sheet) {
-  record(Version { ..@current, document: Document { sheet: changed, lesson: @lesson } })
+  commit_document(Document { sheet: changed, lesson: @lesson })
 }
+
+pub fn commit_document(take changed: Document) { record(Version { ..@current, document: changed }) }
 
 // Puts a lesson or a blank sheet on the board. Undo brings back what it replaces.
 pub fn open(chosen: Lesson?) { open_document(Document.start_from(chosen)) }
