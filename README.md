@@ -26,7 +26,7 @@ It works with a mouse, touch or the keyboard, and Help lists the keys. The sheet
 | A trial holds, fails or counts neither way. | It holds if its measurement is off by at most 1e-8, and fails from 1e-4. In between, or if one of its objects is undefined, it counts neither way. | The measuring itself. Every kind of claim is tried on both sides of both limits. |
 | A claim that passes has survived, and is never called proved. | It survives just when no trial failed and at least 20 held. Its headline is then "Survived N trials", and its note begins "That's evidence, not a proof." The other headlines are "Failed N of 200 trials" and "Undecided". N counts only the trials that held, or only those that failed. | The rest of the page's words. |
 | A claim that has been seen to fail stays failed. | When failures are noted, a claim that fails and has no position kept gets one that breaks it. That position still breaks it after any drag, new step, new claim, renaming, hiding or fresh shakes. A claim fails whenever its kept position breaks it. One with none kept gets one if a position that the tab remembers breaks it. | That the page notes, remembers and saves failures, so that they outlast deleting another step, Undo, a canceled drag and making the claim again. A reload forgets those of claims that are no longer on the sheet. |
-| Deleting a step deletes just what's built on it. | The other steps stay, in order, and are made from the same objects, and closing them up never panics. Just the claims about a deleted object go, and the rest are about the same objects. That those still fit their objects is checked on every call. | That the other objects stay where they were. |
+| Deleting a step deletes just what's built on it. | The other steps stay, in order, and are made from the same objects, and closing them up never panics. Just the claims about a deleted object go, and the rest are about the same objects. A lesson ends just when the step is one of its own. That the claims still fit their objects is checked on every call. | That the other objects stay where they were. |
 | A challenge passes only an answer that's constructed right. | It's met only if all of its goals are claimed of one object, and all have survived. | That the goals say what the task does, that a right answer passes, and that one which meets only part of the task fails. |
 | A link carries up to 500 steps and 30 claims. | A sheet counts as shareable just when it's within both limits and no name has over 12 characters, and no link is read as a larger one. | That a link or a save reads back as the sheet that wrote it. |
 

@@ -19,12 +19,12 @@ pub fn Document.start_from(chosen: Lesson?) -> Document {
 }
 
 pub fn Document.remove(edit self, id: Id) {
-  // A lesson ends when one of its own steps is deleted.
+  // A lesson ends just when one of its own steps is deleted.
   spec is_given = old @lesson is some(begun) and id < begun.sheet().construction.steps.size
-  claim if is_given { @lesson is none }
+  claim if is_given { @lesson is none } else { @lesson == old @lesson }
 
   @sheet.remove(id)
-  @end_broken_lesson()
+  if @lesson is some(begun) and id < begun.sheet().construction.steps.size { @lesson = none }
 }
 
 // A link or a save may name a lesson whose steps it doesn't have.
