@@ -68,3 +68,19 @@ test "of two points, curves or crossings within reach, the nearer is meant" {
   expect point_at(fan, 6.0, y) is :new(:rider(curve, _)) and curve == line
   expect point_at(fan, 8.0, y) == :new(:crossing(line, 7, :first))
 }
+
+fn name_crossing(edit construction: Construction, spot: Point, name: Str) -> Id {
+  aim = Aim { construction: copy construction, figure: Figure.of(construction), spot, reach: 1e-3 }
+  :new(recipe) = aim.any_point() else panic("there's no point there yet")
+  construction.add(Step { recipe, name })
+}
+
+test "a parallelogram's last corner doesn't land on its twin when the figure is turned over" {
+  var construction =
+    build([at(1.0, 2.0), at(0.0, 0.0), at(4.0, 0.0), :circle(2, 0, 1), :circle(1, 0, 2)])
+  twin = name_crossing(edit construction, Point(3.0, 2.0), "X")
+  corner = name_crossing(edit construction, Point(3.0, -2.0), "Y")
+  construction.move(Move { id: 0, to: at(1.0, -2.0) })
+  figure = Figure.of(construction)
+  expect figure.point(corner) == Point(3.0, 2.0) and figure.point(twin) == Point(3.0, -2.0)
+}
