@@ -36,7 +36,7 @@ The proofs are in site/src/rules, site/src/lessons and site/src/words/claims.ste
 
 - A line runs on forever, and is inked only between its two points. If those coincide, it vanishes as a crossing does.
 - Measurements use floating point. A claim holds if it's off by at most 1e-8, and fails from 1e-4, as radians or as a share of the figure's size, which is taken to be at least one unit. In between, the trial is too close to call, and counts neither way. Nor does one with an angle whose arm is under 1e-4 units, or with an object beyond 1e150. With no failure and fewer than 20 trials that held, a claim is "Undecided".
-- Of two crossings, a step keeps the one on the same side as the figure moves. The far end of a chord and the last corner of a parallelogram are instead kept away from the point opposite. A construction that relies on some other choice of side can fail when it's turned over. If one crossing is to blame, the page says which.
+- Of two crossings, a step keeps the one on the same side as the figure moves. The far end of a chord and the last corner of a parallelogram are instead kept away from the point opposite, and their twins nearer to it. They then depend on that point. A construction that relies on some other choice of side can fail when it's turned over. If one crossing is to blame, the page says which.
 
 ## The code
 

@@ -1,6 +1,7 @@
 import ../rules/conjecture { Conjecture }
 import ../rules/construction { Move, Step }
 import ../rules/figure { at }
+import ../words/objects { describe }
 import ./lesson { challenge_lessons, example_lessons }
 import ./script { Script }
 
@@ -125,4 +126,15 @@ test "a link carries any name that can be typed" {
   var document = with_claims(1)
   document.sheet.rename(0, each("A", "Ω", "点").repeat(12))
   expect Document.from_fragment(document.to_fragment()) == document
+}
+
+test "a crossing that's nearer to a point still is after a deletion, and in a link" {
+  var script = Script {}
+  spare = script.free("S", 9.0, 9.0)
+  (a, b) = (script.free("A", 0.0, 0.0), script.free("B", 1.0, 0.0))
+  script.crossing("X", script.circle(a, b), script.line(a, b), branch: :toward(b))
+  var document = Document { sheet: script.sheet, lesson: none }
+  document.remove(spare)
+  opened = Document.from_fragment(document.to_fragment()) else panic("the link was refused")
+  expect describe(opened.sheet.construction, 4) == "Where circle (A, AB) meets line AB, nearer to B"
 }

@@ -1,6 +1,7 @@
 // Two curves may cross twice, and a step has to say which crossing it means in every position.
 // Their order usually does that. But in two common figures the crossings pass through each other,
-// and the one that a person means is the one that's away from some known point.
+// and the one that a person means is the one that's away from some known point. Its twin then has
+// to be the one that's toward that point, or the two would meet.
 import random
 import ./conjecture { Conjecture, Kind }
 import ./construction { Construction }
@@ -14,6 +15,7 @@ pub data Meeting { one: Id, other: Id, order: Branch, at: Point, twin: Point }
 
 pub fn Meeting.branch(self, construction: Construction, figure: Figure) -> Branch {
   if @at.coincides_with(@twin) { return @order }
+  opposite = Meeting { ..self, at: @twin, twin: @at }
   for id, step in construction.steps {
     // Twins that are both named by their order stay apart, and needn't depend on each other.
     if step.recipe is :crossing(a, b, :first | :second)
@@ -21,12 +23,15 @@ pub fn Meeting.branch(self, construction: Construction, figure: Figure) -> Branc
       return @order
     }
 
-    if @is_twin(id, construction, figure) or @is_opposite_corner(id, construction, figure) {
-      return :away_from(id)
-    }
+    if @keeps_away_from(id, construction, figure) { return :away_from(id) }
+    if opposite.keeps_away_from(id, construction, figure) { return :toward(id) }
   }
 
   @order
+}
+
+fn Meeting.keeps_away_from(self, id: Id, construction: Construction, figure: Figure) -> Bool {
+  @is_twin(id, construction, figure) or @is_opposite_corner(id, construction, figure)
 }
 
 // Whether this step is always the other crossing, as the near end of a chord is.

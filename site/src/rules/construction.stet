@@ -30,7 +30,7 @@ pub fn has_right_parents(recipe: Recipe, steps: [Step]) -> Bool {
   match recipe {
     :free(_) => true
     :rider(curve, _) => is_curve(steps, curve)
-    :crossing(one, other, :away_from(known)) => {
+    :crossing(one, other, :away_from(known) | :toward(known)) => {
       is_curve(steps, one) and is_curve(steps, other) and is_point(steps, known)
     }
     :crossing(one, other, _) => is_curve(steps, one) and is_curve(steps, other)

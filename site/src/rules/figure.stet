@@ -77,9 +77,10 @@ fn choose(pair: (Point, Point), branch: Branch, earlier: [Shape]) -> Point? {
   match branch {
     :first => first
     :second => second
-    :away_from(id) => {
+    :away_from(id) | :toward(id) => {
       known = try earlier[id].as_point()
-      if known.distance_to(first) > known.distance_to(second) { first } else { second }
+      is_first_farther = known.distance_to(first) > known.distance_to(second)
+      if is_first_farther == (branch is :away_from(_)) { first } else { second }
     }
   }
 }

@@ -67,6 +67,7 @@ pub fn tangle(seed: Int) -> Construction {
       1 => :rider(curve, rng.normal())
       2 => :line(points[0], points[1])
       3 => :circle(point, points[0], points[1])
+      4 if recipes.size % 3 == 0 => :crossing(curves[0], curve, :toward(point))
       4 => :crossing(curves[0], curve, :away_from(point))
       else => :crossing(curves[0], curve, if rng.chance(0.5) { :first } else { :second })
     }
@@ -112,6 +113,10 @@ fn is_drawn_right(recipe: Recipe, shape: Shape, parents: [Shape]) -> Bool {
         :away_from(_) => [first, second].has(point)
           and [first, second].all(
             twin => parents[2].distance_to(twin) <= parents[2].distance_to(point)
+          )
+        :toward(_) => [first, second].has(point)
+          and [first, second].all(
+            twin => parents[2].distance_to(twin) >= parents[2].distance_to(point)
           )
       }
     }

@@ -6,8 +6,8 @@ pub type Id = Size
 
 pub type Sort = point | line | circle
 
-// Which of two crossings is meant: by their order, or as the one that's farther from a known point.
-pub type Branch = first | second | away_from(Id)
+// Which of two crossings is meant: by their order, or as the one that's farther from a known point, or nearer to it.
+pub type Branch = first | second | away_from(Id) | toward(Id)
 
 // A rider is a point that slides along a curve. A circle's radius is the distance between `from`
 // and `to`, so one that's drawn through a point has its own center as `from`.
@@ -33,7 +33,7 @@ pub fn Recipe.parents(self) -> List<Id> {
   match self {
     :free(_) => []
     :rider(curve, _) => [curve]
-    :crossing(one, other, :away_from(known)) => [one, other, known]
+    :crossing(one, other, :away_from(known) | :toward(known)) => [one, other, known]
     :crossing(one, other, _) => [one, other]
     :line(from, to) => [from, to]
     :circle(center, from, to) => [center, from, to]

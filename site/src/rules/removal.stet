@@ -19,6 +19,9 @@ pub fn renumbered(recipe: Recipe, doomed: [Bool]) -> Recipe {
     :crossing(one, other, :away_from(known)) => {
       :crossing(new_id(doomed, one), new_id(doomed, other), :away_from(new_id(doomed, known)))
     }
+    :crossing(one, other, :toward(known)) => {
+      :crossing(new_id(doomed, one), new_id(doomed, other), :toward(new_id(doomed, known)))
+    }
     :crossing(one, other, branch) => :crossing(new_id(doomed, one), new_id(doomed, other), branch)
     :line(from, to) => :line(new_id(doomed, from), new_id(doomed, to))
     :circle(center, from, to) =>

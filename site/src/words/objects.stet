@@ -25,10 +25,10 @@ pub fn describe(construction: Construction, id: Id) -> Text {
     :free(_) => "Free point"
     :rider(curve, _) => "Slides on {title(construction, curve)}"
     :crossing(one, other, branch) => {
-      besides = if branch is :away_from(known) {
-        ", away from {title(construction, known)}"
-      } else {
-        ""
+      besides = match branch {
+        :away_from(known) => ", away from {title(construction, known)}"
+        :toward(known) => ", nearer to {title(construction, known)}"
+        :first | :second => ""
       }
 
       "Where {title(construction, one)} meets {title(construction, other)}{besides}"
