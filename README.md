@@ -22,12 +22,12 @@ It works with a mouse, touch or the keyboard, and Help lists the keys. The sheet
 |-|-|-|
 | No step depends on a later one. | It holds of every construction, including one that's loaded or has had steps deleted. Moving a point changes no other step, nor what the point is made from. | That the tools add the steps that you meant. |
 | When a crossing vanishes, exactly its dependents become undefined, and they return when it does. | In any position, all that's built on a vanished step is undefined, and all that's undefined is built on a vanished step. An object's place depends only on the steps that it's built on, so a drag moves nothing else, and dragging back restores it. | Whether a step whose parents are there can be drawn, and where it goes. How often two curves cross is compared with exact arithmetic on a small grid. |
-| A claim is tried in many positions, and any failing one is shown. | Each claim gets 200 trials, and the first judges the figure as it's drawn. A shake gives a place to every movable point that the claim is built on, and each trial reports the outcome with the points in its places. One failure fails the claim, the list of failures leaves none out, and the one that's chosen to show first is a failure. | That a shake moves the points at all, how far and in which directions. Putting a failure on the board. |
+| A claim is tried in many positions, and any failing one is shown. | Each claim gets 200 trials, and the first judges the figure as it's drawn. The rest are shakes, but for the last if a kept failure takes its place. A shake gives a place to every movable point that the claim is built on, and each trial reports the outcome with the points in its places. One failure fails the claim, the list of failures leaves none out, and the one that's chosen to show first is a failure. | That a shake moves the points at all, how far and in which directions. Putting a failure on the board. |
 | A trial holds, fails or counts neither way. | It holds if its measurement is off by at most 1e-8, and fails from 1e-4. In between, or if one of its objects is undefined, it counts neither way. | The measuring itself. Every kind of claim is tried on both sides of both limits. |
 | A claim that passes has survived, and is never called proved. | It survives just when no trial failed and at least 20 held. Its headline is then "Survived N trials", and its note begins "That's evidence, not a proof." The other headlines are "Failed N of 200 trials" and "Undecided". N counts only the trials that held, or only those that failed. | The rest of the page's words. |
 | A claim that has been seen to fail stays failed. | When failures are noted, a claim that fails and has no position kept gets one that breaks it. That position still breaks it after any drag, new step, new claim, renaming, hiding or fresh shakes. A claim fails whenever its kept position breaks it. One with none kept gets one if a position that the tab remembers breaks it. | That the page notes, remembers and saves failures, so that they outlast deleting another step, Undo, a canceled drag and making the claim again. A reload forgets those of claims that are no longer on the sheet. |
-| Deleting a step deletes just what's built on it. | The other steps stay, in order, and are made from the same objects, and closing them up never panics. Just the claims about a deleted object go, and the rest are about the same objects. A lesson ends just when the step is one of its own. That the claims still fit their objects is checked on every call. | That the other objects stay where they were. |
-| A challenge passes only an answer that's constructed right. | It's met only if all of its goals are claimed of one object, and all have survived. | That the goals say what the task does, that a right answer passes, and that one which meets only part of the task fails. |
+| Deleting a step deletes just what's built on it. | The other steps stay, in order, and are made from the same objects in the same way, and closing them up never panics. Just the claims about a deleted object go, and the rest are about the same objects. A lesson ends just when the step is one of its own. That the claims still fit their objects is checked on every call. | That the other objects stay where they were. |
+| A challenge passes only an answer that survives the trials. | It has goals, each about the answer. It's met only if all of them are claimed of one object, and all have survived. | That the goals say what the task does, that a right answer passes, and that one which meets only part of the task fails. |
 | A link carries up to 500 steps and 30 claims. | A sheet counts as shareable just when it's within both limits and no name has over 12 characters, and no link is read as a larger one. | That a link or a save reads back as the sheet that wrote it. |
 
 The proofs are in site/src/rules, site/src/lessons and site/src/words/claims.stet. Most of them speak only of calls that return, so they don't rule out a panic. The handlers, views and saving are only tested.

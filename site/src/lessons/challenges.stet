@@ -54,6 +54,9 @@ pub fn Challenge.givens(self) -> Sheet {
 
 // What has to be true of the answer.
 pub fn Challenge.goals(self, answer: Id) -> List<Conjecture> {
+  // With no goals, or one that left the answer out, anything could pass.
+  claim not result.is_empty() and every wanted in result { wanted.objects.has(answer) }
+
   match self {
     :equilateral => [
       goal(:equal_lengths, [a, answer, a, b]),

@@ -6,7 +6,8 @@ pub type Id = Size
 
 pub type Sort = point | line | circle
 
-// Which of two crossings is meant: by their order, or as the one that's farther from a known point, or nearer to it.
+// Which of two crossings is meant: by their order, or as the one that's farther from a known point,
+// or nearer to it.
 pub type Branch = first | second | away_from(Id) | toward(Id)
 
 // A rider is a point that slides along a curve. A circle's radius is the distance between `from`

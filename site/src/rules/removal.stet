@@ -13,6 +13,16 @@ pub fn renumbered(recipe: Recipe, doomed: [Bool]) -> Recipe {
   claim result.sort() == recipe.sort()
   claim result.parents() == recipe.parents().map(parent => new_id(doomed, parent))
 
+  // It's put in the same place on them, and means the same one of two crossings.
+  claim match (recipe, result) {
+    (:free(at), :free(now)) => identical(at, now)
+    (:rider(_, along), :rider(_, now)) => identical(along, now)
+    (:crossing(_, _, :away_from(_)), :crossing(_, _, now)) => now is :away_from(_)
+    (:crossing(_, _, :toward(_)), :crossing(_, _, now)) => now is :toward(_)
+    (:crossing(_, _, branch), :crossing(_, _, now)) => branch == now
+    else => recipe.sort() != :point
+  }
+
   match recipe {
     :free(_) => recipe
     :rider(curve, along) => :rider(new_id(doomed, curve), along)

@@ -46,6 +46,12 @@ pub fn Sheet.new() -> Sheet { Sheet { construction: Construction(), assertions: 
 pub fn Sheet.conjectures(self) -> List<Conjecture> { @assertions.map(made => made.conjecture) }
 
 pub fn Sheet.add(edit self, step: Step) -> Id {
+  claim if succeeds {
+    identical(@construction.steps, old @construction.steps + [step])
+  }
+
+  claim identical(@assertions, old @assertions)
+
   id = @construction.add(step)
   proof stay_refuted(old self, @construction)
   id
@@ -57,6 +63,9 @@ pub fn Sheet.rename(edit self, id: Id, name: Str) {
 }
 
 pub fn Sheet.move(edit self, move: Move) {
+  claim identical(@construction.steps, posed(old @construction, [move]).steps)
+  claim identical(@assertions, old @assertions)
+
   @construction.move(move)
   proof stay_refuted(old self, @construction)
 }
@@ -136,6 +145,13 @@ pub fn Sheet.report(self, index: Size, seed: Int) -> Report {
   claim result.trials[0].outcome == claimed.judge(Figure.of(@construction))
   claim every trial in result.trials {
     trial.outcome == claimed.judge(Figure.of(posed(@construction, trial.position)))
+  }
+
+  // The trials are the shakes, and only a counterexample can take the place of one.
+  spec shakes = trials.positions_to_try(@construction, claimed, seed)
+  claim every number, trial in result.trials {
+    identical(trial.position, shakes[number])
+      or (number == 199 and identical(@assertions[index].counterexample, some(trial.position)))
   }
 
   // Nothing survives while a position is known in which it's false.
