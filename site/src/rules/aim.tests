@@ -84,3 +84,17 @@ test "a parallelogram's last corner doesn't land on its twin when the figure is 
   figure = Figure.of(construction)
   expect figure.point(corner) == Point(3.0, 2.0) and figure.point(twin) == Point(3.0, -2.0)
 }
+
+test "a crossing doesn't vanish with a point that neither of its curves is built on" {
+  // K is where the last two circles cross, but it was found from two smaller ones, through D.
+  var construction = build([
+    at(0.0, 0.0), at(4.0, 0.0), :line(0, 1), :rider(2, 0.7), :circle(0, 0, 3), :circle(1, 0, 3),
+    :crossing(4, 5, :first), :crossing(4, 5, :second), :line(6, 7), :circle(0, 0, 1),
+    :crossing(8, 9, :first), :circle(1, 1, 0),
+  ])
+  construction.set_hidden(8, true)
+  picked = name_crossing(edit construction, Point(2.0, 12.0.sqrt()), "X")
+  construction.move(Move { id: 3, to: :rider(2, 0.3) })
+  figure = Figure.of(construction)
+  expect figure.point(10) is none and figure.point(picked) == Point(2.0, 12.0.sqrt())
+}
