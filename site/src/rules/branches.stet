@@ -5,6 +5,7 @@
 import random
 import ./conjecture { Conjecture, Kind }
 import ./construction { Construction }
+import ./dependence { is_built_on }
 import ./figure { Figure }
 import ./geometry { Point }
 import ./position { posed, position_behind, shaken }
@@ -14,6 +15,13 @@ import ./recipe { Branch, Id }
 pub data Meeting { one: Id, other: Id, order: Branch, at: Point, twin: Point }
 
 pub fn Meeting.branch(self, construction: Construction, figure: Figure) -> Branch {
+  require @order is :first | :second
+
+  // A crossing depends on nothing that its curves don't.
+  claim if result is :away_from(known) | :toward(known) {
+    is_built_on(construction, @one, known) or is_built_on(construction, @other, known)
+  }
+
   if @at.coincides_with(@twin) { return @order }
   opposite = Meeting { ..self, at: @twin, twin: @at }
   for id, step in construction.steps {
