@@ -21,7 +21,7 @@ It works with a mouse, touch or the keyboard, and Help lists the keys. The sheet
 | Rule | Proved | Only tested |
 |-|-|-|
 | No step depends on a later one. | It holds of every construction, including one that's loaded or has had steps deleted. Moving a point changes no other step, nor what the point is made from. | That the tools add the steps that you meant. |
-| When a crossing vanishes, exactly its dependents become undefined, and they return when it does. | In any position, all that's built on a vanished step is undefined, and all that's undefined is built on a vanished step. An object's place depends only on the steps that it's built on, so a drag moves nothing else, and dragging back restores it. | Whether a step whose parents are there can be drawn, and where it goes. How often two curves cross is compared with exact arithmetic on a small grid. |
+| When a crossing vanishes, exactly its dependents become undefined, and they return when it does. | In any position, all that's built on a vanished step is undefined, and all that's undefined is built on a vanished step. An object's place depends only on the steps that it's built on, so a drag moves nothing else, and dragging back restores it. The choice between two crossings adds no parent that their curves aren't built on. | Whether a step whose parents are there can be drawn, and where it goes. How often two curves cross is compared with exact arithmetic on a small grid. |
 | A claim is tried in many positions, and any failing one is shown. | Each claim gets 200 trials, and the first judges the figure as it's drawn. The rest are shakes, but for the last if a kept failure takes its place. A shake gives a place to every movable point that the claim is built on, and each trial reports the outcome with the points in its places. One failure fails the claim, the list of failures leaves none out, and the one that's chosen to show first is a failure. | That a shake moves the points at all, how far and in which directions. Putting a failure on the board. |
 | A trial holds, fails or counts neither way. | It holds if its measurement is off by at most 1e-8, and fails from 1e-4. In between, or if one of its objects is undefined, it counts neither way. | The measuring itself. Every kind of claim is tried on both sides of both limits. |
 | A claim that passes has survived, and is never called proved. | It survives just when no trial failed and at least 20 held. Its headline is then "Survived N trials", and its note begins "That's evidence, not a proof." The other headlines are "Failed N of 200 trials" and "Undecided". N counts only the trials that held, or only those that failed. | The rest of the page's words. |
@@ -36,7 +36,7 @@ The proofs are in site/src/rules, site/src/lessons and site/src/words/claims.ste
 
 - A line runs on forever, and is inked only between its two points. If those coincide, it vanishes as a crossing does.
 - Measurements use floating point. A claim holds if it's off by at most 1e-8, and fails from 1e-4, as radians or as a share of the figure's size, which is taken to be at least one unit. In between, the trial is too close to call, and counts neither way. Nor does one with an angle whose arm is under 1e-4 units, or with an object beyond 1e150. With no failure and fewer than 20 trials that held, a claim is "Undecided".
-- Of two crossings, a step keeps the one on the same side as the figure moves. The far end of a chord and the last corner of a parallelogram are instead kept away from the point opposite, and their twins nearer to it. They then depend on that point. A construction that relies on some other choice of side can fail when it's turned over. If one crossing is to blame, the page says which.
+- Of two crossings, a step keeps the one on the same side as the figure moves. The far end of a chord and the last corner of a parallelogram are instead kept away from the point opposite, if their curves are built on it, and their twins nearer to it. A construction that relies on some other choice of side can fail when it's turned over. If one crossing is to blame, the page says which.
 
 ## The code
 

@@ -5,7 +5,7 @@
 import random
 import ./conjecture { Conjecture, Kind }
 import ./construction { Construction }
-import ./dependence { is_built_on }
+import ./dependence { built_on, is_built_on }
 import ./figure { Figure }
 import ./geometry { Point }
 import ./position { posed, position_behind, shaken }
@@ -31,6 +31,8 @@ pub fn Meeting.branch(self, construction: Construction, figure: Figure) -> Branc
       return @order
     }
 
+    is_built = built_on(construction, id)
+    if not is_built[@one] and not is_built[@other] { continue }
     if @keeps_away_from(id, construction, figure) { return :away_from(id) }
     if opposite.keeps_away_from(id, construction, figure) { return :toward(id) }
   }
