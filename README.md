@@ -7,6 +7,12 @@ A web page for seeing the difference between a figure that looks right and one t
     stet prove
     stet release        # writes the site to site/dist
 
+## Questions for the owner
+
+- **What should "Solved" mean?** It's given once an answer survives, even the page's own solution or one that came in a friend's link, and it stays if a drag then breaks that answer. It could count only a student's own answer, and go when that fails.
+- **Should a textbook answer have to work on both sides?** Euclid's way to halve an angle fails about one trial in eight, when his chosen point slides past the corner, because a line has no end. Passing it would take rays, or shakes that keep such a point on its side.
+- **Are 20 trials of 200 enough to survive?** The rest may be undefined or too close to call, so an answer can meet a challenge while it's missing from the figure as drawn. It could have to hold as drawn too.
+
 ## Using it
 
 - **Build** with Point, Line, Circle and Compass, which carries a length to a new center. Pick a crossing and it gets a name. Under Steps you can rename, hide or delete things.
