@@ -7,20 +7,23 @@ A web page for seeing the difference between a figure that looks right and one t
     stet prove
     stet release        # writes the site to site/dist
 
-## Questions for the owner
+## What "Solved" means
 
-- **What should "Solved" mean?** It's given once an answer survives, even the page's own solution or one that came in a friend's link, and it stays if a drag then breaks that answer. It could count only a student's own answer, and go when that fails.
-- **Should a textbook answer have to work on both sides?** Euclid's way to halve an angle fails about one trial in eight, when his chosen point slides past the corner, because a line has no end. Passing it would take rays, or shakes that keep such a point on its side.
-- **Are 20 trials of 200 enough to survive?** The rest may be undefined or too close to call, so an answer can meet a challenge while it's missing from the figure as drawn. It could have to hold as drawn too.
+- **A challenge is met** only by one object whose goals have all survived, and only while they all hold as drawn. Twenty trials are enough to survive. If the goals have survived and one doesn't hold as drawn, the page says "Your answer can't be measured in this position."
+- **A badge stands just for an answer of the student's own** that met its challenge, and hasn't since been seen to fail, by a drag or by fresh shakes. It goes as soon as that answer fails, unless a differently built one has earned it too and hasn't failed. Nothing else takes it away: not another, wrong answer, a vanishing, a withdrawn claim, a deletion or a removed sheet. Badges from before this rule stay.
+- **A sheet is borrowed** if it came from Show a solution, or from a link with steps beyond the challenge's givens, and it stays so through edits, reloads and Your sheets. It's checked as usual, but neither earns nor loses a badge. A link to a sheet that's already the student's own leaves it their own, and sheets saved before this rule count as their own. The page can't detect copying, so a solution that's looked at and then rebuilt by hand earns the badge.
+- **An answer has to work on both sides.** A line has no end, so a point on it may be shaken past a corner, and Euclid's way to halve an angle fails there.
 
 ## Using it
 
 - **Build** with Point, Line, Circle and Compass, which carries a length to a new center. Pick a crossing and it gets a name. Under Steps you can rename, hide or delete things.
 - **Drag** a blue point anywhere, or a gold one along its curve. All that's built on it follows.
 - **Make a claim,** such as equal lengths or a right angle. It's tried as drawn and in 199 shaken positions. If it fails, the board goes to a failing position, and you can step through the others or keep one.
-- **The gallery** has eight examples, some of them false, and eight challenges whose answers are checked by the same trials.
+- **The gallery** has eight examples, some of them false, and eight challenges whose answers are checked by the same trials. Their texts use the points' present names, and each challenge's own solution can be built by clicks, without dragging or zooming in.
 
-It works with a mouse, touch or the keyboard, and Help lists the keys. The sheet is saved in the browser, and a link can carry one of up to 500 steps and 30 claims. There's one sheet to a tab, and a new tab starts from the last that changed. The gallery keeps every sheet that has been worked on, until all of its steps are deleted. Just dragging or shaking a lesson doesn't count as work.
+It works with a mouse, touch or the keyboard, and Help lists the keys. The sheet is saved in the browser, and a link can carry one of up to 500 steps and 30 claims. There's one sheet to a tab, and a new tab starts from the last that changed. The gallery keeps every sheet that has been worked on, until it's removed or all of its steps are deleted. Just dragging or shaking a lesson doesn't count as work.
+
+Remove asks first, and changes no other sheet and no badge. Removing the open sheet leaves a blank one. Neither a reload nor a new tab brings a removed sheet back, though another tab that has it open may keep it.
 
 ## Its rules
 
