@@ -1,7 +1,11 @@
 // Steps and questions that the page tests share. Positions are pixels from the middle of the board.
 import json
 import test_tabs { BrowserTab, css, open_blank_tab, open_tab, wait }
+import extra/gestures { Placement }
+import ./layout/screen
 import ./lessons/document { Document }
+import ./lessons/solutions { Solution }
+import ./rules/figure { Figure, Shape }
 import ./rules/geometry { Point }
 import ./rules/sheet { Sheet }
 
@@ -86,4 +90,64 @@ pub fn open_sheet(sheet: Sheet) -> BrowserTab {
 // The attributes of one element of the drawing, to the nearest pixel.
 pub fn drawn(tab: BrowserTab, selector: Str, attributes: [Str]) -> List<F64> {
   attributes.map(name => number(tab.attribute(css(selector), name)).round())
+}
+
+pub fn choose_lesson(tab: BrowserTab, title: Str) {
+  tab.click("Gallery")
+  tab.click(css(".tile span", text: title))
+}
+
+pub fn open_lesson(title: Str) -> BrowserTab {
+  tab = open_page()
+  choose_lesson(tab, title)
+  tab
+}
+
+pub fn answer(tab: BrowserTab, spot: Point) {
+  tab.click("Check my answer")
+  click_at(tab, spot)
+  wait(2s)
+}
+
+// Where the sheet's objects would be on the board, going by where A and B are.
+fn on_board(tab: BrowserTab, sheet: Sheet) -> List<Shape> {
+  shapes = Figure.of(sheet.construction).shapes
+  [:point(a), :point(b), ..] = shapes[..] else panic("a challenge begins with two points")
+  scale = apart(tab, "A", "B") / a.distance_to(b)
+  origin = place_of(tab, "A").minus(a.times(scale))
+  shapes.map(shape => screen.project_shape(shape, Placement { x: origin.x, y: origin.y, scale }))
+}
+
+// A whole pixel that's on the shape.
+fn pixel_on(shape: Shape) -> Point {
+  spot = shape.as_point() else (shape.as_curve() else panic("it's undefined")).point_at(0.3)
+  Point(spot.x.round(), spot.y.round())
+}
+
+// Adds the steps that the open challenge lacks by clicks, and checks the answer.
+pub fn solve_by_hand(tab: BrowserTab, solution: Solution) {
+  shapes = on_board(tab, solution.sheet)
+  for id in tab.count(css(".step"))..shapes.size {
+    (key, picks): (Str, List<Int>) = match solution.sheet.construction.steps[id].recipe {
+      :line(from, to) => ("l", [from, to])
+      :circle(center, from, to) if center == from => ("c", [center, to])
+      :circle(center, from, to) => ("k", [from, to, center])
+      else => ("p", [id])
+    }
+
+    tab.press(key)
+    for pick in picks { click_at(tab, pixel_on(shapes[pick])) }
+    expect tab.count(css(".step")) == id + 1
+  }
+
+  answer(tab, pixel_on(shapes[solution.answer]))
+}
+
+// The titles of the challenges that the gallery calls solved.
+pub fn solved(tab: BrowserTab) -> List<Text> {
+  tab.click("Gallery")
+  titles = tab.texts(css(".tile:has(.badge) span:not(.badge)"))
+  expect tab.texts(css(".tile .badge")).all(badge => badge == "Solved")
+  tab.click("Close")
+  titles
 }

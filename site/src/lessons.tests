@@ -1,26 +1,13 @@
 import test_tabs { BrowserTab, css, wait }
-import ./helpers { click_at, names, open_page, place_of, prompt, verdicts }
+import ./helpers { answer, click_at, names, open_lesson, open_page, place_of, prompt, verdicts }
 import ./lessons/lesson { challenge_lessons, example_lessons }
 import ./rules/geometry { Point }
 
 with test_tabs
 
-fn open_lesson(title: Str) -> BrowserTab {
-  tab = open_page()
-  tab.click("Gallery")
-  tab.click(title)
-  tab
-}
-
 fn apex(tab: BrowserTab) -> Point {
   (a, b) = (place_of(tab, "A"), place_of(tab, "B"))
   Point((a.x + b.x) / 2.0, a.y - (b.x - a.x) * 0.866)
-}
-
-fn answer(tab: BrowserTab, spot: Point) {
-  tab.click("Check my answer")
-  click_at(tab, spot)
-  wait(2s)
 }
 
 test "a constructed answer meets the challenge" {
