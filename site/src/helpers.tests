@@ -128,6 +128,8 @@ fn pixel_on(shape: Shape) -> Point {
 pub fn solve_by_hand(tab: BrowserTab, solution: Solution) {
   shapes = on_board(tab, solution.sheet)
   for id in tab.count(css(".step"))..shapes.size {
+    // A crossing that's on a named point, as Perpendicular's P is on C, is picked as that point.
+    if shapes[id] is :point(at) and shapes[..id].any(made => made.as_point()?.coincides_with(at) == true) { continue }
     (key, picks): (Str, List<Int>) = match solution.sheet.construction.steps[id].recipe {
       :line(from, to) => ("l", [from, to])
       :circle(center, from, to) if center == from => ("c", [center, to])
@@ -135,9 +137,10 @@ pub fn solve_by_hand(tab: BrowserTab, solution: Solution) {
       else => ("p", [id])
     }
 
+    steps = tab.count(css(".step"))
     tab.press(key)
     for pick in picks { click_at(tab, pixel_on(shapes[pick])) }
-    expect tab.count(css(".step")) == id + 1
+    expect tab.count(css(".step")) == steps + 1
   }
 
   answer(tab, pixel_on(shapes[solution.answer]))

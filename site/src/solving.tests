@@ -1,5 +1,9 @@
-import test_tabs { browser_only, css, wait }
-import ./helpers { apart, click_at, names, open_lesson, place_of }
+import test_tabs { wait }
+import ./helpers {
+  apart, choose_lesson, click_at, names, open_lesson, open_page, place_of, solve_by_hand, solved,
+}
+import ./lessons/challenges { Challenge }
+import ./lessons/solutions { Solution }
 
 with test_tabs
 
@@ -13,4 +17,16 @@ test "a click on Half an angle's first crossing names it, though C is within rea
   tab.click("Point")
   click_at(tab, crossing)
   expect names(tab) == "A B C D" and tab.is_visible("Where line AC meets circle (A, AB)")
+}
+
+test "every challenge's own solution can be built by clicks, on a laptop and on a phone" {
+  set_time_limit(120s)
+  challenge = each(Challenge.all)
+  (width, height) = each((1280, 800), (390, 800))
+  tab = open_page()
+  tab.resize(width, height)
+  wait(100ms)
+  choose_lesson(tab, challenge.title)
+  solve_by_hand(tab, Solution.of(challenge))
+  expect solved(tab) == [challenge.title]
 }

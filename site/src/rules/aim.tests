@@ -1,5 +1,5 @@
 import ./construction { Move, Step }
-import ./figure { at, build, two_circles }
+import ./figure { at, build, tangle, two_circles }
 
 fn point_at(construction: Construction, x: F64, y: F64) -> Target {
   figure = Figure.of(construction)
@@ -97,4 +97,34 @@ test "a crossing doesn't vanish with a point that neither of its curves is built
   construction.move(Move { id: 3, to: :rider(2, 0.3) })
   figure = Figure.of(construction)
   expect figure.point(10) is none and figure.point(picked) == Point(2.0, 12.0.sqrt())
+}
+
+// Every named point and every crossing.
+fn landmarks(figure: Figure) -> List<Point> {
+  var found = figure.shapes.filter_map(shape => shape.as_point())
+  curves = figure.shapes.filter_map(shape => shape.as_curve())
+  for i, one in curves {
+    for other in curves[..i] {
+      if crossings(other, one) is some((first, second)) { found.extend([first, second]) }
+    }
+  }
+
+  found
+}
+
+test "a click that's exactly on a point or a crossing means it, whatever else is within reach" {
+  construction = tangle(each(0..20))
+  figure = Figure.of(construction)
+  named = figure.shapes.filter_map(shape => shape.as_point())
+  for spot in landmarks(figure) {
+    target = Aim { construction, figure, spot, reach: 0.3 }.any_point()
+    if named.any(point => point.coincides_with(spot)) { expect target is :existing(_) }
+    var picked = copy construction
+    id = match target {
+      :existing(known) => known
+      :new(recipe) => picked.add(Step { recipe, name: "new" })
+    }
+
+    expect Figure.of(picked).shapes[id].distance_to(spot) < 1e-3
+  }
 }
