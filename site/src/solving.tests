@@ -24,6 +24,7 @@ test "every challenge's own solution can be built by clicks, on a laptop and on 
   challenge = each(Challenge.all)
   (width, height) = each((1280, 800), (390, 800))
   tab = open_page()
+  tab.set_reduced_motion(true)
   tab.resize(width, height)
   wait(100ms)
   choose_lesson(tab, challenge.title)

@@ -33,9 +33,16 @@ pub fn Aim.movable_point(self) -> Id? {
   @in_reach(:point).first_where(id => @construction.steps[id].recipe.is_movable())
 }
 
-// A point that the figure already determines: a named one, or else a crossing.
+// A point that the figure already determines: a named one, or a crossing. Named points are picked
+// more often and more roughly, so a crossing has to be twice as near to come first.
 pub fn Aim.determined_point(self) -> Target? {
-  if @object(:point) is some(id) { Target.existing(id) } else { Target.new(try @crossing()) }
+  named = @object(:point)
+  nearest = @meeting() else return Target.existing(try named)
+  if named is some(id) and @rank(@distance_to(id)) <= @rank(2.0 * nearest.at.distance_to(@spot)) {
+    return Target.existing(id)
+  }
+
+  Target.new(:crossing(nearest.one, nearest.other, nearest.branch(@construction, @figure)))
 }
 
 // The same, or else a rider on the nearest curve, or else a free point.
@@ -48,7 +55,7 @@ pub fn Aim.any_point(self) -> Target {
   :new(:free(@spot))
 }
 
-fn Aim.crossing(self) -> Recipe? {
+fn Aim.meeting(self) -> Meeting? {
   curves = @in_reach(:curve).sorted()
   var meetings = List<Meeting>()
   for i, one in curves {
@@ -61,6 +68,5 @@ fn Aim.crossing(self) -> Recipe? {
 
   // Where three curves meet, the two earliest are chosen.
   meetings.retain(meeting => meeting.at.distance_to(@spot) <= @reach)
-  nearest = try meetings.min_by(meeting => @rank(meeting.at.distance_to(@spot)))
-  Recipe.crossing(nearest.one, nearest.other, nearest.branch(@construction, @figure))
+  meetings.min_by(meeting => @rank(meeting.at.distance_to(@spot)))
 }

@@ -128,3 +128,10 @@ test "a click that's exactly on a point or a crossing means it, whatever else is
     expect Figure.of(picked).shapes[id].distance_to(spot) < 1e-3
   }
 }
+
+test "a rough click on a named point still means it, though a crossing is a little nearer" {
+  // The circle meets line AC at (4, 0), just short of C.
+  close = build([at(0.0, 0.0), at(0.0, 4.0), at(4.2, 0.0), :line(0, 2), :circle(0, 0, 1)])
+  expect point_at(close, 4.08, 0.0) == :existing(2)
+  expect point_at(close, 4.05, 0.0) == :new(:crossing(3, 4, :second))
+}

@@ -84,7 +84,8 @@ pub fn give_up() {
 pub fn press(cursor: Cursor) {
   @notice = none
   aimed = aim(cursor)
-  if @tool is :move | :point
+  can_grab = @tool == :move or (@tool == :point and aimed.any_point() is :existing(_))
+  if can_grab
       and aimed.movable_point() is some(id)
       and @figure.point(id) is some(point) {
     @grip = :point(id, point.minus(aimed.spot))
