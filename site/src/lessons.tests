@@ -1,5 +1,8 @@
 import test_tabs { BrowserTab, css, wait }
-import ./helpers { answer, click_at, names, open_lesson, open_page, place_of, prompt, verdicts }
+import ./helpers {
+  answer, choose_lesson, click_at, names, open_lesson, open_page, place_of, prompt, use_tool,
+  verdicts,
+}
 import ./lessons/lesson { challenge_lessons, example_lessons }
 import ./rules/geometry { Point }
 
@@ -92,4 +95,28 @@ test "deleting a given ends the challenge, even if the student's own steps are j
   expect tab.is_visible("Check my answer")
   tab.click("Delete B")
   expect names(tab) == "A C" and not tab.is_visible("Check my answer")
+}
+
+fn rename(tab: BrowserTab, from: Str, to: Str) {
+  tab.type("Name of {from}", to)
+  tab.press("enter")
+}
+
+test "a task follows a point that's renamed, and not a new one that takes its name" {
+  tab = open_lesson("Midpoint")
+  rename(tab, "A", "P")
+  use_tool(tab, "Point", [(0, -200)])
+  expect names(tab) == "P B A"
+  expect tab.is_visible("Construct the point that's halfway between P and B.")
+  for _ in 0..2 { tab.click("Undo") }
+  expect tab.is_visible("Construct the point that's halfway between A and B.")
+}
+
+test "a lesson joins long names as a claim does, and keeps its other words" {
+  tab = open_lesson("Half an angle")
+  rename(tab, "A", "top")
+  expect tab.is_visible("Construct a point on the line that cuts angle B–top–C in half.")
+  choose_lesson(tab, "Two triangles")
+  rename(tab, "B", "K")
+  expect tab.is_visible("Both look equilateral, but only one was constructed. Drag K, and then Q.")
 }
