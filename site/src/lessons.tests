@@ -1,9 +1,11 @@
-import test_tabs { BrowserTab, css, wait }
+import json
+import test_tabs { BrowserTab, css, open_blank_tab, wait }
 import ./helpers {
   answer, choose_lesson, click_at, names, open_lesson, open_page, place_of, prompt, use_tool,
   verdicts,
 }
-import ./lessons/lesson { challenge_lessons, example_lessons }
+import ./lessons/document { Document }
+import ./lessons/lesson { Lesson, challenge_lessons, example_lessons }
 import ./rules/geometry { Point }
 
 with test_tabs
@@ -119,4 +121,42 @@ test "a lesson joins long names as a claim does, and keeps its other words" {
   choose_lesson(tab, "Two triangles")
   rename(tab, "B", "K")
   expect tab.is_visible("Both look equilateral, but only one was constructed. Drag K, and then Q.")
+}
+
+fn introduction_to(tab: BrowserTab, document: Document) -> Text {
+  tab.visit("/#{document.to_fragment()}")
+  wait(100ms)
+  tab.texts(css("[aria-label=Lesson] > p"))[0]
+}
+
+test "every lesson calls all of its points by their present names, and changes no other word" {
+  set_time_limit(120s)
+  tab = open_page()
+  for chosen in example_lessons + challenge_lessons {
+    var document = Document.start_from(chosen)
+
+    // Any word that's all capitals is made of names.
+    expected = introduction_to(tab, document).words().list().map(word => {
+      size = word.bytes.count(byte => byte is 'A'..='Z')
+      if size == 0 or word.bytes.any(byte => byte is 'a'..='z') { return "{word}" }
+      List.filled_by(size, i => "[{word[i..i + 1]}]").join("–") + word[size..]
+    })
+
+    for id, step in chosen.sheet().construction.steps {
+      if not step.name.is_empty() { document.sheet.rename(id, "[{step.name}]") }
+    }
+
+    expect introduction_to(tab, document) == expected.join(" ")
+  }
+}
+
+test "a save or a link that lacks its lesson's points opens without the lesson" {
+  document = Document { ..Document.start_from(none), lesson: Lesson.example(:pappus) }
+  tab = open_blank_tab()
+  tab.store(:local, "sheet", json.encode(document))
+  for address in ["/", "/#{document.to_fragment()}"] {
+    tab.visit(address)
+    wait(100ms)
+    expect tab.texts(css("aside h2")) == ["Claims", "Steps"]
+  }
 }
