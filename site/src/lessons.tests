@@ -80,7 +80,7 @@ test "no lesson calls anything proved, and Help says that surviving isn't enough
   set_time_limit(120s)
   tab = open_page()
   for chosen in example_lessons + challenge_lessons {
-    expect tab.is_visible(chosen.introduction())
+    expect tab.is_visible(chosen.introduction(chosen.sheet()))
       and not tab.screen().lower_ascii().contains("prove")
     if tab.is_visible("Next") { tab.click("Next") }
   }

@@ -20,15 +20,16 @@ pub table Challenge | title: Str             | answer: Slot {
 
 pub Challenge is Json
 
+// Points go in brackets, under the names that they start with.
 pub table task_of(challenge: Challenge) -> Str {
-  :equilateral   => "Construct a point that makes an equilateral triangle with A and B."
-  :midpoint      => "Construct the point that's halfway between A and B."
-  :perpendicular => "Construct the line through C that's at right angles to AB."
-  :bisector      => "Construct a point on the line that cuts angle BAC in half."
-  :square_corner => "AB is one side of a square. Construct the corner that comes after B."
-  :parallel      => "Construct the line through C that never meets AB."
-  :circumcircle  => "Construct the circle that goes through A, B and C."
-  :tangent       => "Construct a point where a line from C would just touch the circle."
+  :equilateral   => "Construct a point that makes an equilateral triangle with [A] and [B]."
+  :midpoint      => "Construct the point that's halfway between [A] and [B]."
+  :perpendicular => "Construct the line through [C] that's at right angles to [AB]."
+  :bisector      => "Construct a point on the line that cuts angle [BAC] in half."
+  :square_corner => "[AB] is one side of a square. Construct the corner that comes after [B]."
+  :parallel      => "Construct the line through [C] that never meets [AB]."
+  :circumcircle  => "Construct the circle that goes through [A], [B] and [C]."
+  :tangent       => "Construct a point where a line from [C] would just touch the circle."
 }
 
 // The givens always come in this order, so that the goals can refer to them.

@@ -14,15 +14,16 @@ pub table Example | title: Str          | build: fn() -> Sheet {
   pappus          | "Pappus' line"      | pappus
 }
 
+// Points go in brackets, under the names that they start with.
 pub table note(example: Example) -> Str {
-  :two_triangles => "Both look equilateral, but only one was constructed. Drag B, and then Q."
-  :three_sticks  => "Triangle ABC has sides as long as PQ and RS. Shorten one until C vanishes, and then bring it back."
-  :thales        => "BC is a diameter. Slide P round the circle, and watch its angle."
-  :same_chord    => "Slide P a little, and the angles stay equal. So where do the trials find a failure?"
+  :two_triangles => "Both look equilateral, but only one was constructed. Drag [B], and then [Q]."
+  :three_sticks  => "Triangle [ABC] has sides as long as [PQ] and [RS]. Shorten one until [C] vanishes, and then bring it back."
+  :thales        => "[BC] is a diameter. Slide [P] round the circle, and watch its angle."
+  :same_chord    => "Slide [P] a little, and the angles stay equal. So where do the trials find a failure?"
   :hexagon       => "Step a circle's radius round it five times. Is what's left exactly one more step?"
   :pentagon      => "Albrecht Dürer printed this in 1525. Its sides are equal, but is it regular?"
-  :three_chords  => "Each pair of circles shares a chord. Two of the chords cross at X. Does the third?"
-  :pappus        => "Three points on each of two lines are joined crosswise. Try to knock X, Y and Z out of line."
+  :three_chords  => "Each pair of circles shares a chord. Two of the chords cross at [X]. Does the third?"
+  :pappus        => "Three points on each of two lines are joined crosswise. Try to knock [X], [Y] and [Z] out of line."
 }
 
 fn two_triangles() -> Sheet {

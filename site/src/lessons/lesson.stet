@@ -1,5 +1,7 @@
 // An example or a challenge, which a sheet can start from.
+import ../rules/recipe { Id }
 import ../rules/sheet { Sheet }
+import ../words/objects { points }
 import ./challenges { Challenge, task_of }
 import ./examples { Example, note }
 
@@ -15,11 +17,28 @@ pub fn Lesson.title(self) -> Text {
   }
 }
 
-pub fn Lesson.introduction(self) -> Text {
-  match self {
+// The lesson's text, with the names that its points have on this sheet.
+pub fn Lesson.introduction(self, sheet: Sheet) -> Text {
+  require @is_intact_on(sheet)
+
+  wording = match self {
     :example(example) => note(example)
     :challenge(challenge) => task_of(challenge)
   }
+
+  given = @sheet().construction.steps
+  var text = ""
+  for piece in wording.split(']') {
+    (words, letters) = piece.cut('[')
+    var ids = List<Id>()
+    for letter in (letters else "").chars {
+      ids.push(given.find_where(step => step.name == "{letter}") else panic("no such point is given"))
+    }
+
+    text.add("{words}{points(sheet.construction, ids)}")
+  }
+
+  text
 }
 
 pub fn Lesson.sheet(self) -> Sheet {

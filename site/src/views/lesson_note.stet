@@ -16,7 +16,7 @@ pub view LessonNote(lesson: Lesson) {
         </button>
       }
     </header>
-    <p>{lesson.introduction()}</p>
+    <p>{lesson.introduction(work.sheet)}</p>
     if work.is_challenge_met and review.current?.stage is not some(:shaking) {
       <p class="met" role="status">
         <Icon name={icons.award}/>"Well done. Your answer survived the trials."
