@@ -154,3 +154,15 @@ pub fn solved(tab: BrowserTab) -> List<Text> {
   tab.click("Close")
   titles
 }
+
+pub const well_done = "Well done. Your answer survived the trials."
+
+// What the lesson says about the answer, if anything.
+pub fn remark(tab: BrowserTab) -> Text { tab.texts(css("[aria-label=Lesson] [role=status]")).join("") }
+
+// A page that doesn't act out its shakes, which is much quicker to test.
+pub fn open_still(title: Str) -> BrowserTab {
+  tab = open_lesson(title)
+  tab.set_reduced_motion(true)
+  tab
+}

@@ -1,8 +1,9 @@
 import test_tabs { wait }
 import ./helpers {
-  apart, choose_lesson, click_at, names, open_lesson, open_page, place_of, solve_by_hand, solved,
+  apart, choose_lesson, click_at, drag, names, open_lesson, open_page, open_still, place_of, pull,
+  remark, solve_by_hand, solved, verdicts, well_done,
 }
-import ./lessons/challenges { Challenge }
+import ./lessons/challenges { Challenge, fleeting_midpoint }
 import ./lessons/solutions { Solution }
 
 with test_tabs
@@ -30,4 +31,22 @@ test "every challenge's own solution can be built by clicks, on a laptop and on 
   choose_lesson(tab, challenge.title)
   solve_by_hand(tab, Solution.of(challenge))
   expect solved(tab) == [challenge.title]
+}
+
+test "an answer isn't praised while it's missing, but it keeps its badge" {
+  set_time_limit(120s)
+  tab = open_still("Midpoint")
+  solve_by_hand(tab, fleeting_midpoint())
+  expect remark(tab) == well_done and solved(tab) == ["Midpoint"]
+
+  (a, b) = (place_of(tab, "A"), place_of(tab, "B"))
+  pull(tab, place_of(tab, "C"), a.toward(b, 0.25))
+  during = remark(tab)
+  tab.pointer_up()
+  expect names(tab) == "A B C" and verdicts(tab).count(said => said.starts_with("Survived")) == 2
+  expect remark(tab) == "Your answer can't be measured in this position." and during == remark(tab)
+  expect tab.is_visible("Check my answer") and solved(tab) == ["Midpoint"]
+
+  drag(tab, "C", a.toward(b, 0.75))
+  expect remark(tab) == well_done
 }

@@ -145,3 +145,14 @@ test "the goals for a point hold of just the points that the task describes" {
     == [(-3, -6), (-2, -4), (-1, -2), (1, 2), (2, 4), (3, 6)]
   expect right_points(:tangent, on_a_grid(:tangent, 5.0, 7.0, 1.0)) == [(3, 4), (4, -3)]
 }
+
+// A midpoint that vanishes when the gold point, which is step 3, is less than halfway to B.
+pub fn fleeting_midpoint() -> Solution {
+  var script = Script { sheet: Challenge.midpoint.givens() }
+  gold = script.rider("C", 2, 0.75)
+  (one, other) = (script.circle(a, gold), script.compass(a, gold, b))
+  first = script.crossing("D", one, other)
+  chord = script.line(first, script.crossing("E", one, other, branch: :second))
+  answer = script.crossing("F", 2, chord)
+  Solution { sheet: script.sheet, answer }
+}
