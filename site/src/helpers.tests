@@ -129,7 +129,11 @@ pub fn solve_by_hand(tab: BrowserTab, solution: Solution) {
   shapes = on_board(tab, solution.sheet)
   for id in tab.count(css(".step"))..shapes.size {
     // A crossing that's on a named point, as Perpendicular's P is on C, is picked as that point.
-    if shapes[id] is :point(at) and shapes[..id].any(made => made.as_point()?.coincides_with(at) == true) { continue }
+    if shapes[id] is :point(at)
+        and shapes[..id].any(made => made.as_point()?.coincides_with(at) == true) {
+      continue
+    }
+
     (key, picks): (Str, List<Int>) = match solution.sheet.construction.steps[id].recipe {
       :line(from, to) => ("l", [from, to])
       :circle(center, from, to) if center == from => ("c", [center, to])
@@ -158,7 +162,9 @@ pub fn solved(tab: BrowserTab) -> List<Text> {
 pub const well_done = "Well done. Your answer survived the trials."
 
 // What the lesson says about the answer, if anything.
-pub fn remark(tab: BrowserTab) -> Text { tab.texts(css("[aria-label=Lesson] [role=status]")).join("") }
+pub fn remark(tab: BrowserTab) -> Text {
+  tab.texts(css("[aria-label=Lesson] [role=status]")).join("")
+}
 
 // A page that doesn't act out its shakes, which is much quicker to test.
 pub fn open_still(title: Str) -> BrowserTab {

@@ -32,7 +32,9 @@ pub fn Lesson.introduction(self, sheet: Sheet) -> Text {
     (words, letters) = piece.cut('[')
     var ids = List<Id>()
     for letter in (letters else "").chars {
-      ids.push(given.find_where(step => step.name == "{letter}") else panic("no such point is given"))
+      ids.push(
+        given.find_where(step => step.name == "{letter}") else panic("no such point is given")
+      )
     }
 
     text.add("{words}{points(sheet.construction, ids)}")

@@ -85,9 +85,7 @@ pub fn press(cursor: Cursor) {
   @notice = none
   aimed = aim(cursor)
   can_grab = @tool == :move or (@tool == :point and aimed.any_point() is :existing(_))
-  if can_grab
-      and aimed.movable_point() is some(id)
-      and @figure.point(id) is some(point) {
+  if can_grab and aimed.movable_point() is some(id) and @figure.point(id) is some(point) {
     @grip = :point(id, point.minus(aimed.spot))
   } else if @tool != :move {
     @grip = :stroke(cursor, false)
