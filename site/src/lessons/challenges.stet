@@ -2,6 +2,7 @@
 // by eye is shown failing.
 import json { Json }
 import ../rules/conjecture { Conjecture, Kind, Slot }
+import ../rules/figure { Figure }
 import ../rules/recipe { Id }
 import ../rules/sheet { Sheet }
 import ../rules/trials { Report }
@@ -100,12 +101,14 @@ fn Challenge.indexes_of_goals(self, sheet: Sheet, answer: Id) -> List<Size>? {
 pub fn Challenge.is_met(self, sheet: Sheet, reports: [Report]) -> Bool {
   require reports.size == sheet.assertions.size
 
-  // One object has to meet all of the goals.
+  // One object has to meet all of the goals, both in the trials and as it's drawn.
   claim if result {
     any answer in 0..sheet.construction.steps.size {
       every wanted in @goals(answer) {
         any index, made in sheet.assertions {
-          made.conjecture == wanted and reports[index].verdict() == :survived
+          made.conjecture == wanted
+            and reports[index].verdict() == :survived
+            and made.conjecture.judge(Figure.of(sheet.construction)) == :held
         }
       }
     }

@@ -1,6 +1,6 @@
 import ../rules/conjecture { accepts }
 import ../rules/construction { Move }
-import ../rules/figure { Figure, at }
+import ../rules/figure { at }
 import ./solutions { Solution }
 
 fn passes(challenge: Challenge, edit sheet: Sheet, answer: Id, seed: Int) -> Bool {
