@@ -114,8 +114,23 @@ pub fn Challenge.is_met(self, sheet: Sheet, reports: [Report]) -> Bool {
     }
   }
 
+  any answer in 0..sheet.construction.steps.size { @is_met_by(answer, sheet, reports) }
+}
+
+fn Challenge.is_met_by(self, answer: Id, sheet: Sheet, reports: [Report]) -> Bool {
+  indexes = @surviving_goals(answer, sheet, reports) else return false
+  figure = Figure.of(sheet.construction)
+  indexes.all(index => sheet.assertions[index].conjecture.judge(figure) == :held)
+}
+
+// Whether some object's goals have all survived, though they may not hold as drawn.
+pub fn Challenge.has_survivor(self, sheet: Sheet, reports: [Report]) -> Bool {
   any answer in 0..sheet.construction.steps.size {
-    @indexes_of_goals(sheet, answer) is some(indexes)
-      and indexes.all(index => reports[index].verdict() == :survived)
+    @surviving_goals(answer, sheet, reports) is not none
   }
+}
+
+fn Challenge.surviving_goals(self, answer: Id, sheet: Sheet, reports: [Report]) -> List<Size>? {
+  indexes = try @indexes_of_goals(sheet, answer)
+  if indexes.all(index => reports[index].verdict() == :survived) { indexes } else { none }
 }

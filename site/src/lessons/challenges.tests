@@ -83,8 +83,13 @@ test "a solution still passes after its givens have been dragged" {
   challenge = each(Challenge.all)
   solution = Solution.of(challenge)
   var sheet = copy solution.sheet
-  sheet.move(each(Move { id: a, to: at(9.0, -4.0) }, Move { id: c, to: at(-30.0, 20.0) }))
-  expect passes(challenge, edit sheet, solution.answer, 0)
+  move = each(Move { id: a, to: at(9.0, -4.0) }, Move { id: c, to: at(-30.0, 20.0) })
+  sheet.move(move)
+
+  // Moving A there puts C inside Tangent's circle, so that no line from C can touch it.
+  is_missing = challenge == :tangent and move.id == a
+  expect passes(challenge, edit sheet, solution.answer, 0) == not is_missing
+  expect challenge.has_survivor(sheet, sheet.reports(0))
 }
 
 test "an answer that's never there doesn't pass" {
@@ -155,4 +160,12 @@ pub fn fleeting_midpoint() -> Solution {
   chord = script.line(first, script.crossing("E", one, other, branch: :second))
   answer = script.crossing("F", 2, chord)
   Solution { sheet: script.sheet, answer }
+}
+
+test "an answer that has survived meets its challenge only while it's there" {
+  var solution = fleeting_midpoint()
+  along = each(0.25, 0.75)
+  solution.sheet.move(Move { id: 3, to: :rider(2, along) })
+  expect passes(:midpoint, edit solution.sheet, solution.answer, 0) == (along > 0.5)
+  expect Challenge.midpoint.has_survivor(solution.sheet, solution.sheet.reports(0))
 }

@@ -3,12 +3,35 @@ import storage
 import ../lessons/challenges { Challenge }
 import ../lessons/document { Document }
 import ../lessons/solutions { Solution }
+import ./hand
 import ./review
 import ./work
 import ../rules/recipe { Id }
 
 live store = storage.slot("solved", List<Challenge>())
 pub live solved = @store.value
+
+// What the page says of an answer.
+pub table Remark | text: Str {
+  well_done      | "Well done. Your answer survived the trials."
+  unmeasured     | "Your answer can't be measured in this position."
+}
+
+pub live remark: Remark? = if work.lesson is some(:challenge(challenge)) {
+  remark_on(challenge)
+} else {
+  none
+}
+
+fn remark_on(challenge: Challenge) -> Remark? {
+  if review.current?.stage is some(:shaking)
+      or not challenge.has_survivor(work.sheet, work.reports) {
+    return none
+  }
+
+  // The draft has the figure as it's drawn, even in the middle of a drag.
+  if challenge.is_met(hand.draft.sheet, work.reports) { :well_done } else { :unmeasured }
+}
 
 task note_solved {
   run while work.is_challenge_met

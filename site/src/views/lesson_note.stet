@@ -17,11 +17,13 @@ pub view LessonNote(lesson: Lesson) {
       }
     </header>
     <p>{lesson.introduction(work.sheet)}</p>
-    if work.is_challenge_met and review.current?.stage is not some(:shaking) {
-      <p class="met" role="status">
-        <Icon name={icons.award}/>"Well done. Your answer survived the trials."
+    if progress.remark is some(remark) {
+      <p class="remark" class.met={remark == :well_done} role="status">
+        if remark == :well_done { <Icon name={icons.award}/> }
+        {remark.text}
       </p>
-    } else if lesson is :challenge(challenge) {
+    }
+    if lesson is :challenge(challenge) and progress.remark is not some(:well_done) {
       <div class="row">
         <button type="button" class="primary" on.click={hand.choose(:answer(challenge.answer))}>
           "Check my answer"
