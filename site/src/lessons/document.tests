@@ -2,8 +2,10 @@ import ../rules/conjecture { Conjecture }
 import ../rules/construction { Move, Step }
 import ../rules/figure { at }
 import ../words/objects { describe }
+import ./challenges { Challenge }
 import ./lesson { challenge_lessons, example_lessons }
 import ./script { Script }
+import ./solutions { Solution }
 
 fn with_failures_noted(chosen: Lesson) -> Document {
   var document = Document.start_from(chosen)
@@ -137,4 +139,11 @@ test "a crossing that's nearer to a point still is after a deletion, and in a li
   document.remove(spare)
   opened = Document.from_fragment(document.to_fragment()) else panic("the link was refused")
   expect describe(opened.sheet.construction, 4) == "Where circle (A, AB) meets line AB, nearer to B"
+}
+
+// A challenge's sheet, with this solution's answer checked.
+pub fn checked(challenge: Challenge, solution: Solution) -> Document {
+  var sheet = copy solution.sheet
+  challenge.submit(edit sheet, solution.answer)
+  Document { sheet, lesson: Lesson.challenge(challenge) }
 }
