@@ -1,21 +1,18 @@
+import random
 import test_tabs { BrowserTab, css, open_tab, wait }
 import ./helpers {
-  answer, choose_lesson, open_page, open_still, place_of, remark, solve_by_hand, solved, use_tool,
-  verdicts, well_done,
+  answer, choose_lesson, drag, follow, open_page, open_saved, open_still, place_of, remark,
+  solve_by_hand, solved, use_tool, verdicts, well_done,
 }
 import ./lessons/challenges { Challenge }
 import ./lessons/document { Document, checked }
 import ./lessons/lesson { Lesson }
 import ./lessons/solutions { Solution }
+import ./rules/geometry { Point }
 
 with test_tabs
 
 const build_your_own = "This answer survived the trials. Build your own to solve the challenge."
-
-fn follow(tab: BrowserTab, fragment: Str) {
-  tab.visit("/#{fragment}")
-  wait(100ms)
-}
 
 fn copy_link(tab: BrowserTab) -> Text {
   tab.click("Copy a link")
@@ -55,4 +52,69 @@ test "a friend's answer earns no badge, but a link to the givens or to one's own
   tab.click("New sheet")
   follow(tab, link)
   expect solved(tab) == ["Equilateral triangle"] and remark(tab) == well_done
+}
+
+type Origin = solution | friend | own
+
+type Detour =
+  | draw
+  | drag
+  | delete
+  | check_again
+  | reload
+  | undo
+  | your_sheets
+  | new_tab
+  | link
+  | old_link
+
+test "no detours change whose sheet it is" {
+  set_time_limit(180s)
+  origin = each(Origin.all)
+  finished = checked(:equilateral, Solution.of(:equilateral))
+  var tab = if origin == :own { open_saved(finished) } else { open_still("Equilateral triangle") }
+  if origin == :friend { follow(tab, finished.to_fragment()) }
+  if origin == :solution {
+    tab.click("Show a solution")
+    answer(tab, place_of(tab, "X"))
+  }
+
+  var rng = random.new(Int(origin)), detours: List<Detour> = Detour.all
+  rng.shuffle(edit detours)
+  for detour in detours {
+    match detour {
+      :draw => use_tool(tab, "Point", [(-380, -200)])
+      :drag => drag(tab, "A", place_of(tab, "A").plus(Point(0.0, 30.0)))
+      :delete => {
+        use_tool(tab, "Point", [(380, -200)])
+        tab.click(css(".step:last-child .actions button:last-child"))
+      }
+      :check_again => {
+        tab.click(css("#claim-0 header button"))
+        answer(tab, place_of(tab, "X"))
+      }
+      :reload => tab.reload()
+      :undo => for label in ["Next", "Undo"] { tab.click(label) }
+      :your_sheets => for target in ["New sheet", "Gallery", css(".kept")] { tab.click(target) }
+      :new_tab => tab = open_page()
+      :link => {
+        link = copy_link(tab)
+        tab.click("New sheet")
+        tab = open_tab("/#{link}")
+      }
+      :old_link => {
+        link = copy_link(tab)
+        tab.click("Hide B")
+        follow(tab, link)
+        expect (remark(tab) == well_done) == (origin == :own)
+        for _ in 0..2 { tab.click("Undo") }
+      }
+    }
+
+    wait(100ms)
+    expect (detour, remark(tab))
+      == (detour, if origin == :own { well_done } else { build_your_own })
+  }
+
+  expect solved(tab).size == if origin == :own { 1 } else { 0 }
 }

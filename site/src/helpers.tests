@@ -79,9 +79,11 @@ pub fn make_claim(tab: BrowserTab, kind: Str, points: Str) {
 
 pub fn verdicts(tab: BrowserTab) -> List<Text> { tab.texts(css(".verdict")) }
 
-pub fn open_sheet(sheet: Sheet) -> BrowserTab {
+pub fn open_sheet(sheet: Sheet) -> BrowserTab { open_saved(Document { sheet, lesson: none }) }
+
+pub fn open_saved(document: Document) -> BrowserTab {
   tab = open_blank_tab()
-  tab.store(:local, "sheet", json.encode(Document { sheet, lesson: none }))
+  tab.store(:local, "sheet", json.encode(document))
   tab.visit("/")
   wait(100ms)
   tab
@@ -171,4 +173,9 @@ pub fn open_still(title: Str) -> BrowserTab {
   tab = open_lesson(title)
   tab.set_reduced_motion(true)
   tab
+}
+
+pub fn follow(tab: BrowserTab, fragment: Str) {
+  tab.visit("/#{fragment}")
+  wait(100ms)
 }
