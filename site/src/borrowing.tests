@@ -118,3 +118,19 @@ test "no detours change whose sheet it is" {
 
   expect solved(tab).size == if origin == :own { 1 } else { 0 }
 }
+
+test "a borrowed sheet and an own one that's just like it are both kept, each as it was" {
+  set_time_limit(120s)
+  friend = open_tab("/", browser: "friend")
+  choose_lesson(friend, "Equilateral triangle")
+  solve_by_hand(friend, Solution.of(:equilateral))
+  tab = open_still("Midpoint")
+  follow(tab, copy_link(friend))
+  choose_lesson(tab, "Equilateral triangle")
+  wait(1s)
+  solve_by_hand(tab, Solution.of(:equilateral))
+  tab.click("Gallery")
+  expect tab.count(css(".kept")) == 2
+  tab.click(css(".kept:last-child"))
+  expect remark(tab) == build_your_own
+}

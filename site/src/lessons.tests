@@ -1,11 +1,12 @@
 import json
 import test_tabs { BrowserTab, css, open_blank_tab, wait }
 import ./helpers {
-  answer, choose_lesson, click_at, names, open_lesson, open_page, place_of, prompt, use_tool,
-  verdicts,
+  answer, choose_lesson, click_at, names, open_lesson, open_page, place_of, prompt, remark,
+  solve_by_hand, use_tool, verdicts,
 }
 import ./lessons/document { Document }
 import ./lessons/lesson { Lesson, challenge_lessons, example_lessons }
+import ./lessons/solutions { Solution }
 import ./rules/geometry { Point }
 
 with test_tabs
@@ -31,8 +32,8 @@ test "a constructed answer meets the challenge" {
 test "two tabs each keep what the other has solved" {
   set_time_limit(120s)
   (one, other) = (open_lesson("Midpoint"), open_lesson("Tangent"))
-  for tab in [one, other] { tab.click("Show a solution") }
-  for tab in [one, other] { answer(tab, place_of(tab, "X")) }
+  solve_by_hand(one, Solution.of(:midpoint))
+  solve_by_hand(other, Solution.of(:tangent))
   one.click("Gallery")
   expect one.texts(css(".tile:has(.badge) span")) == ["Midpoint", "Solved", "Tangent", "Solved"]
 }
@@ -69,11 +70,11 @@ test "a solution can be shown, and its line checked after a wrong one" {
   tab = open_lesson("Parallel")
   tab.click("Show a solution")
   answer(tab, place_of(tab, "A").toward(place_of(tab, "B"), 0.5))
-  expect tab.count(css(".met")) == 0
+  expect remark(tab) == ""
   tab.click("Back to my figure")
   answer(tab, place_of(tab, "C").toward(place_of(tab, "E"), 0.5))
   expect tab.texts(css(".claim h3")) == ["line CE ∥ line AB", "C lies on line CE"]
-  expect tab.count(css(".met")) == 1
+  expect remark(tab).starts_with("This answer survived the trials.")
 }
 
 test "no lesson calls anything proved, and Help says that surviving isn't enough" {

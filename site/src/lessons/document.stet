@@ -11,7 +11,8 @@ import ./lesson { Lesson }
 pub const most_shared_steps = 500
 pub const most_shared_claims = 30
 
-pub data Document { sheet: Sheet, lesson: Lesson? }
+// A borrowed sheet began as someone else's work on a challenge.
+pub data Document { sheet: Sheet, lesson: Lesson?, is_borrowed: Bool = false }
 pub Document is Json
 
 pub fn Document.start_from(chosen: Lesson?) -> Document {
@@ -63,4 +64,11 @@ pub fn Document.from_fragment(fragment: Str) -> Document? {
 
   document = try json.try_decode<Document>(try (try codec.from_base64(fragment)).utf8())
   if document.is_shareable() { document } else { none }
+}
+
+// Decides whose the sheet in a link is. What the link itself says of that was true of its sender.
+pub fn Document.received(self, is_already_own: Bool) -> Document {
+  has_more_steps = @lesson is some(:challenge(challenge))
+    and @sheet.construction.steps.size > challenge.givens().construction.steps.size
+  Document { ..self, is_borrowed: has_more_steps and not is_already_own }
 }

@@ -35,8 +35,9 @@ const first_version = [
   `"lesson":{"example":"thales"}}`,
 ].join("")
 
-test "a sheet that the first version of the page wrote is still read in full" {
-  expect json.encode(json.decode<Document>(first_version)) == first_version
+test "a sheet that the first version of the page wrote is still read in full, as its holder's own" {
+  expect json.encode(json.decode<Document>(first_version))
+    == first_version.replace(`"thales"}`, `"thales"},"is_borrowed":false`)
 }
 
 test "a link that breaks a rule is refused" {
@@ -146,4 +147,14 @@ pub fn checked(challenge: Challenge, solution: Solution) -> Document {
   var sheet = copy solution.sheet
   challenge.submit(edit sheet, solution.answer)
   Document { sheet, lesson: Lesson.challenge(challenge) }
+}
+
+test "a link is borrowed just if it adds steps to a challenge and isn't one's own, whatever it says" {
+  chosen = each(example_lessons + challenge_lessons)
+  var document = Document { ..Document.start_from(chosen), is_borrowed: each(true, false) }
+  document.sheet.rename(0, "mine")
+  expect not document.received(false).is_borrowed
+  _ = document.sheet.add(Step { recipe: :circle(0, 0, 1) })
+  expect document.received(false).is_borrowed == (chosen is :challenge(_))
+  expect not document.received(true).is_borrowed
 }

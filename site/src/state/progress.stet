@@ -14,6 +14,7 @@ pub live solved = @store.value
 // What the page says of an answer.
 pub table Remark | text: Str {
   well_done      | "Well done. Your answer survived the trials."
+  borrowed       | "This answer survived the trials. Build your own to solve the challenge."
   unmeasured     | "Your answer can't be measured in this position."
 }
 
@@ -30,11 +31,12 @@ fn remark_on(challenge: Challenge) -> Remark? {
   }
 
   // The draft has the figure as it's drawn, even in the middle of a drag.
-  if challenge.is_met(hand.draft.sheet, work.reports) { :well_done } else { :unmeasured }
+  if not challenge.is_met(hand.draft.sheet, work.reports) { return :unmeasured }
+  if work.document.is_borrowed { :borrowed } else { :well_done }
 }
 
 task note_solved {
-  run while work.is_challenge_met
+  run while work.is_challenge_met and not work.document.is_borrowed
   restart on work.lesson
 
   some(:challenge(challenge)) = work.lesson else return
@@ -51,5 +53,9 @@ pub fn submit_answer(id: Id) {
 }
 
 pub fn show_solution(challenge: Challenge) {
-  work.open_document(Document { sheet: Solution.of(challenge).sheet, lesson: work.lesson })
+  work.open_document(Document {
+    sheet: Solution.of(challenge).sheet,
+    lesson: work.lesson,
+    is_borrowed: true,
+  })
 }

@@ -12,6 +12,13 @@ data Kept { document: Document, changed: Moment }
 Kept is Json
 
 live store = storage.records<Kept>("sheets")
+pub live is_loading = @store.is_loading and not @store.is_unavailable
+
+// The keys that sheets had when links to them were copied here. They may have changed since.
+data Linked { keys: List<Text> = [] }
+Linked is Json
+
+live linked = storage.slot("linked", Linked {})
 
 // The newest comes first.
 pub live documents =
@@ -25,13 +32,26 @@ pub fn put(document: Document) {
 
 pub fn remove(document: Document) { @store.remove(key_of(document)) }
 
+pub fn note_link(document: Document) {
+  key = key_of(document)
+  @linked.change(it => if not it.keys.has(key) { it.keys.push(key) })
+}
+
+// Whether a link holds one of the student's own sheets. The open one may not have been kept yet.
+pub fn is_own(shared: Document, open: Document) -> Bool {
+  key = key_of(Document { ..shared, is_borrowed: false })
+  @store.all.has(key) or @linked.value.keys.has(key) or key == key_of(open)
+}
+
 // A sheet is known by what a person put in it. So one that's opened twice is kept once, and one
-// that two tabs change in different ways is kept twice.
+// that two tabs change in different ways is kept twice. A borrowed one is kept apart from any own
+// sheet that's just like it.
 data Contents { steps: List<Step>, conjectures: List<Conjecture>, lesson: Lesson? }
 Contents is Json
 
 fn key_of(document: Document) -> Text {
-  Document { sheet, lesson } = document
+  Document { sheet, lesson, is_borrowed } = document
   contents = Contents { steps: sheet.construction.steps, conjectures: sheet.conjectures(), lesson }
-  codec.hex(sha256.sha256(json.encode(contents)))
+  digest = codec.hex(sha256.sha256(json.encode(contents)))
+  if is_borrowed { "borrowed-{digest}" } else { digest }
 }

@@ -44,9 +44,7 @@ task start {
 }
 
 // Makes `changed` the sheet, as one step that can be undone.
-pub fn commit(take changed: Sheet) {
-  commit_document(Document { sheet: changed, lesson: @lesson })
-}
+pub fn commit(take changed: Sheet) { commit_document(Document { ..@document, sheet: changed }) }
 
 pub fn commit_document(take changed: Document) { record(Version { ..@current, document: changed }) }
 

@@ -23,7 +23,7 @@ pub view LessonNote(lesson: Lesson) {
         {remark.text}
       </p>
     }
-    if lesson is :challenge(challenge) and progress.remark is not some(:well_done) {
+    if lesson is :challenge(challenge) and progress.remark is not some(:well_done | :borrowed) {
       <div class="row">
         <button type="button" class="primary" on.click={hand.choose(:answer(challenge.answer))}>
           "Check my answer"
