@@ -169,3 +169,14 @@ test "an answer that has survived meets its challenge only while it's there" {
   expect passes(:midpoint, edit solution.sheet, solution.answer, 0) == (along > 0.5)
   expect Challenge.midpoint.has_survivor(solution.sheet, solution.sheet.reports(0))
 }
+
+// Half an angle, but only until the gold point, which is step 5, is twice as far along as B. No
+// shake takes it so far from where it starts.
+pub fn fragile_bisector(along: F64 = -0.75) -> Solution {
+  var script = Script { sheet: Challenge.bisector.givens() }
+  gold = script.rider("D", 3, along)
+  e = script.crossing("E", 3, script.circle(b, gold), branch: :away_from(gold))
+  f = script.crossing("F", 4, script.circle(a, e), branch: :second)
+  answer = script.crossing("G", script.circle(e, f), script.circle(f, e))
+  Solution { sheet: script.sheet, answer }
+}
