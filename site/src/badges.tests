@@ -1,7 +1,9 @@
-import test_tabs { BrowserTab, wait }
+import test_tabs { BrowserTab, css, wait }
 import ./helpers {
-  answer, choose_lesson, click_at, drag, open_still, place_of, solve_by_hand, solved, verdicts,
+  answer, choose_lesson, click_at, drag, follow, open_page, open_saved, open_still, place_of, pull,
+  remark, solve_by_hand, solved, use_tool, verdicts,
 }
+import ./lessons/document { checked }
 import ./lessons/challenges { fragile_bisector }
 import ./lessons/solutions { Solution }
 import ./rules/geometry { Point }
@@ -47,4 +49,98 @@ test "a badge stays while a differently built answer stands" {
   choose_lesson(tab, "Half an angle")
   solve_and_break(tab)
   expect has_badge(tab)
+}
+
+fn open_fragile(along: F64 = -0.75) -> BrowserTab {
+  tab = open_saved(checked(:bisector, fragile_bisector(along: along)))
+  tab.set_reduced_motion(true)
+  expect has_badge(tab)
+  tab
+}
+
+type Harmless = rename | withdraw | delete | wrong_answer | reopen | rebuild | borrowed_failure
+
+test "nothing but its answer's failure takes a badge, and nothing hides that failure from it" {
+  set_time_limit(120s)
+  tab = open_fragile()
+  match each(Harmless.all) {
+    :rename => {
+      tab.type("Name of G", "mine")
+      tab.click("Hide E")
+    }
+    :withdraw => {
+      tab.click("Withdraw this claim")
+      drag(tab, "D", past_b(tab))
+      expect has_badge(tab)
+      for _ in 0..2 { tab.click("Undo") }
+    }
+    :delete => for name in ["G", "A"] {
+      tab.click("Delete {name}")
+      expect has_badge(tab)
+      tab.click("Undo")
+    }
+    :wrong_answer => {
+      answer(tab, place_of(tab, "F"))
+      expect verdicts(tab)[0].starts_with("Failed") and has_badge(tab)
+      tab.click("Undo")
+    }
+    :reopen => {
+      tab.click("New sheet")
+      tab.reload()
+      for target in ["Gallery", css(".kept")] { tab.click(target) }
+    }
+    :rebuild => {
+      choose_lesson(tab, "Half an angle")
+      solve_by_hand(tab, fragile_bisector(along: -0.65))
+    }
+    :borrowed_failure => {
+      follow(tab, checked(:bisector, fragile_bisector(along: -0.65)).to_fragment())
+      drag(tab, "D", past_b(tab))
+      expect verdicts(tab)[0].starts_with("Failed") and has_badge(tab)
+      for _ in 0..2 { tab.click("Undo") }
+
+      // Her own claim is now tried where the borrowed one failed.
+      expect verdicts(tab)[0].starts_with("Failed") and not has_badge(tab)
+      return
+    }
+  }
+
+  expect has_badge(tab)
+  pull(tab, place_of(tab, "D"), past_b(tab))
+  tab.press("escape")
+  tab.pointer_up()
+  expect not has_badge(tab)
+}
+
+test "a badge goes when fresh shakes break its answer" {
+  set_time_limit(120s)
+  tab = open_fragile(along: -0.25)
+  for _ in 0..100 {
+    tab.click("Shake again")
+    tab.press("escape")
+    if verdicts(tab)[0].starts_with("Failed") { break }
+  }
+
+  expect verdicts(tab)[0].starts_with("Failed") and not has_badge(tab)
+}
+
+test "a tab that hasn't seen an answer fail can't win its badge back" {
+  set_time_limit(120s)
+  (stale, other) = (open_fragile(), open_page())
+  drag(other, "D", past_b(other))
+  use_tool(stale, "Point", [(-380, -200)])
+  expect not has_badge(stale)
+  stale.reload()
+  expect verdicts(stale) == ["Survived 200 trials"] and not has_badge(stale)
+  expect remark(stale) == "This answer survived these trials, but it has been seen to fail."
+}
+
+test "a badge from before answers were kept stays" {
+  set_time_limit(120s)
+  tab = open_fragile()
+  tab.store(:local, "solved", `["bisector","tangent"]`)
+  tab.reload()
+  wait(100ms)
+  drag(tab, "D", past_b(tab))
+  expect verdicts(tab)[0].starts_with("Failed") and solved(tab) == ["Half an angle", "Tangent"]
 }
