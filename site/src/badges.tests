@@ -80,9 +80,10 @@ test "nothing but its answer's failure takes a badge, and nothing hides that fai
       tab.click("Undo")
     }
     :wrong_answer => {
+      tab.click("Withdraw this claim")
       answer(tab, place_of(tab, "F"))
       expect verdicts(tab)[0].starts_with("Failed") and has_badge(tab)
-      tab.click("Undo")
+      for _ in 0..2 { tab.click("Undo") }
     }
     :reopen => {
       tab.click("New sheet")

@@ -39,11 +39,15 @@ pub const b: Id = 1
 pub const c: Id = 2
 pub const given_curve: Id = 3
 
+pub fn Challenge.given_points(self) -> Size {
+  if self is :equilateral | :midpoint | :square_corner { 2 } else { 3 }
+}
+
 pub fn Challenge.givens(self) -> Sheet {
   var script = Script {}
   script.free("A", -1.1, 0.5)
   script.free("B", if self == :tangent { 0.1 } else { 1.1 }, 0.5)
-  if self is not :equilateral | :midpoint | :square_corner { script.free("C", 0.5, -1.2) }
+  if @given_points() == 3 { script.free("C", 0.5, -1.2) }
   match self {
     :bisector => for end in [b, c] { script.line(a, end) }
     :circumcircle => script.polygon([a, b, c])
@@ -117,7 +121,7 @@ pub fn Challenge.is_met(self, sheet: Sheet, reports: [Report]) -> Bool {
   any answer in 0..sheet.construction.steps.size { @is_met_by(answer, sheet, reports) }
 }
 
-fn Challenge.is_met_by(self, answer: Id, sheet: Sheet, reports: [Report]) -> Bool {
+pub fn Challenge.is_met_by(self, answer: Id, sheet: Sheet, reports: [Report]) -> Bool {
   indexes = @surviving_goals(answer, sheet, reports) else return false
   figure = Figure.of(sheet.construction)
   indexes.all(index => sheet.assertions[index].conjecture.judge(figure) == :held)

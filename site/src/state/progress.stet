@@ -1,20 +1,33 @@
 // Answering the challenges, and which of them have been solved in this browser.
 import storage
+import ../lessons/badges { Badges }
 import ../lessons/challenges { Challenge }
 import ../lessons/document { Document }
 import ../lessons/solutions { Solution }
+import ../rules/recipe { Id }
+import ../rules/trials { Report }
 import ./hand
 import ./review
 import ./work
-import ../rules/recipe { Id }
 
-live store = storage.slot("solved", List<Challenge>())
-pub live solved = @store.value
+live badges = storage.slot("badges", Badges())
+
+// These were solved before the page kept answers, so nothing can take them away.
+live early_badges = storage.slot("solved", List<Challenge>())
+
+pub fn is_solved(challenge: Challenge) -> Bool {
+  @badges.value.has(challenge) or @early_badges.value.has(challenge)
+}
+
+pub fn note(document: Document, reports: [Report]) {
+  @badges.change(it => it.note(document, reports))
+}
 
 // What the page says of an answer.
 pub table Remark | text: Str {
   well_done      | "Well done. Your answer survived the trials."
   borrowed       | "This answer survived the trials. Build your own to solve the challenge."
+  refuted        | "This answer survived these trials, but it has been seen to fail."
   unmeasured     | "Your answer can't be measured in this position."
 }
 
@@ -32,15 +45,12 @@ fn remark_on(challenge: Challenge) -> Remark? {
 
   // The draft has the figure as it's drawn, even in the middle of a drag.
   if not challenge.is_met(hand.draft.sheet, work.reports) { return :unmeasured }
-  if work.document.is_borrowed { :borrowed } else { :well_done }
-}
-
-task note_solved {
-  run while work.is_challenge_met and not work.document.is_borrowed
-  restart on work.lesson
-
-  some(:challenge(challenge)) = work.lesson else return
-  @store.change(it => if not it.has(challenge) { it.push(challenge) })
+  if work.document.is_borrowed { return :borrowed }
+  if @badges.value.refutes(challenge, hand.draft.sheet, work.reports) {
+    :refuted
+  } else {
+    :well_done
+  }
 }
 
 // Claims what the challenge asks of this object, and shakes a claim that fails if there is one.

@@ -7,6 +7,7 @@ import ../rules/position { Position }
 import ../rules/sheet { Sheet }
 import ./camera
 import ./hand
+import ./progress
 import ./review
 import ./scene
 import ./shelf
@@ -31,9 +32,6 @@ pub live document = @current.document
 pub live sheet = @document.sheet
 pub live lesson = @document.lesson
 pub live reports = @sheet.reports(@seed)
-
-pub live is_challenge_met =
-  @lesson is some(:challenge(challenge)) and challenge.is_met(@sheet, @reports)
 
 pub live can_undo = @history.can_undo() or hand.is_busy
 pub live can_redo = @history.can_redo()
@@ -133,4 +131,5 @@ fn tidy() {
   @current.document.sheet.note_failed_trials(@seed)
   remember_failures(@sheet)
   @current.document.sheet.note_failures_in(@failures)
+  progress.note(@document, @reports)
 }

@@ -36,7 +36,7 @@ view Tiles(lessons: [Lesson], on.open) {
       >
         <Thumbnail lesson={lesson}/>
         <span>{lesson.title()}</span>
-        if lesson is :challenge(challenge) and progress.solved.has(challenge) {
+        if lesson is :challenge(challenge) and progress.is_solved(challenge) {
           <span class="badge success">"Solved"</span>
         }
       </button>
