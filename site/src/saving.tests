@@ -163,3 +163,11 @@ test "a sheet that was saved before the gallery kept any outlasts a link too" {
   tab.visit(link_to(:example(:thales)))
   expect come_back_later(tab).texts(css(".kept small")) == ["4 steps"]
 }
+
+test "a sheet of one point is kept when the next sheet starts with a point in the same place" {
+  tab = open_blank()
+  use_tool(tab, "Point", [(0, 0)])
+  tab.click("New sheet")
+  use_tool(tab, "Point", [(0, 0), (90, 0)])
+  expect come_back_later(tab).texts(css(".kept small")).sorted() == ["1 step", "2 steps"]
+}
