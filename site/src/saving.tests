@@ -171,3 +171,18 @@ test "a sheet of one point is kept when the next sheet starts with a point in th
   use_tool(tab, "Point", [(0, 0), (90, 0)])
   expect come_back_later(tab).texts(css(".kept small")).sorted() == ["1 step", "2 steps"]
 }
+
+test "a kept sheet stays when another is just like it for a moment, whichever edit makes it so" {
+  set_time_limit(120s)
+  tab = open_blank()
+  use_tool(tab, "Line", [(0, 0), (90, 0)])
+  tab.click("New sheet")
+  use_tool(tab, "Point", [(0, 200)])
+  tab.type("Name of A", "Z")
+  use_tool(tab, "Line", [(0, 0), (90, 0)])
+  edits: List<Str> = each(["Hide A"], ["Undo"], ["Hide A", "Undo", "Redo"], ["Delete B"])
+  tab.click("Delete Z")
+  for label in edits { tab.click(label) }
+  left = tab.count(css(".step")).with_noun("step", "steps")
+  expect come_back_later(tab).texts(css(".kept small")).sorted() == [left, "3 steps"].sorted()
+}
