@@ -172,7 +172,7 @@ test "a sheet of one point is kept when the next sheet starts with a point in th
   expect come_back_later(tab).texts(css(".kept small")).sorted() == ["1 step", "2 steps"]
 }
 
-test "a kept sheet stays when another is just like it for a moment, whichever edit makes it so" {
+test "a kept sheet stays when another is just like it for a moment, whichever edit comes next" {
   set_time_limit(120s)
   tab = open_blank()
   use_tool(tab, "Line", [(0, 0), (90, 0)])

@@ -24,6 +24,8 @@ live linked = storage.slot("linked", Linked {})
 pub live documents =
   @store.all.values().sorted_by(kept => -kept.changed.ms()).map(kept => kept.document)
 
+pub fn has(document: Document) -> Bool { @store.all.has(key_of(document)) }
+
 pub fn put(document: Document) {
   if document.has_own_work() {
     @store.set(key_of(document), Kept { document, changed: Clock.now() })

@@ -22,6 +22,9 @@ data Version { document: Document, number: Int = 0 }
 var current = Version { document: @own.found else @latest.value }
 var history = undo.History<Version>.new()
 
+// Whether the last change made this sheet just like a kept one, which the next mustn't drop.
+var has_twin = false
+
 // This decides the shakes.
 var seed = 0
 
@@ -117,12 +120,13 @@ fn save(before: Version) {
   if @current == before { return }
   @own.set(@document)
   @latest.set(@document)
-  if before.number == @current.number {
-    shelf.remove(before.document)
-  } else {
+  if before.number != @current.number {
     shelf.put(before.document)
+  } else if not @has_twin {
+    shelf.remove(before.document)
   }
 
+  @has_twin = before.number == @current.number and shelf.has(@document)
   shelf.put(@document)
 }
 
