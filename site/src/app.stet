@@ -1,4 +1,5 @@
 // Compass and Straightedge: build a figure, drag it, and see which of its relationships survive.
+import widgets/dialog
 import widgets/toasts
 import widgets/tooltips
 import ./state/commands
@@ -8,6 +9,9 @@ import ./views/claim_list { ClaimList }
 import ./views/lesson_note { LessonNote }
 import ./views/steps { Steps }
 import ./views/top_bar { TopBar }
+
+// No sheet is removed without asking.
+claim before work.discard(_) { dialog.confirm returned true }
 
 view Page() {
   <div class="app" on.keydown={commands.press(event)}>
@@ -20,6 +24,7 @@ view Page() {
         <Steps/>
       </aside>
     </main>
+    <dialog.ConfirmDialog/>
     <toasts.ToastList/>
     <tooltips.Tooltips/>
   </div>

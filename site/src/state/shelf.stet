@@ -45,6 +45,8 @@ pub fn is_own(shared: Document, open: Document) -> Bool {
   @store.all.has(key) or @linked.value.keys.has(key) or key == key_of(open)
 }
 
+pub fn is_same_sheet(one: Document, other: Document) -> Bool { key_of(one) == key_of(other) }
+
 // A sheet is known by what a person put in it. So one that's opened twice is kept once, and one
 // that two tabs change in different ways is kept twice. A borrowed one is kept apart from any own
 // sheet that's just like it.

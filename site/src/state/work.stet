@@ -64,6 +64,37 @@ pub fn open_document(other: Document) {
   hand.choose(if @sheet.construction.steps.is_empty() { :point } else { :move })
 }
 
+// Takes a sheet out of the gallery, and out of reach of Undo, a reload and a new tab.
+pub fn discard(unwanted: Document) {
+  shelf.remove(unwanted)
+  if shelf.is_same_sheet(@document, unwanted) {
+    @current = Version { document: Document.start_from(none), number: @current.number + 1 }
+    @own.set(@document)
+    open(none)
+  }
+
+  if shelf.is_same_sheet(@latest.value, unwanted) { @latest.set(@document) }
+  @history = history_within(@history, @current)
+}
+
+// The part of a history that doesn't leave the sheet which `now` is a version of.
+fn history_within(whole: undo.History<Version>, now: Version) -> undo.History<Version> {
+  var part = undo.History<Version>.new(), walked = copy whole, version = copy now
+  var versions: List<Version> = [now]
+  while walked.redo(edit version) and version.number == now.number { versions.push(version) }
+  undone = versions.size - 1
+
+  (walked, version) = (whole, now)
+  while walked.undo(edit version) and version.number == now.number {
+    versions.insert(0, copy version)
+  }
+
+  version = copy versions[0]
+  for next in versions[1..] { part.record(replace(edit version, next)) }
+  for _ in 0..undone { part.undo(edit version) }
+  part
+}
+
 fn record(next: Version) {
   before = @current
   @history.change(edit @current, it => it = copy next)

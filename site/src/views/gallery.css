@@ -5,6 +5,7 @@ h2 { font: 600 1.3rem / 1.2 var(--font-heading); }
 h2 small { color: var(--muted-foreground); font: italic 1.05rem var(--font-heading); }
 
 .tiles { display: grid; grid-template-columns: repeat(4, 1fr); gap: 0.6rem; }
+.sheet-tile { display: grid; grid-template-rows: 1fr auto; gap: 0.2rem; }
 
 .tile, .kept {
   position: relative;

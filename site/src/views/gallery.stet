@@ -1,6 +1,7 @@
 // The examples, challenges and student's own sheets to choose from, each with a small picture.
 import icons { Icon }
 import widgets/dialog
+import ../lessons/document { Document }
 import ../lessons/lesson { Lesson, challenge_lessons, example_lessons }
 import ../state/progress
 import ../state/shelf
@@ -45,20 +46,48 @@ view Tiles(lessons: [Lesson], on.open) {
 }
 
 view KeptSheets(on.open) {
-  <div class="tiles">
-    for i, kept in shelf.documents key i {
-      <button
-        type="button"
-        class="plain kept"
-        on.click={
-          work.open_document(kept)
-          on.open()
-        }
-      >
-        <Miniature construction={kept.sheet.construction}/>
-        <span>{kept.lesson?.title() else "Sheet"}</span>
-        <small class="muted">{kept.sheet.construction.steps.size.with_noun("step", "steps")}</small>
-      </button>
-    }
+  <div class="tiles" tabindex="-1">
+    for i, kept in shelf.documents key i { <KeptSheet kept={kept} on.open={on.open()}/> }
   </div>
+}
+
+view KeptSheet(kept: Document, on.open) {
+  live title: Text = kept.lesson?.title() else "Sheet"
+  live size = kept.sheet.construction.steps.size.with_noun("step", "steps")
+
+  <div class="sheet-tile">
+    <button
+      type="button"
+      class="plain kept"
+      on.click={
+        work.open_document(kept)
+        on.open()
+      }
+    >
+      <Miniature construction={kept.sheet.construction}/>
+      <span>{@title}</span>
+      <small class="muted">{@size}</small>
+    </button>
+    <button
+      type="button"
+      class="ghost small"
+      aria-label="Remove {@title}, {@size}"
+      on.click={ask_to_remove(kept, "{@title}, {@size}")}
+    >
+      <Icon name={icons.trash_2}/>"Remove"
+    </button>
+  </div>
+}
+
+action ask_to_remove(kept: Document, label: Text) {
+  skip if running
+
+  if await dialog.confirm(
+    "Remove this sheet?",
+    detail: "{label}. This can't be undone.",
+    accept: "Remove",
+    is_destructive: true,
+  ) {
+    work.discard(kept)
+  }
 }

@@ -1,0 +1,119 @@
+import test_tabs { BrowserTab, css, open_blank_tab, wait }
+import ./helpers { names, open_blank, open_page, open_still, solve_by_hand, solved, use_tool }
+import ./lessons/solutions { Solution }
+
+with test_tabs
+
+// The sizes of the sheets in the open gallery.
+fn listed(tab: BrowserTab) -> List<Text> { tab.texts(css(".kept small")).sorted() }
+
+fn remove(tab: BrowserTab, sheet: Str) {
+  for label in ["Gallery", "Remove {sheet}", "Remove", "Close"] { tab.click(label) }
+}
+
+// Makes a sheet of one point, and then one of two.
+fn make_two_sheets(tab: BrowserTab) {
+  tab.click("New sheet")
+  use_tool(tab, "Point", [(0, 0)])
+  tab.click("New sheet")
+  use_tool(tab, "Point", [(0, 0), (90, 0)])
+}
+
+fn press_by_keys(tab: BrowserTab, label: Str) {
+  for _ in 0..40 {
+    if tab.is_focused(label) { return tab.press("enter") }
+    tab.press("tab")
+  }
+
+  panic("Tab doesn't reach {label}")
+}
+
+test "Remove asks first, and takes only its own sheet" {
+  set_time_limit(120s)
+  tab = open_still("Equilateral triangle")
+  solve_by_hand(tab, Solution.of(:equilateral))
+  make_two_sheets(tab)
+  for label in ["Gallery", "Remove Sheet, 1 step", "Cancel"] { press_by_keys(tab, label) }
+  expect listed(tab) == ["1 step", "2 steps", "6 steps"] and tab.is_focused("Remove Sheet, 1 step")
+  for key in ["enter", "escape"] { tab.press(key) }
+  expect listed(tab).size == 3
+  for label in ["Remove Sheet, 1 step", "Remove"] { press_by_keys(tab, label) }
+  expect listed(tab) == ["2 steps", "6 steps"] and tab.count(css(".gallery :focus")) == 1
+  tab.press("escape")
+  expect names(tab) == "A B"
+
+  remove(tab, "Equilateral triangle, 6 steps")
+  remove(tab, "Sheet, 2 steps")
+  expect_nothing_left(tab)
+  tab.reload()
+  expect_nothing_left(tab)
+  expect_nothing_left(open_page())
+}
+
+fn expect_nothing_left(tab: BrowserTab) {
+  wait(100ms)
+  expect names(tab) == "" and tab.is_disabled("Undo") and solved(tab) == ["Equilateral triangle"]
+  tab.click("Gallery")
+  expect listed(tab).is_empty()
+}
+
+test "a sheet can be removed by touch" {
+  set_time_limit(120s)
+  tab = open_blank_tab()
+  tab.add_touch_screen()
+  tab.resize(390, 800)
+  tab.visit("/")
+  make_two_sheets(tab)
+  for label in ["Gallery", "Remove Sheet, 1 step", "Remove"] { tab.tap(label) }
+  expect listed(tab) == ["2 steps"]
+}
+
+test "a new tab doesn't start from a sheet that one tab changed last and another removed" {
+  set_time_limit(120s)
+  first = open_blank()
+  use_tool(first, "Line", [(0, 0), (90, 0)])
+  second = open_page()
+  make_two_sheets(second)
+  wait(100ms)
+  remove(first, "Sheet, 2 steps")
+  second.reload()
+  third = open_page()
+  expect names(second) == "A B" and third.count(css(".step")) == 3
+  third.click("Gallery")
+  expect listed(third) == ["1 step", "3 steps"]
+}
+
+test "after a removal, Undo and Redo go through all of the open sheet, and reach no other" {
+  set_time_limit(120s)
+  tab = open_page()
+  make_two_sheets(tab)
+  tab.click("New sheet")
+  use_tool(tab, "Line", [(0, 0), (90, 0)])
+  for _ in 0..2 { tab.click("Undo") }
+  remove(tab, "Sheet, 1 step")
+
+  var seen = List<Text>()
+  for label in ["Undo", "Redo"] {
+    while not tab.is_disabled(label) {
+      tab.click(label)
+      seen.push(names(tab))
+    }
+  }
+
+  expect seen == ["A", "", "A", "A B"]
+  tab.click("Gallery")
+  expect listed(tab) == ["2 steps"]
+}
+
+test "what was undone on the open sheet can be redone after another is removed" {
+  set_time_limit(120s)
+  tab = open_page()
+  make_two_sheets(tab)
+  use_tool(tab, "Point", [(0, 90), (90, 90)])
+  for _ in 0..2 { tab.click("Undo") }
+  remove(tab, "Sheet, 1 step")
+  for expected in ["A B C", "A B C D"] {
+    tab.click("Redo")
+    expect names(tab) == expected
+  }
+}
