@@ -72,16 +72,26 @@ pub fn Badges.note(edit self, document: Document, reports: [Report]) {
   }
 
   claim every answer in @failed { (old @failed).has(answer) or (old @earned).has(answer) }
+  claim every answer in old @failed { @failed.has(answer) }
 
   if document.is_borrowed { return }
   sheet = document.sheet
-  for answer in @earned {
-    if answer.fails_on(sheet, reports) { @failed.add(answer) }
-  }
-
+  @note_failures(sheet, reports)
   some(:challenge(challenge)) = document.lesson else return
   for id in 0..sheet.construction.steps.size {
     if challenge.is_met_by(id, sheet, reports) { @earned.add(Answer.of(challenge, sheet, id)) }
+  }
+}
+
+fn Badges.note_failures(edit self, sheet: Sheet, reports: [Report]) {
+  claim identical(@earned, old @earned)
+  claim every answer: Answer {
+    @failed.has(answer)
+      == ((old @failed).has(answer) or (@earned.has(answer) and answer.fails_on(sheet, reports)))
+  }
+
+  for answer in @earned {
+    if answer.fails_on(sheet, reports) { @failed.add(answer) }
   }
 }
 

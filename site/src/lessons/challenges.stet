@@ -122,6 +122,19 @@ pub fn Challenge.is_met(self, sheet: Sheet, reports: [Report]) -> Bool {
 }
 
 pub fn Challenge.is_met_by(self, answer: Id, sheet: Sheet, reports: [Report]) -> Bool {
+  require reports.size == sheet.assertions.size
+
+  // The claims about badges rest on this one.
+  claim if result {
+    every wanted in @goals(answer) {
+      any index, made in sheet.assertions {
+        made.conjecture == wanted
+          and reports[index].verdict() == :survived
+          and made.conjecture.judge(Figure.of(sheet.construction)) == :held
+      }
+    }
+  }
+
   indexes = @surviving_goals(answer, sheet, reports) else return false
   figure = Figure.of(sheet.construction)
   indexes.all(index => sheet.assertions[index].conjecture.judge(figure) == :held)
