@@ -11,19 +11,21 @@ A web page for seeing the difference between a figure that looks right and one t
 
 - **A challenge is met** only by one object whose goals have all survived, and only while they all hold as drawn. Twenty trials are enough to survive. If the goals have survived and one doesn't hold as drawn, the page says "Your answer can't be measured in this position."
 - **A badge stands just for an answer of the student's own** that met its challenge, and hasn't since been seen to fail, by a drag or by fresh shakes. It goes as soon as that answer fails, unless a differently built one has earned it too and hasn't failed. Nothing else takes it away: not another, wrong answer, a vanishing, a withdrawn claim, a deletion or a removed sheet. Badges from before this rule stay.
-- **A sheet is borrowed** if it came from Show a solution, or from a link with steps beyond the challenge's givens, and it stays so through edits, reloads and Your sheets. It's checked as usual, but neither earns nor loses a badge. A link to a sheet that's already the student's own leaves it their own, and sheets saved before this rule count as their own. The page can't detect copying, so a solution that's looked at and then rebuilt by hand earns the badge.
+- **Two answers are built alike** if they're made from the givens by the same steps, whatever their names and positions, the order that their curves were drawn in, or what else is on the sheet. An answer that has lost its badge can't earn it again. If it survives in a tab that doesn't know where it failed, the page says "This answer survived these trials, but it has been seen to fail."
+- **A sheet is borrowed** if it came from Show a solution, or from a link with steps beyond the challenge's givens, and it stays so through edits, reloads and Your sheets. It's checked as usual, but neither earns nor loses a badge. A link leaves a sheet the student's own if it was copied from one of their own in this browser, or holds just what one of those does now. Sheets saved before this rule count as their own.
+- **The page can't detect copying.** A solution that's looked at and then rebuilt by hand earns the badge, and a student's own work from another browser doesn't. All who share a browser count as one student.
 - **An answer has to work on both sides.** A line has no end, so a point on it may be shaken past a corner, and Euclid's way to halve an angle fails there.
 
 ## Using it
 
-- **Build** with Point, Line, Circle and Compass, which carries a length to a new center. Pick a crossing and it gets a name. Under Steps you can rename, hide or delete things.
+- **Build** with Point, Line, Circle and Compass, which carries a length to a new center. Pick a crossing and it gets a name, unless a named point is within reach and at most twice as far. Under Steps you can rename, hide or delete things.
 - **Drag** a blue point anywhere, or a gold one along its curve. All that's built on it follows.
 - **Make a claim,** such as equal lengths or a right angle. It's tried as drawn and in 199 shaken positions. If it fails, the board goes to a failing position, and you can step through the others or keep one.
 - **The gallery** has eight examples, some of them false, and eight challenges whose answers are checked by the same trials. Their texts use the points' present names, and each challenge's own solution can be built by clicks, without dragging or zooming in.
 
 It works with a mouse, touch or the keyboard, and Help lists the keys. The sheet is saved in the browser, and a link can carry one of up to 500 steps and 30 claims. There's one sheet to a tab, and a new tab starts from the last that changed. The gallery keeps every sheet that has been worked on, until it's removed or all of its steps are deleted. Just dragging or shaking a lesson doesn't count as work.
 
-Remove asks first, and changes no other sheet and no badge. Removing the open sheet leaves a blank one. Neither a reload nor a new tab brings a removed sheet back, though another tab that has it open may keep it.
+Remove asks first, and changes no other sheet and no badge. Removing the open sheet leaves a blank one. Neither a reload nor a new tab brings a removed sheet back, though another tab that has it open may keep it. Nor does Undo, which forgets all but the open sheet at a removal.
 
 ## Its rules
 
@@ -36,10 +38,12 @@ Remove asks first, and changes no other sheet and no badge. Removing the open sh
 | A claim that passes has survived, and is never called proved. | It survives just when no trial failed and at least 20 held. Its headline is then "Survived N trials", and its note begins "That's evidence, not a proof." The other headlines are "Failed N of 200 trials" and "Undecided". N counts only the trials that held, or only those that failed. | The rest of the page's words. |
 | A claim that has been seen to fail stays failed. | When failures are noted, a claim that fails and has no position kept gets one that breaks it. That position still breaks it after any drag, new step, new claim, renaming, hiding or fresh shakes. A claim fails whenever its kept position breaks it. One with none kept gets one if a position that the tab remembers breaks it. | That the page notes, remembers and saves failures, so that they outlast deleting another step, Undo, a canceled drag and making the claim again. A reload forgets those of claims that are no longer on the sheet. |
 | Deleting a step deletes just what's built on it. | The other steps stay, in order, and are made from the same objects in the same way, and closing them up never panics. Just the claims about a deleted object go, and the rest are about the same objects. A lesson ends just when the step is one of its own. That the claims still fit their objects is checked on every call. | That the other objects stay where they were. |
-| A challenge passes only an answer that survives the trials. | It has goals, each about the answer. It's met only if all of them are claimed of one object, and all have survived. | That the goals say what the task does, that a right answer passes, and that one which meets only part of the task fails. |
+| A challenge passes only an answer that survives the trials. | It has goals, each about the answer. It's met only if all of them are claimed of one object, and all have survived and hold as drawn. | That the goals say what the task does, that a right answer passes, and that one which meets only part of the task fails. |
+| A new badge stands just for a student's own answer that met its challenge and hasn't since failed. | A challenge has one just while an answer that earned it hasn't failed. When a sheet's trials are noted, a borrowed one changes nothing. On any other, an answer earns just if it meets the sheet's challenge, and one that has earned stops counting, for good, just if it fails there. | Which sheets are borrowed, which answers are built alike, and finding an answer's failed goal on a sheet. That the page notes the trials after each change, saves the result and shows old badges too. |
+| Removing a sheet asks first, and changes no other sheet and no badge. | Remove's work is done only after a question has been answered yes. | All the rest. |
 | A link carries up to 500 steps and 30 claims. | A sheet counts as shareable just when it's within both limits and no name has over 12 characters, and no link is read as a larger one. | That a link or a save reads back as the sheet that wrote it. |
 
-The proofs are in site/src/rules, site/src/lessons and site/src/words/claims.stet. Most of them speak only of calls that return, so they don't rule out a panic. The handlers, views and saving are only tested.
+The proofs are in site/src/rules, site/src/lessons, site/src/words/claims.stet and site/src/app.stet. Most of them speak only of calls that return, so they don't rule out a panic. Apart from Remove's question, the handlers, views and saving are only tested.
 
 ## What the brief left open
 
