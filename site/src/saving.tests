@@ -151,7 +151,7 @@ test "the gallery has the newest sheet first, and drops one whose steps are all 
   use_tool(tab, "Point", [(0, 0)])
   tab.click("Gallery")
   expect tab.texts(css(".kept small")) == ["1 step", "4 steps"]
-  tab.click(css(".kept:last-child"))
+  tab.click(css(".sheet-tile:last-child .kept"))
   for label in ["Delete A", "Delete B"] { tab.click(label) }
   expect come_back_later(tab).texts(css(".kept small")) == ["1 step"]
 }
