@@ -11,21 +11,40 @@ A web page for seeing the difference between a figure that looks right and one t
 
 - **A challenge is met** only by one object whose goals have all survived, and only while they all hold as drawn. Twenty trials are enough to survive. If the goals have survived and one doesn't hold as drawn, the page says "Your answer can't be measured in this position."
 - **A badge stands just for an answer of the student's own** that met its challenge, and hasn't since been seen to fail, by a drag or by fresh shakes. It goes as soon as that answer fails, unless a differently built one has earned it too and hasn't failed. Nothing else takes it away: not another, wrong answer, a vanishing, a withdrawn claim, a deletion or a removed sheet. Badges from before this rule stay.
-- **Two answers are built alike** if they're made from the givens by the same steps, whatever their names and positions, the order that their curves were drawn in, or what else is on the sheet. An answer that has lost its badge can't earn it again. If it survives in a tab that doesn't know where it failed, the page says "This answer survived these trials, but it has been seen to fail."
+- **Two answers are built alike** if they're made from the givens by the same steps, whatever their names and positions, the order that their curves were drawn in, or what else is on the sheet. They differ if they differ in a chosen side, or in using a line, a ray or a segment. An answer that has lost its badge can't earn it again. If it survives in a tab that doesn't know where it failed, the page says "This answer survived these trials, but it has been seen to fail."
 - **A sheet is borrowed** if it came from Show a solution, or from a link with steps beyond the challenge's givens, and it stays so through edits, reloads and Your sheets. It's checked as usual, but neither earns nor loses a badge. A link leaves a sheet the student's own if it was copied from one of their own in this browser, or holds just what one of those does now. Sheets saved before this rule count as their own.
 - **The page can't detect copying.** A solution that's looked at and then rebuilt by hand earns the badge, and a student's own work from another browser doesn't. All who share a browser count as one student.
-- **An answer has to work on both sides.** A line has no end, so a point on it may be shaken past a corner, and Euclid's way to halve an angle fails there.
+- **An answer has to work wherever it can be shaken.** A line has no end, so a point on it may be shaken past a corner. Half an angle's arms are rays, so Euclid's way to halve it works there. Sheets and links from before there were rays keep their lines, and their badges stand or fall as they did.
 
 ## Using it
 
-- **Build** with Point, Line, Circle and Compass, which carries a length to a new center. Pick a crossing and it gets a name, unless a named point is within reach and at most twice as far. Under Steps you can rename, hide or delete things.
+- **Build** with Point, Line, Ray, Segment, Circle and Compass, which carries a length to a new center. Pick a crossing and it gets a name, unless a named point is within reach and at most twice as far. Under Steps you can rename, hide or delete things, or choose a crossing's side.
 - **Drag** a blue point anywhere, or a gold one along its curve. All that's built on it follows.
-- **Make a claim,** such as equal lengths or a right angle. It's tried as drawn and in 199 shaken positions. If it fails, the board goes to a failing position, and you can step through the others or keep one.
+- **Make a claim,** such as equal lengths or a right angle. It's tried as drawn and in 199 shaken positions. If it fails, the board goes to a failing position, and you can step through the others or keep one. Of the failures that are plain to see, the first to be shown has its points over 25 pixels apart, if any does.
 - **The gallery** has eight examples, some of them false, and eight challenges whose answers are checked by the same trials. Their texts use the points' present names, and each challenge's own solution can be built by clicks, without dragging or zooming in.
 
-It works with a mouse, touch or the keyboard, and Help lists the keys. The sheet is saved in the browser, and a link can carry one of up to 500 steps and 30 claims. There's one sheet to a tab, and a new tab starts from the last that changed. The gallery keeps every sheet that has been worked on, until it's removed or all of its steps are deleted. Just dragging or shaking a lesson doesn't count as work.
+It works with a mouse, touch or the keyboard, and Help lists the keys. The sheet is saved in the browser, and a link can carry one of up to 500 steps and 30 claims. There's one sheet to a tab, and a new tab starts from the last that changed. The gallery keeps every sheet that has been worked on, until it's removed or all of its steps are deleted. Just dragging or shaking a lesson doesn't count as work. Your sheets marks each borrowed one "Borrowed".
 
 Remove asks first, and changes no other sheet and no badge. Removing the open sheet leaves a blank one. Neither a reload nor a new tab brings a removed sheet back, though another tab that has it open may keep it. Nor does Undo, which forgets all but the open sheet at a removal.
+
+## Rays and segments
+
+Ray AB starts at A and runs on through B, and segment AB ends at both. They serve wherever a line does, except that:
+
+- Nothing is drawn or picked past an end.
+- A gold point that's dragged past an end stops there. A shake that would take it past an end turns back, so shakes don't pile up there.
+- A crossing is the one that the whole line would have. While that's past an end it vanishes, and doesn't jump to the other. An end itself counts, despite rounding.
+- "Lies on" measures to the nearest point of the ray or segment.
+
+## Sides
+
+Each crossing that's on a circle has a "Choose its side" button under Steps, and beside the message when it's blamed for a failure. It's disabled while the crossing is undefined. Pick two named points for a line, which needn't be drawn, and one off it. Nothing moves, and the step now ends "on the same side of AC as B" or "on the other side of AC from B", whichever is true as drawn, in place of any earlier choice.
+
+- From then on it's the one crossing of its curves on that side, and it vanishes while there are none or two. A point on the line, up to rounding, is on neither side.
+- It's built on all three points, for shakes, vanishing and deletion.
+- A point that isn't earlier in Steps is refused, and so is a choice that would make it vanish as drawn. A refusal or Escape changes nothing.
+- A choice is one step of Undo, and is kept in saves and links.
+- Claims are then tried again, including in the position kept from an earlier failure. One that no longer fails anywhere may survive, and Undo brings its failure back.
 
 ## Its rules
 
