@@ -15,8 +15,8 @@ pub fn project(point: Point, placement: Placement) -> Point {
 pub fn project_shape(shape: Shape, placement: Placement) -> Shape {
   match shape {
     :point(point) => :point(project(point, placement))
-    :curve(:line(Line { from, to })) => {
-      :curve(:line(Line { from: project(from, placement), to: project(to, placement) }))
+    :curve(:line(Line { from, to, extent })) => {
+      :curve(:line(Line { from: project(from, placement), to: project(to, placement), extent }))
     }
     :curve(:circle(Circle { center, radius })) => {
       :curve(:circle(Circle {

@@ -34,7 +34,9 @@ pub fn has_right_parents(recipe: Recipe, steps: [Step]) -> Bool {
       is_curve(steps, one) and is_curve(steps, other) and is_point(steps, known)
     }
     :crossing(one, other, _) => is_curve(steps, one) and is_curve(steps, other)
-    :line(from, to) => is_point(steps, from) and is_point(steps, to)
+    :line(from, to) | :ray(from, to) | :segment(from, to) => {
+      is_point(steps, from) and is_point(steps, to)
+    }
     :circle(center, from, to) => {
       is_point(steps, center) and is_point(steps, from) and is_point(steps, to)
     }

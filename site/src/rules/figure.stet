@@ -52,17 +52,28 @@ fn shape_of(id: Id, recipe: Recipe, earlier: [Shape]) -> Shape {
   draw(recipe, earlier) else :undefined(id)
 }
 
-// This is none for a crossing whose curves don't meet, and for a line whose points coincide.
+// This is none for a crossing whose curves don't meet, for a point that would be past an end, and
+// for a line whose points coincide.
 fn draw(recipe: Recipe, earlier: [Shape]) -> Shape? {
   match recipe {
     :free(at) => Shape.point(at)
-    :rider(curve, along) => Shape.point((try earlier[curve].as_curve()).point_at(along))
-    :crossing(one, other, branch) => {
-      pair = try crossings(try earlier[one].as_curve(), try earlier[other].as_curve())
-      Shape.point(try choose(pair, branch, earlier))
+    :rider(id, along) => {
+      curve = try earlier[id].as_curve()
+      point = curve.point_at(along)
+      if curve.reaches(point) { Shape.point(point) } else { none }
     }
-    :line(from, to) => {
-      line = Line { from: try earlier[from].as_point(), to: try earlier[to].as_point() }
+    :crossing(one, other, branch) => {
+      (a, b) = (try earlier[one].as_curve(), try earlier[other].as_curve())
+      point = try choose(try crossings(a, b), branch, earlier)
+      if a.reaches(point) and b.reaches(point) { Shape.point(point) } else { none }
+    }
+    :line(from, to) | :ray(from, to) | :segment(from, to) => {
+      line = Line {
+        from: try earlier[from].as_point(),
+        to: try earlier[to].as_point(),
+        extent: recipe.extent(),
+      }
+
       if line.from.coincides_with(line.to) { none } else { Shape.curve(:line(line)) }
     }
     :circle(center, from, to) => {

@@ -1,6 +1,7 @@
 import random
 import ./construction { Move, Step }
 import ./dependence { built_on }
+import ./position { posed, position_behind, shaken }
 
 // Each point is named after its place, so step 0 is A.
 pub fn build(recipes: [Recipe]) -> Construction {
@@ -79,6 +80,20 @@ pub fn tangle(seed: Int) -> Construction {
   build(recipes)
 }
 
+// A tangle in which two lines in three have become rays or segments.
+pub fn textbook_tangle(seed: Int) -> Construction {
+  var recipes = List<Recipe>()
+  for id, step in tangle(seed).steps {
+    recipes.push(match step.recipe {
+      :line(from, to) => [step.recipe, :ray(from, to), :segment(from, to)][(id + seed) % 3]
+      :rider(curve, along) => :rider(curve, along.floor_mod(1.0))
+      else => step.recipe
+    })
+  }
+
+  build(recipes)
+}
+
 // A step and all that it's made from, found the slow way.
 pub fn ancestors(construction: Construction, id: Id) -> List<Id> {
   construction.steps[id].recipe.parents().flat_map(parent => ancestors(construction, parent)) + [id]
@@ -144,4 +159,64 @@ test "a line vanishes only when its points differ by no more than rounding" {
   (apart, is_there) = each((0.9e-7, false), (1.1e-7, true))
   figure = Figure.of(build([at(1.0, 1.0), at(1.0, 1.0 + apart), :line(0, 1)]))
   expect figure.shapes[2].is_defined() == is_there
+}
+
+test "a crossing that's past an end vanishes, and doesn't jump to the other" {
+  // The circle about C cuts line AB at x = -4 and x = 4.
+  (from, to, on_ray, on_segment): (F64, F64, List<F64>, List<F64>) = each(
+    (-9.0, 9.0, [-4.0, 4.0], [-4.0, 4.0]),
+    (-4.0, 4.0, [-4.0, 4.0], [-4.0, 4.0]),
+    (-9.0, 3.999999, [-4.0, 4.0], [-4.0]),
+    (-3.999999, 9.0, [4.0], [4.0]),
+    (0.0, 1.0, [4.0], []),
+    (5.0, 9.0, [], []),
+  )
+  (straight, expected) = each((Recipe.ray(0, 1), on_ray), (Recipe.segment(0, 1), on_segment))
+  (one, other): (Id, Id) = each((4, 5), (5, 4))
+  figure = Figure.of(build([
+    at(from, 0.0), at(to, 0.0), at(0.0, 3.0), at(0.0, 8.0), straight, :circle(2, 2, 3),
+    :crossing(one, other, :first), :crossing(one, other, :second),
+  ]))
+  for i, x in [-4.0, 4.0] {
+    expect figure.point(6 + i)?.coincides_with(Point(x, 0.0))
+      == if expected.has(x) { some(true) } else { none }
+  }
+}
+
+test "a sliding point that a link or another sheet's failure puts past an end is undefined" {
+  figure = Figure.of(build([
+    at(0.0, 0.0), at(1.0, 0.0), :ray(0, 1), :segment(0, 1),
+    :rider(2, -0.5), :rider(2, 1.5), :rider(3, 1.5), :rider(3, 1.0),
+  ]))
+  expect figure.shapes[4..].map(shape => shape.is_defined()) == [false, true, false, true]
+}
+
+// The figure in twenty positions, from gentle shakes to wild ones.
+fn shakes_of(construction: Construction) -> List<Figure> {
+  var rng = random.new(0)
+  drawn = position_behind(construction, List.filled_by(construction.steps.size, id => id))
+  List.filled_by(20, turn => {
+    Figure.of(posed(construction, shaken(construction, drawn, F64(turn) / 8.0, edit rng)))
+  })
+}
+
+test "however it's shaken, a point that's made on a ray or a segment is on it, or undefined" {
+  construction = textbook_tangle(each(0..100))
+  for figure in shakes_of(construction) {
+    for id, step in construction.steps {
+      point = figure.point(id) else continue
+      for parent in step.recipe.parents() {
+        some(:line(Line { from, to, .. })) = figure.curve(parent) else continue
+
+        // Of three points in a line, one is between the others if it's no detour.
+        (back, on, span) = (point.distance_to(from), point.distance_to(to), from.distance_to(to))
+        slack = 1e-6 * (1.0 + back)
+        match construction.steps[parent].recipe {
+          :ray(_, _) => expect min(back + on - span, span + on - back) < slack
+          :segment(_, _) => expect back + on - span < slack
+          else => {}
+        }
+      }
+    }
+  }
 }

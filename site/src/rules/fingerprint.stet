@@ -5,8 +5,9 @@ import ./construction { Construction }
 import ./recipe { Id }
 
 // This leaves out names, hiding, positions, the steps that the object isn't built on, and the order
-// in which curves were drawn or their points picked. The first few points are givens, which can't
-// stand in for each other. Fingerprints are saved, so the way they're made mustn't change.
+// in which curves were drawn or their points picked, unless it turns a ray round. The first few
+// points are givens, which can't stand in for each other. Fingerprints are saved, so the way
+// they're made mustn't change.
 pub fn fingerprint(construction: Construction, object: Id, given_points: Size) -> Text {
   steps = construction.steps[..object + 1]
   var needed = Set.of([object])
@@ -44,6 +45,8 @@ fn outline_of(construction: Construction, id: Id, prints: [Text]) -> Text {
     :free(_) => "free"
     :rider(curve, _) => "on {prints[curve]}"
     :line(from, to) => "line {pair(prints[from], prints[to])}"
+    :ray(from, to) => "ray {prints[from]} {prints[to]}"
+    :segment(from, to) => "segment {pair(prints[from], prints[to])}"
     :circle(center, from, to) => "circle {prints[center]} {pair(prints[from], prints[to])}"
     :crossing(one, other, branch) => {
       side = match branch {
@@ -63,9 +66,10 @@ fn pair(one: Str, other: Str) -> Text {
 
 // Whether the sorting in `pair` swaps the first crossing of these curves with the second.
 fn is_flipped(construction: Construction, one: Id, other: Id, prints: [Text]) -> Bool {
-  match (construction.steps[one].recipe, construction.steps[other].recipe) {
-    (:line(_, _), :line(_, _)) => false
-    (:line(from, to), _) | (_, :line(from, to)) => prints[from] > prints[to]
-    else => prints[one] > prints[other]
+  lines = [one, other].filter(curve => construction.sort_of(curve) == :line)
+  match lines.flat_map(line => construction.steps[line].recipe.parents())[..] {
+    [] => prints[one] > prints[other]
+    [from, to] => prints[from] > prints[to]
+    else => false
   }
 }

@@ -52,6 +52,24 @@ test "however its curves are drawn, a crossing shares its fingerprint with just 
   }
 }
 
+test "a crossing is built differently on a line, a segment or either ray, whichever way it's drawn" {
+  var prints = List<Text>()
+  for (straight, branch) in [
+    (Recipe.line(0, 1), Branch.second),
+    (:ray(0, 1), :second),
+    (:ray(1, 0), :first),
+    (:segment(0, 1), :second),
+    (:segment(1, 0), :first),
+  ] {
+    construction =
+      build([at(0.0, 0.0), at(4.0, 0.0), straight, :circle(0, 0, 1), :crossing(2, 3, branch)])
+    expect Figure.of(construction).point(4) == Figure.of(construction).point(1)
+    prints.push(fingerprint(construction, 4, 2))
+  }
+
+  expect Set.of(prints).size == 4 and prints[3] == prints[4]
+}
+
 test "a fingerprint tells the givens apart, and two sliding points from one" {
   construction = build([
     at(0.0, 0.0), at(4.0, 0.0), at(1.0, 2.0), :line(0, 1), :rider(3, 0.3), :rider(3, 0.6),

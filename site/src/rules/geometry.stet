@@ -15,8 +15,9 @@ const touching_share = 1e-11
 // A Point also serves as the vector from the origin to it.
 pub data Point { x: F64, y: F64 }
 
-// A line runs on forever, past both of its points.
-pub data Line { from: Point, to: Point }
+// A line runs on forever, past both of its points. A ray ends at the first, and a segment at both.
+pub type Extent = line | ray | segment
+pub data Line { from: Point, to: Point, extent: Extent = :line }
 pub data Circle { center: Point, radius: F64 }
 pub type Curve = line(Line) | circle(Circle)
 
@@ -45,6 +46,29 @@ pub fn angle_between(a: Point, b: Point) -> F64 { a.cross(b).abs().atan2(a.dot(b
 pub fn Line.span(self) -> Point { @to.minus(@from) }
 pub fn Line.direction(self) -> Point { @span().times(1.0 / @span().length()) }
 
+// How far along the whole line its nearest point to `point` is.
+fn Line.along_to(self, point: Point) -> F64 {
+  point.minus(@from).dot(@span()) / @span().dot(@span())
+}
+
+// The end that `point` is past, if there is one.
+fn Line.end_before(self, point: Point) -> Point? {
+  if @extent != :line and @along_to(point) < 0.0 { return @from }
+  if @extent == :segment and @along_to(point) > 1.0 { @to } else { none }
+}
+
+// How far rounding may have put `point` from where it should be on the line.
+fn Line.rounding_at(self, point: Point) -> F64 {
+  max(hair, (@from.length() + @to.length() + point.length()) * touching_share)
+}
+
+// Whether a point of the whole line or circle is on this part of it. An end itself counts.
+pub fn Curve.reaches(self, point: Point) -> Bool {
+  :line(line) = self else return true
+  end = line.end_before(point) else return true
+  end.distance_to(point) < line.rounding_at(point)
+}
+
 // On a line, `along` is 0 at its first point and 1 at its second. On a circle, it's an angle.
 pub fn Curve.point_at(self, along: F64) -> Point {
   match self {
@@ -56,20 +80,25 @@ pub fn Curve.point_at(self, along: F64) -> Point {
 // How far along the curve its nearest point to `point` is.
 pub fn Curve.along_to(self, point: Point) -> F64 {
   match self {
-    :line(line) => point.minus(line.from).dot(line.span()) / line.span().dot(line.span())
+    :line(line) => match line.extent {
+      :line => line.along_to(point)
+      :ray => max(line.along_to(point), 0.0)
+      :segment => line.along_to(point).clamp(0.0, 1.0)
+    }
     :circle(circle) => point.minus(circle.center).angle()
   }
 }
 
 pub fn Curve.distance_to(self, point: Point) -> F64 {
   match self {
+    :line(line) if line.end_before(point) is some(end) => end.distance_to(point)
     :line(line) => line.direction().cross(point.minus(line.from)).abs()
     :circle(circle) => (circle.center.distance_to(point) - circle.radius).abs()
   }
 }
 
 // Where two curves cross. If they meet at just one point, it's given twice. Curves that lie on top
-// of each other have no crossing.
+// of each other have no crossing. A ray or a segment counts as its whole line here.
 //
 // The order doesn't change as the curves move, so a crossing never swaps with its twin. Along a
 // line, the first comes first. For two circles, it's on the left as seen from the first center.

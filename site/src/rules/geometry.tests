@@ -143,3 +143,41 @@ test "along_to finds a curve's nearest point" (sketch: Sketch, x: Small, y: Smal
 test "a circle that has shrunk to a point on another still touches it" {
   expect crossings(circle(1.0, 1.0, 0.0), circle(0.0, 0.0, 2.0.sqrt())) is not none
 }
+
+test "a ray or a segment is measured to its nearest point, and reaches no farther than its ends" {
+  // Each point is 4 from the line, and 3 behind its first point, halfway, or 3 past its second.
+  (extent, alongs, distances) = each(
+    (Extent.line, [-0.5, 0.5, 1.5], [4.0, 4.0, 4.0]),
+    (:ray, [0.0, 0.5, 1.5], [5.0, 4.0, 4.0]),
+    (:segment, [0.0, 0.5, 1.0], [5.0, 4.0, 5.0]),
+  )
+  curve: Curve = :line(Line { from: Point(1.0, 0.0), to: Point(7.0, 0.0), extent })
+  for i, x in [-2.0, 4.0, 10.0] {
+    expect curve.along_to(Point(x, 4.0)) == alongs[i]
+    expect curve.distance_to(Point(x, 4.0)) == distances[i]
+    expect curve.reaches(Point(x, 0.0)) == (distances[i] == 4.0)
+  }
+}
+
+// Whether two straight sketches that aren't parallel cross on the part of `one` that has this
+// extent, in whole numbers.
+fn exactly_reaches(one: Sketch, extent: Extent, other: Sketch) -> Bool {
+  whole = one.run() * other.rise() - one.rise() * other.run()
+  part = (other.x - one.x) * other.rise() - (other.y - one.y) * other.run()
+  extent == :line or (part * whole >= 0 and (extent == :ray or part.abs() <= whole.abs()))
+}
+
+test "a crossing is past an end just when exact arithmetic says, however the grid is turned" {
+  unit = each(Point(1.0, 0.0), Point(0.003, 0.007), Point(-700.1, 1300.3), Point(3e9 / 7.0, 1e9))
+  sketches = grid_sketches().filter(sketch => sketch.is_line)
+  for one in sketches {
+    for other in sketches {
+      (some(:line(a)), some(b)) = (one.curve(unit: unit), other.curve(unit: unit)) else continue
+      (point, _) = crossings(:line(a), b) else continue
+      for extent in Extent.all {
+        reaches = Curve.line(Line { ..a, extent }).reaches(point)
+        expect (one, other, reaches) == (one, other, exactly_reaches(one, extent, other))
+      }
+    }
+  }
+}

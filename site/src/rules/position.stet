@@ -2,7 +2,7 @@
 import random
 import ./construction { Construction, Move, Step }
 import ./dependence { built_on, is_built_on }
-import ./geometry { Point, full_turn }
+import ./geometry { Extent, Point, full_turn }
 import ./recipe { Id, Recipe }
 
 pub type Position = List<Move>
@@ -80,13 +80,23 @@ pub fn shaken(
           max(along.abs(), 1.0)
         }
 
-        :rider(curve, along + swing * strength * stride)
+        extent = construction.steps[curve].recipe.extent()
+        :rider(curve, turned_back(along + swing * strength * stride, extent))
       }
       else => move.to
     }
 
     Move { id: move.id, to }
   })
+}
+
+// A shake bounces off an end. If it stopped there, many trials would be the same one.
+fn turned_back(along: F64, extent: Extent) -> F64 {
+  match extent {
+    :line => along
+    :ray => along.abs()
+    :segment => 1.0 - (along.floor_mod(2.0) - 1.0).abs()
+  }
 }
 
 // How far the free points spread from the first of them. It's at least 1, so that points which

@@ -82,3 +82,19 @@ test "a point that's partway to a position has gone that share of the way" {
   expect partway(sliders(4.0, 0.5), goal, 0.25)
     == [Move { id: 1, to: at(9.0, 6.0) }, Move { id: 3, to: :rider(2, 1.0) }]
 }
+
+test "shakes range along a ray or a segment, and don't pile up at an end" {
+  (straight, tenths) = each((Recipe.ray(0, 1), 20), (Recipe.segment(0, 1), 10))
+  construction = build([at(0.0, 0.0), at(4.0, 0.0), straight, :rider(2, each(0.0, 0.75, 1.0))])
+  drawn = position_behind(construction, [3])
+  var rng = random.new(1), alongs = List<F64>()
+  for _ in 0..1000 {
+    :rider(_, along) = shaken(construction, drawn, 2.5, edit rng)[2].to else panic("it slides")
+    alongs.push(along)
+  }
+
+  expect alongs.all(along => along > 0.0 and (along < 1.0 or straight is :ray(_, _)))
+  for tenth in 0..tenths {
+    expect 5 < alongs.count(along => (along * 10.0).floor() == F64(tenth)) < 150
+  }
+}

@@ -1,9 +1,10 @@
 // How one object of a construction is made from others.
-import ./geometry { Point }
+import ./geometry { Extent, Point }
 
 // A step's place in its construction, counted from 0.
 pub type Id = Size
 
+// Rays and segments serve wherever lines do, so they're of that sort.
 pub type Sort = point | line | circle
 
 // Which of two crossings is meant: by their order, or as the one that's farther from a known point,
@@ -17,13 +18,24 @@ pub type Recipe =
   | rider(curve: Id, along: F64)
   | crossing(one: Id, other: Id, branch: Branch)
   | line(from: Id, to: Id)
+  | ray(from: Id, to: Id)
+  | segment(from: Id, to: Id)
   | circle(center: Id, from: Id, to: Id)
 
 pub fn Recipe.sort(self) -> Sort {
   match self {
     :free(_) | :rider(_, _) | :crossing(_, _, _) => :point
-    :line(_, _) => :line
+    :line(_, _) | :ray(_, _) | :segment(_, _) => :line
     :circle(_, _, _) => :circle
+  }
+}
+
+// Anything but a ray or a segment has no end, as a line hasn't.
+pub fn Recipe.extent(self) -> Extent {
+  match self {
+    :ray(_, _) => :ray
+    :segment(_, _) => :segment
+    else => :line
   }
 }
 
@@ -36,7 +48,7 @@ pub fn Recipe.parents(self) -> List<Id> {
     :rider(curve, _) => [curve]
     :crossing(one, other, :away_from(known) | :toward(known)) => [one, other, known]
     :crossing(one, other, _) => [one, other]
-    :line(from, to) => [from, to]
+    :line(from, to) | :ray(from, to) | :segment(from, to) => [from, to]
     :circle(center, from, to) => [center, from, to]
   }
 }

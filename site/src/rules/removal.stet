@@ -10,7 +10,7 @@ pub fn renumbered(recipe: Recipe, doomed: [Bool]) -> Recipe {
   require every parent in recipe.parents() { parent < doomed.size }
 
   // A step that's kept is made from the same objects as before.
-  claim result.sort() == recipe.sort()
+  claim result.sort() == recipe.sort() and result.extent() == recipe.extent()
   claim result.parents() == recipe.parents().map(parent => new_id(doomed, parent))
 
   // It's put in the same place on them, and means the same one of two crossings.
@@ -34,6 +34,8 @@ pub fn renumbered(recipe: Recipe, doomed: [Bool]) -> Recipe {
     }
     :crossing(one, other, branch) => :crossing(new_id(doomed, one), new_id(doomed, other), branch)
     :line(from, to) => :line(new_id(doomed, from), new_id(doomed, to))
+    :ray(from, to) => :ray(new_id(doomed, from), new_id(doomed, to))
+    :segment(from, to) => :segment(new_id(doomed, from), new_id(doomed, to))
     :circle(center, from, to) =>
       :circle(new_id(doomed, center), new_id(doomed, from), new_id(doomed, to))
   }

@@ -1,7 +1,8 @@
-import ./figure { Figure, tangle }
+import ./figure { Figure, tangle, textbook_tangle }
 
 test "deleting a step leaves every other object where it was" {
-  construction = tangle(each(0..20))
+  seed = each(0..20)
+  construction = each(tangle(seed), textbook_tangle(seed))
   shapes = Figure.of(construction).shapes
   for base in 0..shapes.size {
     kept = List

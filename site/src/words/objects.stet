@@ -1,6 +1,7 @@
 // What a construction's objects and steps are called.
 import ../rules/construction { Construction }
 import ../rules/figure { Figure }
+import ../rules/geometry { crossings }
 import ../rules/recipe { Id }
 
 // Points are run together, as in "AB", unless a longer name would make that hard to read.
@@ -13,6 +14,8 @@ pub fn points(construction: Construction, ids: [Id]) -> Text {
 pub fn title(construction: Construction, id: Id) -> Text {
   match construction.steps[id].recipe {
     :line(from, to) => "line {points(construction, [from, to])}"
+    :ray(from, to) => "ray {points(construction, [from, to])}"
+    :segment(from, to) => "segment {points(construction, [from, to])}"
     :circle(center, from, to) => {
       "circle ({construction.steps[center].name}, {points(construction, [from, to])})"
     }
@@ -34,6 +37,8 @@ pub fn describe(construction: Construction, id: Id) -> Text {
       "Where {title(construction, one)} meets {title(construction, other)}{besides}"
     }
     :line(from, to) => "Line {points(construction, [from, to])}"
+    :ray(from, to) => "Ray {points(construction, [from, to])}"
+    :segment(from, to) => "Segment {points(construction, [from, to])}"
     :circle(center, from, to) => {
       "Circle about {title(construction, center)}, radius {points(construction, [from, to])}"
     }
@@ -47,10 +52,13 @@ pub fn absence(construction: Construction, figure: Figure, id: Id) -> Text? {
     return "Undefined: it depends on {title(construction, cause)}"
   }
 
-  if construction.sort_of(id) == :line {
-    "Undefined: its points coincide"
-  } else {
-    "Undefined: they don't cross"
+  match construction.steps[id].recipe {
+    :crossing(one, other, _)
+        if crossings(try figure.curve(one), try figure.curve(other)) is none => {
+      "Undefined: they don't cross"
+    }
+    :crossing(_, _, _) | :rider(_, _) => "Undefined: it's past an end"
+    else => "Undefined: its points coincide"
   }
 }
 

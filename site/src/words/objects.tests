@@ -16,3 +16,13 @@ test "a line whose points coincide says so" {
   expect absence(pinched, Figure.of(pinched), 2) == "Undefined: its points coincide"
   expect losses(pinched, Figure.of(pinched)) == "Vanished for now: line AB."
 }
+
+test "rays and segments are called so, and a crossing says when it's past an end" {
+  short = build([
+    at(0.0, 0.0), at(1.0, 0.0), at(2.0, 1.0), at(2.0, 2.0), :segment(0, 1), :ray(3, 2),
+    :crossing(4, 5, :first),
+  ])
+  expect [4, 5, 6].map(id => describe(short, id))
+    == ["Segment AB", "Ray DC", "Where segment AB meets ray DC"]
+  expect absence(short, Figure.of(short), 6) == "Undefined: it's past an end"
+}
