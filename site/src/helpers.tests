@@ -19,6 +19,8 @@ pub fn open_page() -> BrowserTab {
 
 pub fn names(tab: BrowserTab) -> Text { tab.texts(css(".point text")).join(" ") }
 
+pub fn steps(tab: BrowserTab) -> List<Text> { tab.texts(css(".step p")) }
+
 // Where the point with this name is drawn.
 pub fn place_of(tab: BrowserTab, name: Str) -> Point {
   transform = tab.attribute(css(".point", text: name), "transform") else panic("no transform")
@@ -143,10 +145,10 @@ pub fn solve_by_hand(tab: BrowserTab, solution: Solution) {
       else => ("p", [id])
     }
 
-    steps = tab.count(css(".step"))
+    before = tab.count(css(".step"))
     tab.press(key)
     for pick in picks { click_at(tab, pixel_on(shapes[pick])) }
-    expect tab.count(css(".step")) == steps + 1
+    expect tab.count(css(".step")) == before + 1
   }
 
   answer(tab, pixel_on(shapes[solution.answer]))

@@ -28,12 +28,12 @@ pub fn project_shape(shape: Shape, placement: Placement) -> Shape {
   }
 }
 
-// A stretch of the line that's long enough to cross a board of this size.
+// A stretch of the line that's long enough to cross a board of this size, or else stops at an end.
 pub fn extended(line: Line, board: Point) -> Line {
   direction = line.direction()
   nearest = line.from.minus(direction.times(line.from.dot(direction)))
   reach = direction.times(board.length())
-  Line { from: nearest.minus(reach), to: nearest.plus(reach) }
+  Line { from: line.stopped(nearest.minus(reach)), to: line.stopped(nearest.plus(reach)) }
 }
 
 // The part of the board that's clear of its toolbars, with room for labels.

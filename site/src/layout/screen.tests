@@ -15,3 +15,10 @@ test "a line crosses the board even if its points are far off it" {
   line = extended(Line { from: Point(9000.0, 5.0), to: Point(9001.0, 5.0) }, board)
   expect line.from.x < -445.0 and line.to.x > 445.0 and line.from.y == 5.0
 }
+
+test "a ray crosses the board only from its start, and a segment only between its ends" {
+  (from, to) = (Point(-20.0, 5.0), Point(30.0, 5.0))
+  ray = extended(Line { from, to, extent: :ray }, board)
+  expect ray.from == from and ray.to.x > 445.0
+  expect extended(Line { from, to, extent: :segment }, board) == Line { from, to }
+}

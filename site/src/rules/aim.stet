@@ -4,7 +4,7 @@ import ./conjecture { Slot, accepts }
 import ./construction { Construction }
 import ./figure { Figure }
 import ./geometry { Point, crossings }
-import ./recipe { Id, Recipe }
+import ./recipe { Branch, Id, Recipe }
 
 // Anything within `reach` of the spot may be what's meant.
 pub data Aim { construction: Construction, figure: Figure, spot: Point, reach: F64 }
@@ -60,9 +60,13 @@ fn Aim.meeting(self) -> Meeting? {
   var meetings = List<Meeting>()
   for i, one in curves {
     for other in curves[i + 1..] {
-      (first, second) = crossings(try @figure.curve(one), try @figure.curve(other)) else continue
-      meetings.push(Meeting { one, other, order: :first, at: first, twin: second })
-      meetings.push(Meeting { one, other, order: :second, at: second, twin: first })
+      (a, b) = (try @figure.curve(one), try @figure.curve(other))
+      (first, second) = crossings(a, b) else continue
+      for (order, at, twin) in [(Branch.first, first, second), (Branch.second, second, first)] {
+        if a.reaches(at) and b.reaches(at) {
+          meetings.push(Meeting { one, other, order, at, twin })
+        }
+      }
     }
   }
 

@@ -135,3 +135,27 @@ test "a rough click on a named point still means it, though a crossing is a litt
   expect point_at(close, 4.08, 0.0) == :existing(2)
   expect point_at(close, 4.05, 0.0) == :new(:crossing(3, 4, :second))
 }
+
+test "no crossing is picked past an end, even within reach of both curves" {
+  // Line CD passes just beyond the hidden end B.
+  var short = build([
+    at(0.0, 0.0),
+    at(4.0, 0.0),
+    at(4.1, 2.0),
+    at(4.1, 4.0),
+    each(Recipe.segment(0, 1), Recipe.ray(1, 0)),
+    :line(2, 3),
+  ])
+  short.set_hidden(1, true)
+  expect point_at(short, 4.1, 0.0) == :new(:rider(5, -1.0))
+}
+
+test "a segment's crossing is named as its whole line's would be, though the twin is past an end" {
+  // Line BC cuts the circle about A at B, and again at (-4, 3). Segment CF stops short of B.
+  var chord = build([
+    at(0.0, 0.0), at(4.0, 3.0), at(-9.0, 3.0), :circle(0, 0, 1), :line(1, 2), :rider(4, 0.25),
+    :segment(2, 5),
+  ])
+  chord.set_hidden(4, true)
+  expect point_at(chord, -4.0, 3.0) == :new(:crossing(3, 6, :away_from(1)))
+}

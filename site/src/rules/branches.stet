@@ -48,8 +48,17 @@ fn Meeting.keeps_away_from(self, id: Id, construction: Construction, figure: Fig
 fn Meeting.is_twin(self, id: Id, construction: Construction, figure: Figure) -> Bool {
   point = figure.point(id) else return false
   point.coincides_with(@twin)
-    and is_constructed(construction, :lies_on, [id, @one])
-    and is_constructed(construction, :lies_on, [id, @other])
+    and is_always_on(construction, id, @one)
+    and is_always_on(construction, id, @other)
+}
+
+// A ray's or a segment's crossings are its whole line's, so a point past an end counts too.
+fn is_always_on(construction: Construction, point: Id, curve: Id) -> Bool {
+  match construction.steps[curve].recipe {
+    :ray(from, to) | :segment(from, to) =>
+      is_constructed(construction, :collinear, [from, to, point])
+    else => is_constructed(construction, :lies_on, [point, curve])
+  }
 }
 
 // Whether this step, the centers of the two circles and their crossing make a parallelogram.

@@ -57,6 +57,9 @@ fn Line.end_before(self, point: Point) -> Point? {
   if @extent == :segment and @along_to(point) > 1.0 { @to } else { none }
 }
 
+// A point of the whole line, or else the end that it's past.
+pub fn Line.stopped(self, point: Point) -> Point { @end_before(point) else point }
+
 // How far rounding may have put `point` from where it should be on the line.
 fn Line.rounding_at(self, point: Point) -> F64 {
   max(hair, (@from.length() + @to.length() + point.length()) * touching_share)

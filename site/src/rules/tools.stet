@@ -7,13 +7,13 @@ import ./names { next_name }
 import ./recipe { Id, Recipe }
 import ./sheet { Sheet }
 
-pub type Tool = move | point | line | circle | compass | assert(Kind) | answer(Slot)
+pub type Tool = move | point | line | ray | segment | circle | compass | assert(Kind) | answer(Slot)
 
 pub fn Tool.slots(self) -> List<Slot> {
   match self {
     :move => []
     :point => [:point]
-    :line | :circle => [:point, :point]
+    :line | :ray | :segment | :circle => [:point, :point]
     :compass => [:point, :point, :point]
     :assert(kind) => kind.slots
     :answer(slot) => [slot]
@@ -85,6 +85,8 @@ fn Draft.add(edit self, recipe: Recipe) -> Id {
 fn curve_from(tool: Tool, picks: [Id]) -> Recipe? {
   match (tool, picks) {
     (:line, [from, to]) => Recipe.line(from, to)
+    (:ray, [from, to]) => Recipe.ray(from, to)
+    (:segment, [from, to]) => Recipe.segment(from, to)
     (:circle, [center, through]) => Recipe.circle(center, center, through)
     (:compass, [from, to, center]) => Recipe.circle(center, from, to)
     else => none
@@ -97,10 +99,11 @@ fn Draft.would_repeat(self, pick: Id) -> Bool {
   @sheet.construction.steps.any(step => step.recipe == curve or step.recipe == reversed(curve))
 }
 
-// The same curve, made from its two points in the other order.
+// The same curve, made from its two points in the other order. A ray has only one order.
 fn reversed(curve: Recipe) -> Recipe {
   match curve {
     :line(from, to) => :line(to, from)
+    :segment(from, to) => :segment(to, from)
     :circle(center, from, to) => :circle(center, to, from)
     else => curve
   }

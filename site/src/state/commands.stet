@@ -13,6 +13,8 @@ pub const commands: List<Command<Order>> = [
   Command { id: Order.choose(:move), label: "Move", keys: "m" },
   Command { id: Order.choose(:point), label: "Point", keys: "p" },
   Command { id: Order.choose(:line), label: "Line", keys: "l" },
+  Command { id: Order.choose(:ray), label: "Ray", keys: "r" },
+  Command { id: Order.choose(:segment), label: "Segment", keys: "s" },
   Command { id: Order.choose(:circle), label: "Circle", keys: "c" },
   Command { id: Order.choose(:compass), label: "Compass", keys: "k" },
   Command { id: Order.cancel, label: "Cancel", keys: "escape" },

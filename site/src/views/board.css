@@ -1,4 +1,11 @@
-.board { position: relative; overflow: hidden; background: var(--paper); transition: background 300ms; }
+.board {
+  position: relative;
+  container-type: inline-size;
+  overflow: hidden;
+  background: var(--paper);
+  transition: background 300ms;
+}
+
 .board.failing { --paper: light-dark(#fbece3, #271c1d); }
 
 #paper {

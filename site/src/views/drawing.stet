@@ -23,11 +23,13 @@ pub view Points() {
   }
 }
 
-// A line is inked between its two points, and runs on in pencil.
+// A line is inked between its two points, and runs on in pencil where it has no end.
 pub view Stroke(curve: Curve) {
   match curve {
     :line(line) => {
-      <Segment class="pencil" line={screen.extended(line, camera.board)}/>
+      if line.extent != :segment {
+        <Segment class="pencil" line={screen.extended(line, camera.board)}/>
+      }
       <Segment class="ink" line={line}/>
     }
     :circle(circle) => <circle cx={circle.center.x} cy={circle.center.y} r={circle.radius}/>

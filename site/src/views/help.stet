@@ -18,6 +18,9 @@ pub view Help(on.close) {
           "Draw lines and circles through points. Pick a crossing with any drawing tool, and it gets a name that you can change under Steps."
         </p>
         <p>
+          "Ray AB starts at A and runs on through B, and segment AB ends at both. They serve wherever a line does, but a gold point stops at an end, and a crossing vanishes while it's past one."
+        </p>
+        <p>
           "A claim is tried as drawn, and in {trial_count - 1} shaken positions, with a mark for each, from gentle shakes to wild ones. One failure settles it. Surviving them all doesn't, because the next position might be the one that fails. For that, you need a proof."
         </p>
         <p>

@@ -38,10 +38,12 @@ view StepRow(id: Id, step: Step) {
     on.focusout={scene.point_out(none)}
   >
     <span class="place">"{id + 1}"</span>
-    match step.recipe.sort() {
-      :point => <NameField id={id} step={step}/>
-      :line => <Icon name={icons.slash}/>
-      :circle => <Icon name={icons.circle}/>
+    match step.recipe {
+      :line(_, _) => <Icon name={icons.slash}/>
+      :ray(_, _) => <Icon name={icons.move_up_right}/>
+      :segment(_, _) => <Icon name={icons.minus}/>
+      :circle(_, _, _) => <Icon name={icons.circle}/>
+      :free(_) | :rider(_, _) | :crossing(_, _, _) => <NameField id={id} step={step}/>
     }
     <div>
       <p>{objects.describe(scene.construction, id)}</p>

@@ -29,8 +29,15 @@
 .prompt strong { color: var(--red); }
 .prompt button { pointer-events: auto; }
 
-@media (width < 60rem) {
+@media (width < 72rem) {
   .toolbar { top: 0.5rem; }
   .toolbar button { flex-direction: column; gap: 1px; height: auto; padding: 0.3rem 0.65rem; font-size: 0.75rem; }
-  .prompt p { font-size: 0.95rem; }
+}
+
+@media (width < 60rem) { .prompt p { font-size: 0.95rem; } }
+
+/* On a narrow board, the tools share its width. */
+@container (width < 28rem) {
+  .toolbar { width: calc(100% - 0.5rem); gap: 0; }
+  .toolbar button { flex: auto; min-width: 0; padding-inline: 0; font-size: 0.7rem; }
 }

@@ -16,6 +16,12 @@ pub view Toolbar() {
     <ToolButton tool={:line} label="Line" tip="A line through two points" keys="L">
       <Icon name={icons.ruler}/>
     </ToolButton>
+    <ToolButton tool={:ray} label="Ray" tip="A ray from one point, through another" keys="R">
+      <Icon name={icons.move_up_right}/>
+    </ToolButton>
+    <ToolButton tool={:segment} label="Segment" tip="A segment between two points" keys="S">
+      <Icon name={icons.minus}/>
+    </ToolButton>
     <ToolButton
       tool={:circle}
       label="Circle"

@@ -6,6 +6,10 @@ pub table prompt(tool: Tool, picked: Int) -> Str {
   :point                                | _      => "Place a point on blank paper, on a curve or at a crossing."
   :line                                 | 0      => "Pick a point for the line to go through."
   :line                                 | _      => "Pick the line's second point."
+  :ray                                  | 0      => "Pick the point that the ray starts at."
+  :ray                                  | _      => "Pick a point for the ray to run on through."
+  :segment                              | 0      => "Pick one end of the segment."
+  :segment                              | _      => "Pick its other end."
   :circle                               | 0      => "Pick the circle's center."
   :circle                               | _      => "Pick a point for the circle to go through."
   :compass                              | 0      => "Pick one end of the length to copy."
