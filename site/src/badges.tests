@@ -3,7 +3,7 @@ import ./helpers {
   answer, choose_lesson, click_at, drag, follow, open_page, open_saved, open_still, place_of, pull,
   remark, solve_by_hand, solved, use_tool, verdicts,
 }
-import ./lessons/document { checked }
+import ./lessons/document { checked, link_with_line_arms }
 import ./lessons/challenges { fragile_bisector }
 import ./lessons/solutions { Solution }
 import ./rules/geometry { Point }
@@ -16,6 +16,7 @@ fn has_badge(tab: BrowserTab) -> Bool { solved(tab).has("Half an angle") }
 fn past_b(tab: BrowserTab) -> Point { place_of(tab, "A").toward(place_of(tab, "B"), 2.5) }
 
 fn solve_and_break(tab: BrowserTab) {
+  follow(tab, link_with_line_arms)
   solve_by_hand(tab, fragile_bisector())
   expect verdicts(tab) == ["Survived 200 trials"] and has_badge(tab)
   drag(tab, "D", past_b(tab))
@@ -46,7 +47,6 @@ test "a badge stays while a differently built answer stands" {
   answer(tab, by_eye)
   expect verdicts(tab)[0].starts_with("Failed") and has_badge(tab)
 
-  choose_lesson(tab, "Half an angle")
   solve_and_break(tab)
   expect has_badge(tab)
 }
@@ -91,7 +91,7 @@ test "nothing but its answer's failure takes a badge, and nothing hides that fai
       for target in ["Gallery", css(".kept")] { tab.click(target) }
     }
     :rebuild => {
-      choose_lesson(tab, "Half an angle")
+      follow(tab, link_with_line_arms)
       solve_by_hand(tab, fragile_bisector(along: -0.65))
     }
     :borrowed_failure => {

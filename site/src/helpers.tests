@@ -70,6 +70,38 @@ pub fn use_tool(tab: BrowserTab, tool: Str, spots: [(Int, Int)]) {
   for (x, y) in spots { click_at(tab, Point(F64(x), F64(y))) }
 }
 
+// Uses a tool on the points that have these one-letter names.
+pub fn use_tool_on(tab: BrowserTab, tool: Str, points: Str) {
+  tab.click(tool)
+  for name in points.chars { click_at(tab, place_of(tab, "{name}")) }
+}
+
+pub fn put_point(tab: BrowserTab, spot: Point) {
+  tab.click("Point")
+  click_at(tab, spot)
+}
+
+// Halves an angle as Euclid does, from a new gold point on its first arm. It takes the names of the
+// angle's three points, and then of the three that it makes.
+pub fn halve(tab: BrowserTab, letters: Str, share: F64) {
+  [arm, corner, other_arm, gold, twin, _] =
+    letters.chars.list().map(name => "{name}")[..] else panic("it takes six names")
+  (from, to) = (place_of(tab, corner), place_of(tab, other_arm))
+  one = from.toward(place_of(tab, arm), share)
+  other = from.toward(to, from.distance_to(one) / from.distance_to(to))
+  put_point(tab, one)
+  use_tool_on(tab, "Circle", corner + gold)
+  put_point(tab, other)
+  use_tool_on(tab, "Circle", gold + twin + twin + gold)
+  middle = one.toward(other, 0.5)
+  put_point(tab, middle.toward(from, -0.866 * one.distance_to(other) / middle.distance_to(from)))
+}
+
+// How many trials each claim has survived, which is 0 for one that hasn't.
+pub fn survivals(tab: BrowserTab) -> List<Int> {
+  verdicts(tab).map(said => said.strip_prefix("Survived ")?.cut(' ').0.to_int() else 0)
+}
+
 pub fn prompt(tab: BrowserTab) -> Text { tab.texts(css(".prompt p")).join("") }
 
 // Picks the points that have these one-letter names.

@@ -1,7 +1,8 @@
 import test_tabs { BrowserTab, css, wait }
 import ./helpers {
-  click_at, drag, drawn, is_at, make_claim, names, open_blank, open_page, paper, place_of, prompt,
-  steps, use_tool, verdicts,
+  answer, click_at, drag, drawn, halve, is_at, make_claim, names, open_blank, open_page, open_still,
+  paper, place_of, prompt, put_point, remark, solved, steps, survivals, use_tool, use_tool_on,
+  verdicts, well_done,
 }
 import ./rules/geometry { Point }
 
@@ -99,4 +100,36 @@ test "every tool fits on the board, at any width" {
     expect board.x <= tools.x and tools.x + tools.width <= board.x + board.width
     expect not tab.overflows_horizontally("Segment") and not tab.overflows_horizontally("Compass")
   }
+}
+
+test "Euclid's bisector solves Half an angle, and keeps its badge while D is at the corner" {
+  set_time_limit(120s)
+  tab = open_still("Half an angle")
+  expect steps(tab)[3..] == ["Ray AB", "Ray AC"]
+  halve(tab, "BACDEF", 0.75)
+  answer(tab, place_of(tab, "F"))
+  expect survivals(tab)[0] >= 195 and remark(tab) == well_done and solved(tab) == ["Half an angle"]
+
+  (a, b) = (place_of(tab, "A"), place_of(tab, "B"))
+  drag(tab, "D", a.toward(b, -0.8))
+  expect is_at(tab, "D", a) and names(tab) == "A B C D E" and solved(tab) == ["Half an angle"]
+  expect remark(tab) == "Your answer can't be measured in this position."
+  drag(tab, "D", a.toward(b, 0.5))
+  expect remark(tab) == well_done
+}
+
+test "a triangle of segments has halving lines that meet, though many trials count neither way" {
+  set_time_limit(120s)
+  tab = open_blank()
+  tab.set_reduced_motion(true)
+  use_tool(tab, "Point", [(-220, 130), (220, 130), (-40, -220)])
+  use_tool_on(tab, "Segment", "ABBCCA")
+  halve(tab, "BACDEF", 0.25)
+  halve(tab, "CBAGHI", 0.25)
+  use_tool_on(tab, "Line", "AFBI")
+  put_point(tab, Point(-22.0, 9.0))
+  expect steps(tab).last() == "Where line AF meets line BI"
+  make_claim(tab, "Equal angles", "ACJJCB")
+  wait(100ms)
+  expect 20 <= survivals(tab)[0] < 180
 }

@@ -17,7 +17,7 @@ test "a click on Half an angle's first crossing names it, though C is within rea
   expect crossing.distance_to(place_of(tab, "C")) < 13.0
   tab.click("Point")
   click_at(tab, crossing)
-  expect names(tab) == "A B C D" and tab.is_visible("Where line AC meets circle (A, AB)")
+  expect names(tab) == "A B C D" and tab.is_visible("Where ray AC meets circle (A, AB)")
 }
 
 test "every challenge's own solution can be built by clicks, on a laptop and on a phone" {

@@ -71,3 +71,14 @@ test "one failed goal takes the badge, though the other holds or has been withdr
   if each(true, false) { broken.sheet.withdraw(0) }
   expect after([sound]) == [:equilateral] and after([sound, broken]).is_empty()
 }
+
+test "a badge that was saved before there were rays stands, and falls with its answer on lines" {
+  print = "caf3e2c377c66e19cbbc0b4afb2094914c3bf4699a2014dd62d9fc3cf2d9a2b3"
+  var badges = json.decode<Badges>(
+    json.fill(`{"earned":[{"challenge":"bisector","fingerprint":?}],"failed":[]}`, print)
+  )
+  expect badges.has(:bisector)
+  broken = slid(checked(:bisector, fragile_bisector()), 5, 2.5)
+  badges.note(broken, broken.sheet.reports(0))
+  expect not badges.has(:bisector)
+}

@@ -43,13 +43,15 @@ pub fn Challenge.given_points(self) -> Size {
   if self is :equilateral | :midpoint | :square_corner { 2 } else { 3 }
 }
 
-pub fn Challenge.givens(self) -> Sheet {
+// Half an angle's arms were lines before there were rays, and sheets from then keep them.
+pub fn Challenge.givens(self, has_line_arms: Bool = false) -> Sheet {
   var script = Script {}
   script.free("A", -1.1, 0.5)
   script.free("B", if self == :tangent { 0.1 } else { 1.1 }, 0.5)
   if @given_points() == 3 { script.free("C", 0.5, -1.2) }
   match self {
-    :bisector => for end in [b, c] { script.line(a, end) }
+    :bisector if has_line_arms => for end in [b, c] { script.line(a, end) }
+    :bisector => for end in [b, c] { script.ray(a, end) }
     :circumcircle => script.polygon([a, b, c])
     :tangent => script.circle(a, b)
     else => script.line(a, b)

@@ -170,13 +170,25 @@ test "an answer that has survived meets its challenge only while it's there" {
   expect Challenge.midpoint.has_survivor(solution.sheet, solution.sheet.reports(0))
 }
 
-// Half an angle, but only until the gold point, which is step 5, is twice as far along as B. No
-// shake takes it so far from where it starts.
+// Half an angle on the lines that it once had, but only until the gold point, which is step 5, is
+// twice as far along as B. No shake takes it so far from where it starts.
 pub fn fragile_bisector(along: F64 = -0.75) -> Solution {
-  var script = Script { sheet: Challenge.bisector.givens() }
+  var script = Script { sheet: Challenge.bisector.givens(has_line_arms: true) }
   gold = script.rider("D", 3, along)
   e = script.crossing("E", 3, script.circle(b, gold), branch: :away_from(gold))
   f = script.crossing("F", 4, script.circle(a, e), branch: :second)
   answer = script.crossing("G", script.circle(e, f), script.circle(f, e))
   Solution { sheet: script.sheet, answer }
+}
+
+test "Euclid's bisector survives on rays and fails on lines, whichever shakes are drawn" {
+  has_line_arms = each(true, false)
+  var script = Script { sheet: Challenge.bisector.givens(has_line_arms: has_line_arms) }
+  d = script.rider("D", 3, each(0.01, 0.75, 3.0))
+  e = script.crossing("E", 4, script.circle(a, d), branch: :second)
+  answer = script.crossing("F", script.circle(d, e), script.circle(e, d), branch: :second)
+  for seed in 0..50 {
+    expect passes(:bisector, edit script.sheet, answer, seed) == not has_line_arms
+    expect has_line_arms or script.sheet.report(0, seed).count(:held) >= 195
+  }
 }

@@ -35,7 +35,7 @@ pub fn Document.end_broken_lesson(edit self) {
 
 // Whether anything has been done to a lesson or a blank sheet, besides dragging and shaking it.
 pub fn Document.has_own_work(self) -> Bool {
-  given = Document.start_from(@lesson).sheet
+  given = @lesson?.start_of(@sheet) else Sheet()
   var undragged = copy @sheet.construction
   for id, step in given.construction.steps { undragged.move(Move { id, to: step.recipe }) }
   undragged != given.construction or @sheet.conjectures() != given.conjectures()

@@ -158,3 +158,23 @@ test "a link is borrowed just if it adds steps to a challenge and isn't one's ow
   expect document.received(false).is_borrowed == (chosen is :challenge(_))
   expect not document.received(true).is_borrowed
 }
+
+// A link to Half an angle with only its givens, as the page wrote it before there were rays.
+pub const link_with_line_arms = codec.base64_url(
+  [
+    `{"sheet":{"steps":[`,
+    `{"recipe":{"free":{"x":-1.1,"y":0.5}},"name":"A","is_hidden":false},`,
+    `{"recipe":{"free":{"x":1.1,"y":0.5}},"name":"B","is_hidden":false},`,
+    `{"recipe":{"free":{"x":0.5,"y":-1.2}},"name":"C","is_hidden":false},`,
+    `{"recipe":{"line":[0,1]},"name":"","is_hidden":false},`,
+    `{"recipe":{"line":[0,2]},"name":"","is_hidden":false}],`,
+    `"assertions":[]},"lesson":{"challenge":"bisector"},"is_borrowed":false}`,
+  ].join("")
+)
+
+test "Half an angle on lines is still the lesson, and is neither work nor borrowed" {
+  var document = Document.from_fragment(link_with_line_arms) else panic("the link was refused")
+  document.end_broken_lesson()
+  expect document.to_fragment() == link_with_line_arms
+  expect not document.has_own_work() and not document.received(false).is_borrowed
+}

@@ -2,7 +2,7 @@
 import ../rules/recipe { Id }
 import ../rules/sheet { Sheet }
 import ../words/objects { points }
-import ./challenges { Challenge, task_of }
+import ./challenges { Challenge, given_curve, task_of }
 import ./examples { Example, note }
 
 pub type Lesson = example(Example) | challenge(Challenge)
@@ -50,6 +50,13 @@ pub fn Lesson.sheet(self) -> Sheet {
   }
 }
 
+// The version of the lesson that this sheet started from.
+pub fn Lesson.start_of(self, sheet: Sheet) -> Sheet {
+  :challenge(challenge) = self else return @sheet()
+  first_arm = sheet.construction.steps.get(given_curve)?.recipe
+  challenge.givens(has_line_arms: first_arm is some(:line(_, _)))
+}
+
 pub fn Lesson.next(self) -> Lesson? {
   all = example_lessons + challenge_lessons
   all.get((try all.find(self)) + 1)
@@ -57,7 +64,7 @@ pub fn Lesson.next(self) -> Lesson? {
 
 // Whether the sheet still begins with the lesson's steps, wherever their points have been dragged.
 pub fn Lesson.is_intact_on(self, sheet: Sheet) -> Bool {
-  (given, steps) = (@sheet().construction.steps, sheet.construction.steps)
+  (given, steps) = (@start_of(sheet).construction.steps, sheet.construction.steps)
   given.size <= steps.size and every id, step in given {
     step.recipe == steps[id].recipe or step.recipe.can_move_to(steps[id].recipe)
   }

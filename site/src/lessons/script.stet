@@ -31,6 +31,8 @@ pub fn Script.crossing(
 
 pub fn Script.line(edit self, from: Id, to: Id) -> ignorable Id { @add(:line(from, to)) }
 
+pub fn Script.ray(edit self, from: Id, to: Id) -> ignorable Id { @add(:ray(from, to)) }
+
 pub fn Script.circle(edit self, center: Id, through: Id) -> ignorable Id {
   @add(:circle(center, center, through))
 }

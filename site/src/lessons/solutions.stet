@@ -6,7 +6,7 @@ import ./script { Script }
 
 // Where only A and B are given, their line comes next. An angle's second arm follows its first.
 const line_ab: Id = 2
-const line_ac: Id = 4
+const ray_ac: Id = 4
 
 pub data Solution { sheet: Sheet, answer: Id }
 
@@ -37,7 +37,7 @@ fn solve(edit script: Script, challenge: Challenge) -> Id {
       chord(edit script, one, other, "PQ")
     }
     :bisector => {
-      d = script.crossing("D", line_ac, script.circle(a, b), branch: :second)
+      d = script.crossing("D", ray_ac, script.circle(a, b), branch: :second)
       script.crossing("X", script.circle(b, a), script.circle(d, a), branch: :away_from(a))
     }
     :square_corner => {
