@@ -89,7 +89,7 @@ fn is_constructed(construction: Construction, kind: Kind, objects: [Id]) -> Bool
 pub fn crossing_to_blame(construction: Construction, conjecture: Conjecture) -> Id? {
   if conjecture.judge(Figure.of(construction)) != :broken { return none }
   for id, step in reverse construction.steps {
-    if step.recipe is not :crossing(_, _, :first | :second) { continue }
+    if step.recipe is not :crossing(_, _, :first | :second | :on(_)) { continue }
     var swapped = copy construction
     swapped.swap_crossing(id)
     if conjecture.judge(Figure.of(swapped)) == :held { return id }

@@ -1,5 +1,5 @@
 import ./construction { Step }
-import ./figure { at, build, tangle }
+import ./figure { at, build, side_of, tangle }
 import ./geometry { crossings }
 
 // Line AC cuts the circle about A at F, and again at G. The second of them is on the side of C.
@@ -17,6 +17,13 @@ test "the crossing that's blamed is the one whose twin mends the claim, on eithe
 
   // From F, A and C are in the same direction only if it's on the far side.
   expect crossing_to_blame(diameter(:second, :first), equal_angles([1, 5, 0, 1, 5, 2])) == 5
+}
+
+test "a crossing whose chosen side is the wrong one is blamed too" {
+  expect crossing_to_blame(
+    diameter(side_of(0, 1, 2, is_same: false), :second),
+    equal_angles([1, 0, 2, 1, 0, 5]),
+  ) == 5
 }
 
 test "no crossing is blamed if the claim holds, or would fail on both sides" {

@@ -1,6 +1,6 @@
 // A construction is a list of steps, each of which makes one object from earlier ones. It holds no
 // positions but those of its movable points. figure.stet works out the rest.
-import ./recipe { Id, Recipe, Sort }
+import ./recipe { Id, Recipe, Side, Sort }
 
 // A point has a name. A line or a circle is called after its points, and its own name is empty.
 pub data Step { recipe: Recipe, name: Text = "", is_hidden: Bool = false }
@@ -32,6 +32,13 @@ pub fn has_right_parents(recipe: Recipe, steps: [Step]) -> Bool {
     :rider(curve, _) => is_curve(steps, curve)
     :crossing(one, other, :away_from(known) | :toward(known)) => {
       is_curve(steps, one) and is_curve(steps, other) and is_point(steps, known)
+    }
+    :crossing(one, other, :on(side)) => {
+      is_curve(steps, one)
+        and is_curve(steps, other)
+        and is_point(steps, side.from)
+        and is_point(steps, side.to)
+        and is_point(steps, side.marker)
     }
     :crossing(one, other, _) => is_curve(steps, one) and is_curve(steps, other)
     :line(from, to) | :ray(from, to) | :segment(from, to) => {
@@ -97,11 +104,24 @@ pub fn Construction.set_hidden(edit self, id: Id, is_hidden: Bool) {
   @steps[id].is_hidden = is_hidden
 }
 
-// Makes a crossing that's named by its order mean its twin.
+// Makes a crossing mean the one on this side, whichever it meant before.
+pub fn Construction.set_side(edit self, id: Id, side: Side) {
+  require id < @steps.size
+
+  :crossing(one, other, _) = @steps[id].recipe else fail Refusal.wrong_parents
+  recipe: Recipe = :crossing(one, other, :on(side))
+  if not has_right_parents(recipe, @steps[..id]) { fail Refusal.wrong_parents }
+  @steps[id].recipe = recipe
+}
+
+// Makes a crossing that's named by its order or its side mean its twin.
 pub fn Construction.swap_crossing(edit self, id: Id) {
   match @steps[id].recipe {
     :crossing(one, other, :first) => @steps[id].recipe = :crossing(one, other, :second)
     :crossing(one, other, :second) => @steps[id].recipe = :crossing(one, other, :first)
+    :crossing(one, other, :on(side)) => {
+      @steps[id].recipe = :crossing(one, other, :on(Side { ..side, is_same: not side.is_same }))
+    }
     else => {}
   }
 }

@@ -14,6 +14,24 @@ test "a step can't be made from itself, a later step or the wrong sort of object
   expect construction.add(Step { recipe, name: "C" }) fails :wrong_parents
 }
 
+test "a side can be given only to a crossing, and only by points that come before it" {
+  var construction = line_ab()
+  for step in [
+    Step { recipe: :circle(0, 0, 1) },
+    free("C"),
+    Step { recipe: :crossing(2, 3, :first), name: "D" },
+    free("E"),
+  ] {
+    _ = construction.add(step)
+  }
+
+  (id, from, to, marker): (Id, Id, Id, Id) =
+    each((5, 6, 1, 4), (5, 0, 6, 4), (5, 0, 1, 6), (5, 0, 1, 5), (5, 0, 1, 2), (6, 0, 1, 4))
+  expect construction.set_side(id, Side { from, to, marker, is_same: true }) fails :wrong_parents
+  construction.set_side(5, Side { from: 0, to: 4, marker: 1, is_same: true })
+  expect construction.steps[5].recipe.parents() == [2, 3, 0, 4, 1]
+}
+
 test "each point has a name of its own" {
   var construction = line_ab()
   expect construction.add(free("A")) fails :name_taken

@@ -3,7 +3,7 @@
 import ./construction { Construction }
 import ./dependence { is_built_on }
 import ./geometry { Circle, Curve, Line, Point, crossings }
-import ./recipe { Branch, Id, Recipe }
+import ./recipe { Branch, Id, Recipe, Side }
 
 // `cause` is the step that has vanished, which is this one or one that it's built on.
 pub type Shape = point(Point) | curve(Curve) | undefined(cause: Id)
@@ -52,8 +52,8 @@ fn shape_of(id: Id, recipe: Recipe, earlier: [Shape]) -> Shape {
   draw(recipe, earlier) else :undefined(id)
 }
 
-// This is none for a crossing whose curves don't meet, for a point that would be past an end, and
-// for a line whose points coincide.
+// This is none for a crossing whose curves don't meet just once on its side, or at all, for a point
+// that would be past an end, and for a line whose points coincide.
 fn draw(recipe: Recipe, earlier: [Shape]) -> Shape? {
   match recipe {
     :free(at) => Shape.point(at)
@@ -83,7 +83,7 @@ fn draw(recipe: Recipe, earlier: [Shape]) -> Shape? {
   }
 }
 
-fn choose(pair: (Point, Point), branch: Branch, earlier: [Shape]) -> Point? {
+pub fn choose(pair: (Point, Point), branch: Branch, earlier: [Shape]) -> Point? {
   (first, second) = pair
   match branch {
     :first => first
@@ -93,7 +93,22 @@ fn choose(pair: (Point, Point), branch: Branch, earlier: [Shape]) -> Point? {
       is_first_farther = known.distance_to(first) > known.distance_to(second)
       if is_first_farther == (branch is :away_from(_)) { first } else { second }
     }
+    :on(side) => match (is_on_side(first, side, earlier), is_on_side(second, side, earlier)) {
+      (true, false) => first
+      (false, true) => second
+      (true, true) if first == second => first
+      else => none
+    }
   }
+}
+
+fn is_on_side(point: Point, side: Side, shapes: [Shape]) -> Bool {
+  :point(from) = shapes[side.from] else return false
+  :point(to) = shapes[side.to] else return false
+  :point(marker) = shapes[side.marker] else return false
+  line = Line { from, to }
+  (some(own), some(marked)) = (line.has_on_left(point), line.has_on_left(marker)) else return false
+  (own == marked) == side.is_same
 }
 
 // A step has vanished if all that it's made from is there, and it still can't be drawn.

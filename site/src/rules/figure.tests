@@ -80,15 +80,21 @@ pub fn tangle(seed: Int) -> Construction {
   build(recipes)
 }
 
-// A tangle in which two lines in three have become rays or segments.
+// A tangle in which two lines in three have become rays or segments, and some crossings have sides.
 pub fn textbook_tangle(seed: Int) -> Construction {
-  var recipes = List<Recipe>()
+  var recipes = List<Recipe>(), points = List<Id>(), rng = random.new(seed)
   for id, step in tangle(seed).steps {
+    rng.shuffle(edit points)
     recipes.push(match step.recipe {
       :line(from, to) => [step.recipe, :ray(from, to), :segment(from, to)][(id + seed) % 3]
       :rider(curve, along) => :rider(curve, along.floor_mod(1.0))
+      :crossing(one, other, :first) if points[..] is [from, to, marker, ..] => {
+        :crossing(one, other, :on(Side { from, to, marker, is_same: rng.chance(0.5) }))
+      }
       else => step.recipe
     })
+
+    if step.recipe.sort() == :point { points.push(id) }
   }
 
   build(recipes)
@@ -133,6 +139,7 @@ fn is_drawn_right(recipe: Recipe, shape: Shape, parents: [Shape]) -> Bool {
           and [first, second].all(
             twin => parents[2].distance_to(twin) >= parents[2].distance_to(point)
           )
+        :on(_) => panic("a tangle has no chosen sides")
       }
     }
     (:line(_, _), :undefined(_), [:point(a), :point(b)]) => a.distance_to(b) < 1e-7
@@ -219,4 +226,83 @@ test "however it's shaken, a point that's made on a ray or a segment is on it, o
       }
     }
   }
+}
+
+pub fn side_of(from: Id, to: Id, marker: Id, is_same: Bool = true) -> Branch {
+  :on(Side { from, to, marker, is_same })
+}
+
+// Twice the area of a triangle, with a sign for the way it turns. Nothing is rounded.
+fn exact_turn(a: (Int, Int), b: (Int, Int), c: (Int, Int)) -> Int {
+  (b.0 - a.0) * (c.1 - a.1) - (b.1 - a.1) * (c.0 - a.0)
+}
+
+test "a crossing with a side is the only one there, as exact arithmetic says, however it's turned" {
+  // The circle about A through B meets the one about C through B at these places.
+  (c, meetings): ((Int, Int), List<(Int, Int)>) =
+    each(((2, 0), [(1, 1), (1, -1)]), ((2, 2), [(1, 1)]))
+  (unit, is_same) =
+    (each(Point(1.0, 0.0), Point(0.003, 0.007), Point(-700.1, 1300.3)), each(true, false))
+  grid = List.filled_by(16, i => (i % 4 - 1, i / 4 - 1))
+  for from in grid {
+    for to in grid {
+      for marker in grid {
+        spots = ([(0, 0), (1, 1), c, from, to, marker] + meetings).map(((x, y)) => {
+          unit.times(F64(x)).plus(unit.turned_left().times(F64(y)))
+        })
+
+        curves: List<Recipe> = [
+          :circle(0, 0, 1),
+          :circle(2, 2, 1),
+          :crossing(6, 7, side_of(3, 4, 5, is_same: is_same)),
+        ]
+        found = Figure.of(build(spots[..6].map(spot => Recipe.free(spot)) + curves)).point(8)
+
+        wanted = exact_turn(from, to, marker) * if is_same { 1 } else { -1 }
+        there = meetings.filter(meeting => exact_turn(from, to, meeting) * wanted > 0)
+        expect (found is not none) == (there.size == 1)
+        if found is some(point) and meetings.find(there[0]) is some(i) {
+          expect point.coincides_with(spots[6 + i])
+        }
+      }
+    }
+  }
+}
+
+test "a side is chosen among the whole line's crossings, so it can't jump past an end either" {
+  // The circle about C cuts line AB at x = -4 and x = 4, and the segment has just the first.
+  (from, to, marker, expected): (Id, Id, Id, Point?) =
+    each((2, 3, 0, Point(-4.0, 0.0)), (2, 3, 1, none), (2, 4, 0, none))
+  figure = Figure.of(build([
+    at(-9.0, 0.0),
+    at(1.0, 0.0),
+    at(0.0, 3.0),
+    at(0.0, 8.0),
+    at(1.0, 3.0),
+    :segment(0, 1),
+    :circle(2, 2, 3),
+    :crossing(5, 6, side_of(from, to, marker)),
+  ]))
+  expect figure.point(7) == expected
+}
+
+test "however it's shaken, a crossing with a chosen side is on that side, or undefined" {
+  var seen = 0
+  for seed in 0..600 {
+    construction = textbook_tangle(seed)
+    for figure in shakes_of(construction) {
+      for id, step in construction.steps {
+        :crossing(_, _, :on(side)) = step.recipe else continue
+        point = figure.point(id) else continue
+        [from, to, marker] = [side.from, side.to, side.marker].filter_map(
+          made => figure.point(made)
+        ) else panic("it's built on all three")
+        turns = to.minus(from).cross(point.minus(from)) * to.minus(from).cross(marker.minus(from))
+        expect if side.is_same { turns > 0.0 } else { turns < 0.0 }
+        seen += 1
+      }
+    }
+  }
+
+  expect seen > 100
 }

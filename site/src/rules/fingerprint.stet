@@ -2,7 +2,7 @@
 import codec
 import sha256
 import ./construction { Construction }
-import ./recipe { Id }
+import ./recipe { Id, Side }
 
 // This leaves out names, hiding, positions, the steps that the object isn't built on, and the order
 // in which curves were drawn or their points picked, unless it turns a ray round. The first few
@@ -52,6 +52,9 @@ fn outline_of(construction: Construction, id: Id, prints: [Text]) -> Text {
       side = match branch {
         :away_from(known) => "away from {prints[known]}"
         :toward(known) => "toward {prints[known]}"
+        :on(Side { from, to, marker, is_same }) => {
+          "side {pair(prints[from], prints[to])} {prints[marker]} {is_same}"
+        }
         :first | :second => "{(branch == :first) != is_flipped(construction, one, other, prints)}"
       }
 

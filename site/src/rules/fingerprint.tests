@@ -1,6 +1,6 @@
 import random
 import ./dependence { built_on }
-import ./figure { Figure, at, build, tangle }
+import ./figure { Figure, at, build, side_of, tangle }
 import ./position { posed, position_behind, shaken }
 import ./recipe { Branch, Recipe }
 import ./removal { new_id, without }
@@ -68,6 +68,29 @@ test "a crossing is built differently on a line, a segment or either ray, whiche
   }
 
   expect Set.of(prints).size == 4 and prints[3] == prints[4]
+}
+
+test "crossings differ if their chosen sides do, but not by the order of the line's points" {
+  prints = [
+    side_of(0, 1, 2), side_of(1, 0, 2), side_of(0, 1, 2, is_same: false), side_of(0, 1, 3),
+    side_of(0, 3, 2), :first, :second,
+  ].map(branch => {
+    fingerprint(
+      build([
+        at(0.0, 0.0),
+        at(4.0, 0.0),
+        at(1.0, 2.0),
+        at(3.0, 2.0),
+        :circle(0, 0, 1),
+        :circle(1, 1, 0),
+        :crossing(4, 5, branch),
+      ]),
+      6,
+      3,
+    )
+  })
+
+  expect prints[0] == prints[1] and Set.of(prints).size == 6
 }
 
 test "a fingerprint tells the givens apart, and two sliding points from one" {

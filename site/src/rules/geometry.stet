@@ -65,6 +65,14 @@ fn Line.rounding_at(self, point: Point) -> F64 {
   max(hair, (@from.length() + @to.length() + point.length()) * touching_share)
 }
 
+// Whether a point is to the left of the whole line. This is none if it's on the line, up to
+// rounding, or if there's no line because its points coincide.
+pub fn Line.has_on_left(self, point: Point) -> Bool? {
+  if @from.coincides_with(@to) { return none }
+  offset = @direction().turned_left().dot(point.minus(@from))
+  if offset.abs() >= @rounding_at(point) { offset > 0.0 } else { none }
+}
+
 // Whether a point of the whole line or circle is on this part of it. An end itself counts.
 pub fn Curve.reaches(self, point: Point) -> Bool {
   :line(line) = self else return true

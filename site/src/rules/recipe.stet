@@ -7,9 +7,12 @@ pub type Id = Size
 // Rays and segments serve wherever lines do, so they're of that sort.
 pub type Sort = point | line | circle
 
-// Which of two crossings is meant: by their order, or as the one that's farther from a known point,
-// or nearer to it.
-pub type Branch = first | second | away_from(Id) | toward(Id)
+// One side of the line through `from` and `to`: the one that `marker` is on, or else the other.
+pub data Side { from: Id, to: Id, marker: Id, is_same: Bool }
+
+// Which of two crossings is meant: by their order, as the one that's farther from a known point or
+// nearer to it, or by the side that the student chose.
+pub type Branch = first | second | away_from(Id) | toward(Id) | on(Side)
 
 // A rider is a point that slides along a curve. A circle's radius is the distance between `from`
 // and `to`, so one that's drawn through a point has its own center as `from`.
@@ -47,6 +50,7 @@ pub fn Recipe.parents(self) -> List<Id> {
     :free(_) => []
     :rider(curve, _) => [curve]
     :crossing(one, other, :away_from(known) | :toward(known)) => [one, other, known]
+    :crossing(one, other, :on(side)) => [one, other, side.from, side.to, side.marker]
     :crossing(one, other, _) => [one, other]
     :line(from, to) | :ray(from, to) | :segment(from, to) => [from, to]
     :circle(center, from, to) => [center, from, to]

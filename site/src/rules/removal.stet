@@ -1,7 +1,7 @@
 // Deletes a step along with all that's built on it. The steps that are left close up.
 import ./construction { Construction, Step, has_right_parents }
 import ./dependence { built_on, is_built_on }
-import ./recipe { Id, Recipe }
+import ./recipe { Id, Recipe, Side }
 
 // A step's id once the doomed ones have gone.
 pub fn new_id(doomed: [Bool], id: Id) -> Id { doomed[..id].count(is_doomed => not is_doomed) }
@@ -19,6 +19,8 @@ pub fn renumbered(recipe: Recipe, doomed: [Bool]) -> Recipe {
     (:rider(_, along), :rider(_, now)) => identical(along, now)
     (:crossing(_, _, :away_from(_)), :crossing(_, _, now)) => now is :away_from(_)
     (:crossing(_, _, :toward(_)), :crossing(_, _, now)) => now is :toward(_)
+    (:crossing(_, _, :on(side)), :crossing(_, _, now)) =>
+      now is :on(kept) and kept.is_same == side.is_same
     (:crossing(_, _, branch), :crossing(_, _, now)) => branch == now
     else => recipe.sort() != :point
   }
@@ -31,6 +33,16 @@ pub fn renumbered(recipe: Recipe, doomed: [Bool]) -> Recipe {
     }
     :crossing(one, other, :toward(known)) => {
       :crossing(new_id(doomed, one), new_id(doomed, other), :toward(new_id(doomed, known)))
+    }
+    :crossing(one, other, :on(Side { from, to, marker, is_same })) => {
+      side = Side {
+        from: new_id(doomed, from),
+        to: new_id(doomed, to),
+        marker: new_id(doomed, marker),
+        is_same,
+      }
+
+      :crossing(new_id(doomed, one), new_id(doomed, other), :on(side))
     }
     :crossing(one, other, branch) => :crossing(new_id(doomed, one), new_id(doomed, other), branch)
     :line(from, to) => :line(new_id(doomed, from), new_id(doomed, to))

@@ -1,8 +1,8 @@
 // What a construction's objects and steps are called.
 import ../rules/construction { Construction }
-import ../rules/figure { Figure }
+import ../rules/figure { Figure, choose }
 import ../rules/geometry { crossings }
-import ../rules/recipe { Id }
+import ../rules/recipe { Id, Side }
 
 // Points are run together, as in "AB", unless a longer name would make that hard to read.
 pub fn points(construction: Construction, ids: [Id]) -> Text {
@@ -31,6 +31,14 @@ pub fn describe(construction: Construction, id: Id) -> Text {
       besides = match branch {
         :away_from(known) => ", away from {title(construction, known)}"
         :toward(known) => ", nearer to {title(construction, known)}"
+        :on(Side { from, to, marker, is_same }) => {
+          (line, name) = (points(construction, [from, to]), title(construction, marker))
+          if is_same {
+            ", on the same side of {line} as {name}"
+          } else {
+            ", on the other side of {line} from {name}"
+          }
+        }
         :first | :second => ""
       }
 
@@ -53,11 +61,16 @@ pub fn absence(construction: Construction, figure: Figure, id: Id) -> Text? {
   }
 
   match construction.steps[id].recipe {
-    :crossing(one, other, _)
-        if crossings(try figure.curve(one), try figure.curve(other)) is none => {
-      "Undefined: they don't cross"
+    :crossing(one, other, branch) => match crossings(
+      try figure.curve(one),
+      try figure.curve(other),
+    ) {
+      none => "Undefined: they don't cross"
+      some(pair) if choose(pair, branch, figure.shapes) is none =>
+        "Undefined: no single crossing is on that side"
+      else => "Undefined: it's past an end"
     }
-    :crossing(_, _, _) | :rider(_, _) => "Undefined: it's past an end"
+    :rider(_, _) => "Undefined: it's past an end"
     else => "Undefined: its points coincide"
   }
 }
