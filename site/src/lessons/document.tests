@@ -178,3 +178,15 @@ test "Half an angle on lines is still the lesson, and is neither work nor borrow
   expect document.to_fragment() == link_with_line_arms
   expect not document.has_own_work() and not document.received(false).is_borrowed
 }
+
+test "an example goes on when one of its crossings is given a side, which is work that's kept" {
+  var document = with_failures_noted(:example(:three_sticks))
+  expect document.sheet.choose_side(10, 4, 5, 0)
+  document.end_broken_lesson()
+  expect document.lesson == Lesson.example(:three_sticks) and document.has_own_work()
+  expect Document.from_fragment(document.to_fragment()) == document
+
+  // A link can't make a side of a later point, or of a curve.
+  text = json.encode(document).replace(`"marker":0`, each(`"marker":10`, `"marker":6`))
+  expect Document.from_fragment(codec.base64_url(text)) is none
+}

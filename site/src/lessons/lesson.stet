@@ -62,10 +62,14 @@ pub fn Lesson.next(self) -> Lesson? {
   all.get((try all.find(self)) + 1)
 }
 
-// Whether the sheet still begins with the lesson's steps, wherever their points have been dragged.
+// Whether the sheet still begins with the lesson's steps, wherever their points have been dragged
+// and whichever sides have been chosen.
 pub fn Lesson.is_intact_on(self, sheet: Sheet) -> Bool {
   (given, steps) = (@start_of(sheet).construction.steps, sheet.construction.steps)
   given.size <= steps.size and every id, step in given {
-    step.recipe == steps[id].recipe or step.recipe.can_move_to(steps[id].recipe)
+    match (step.recipe, steps[id].recipe) {
+      (:crossing(a, b, _), :crossing(one, other, :on(_))) => (a, b) == (one, other)
+      (was, now) => was == now or was.can_move_to(now)
+    }
   }
 }

@@ -54,6 +54,10 @@ pub fn Construction.sort_of(self, id: Id) -> Sort { @steps[id].recipe.sort() }
 
 pub fn Construction.has_name(self, name: Str) -> Bool { @steps.any(step => step.name == name) }
 
+pub fn Construction.has_sides(self) -> Bool {
+  @steps.any(step => step.recipe is :crossing(_, _, :on(_)))
+}
+
 // Adds a last step, and returns its id.
 pub fn Construction.add(edit self, step: Step) -> Id {
   claim if succeeds {

@@ -7,6 +7,7 @@ import ./position { Position, posed, position_behind, retraced }
 import ./recipe { Id }
 import ./refutation { refutes, still_refutes }
 import ./removal { new_id, renumbered, without }
+import ./sides { with_side }
 import ./trials { Report }
 
 // Fresh shakes could miss a rare failure, so the first one that's found is kept.
@@ -15,8 +16,8 @@ pub data Assertion { conjecture: Conjecture, counterexample: Position? = none }
 pub type Sheet { pub readonly construction: Construction, pub readonly assertions: List<Assertion> }
   // Nothing is claimed about an object that isn't there.
   claim every assertion in @assertions { assertion.conjecture.fits(@construction) }
-  // No change rescues a claim that has been seen to fail.
-  claim every method except [withdraw, remove] { keeps_failures(old self, self) }
+  // No change rescues a claim that has been seen to fail, unless it rebuilds one of its objects.
+  claim every method except [withdraw, remove, choose_side] { keeps_failures(old self, self) }
 
 spec fn is_refuted(assertion: Assertion, construction: Construction) -> Bool {
   assertion.counterexample is some(known) and refutes(known, assertion.conjecture, construction)
@@ -73,6 +74,25 @@ pub fn Sheet.move(edit self, move: Move) {
 pub fn Sheet.set_hidden(edit self, id: Id, is_hidden: Bool) {
   @construction.set_hidden(id, is_hidden)
   proof stay_refuted(old self, @construction)
+}
+
+// Returns false, and changes nothing, if the crossing can't be given that side.
+pub fn Sheet.choose_side(edit self, id: Id, from: Id, to: Id, marker: Id) -> Bool {
+  require id < @construction.steps.size
+
+  construction = with_side(@construction, id, from, to, marker) else return false
+  assertions = @assertions.map(assertion => assertion.tried_again(construction))
+  self = Sheet { construction, assertions }
+  true
+}
+
+// A side changes which points a claim is built on, and a position that's kept has to place just
+// those. Any new ones are taken as they're drawn.
+fn Assertion.tried_again(self, construction: Construction) -> Assertion {
+  some(known) = @counterexample else return self
+  if not @is_known_false(construction) { return Assertion { conjecture: @conjecture } }
+  position = position_behind(posed(construction, known), @conjecture.objects)
+  Assertion { conjecture: @conjecture, counterexample: position }
 }
 
 // Returns the assertion's index. One that has been made already isn't added again.
@@ -249,6 +269,8 @@ fn Assertion.after_retracing(self, construction: Construction, seen: [Position])
   spec behind = position_behind(construction, @conjecture.objects)
   spec is_broken = any known in seen {
     @conjecture.judge(Figure.of(posed(construction, retraced(behind, known)))) == :broken
+      or (construction.has_sides()
+        and @conjecture.judge(Figure.of(posed(construction, known))) == :broken)
   }
 
   claim result.conjecture == @conjecture
@@ -263,6 +285,11 @@ fn Assertion.after_retracing(self, construction: Construction, seen: [Position])
   for known in seen {
     tried = Assertion { ..self, counterexample: retraced(drawn, known) }
     if tried.is_known_false(construction) { return tried }
+
+    // A side can bring in more points, which upsets their order but not their ids.
+    if not construction.has_sides() { continue }
+    by_id = Assertion { ..self, counterexample: known }.tried_again(construction)
+    if by_id.counterexample is not none { return by_id }
   }
 
   self

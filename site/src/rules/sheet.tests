@@ -142,3 +142,64 @@ test "positions that broke other claims don't count against a true one" {
   )
   expect sheet.assertions[0].counterexample is none
 }
+
+// N halves angle BAC until G, which slides on line AB, is twice as far along as B. No shake takes
+// it so far, but a drag has. N isn't built on the free point D.
+fn broken_by_a_drag() -> Sheet {
+  var sheet = sheet_of(build([
+    at(0.0, 0.0), at(2.0, 0.0), at(1.0, -2.0), at(-3.0, 4.0), :line(0, 1), :line(0, 2),
+    :rider(4, 2.5), :circle(1, 1, 6), :crossing(4, 7, :away_from(6)), :circle(0, 0, 8),
+    :crossing(5, 9, :second), :circle(8, 8, 10), :circle(10, 10, 8), :crossing(11, 12, :first),
+  ]))
+  _ = sheet.assert(Conjecture { kind: :equal_angles, objects: [1, 0, 13, 13, 0, 2] })
+  sheet.note_failures_here()
+  sheet.move(Move { id: 6, to: :rider(4, -0.75) })
+  sheet
+}
+
+test "a kept position outlasts sides that bring in a point and leave it out again" {
+  var sheet = broken_by_a_drag()
+  for (marker, placed) in [(3, 5), (0, 4)] {
+    expect sheet.choose_side(13, 8, 10, marker)
+    expect sheet.report(0, 0).failures() == [199]
+    expect sheet.assertions[0].counterexample?.size == placed
+    expect Sheet.from_stand_in(sheet.stand_in()) == sheet
+  }
+}
+
+test "a failure from before a side brought in a point is found when the claim is made again" {
+  var sheet = broken_by_a_drag()
+  Assertion { conjecture, counterexample } = copy sheet.assertions[0]
+  sheet.withdraw(0)
+  expect sheet.choose_side(13, 8, 10, 3)
+  _ = sheet.assert(conjecture)
+  expect sheet.report(0, 0).verdict() == :survived
+  sheet.note_failures_in([counterexample else panic("the drag broke it")])
+  expect sheet.report(0, 0).failures() == [199]
+}
+
+test "any choice of side is refused or moves nothing, and keeps just the failures that still fail" {
+  var rng = random.new(0), chosen = 0
+  for seed in 0..200 {
+    var sheet = tangle_of_claims(seed)
+    figure = Figure.of(sheet.construction)
+    points = List.filled_by(30, id => id).filter(id => sheet.construction.sort_of(id) == :point)
+    for _ in 0..100 {
+      before = copy sheet
+      [id, from, to, marker] =
+        List.filled_by(4, _ => points[rng.below(points.size)])[..] else continue
+      if not sheet.choose_side(id, from, to, marker) {
+        expect sheet == before
+        continue
+      }
+
+      chosen += 1
+      expect Figure.of(sheet.construction) == figure
+      expect Sheet.from_stand_in(sheet.stand_in()) == sheet
+      expect sheet.assertions.map(made => made.is_known_false(sheet.construction))
+        == before.assertions.map(made => made.is_known_false(sheet.construction))
+    }
+  }
+
+  expect chosen > 10
+}
