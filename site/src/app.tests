@@ -1,5 +1,5 @@
 import random
-import test_tabs { BrowserTab, css, wait }
+import test_tabs { BrowserTab, css, open_blank_tab, wait }
 import ./helpers { apart, is_at, names, open_blank, open_page, paper, place_of }
 import ./rules/geometry { Point }
 
@@ -38,6 +38,14 @@ test "the page and its help fit a phone" {
   expect not tab.overflows_horizontally(css("html")) and place_of(tab, "Q").x < 160.0
   tab.click("Help")
   expect not tab.overflows_horizontally(css("dialog"))
+}
+
+test "the top bar fits a phone that has a touch screen" {
+  tab = open_blank_tab()
+  tab.add_touch_screen()
+  tab.resize(each(360, 390), 800)
+  tab.visit("/")
+  expect not tab.overflows_horizontally(css("html"))
 }
 
 test "random use doesn't break the page" {

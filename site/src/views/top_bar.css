@@ -22,4 +22,9 @@ h1 :global(svg) { color: var(--red); }
   header { gap: 0; padding: 0.35rem 0.25rem 0.35rem 0.75rem; }
   h1 { font-size: 0.95rem; line-height: 1.05; }
   h1 :global(svg) { display: none; }
+
+  /* A touch screen's buttons are wider than there's room for. */
+  h1 { padding-right: 0.25rem; }
+  header > button { flex: none; padding-inline: 0.5rem; }
+  header :global(.icon) { flex: 0 1 auto; min-width: 0; }
 }
