@@ -1,8 +1,8 @@
 import random
-import test_tabs { BrowserTab, css, open_tab, wait }
+import test_tabs { css, open_tab, wait }
 import ./helpers {
-  answer, choose_lesson, drag, follow, open_page, open_saved, open_still, place_of, remark,
-  solve_by_hand, solved, use_tool, verdicts, well_done,
+  answer, choose_lesson, copy_link, drag, follow, open_page, open_saved, open_still, place_of,
+  remark, solve_by_hand, solved, use_tool, verdicts, well_done,
 }
 import ./lessons/challenges { Challenge }
 import ./lessons/document { Document, checked }
@@ -13,11 +13,6 @@ import ./rules/geometry { Point }
 with test_tabs
 
 const build_your_own = "This answer survived the trials. Build your own to solve the challenge."
-
-fn copy_link(tab: BrowserTab) -> Text {
-  tab.click("Copy a link")
-  (tab.copied() else "").cut('#').1 else panic("no link was copied")
-}
 
 test "the page's solution earns no badge, but the same one built by hand does" {
   set_time_limit(120s)

@@ -213,3 +213,8 @@ pub fn follow(tab: BrowserTab, fragment: Str) {
   tab.visit("/#{fragment}")
   wait(100ms)
 }
+
+pub fn copy_link(tab: BrowserTab) -> Text {
+  tab.click("Copy a link")
+  (tab.copied() else "").cut('#').1 else panic("no link was copied")
+}

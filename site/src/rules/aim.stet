@@ -29,6 +29,15 @@ fn Aim.rank(self, distance: F64) -> Int { (1000.0 * distance / @reach).round().t
 
 pub fn Aim.object(self, slot: Slot) -> Id? { @in_reach(slot).first() }
 
+// The nearest named point. Of several in one place, one that's before step `limit` comes first.
+pub fn Aim.point_before(self, limit: Id) -> Id? {
+  points = @in_reach(:point)
+  nearest = try points.first()
+  place = try @figure.point(nearest)
+  points.first_where(id => id < limit and @figure.point(id)?.coincides_with(place) == true)
+    else nearest
+}
+
 pub fn Aim.movable_point(self) -> Id? {
   @in_reach(:point).first_where(id => @construction.steps[id].recipe.is_movable())
 }

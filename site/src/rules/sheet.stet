@@ -78,8 +78,6 @@ pub fn Sheet.set_hidden(edit self, id: Id, is_hidden: Bool) {
 
 // Returns false, and changes nothing, if the crossing can't be given that side.
 pub fn Sheet.choose_side(edit self, id: Id, from: Id, to: Id, marker: Id) -> Bool {
-  require id < @construction.steps.size
-
   construction = with_side(@construction, id, from, to, marker) else return false
   assertions = @assertions.map(assertion => assertion.tried_again(construction))
   self = Sheet { construction, assertions }

@@ -12,8 +12,7 @@ pub fn with_side(
   to: Id,
   marker: Id,
 ) -> Construction? {
-  require id < construction.steps.size
-
+  if id >= construction.steps.size { return none }
   drawn = try Figure.of(construction).point(id)
   for is_same in [true, false] {
     var chosen = copy construction

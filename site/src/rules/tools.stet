@@ -1,4 +1,4 @@
-// Each tool asks for a few objects, one pick at a time, and then draws or claims something.
+// Each tool asks for a few objects, one pick at a time, and then draws, claims or chooses a side.
 import ./aim { Aim, Target }
 import ./conjecture { Conjecture, Kind, Slot }
 import ./construction { Step }
@@ -7,20 +7,33 @@ import ./names { next_name }
 import ./recipe { Id, Recipe }
 import ./sheet { Sheet }
 
-pub type Tool = move | point | line | ray | segment | circle | compass | assert(Kind) | answer(Slot)
+pub type Tool =
+  | move
+  | point
+  | line
+  | ray
+  | segment
+  | circle
+  | compass
+  | assert(Kind)
+  | answer(Slot)
+  | side(crossing: Id)
 
 pub fn Tool.slots(self) -> List<Slot> {
   match self {
     :move => []
     :point => [:point]
     :line | :ray | :segment | :circle => [:point, :point]
-    :compass => [:point, :point, :point]
+    :compass | :side(_) => [:point, :point, :point]
     :assert(kind) => kind.slots
     :answer(slot) => [slot]
   }
 }
 
 pub fn Tool.makes_claims(self) -> Bool { self is :assert(_) | :answer(_) }
+
+// Whether it's put away after one use, as the toolbar's tools aren't.
+pub fn Tool.is_used_once(self) -> Bool { @makes_claims() or self is :side(_) }
 
 // Picks come in groups, such as the ends of a length, and those in a group have to differ.
 fn Tool.group_size(self) -> Int {
@@ -31,13 +44,21 @@ fn Tool.group_size(self) -> Int {
 pub data Draft { tool: Tool, sheet: Sheet, picks: List<Id> = [] }
 
 pub type Progress = unfinished | drew | asserted(index: Size) | answered(Id)
-pub type Slip = nothing_there | picked_twice | already_drawn
+
+pub type Slip =
+  | nothing_there
+  | picked_twice
+  | already_drawn
+  | not_before(name: Text)
+  | not_told_apart
 
 pub fn Draft.picks_left(self) -> Int { @tool.slots().size - @picks.size }
 
 // What the next pick would be. A claim can name a crossing, but it can't make up a movable point.
+// A side takes only points that have names.
 pub fn Draft.target(self, aim: Aim) -> Target? {
   slot = try @tool.slots().get(@picks.size)
+  if @tool is :side(crossing) { return Target.existing(try aim.point_before(crossing)) }
   if slot != :point { return Target.existing(try aim.object(slot)) }
   if @tool.makes_claims() { aim.determined_point() } else { aim.any_point() }
 }
@@ -50,6 +71,7 @@ pub fn Draft.pick(edit self, aim: Aim) -> Progress {
     :existing(id) => {
       if @picks[@picks.size - @picks.size % @tool.group_size()..].has(id) { fail Slip.picked_twice }
       if @would_repeat(id) { fail Slip.already_drawn }
+      if @tool is :side(crossing) { @pick_for_side(crossing, id) }
       id
     }
     :new(recipe) => @add(recipe)
@@ -59,8 +81,19 @@ pub fn Draft.pick(edit self, aim: Aim) -> Progress {
   if @picks_left() > 0 { :unfinished } else { @finish() }
 }
 
+// The third pick makes the choice.
+fn Draft.pick_for_side(edit self, crossing: Id, pick: Id) {
+  if pick >= crossing {
+    fail Slip.not_before(@sheet.construction.steps[crossing].name)
+  }
+
+  [from, to] = @picks[..] else return
+  if not @sheet.choose_side(crossing, from, to, pick) { fail Slip.not_told_apart }
+}
+
 // The shapes that a pick here would add.
 pub fn Draft.preview(self, aim: Aim) -> List<Shape> {
+  if @tool is :side(_) { return [] }
   var next = copy self
   _ = next.pick(aim) catch _ { return [] }
   Figure.of(next.sheet.construction).shapes[@sheet.construction.steps.size..]

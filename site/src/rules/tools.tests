@@ -62,3 +62,13 @@ test "no clicks with any tools can panic" (uses: List<(Tool, List<(Small, Small)
     if draft.picks_left() == 0 { sheet = draft.sheet }
   }
 }
+
+test "a side takes only named points that come first, even from under a later one" {
+  // Lines AF and AC cross on top of A.
+  var draft = Draft { tool: :side(5), sheet: sheet_of(two_circles()) }
+  _ = draft.add(:crossing(6, 8, :first))
+  expect click(edit draft, 4.0, 3.0) fails :nothing_there
+  for (x, y) in [(4.0, -3.0), (8.0, -6.0)] { expect click(edit draft, x, y) fails :not_before("F") }
+  click(edit draft, 0.0, 0.0)
+  expect draft.picks == [0]
+}

@@ -76,9 +76,18 @@ pub fn choose(tool: Tool) {
   @tool = tool
 }
 
+// A crossing can be given a side only while it's there in the student's own figure.
+pub fn can_choose_side(id: Id) -> Bool { @figure.shapes[id].is_defined() }
+
+// The board gets the focus, so that the keyboard can go straight on to pick.
+pub fn choose_side(id: Id) {
+  choose(:side(id))
+  Window.focus("paper")
+}
+
 // Drops a half-drawn object. If there's none, it puts the tool away.
 pub fn give_up() {
-  choose(if @is_busy and not @tool.makes_claims() { @tool } else { :move })
+  choose(if @is_busy and not @tool.is_used_once() { @tool } else { :move })
 }
 
 pub fn press(cursor: Cursor) {
@@ -138,6 +147,8 @@ fn move_point(id: Id, spot: Point) {
 fn pick(cursor: Cursor) -> Bool {
   var next = @draft
   reached = next.pick(aim(cursor)) catch slip {
+    // Any of the three picks may be at fault, so they start over.
+    if slip == :not_told_apart { @unfinished = none }
     @notice = prompts.explain(slip)
     return false
   }

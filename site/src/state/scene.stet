@@ -37,13 +37,22 @@ pub live claim_marks: List<Mark> = match marked_conjecture() {
   none => []
 }
 
+// While a side is chosen, this is the line through the first two picks.
+pub live divider: Line? = match (hand.tool, hand.draft.picks.map(id => @on_screen[id])[..]) {
+  (:side(_), [:point(from), :point(to)]) if not from.coincides_with(to) => Line { from, to }
+  else => none
+}
+
 // In a trial, these lead from where each movable point was drawn to where it has been shaken.
 pub live trails: List<Line> = if review.current is none { [] } else { find_trails() }
 
 pub fn point_out(row: Row?) { @pointed_out = row }
 
 pub fn is_lit(id: Id) -> Bool {
-  @pointed_out == Row.step(id) or hand.hovered == id or hand.draft.picks.has(id)
+  @pointed_out == Row.step(id)
+    or hand.hovered == id
+    or hand.draft.picks.has(id)
+    or hand.tool == :side(id)
 }
 
 fn marked_conjecture() -> Conjecture? {

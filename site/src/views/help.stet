@@ -21,6 +21,9 @@ pub view Help(on.close) {
           "Ray AB starts at A and runs on through B, and segment AB ends at both. They serve wherever a line does, but a gold point stops at an end, and a crossing vanishes while it's past one."
         </p>
         <p>
+          "A circle can cross a curve twice. To say which crossing you mean, press Choose its side under Steps, and pick three earlier points: two for a line, and one off it. The crossing then keeps to its side of that line, and vanishes while that side has none or two."
+        </p>
+        <p>
           "A claim is tried as drawn, and in {trial_count - 1} shaken positions, with a mark for each, from gentle shakes to wild ones. One failure settles it. Surviving them all doesn't, because the next position might be the one that fails. For that, you need a proof."
         </p>
         <p>

@@ -1,4 +1,5 @@
-// What's drawn under the figure: a claim's marks, and how far a trial has moved each point.
+// What's drawn under the figure: a claim's marks, the line that a side is being chosen of, and how
+// far a trial has moved each point.
 import ../layout/marks { Form }
 import ../layout/screen
 import ../state/camera
@@ -10,6 +11,7 @@ pub view Highlights() {
     for i, mark in scene.claim_marks key i {
       <g class.second={mark.is_second}><Highlight form={mark.form}/></g>
     }
+    if scene.divider is some(line) { <g><Highlight form={:curve(:line(line))}/></g> }
   </g>
   for i, trail in scene.trails key i {
     <g class="trail"><Segment line={trail}/><circle cx={trail.from.x} cy={trail.from.y} r="5"/></g>

@@ -8,6 +8,7 @@ import ../state/scene
 import ../state/work
 import ../words/objects
 import ./icon_button { IconButton }
+import ./side_button { SideButton }
 
 pub view Steps() {
   <section aria-label="Steps">
@@ -46,8 +47,11 @@ view StepRow(id: Id, step: Step) {
       :free(_) | :rider(_, _) | :crossing(_, _, _) => <NameField id={id} step={step}/>
     }
     <div>
-      <p>{objects.describe(scene.construction, id)}</p>
+      <p id="step-{id}">{objects.describe(scene.construction, id)}</p>
       if @absence is some(absence) { <small>{absence}</small> }
+      if work.sheet.construction.has_twin(id) {
+        <div class="side"><SideButton crossing={id}/></div>
+      }
     </div>
     <div class="actions">
       <IconButton

@@ -27,7 +27,7 @@
 
 .prompt p { margin: 0; font: italic 1.05rem / 1.3 var(--font-heading); }
 .prompt strong { color: var(--red); }
-.prompt button { pointer-events: auto; }
+.prompt :global(button) { flex: none; pointer-events: auto; }
 
 @media (width < 72rem) {
   .toolbar { top: 0.5rem; }
@@ -36,8 +36,9 @@
 
 @media (width < 60rem) { .prompt p { font-size: 0.95rem; } }
 
-/* On a narrow board, the tools share its width. */
+/* On a narrow board, the tools share its width, and a prompt's button goes below its words. */
 @container (width < 28rem) {
   .toolbar { width: calc(100% - 0.5rem); gap: 0; }
+  .prompt { flex-wrap: wrap; justify-content: center; gap: 0.2rem 0.75rem; }
   .toolbar button { flex: auto; min-width: 0; padding-inline: 0; font-size: 0.7rem; }
 }

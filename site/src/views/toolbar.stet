@@ -4,6 +4,7 @@ import ../rules/tools { Tool }
 import ../state/hand
 import ../state/review
 import ../words/prompts { prompt }
+import ./side_button { SideButton }
 
 pub view Toolbar() {
   <div class="toolbar" role="group" aria-label="Tools">
@@ -63,7 +64,8 @@ pub view Prompt() {
         some(:failure(_)) => "This is one of the trials. Your own figure hasn't changed."
       }
     </p>
-    if not hand.draft.picks.is_empty() or hand.tool.makes_claims() {
+    if review.blamed is some(id) { <SideButton crossing={id}/> }
+    if not hand.draft.picks.is_empty() or hand.tool.is_used_once() {
       <button type="button" class="link" on.click={hand.give_up()}>"Cancel"</button>
     }
   </div>

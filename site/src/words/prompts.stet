@@ -32,10 +32,15 @@ pub table prompt(tool: Tool, picked: Int) -> Str {
   :answer(:point)                       | _      => "Pick the point that's your answer."
   :answer(:line)                        | _      => "Pick the line that's your answer."
   :answer(_)                            | _      => "Pick the circle that's your answer."
+  :side(_)                              | 0      => "Pick a point for the dividing line to go through."
+  :side(_)                              | 1      => "Pick the dividing line's second point."
+  :side(_)                              | _      => "Pick a point that's off that line."
 }
 
-pub table explain(slip: Slip) -> Str {
-  :nothing_there => "There's nothing of that kind there."
-  :picked_twice  => "You've just picked that one."
-  :already_drawn => "That's already in the figure."
+pub table explain(slip: Slip) -> Text {
+  :nothing_there    => "There's nothing of that kind there."
+  :picked_twice     => "You've just picked that one."
+  :already_drawn    => "That's already in the figure."
+  :not_before(name) => "Pick a point that comes before {name}."
+  :not_told_apart   => "That doesn't tell the two crossings apart."
 }
