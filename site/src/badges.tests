@@ -1,12 +1,13 @@
 import test_tabs { BrowserTab, css, wait }
 import ./helpers {
-  answer, choose_lesson, click_at, drag, follow, open_page, open_saved, open_still, place_of, pull,
-  remark, solve_by_hand, solved, use_tool, verdicts,
+  answer, choose_lesson, click_at, drag, follow, is_at, open_page, open_saved, open_still, place_of,
+  pull, remark, solve_by_hand, solved, steps, use_tool, verdicts,
 }
 import ./lessons/document { checked, link_with_line_arms }
 import ./lessons/challenges { fragile_bisector }
 import ./lessons/solutions { Solution }
 import ./rules/geometry { Point }
+import ./sides { pick, side_button }
 
 with test_tabs
 
@@ -144,4 +145,28 @@ test "a badge from before answers were kept stays" {
   wait(100ms)
   drag(tab, "D", past_b(tab))
   expect verdicts(tab)[0].starts_with("Failed") and solved(tab) == ["Half an angle", "Tangent"]
+}
+
+test "a side doesn't rescue an old sheet's answer, and only the solution is marked as borrowed" {
+  set_time_limit(120s)
+  tab = open_still("Midpoint")
+  solve_and_break(tab)
+  tab.click("Undo")
+  expect steps(tab)[3..5] == ["Line AB", "Line AC"]
+  expect verdicts(tab) == ["Failed 1 of 200 trials"] and not has_badge(tab)
+
+  tab.click(side_button("G"))
+  pick(tab, "EFA")
+  expect steps(tab)[12].ends_with("on the same side of EF as A")
+  expect verdicts(tab) == ["Failed 1 of 200 trials"] and not has_badge(tab)
+  tab.click("Show where it fails")
+  wait(100ms)
+  expect is_at(tab, "D", past_b(tab))
+
+  tab.click("Show a solution")
+  answer(tab, place_of(tab, "X"))
+  expect verdicts(tab)[0].starts_with("Survived") and not has_badge(tab)
+  tab.click("Gallery")
+  expect tab.texts(css(".kept")).sorted()
+    == ["Half an angle 10 steps Borrowed", "Half an angle 13 steps"]
 }

@@ -126,6 +126,8 @@ test "a borrowed sheet and an own one that's just like it are both kept, each as
   solve_by_hand(tab, Solution.of(:equilateral))
   tab.click("Gallery")
   expect tab.count(css(".kept")) == 2
+  expect tab.count(css(".kept .badge")) == 1
+  expect tab.texts(css(".sheet-tile:last-child .badge")) == ["Borrowed"]
   tab.click(css(".sheet-tile:last-child .kept"))
   expect remark(tab) == build_your_own
 }

@@ -67,6 +67,7 @@ view KeptSheet(kept: Document, on.open) {
       <Miniature construction={kept.sheet.construction}/>
       <span>{@title}</span>
       <small class="muted">{@size}</small>
+      if kept.is_borrowed { <span class="badge warning">"Borrowed"</span> }
     </button>
     <button
       type="button"

@@ -27,6 +27,9 @@ pub view Help(on.close) {
           "A claim is tried as drawn, and in {trial_count - 1} shaken positions, with a mark for each, from gentle shakes to wild ones. One failure settles it. Surviving them all doesn't, because the next position might be the one that fails. For that, you need a proof."
         </p>
         <p>
+          "In Your sheets, Borrowed marks one that began as a shown solution or someone else's answer. It can't earn a badge."
+        </p>
+        <p>
           "Scroll to pan, and pinch or Ctrl-scroll to zoom. With a keyboard, Tab to the figure, aim with the arrows, and press Enter to pick, lift or drop."
         </p>
       </section>
