@@ -1,7 +1,7 @@
 import test_tabs { BrowserTab, css, in_row, role, wait }
 import ./helpers {
-  apart, drag, is_at, make_claim, number, open_blank, open_page, open_sheet, place_of, use_tool,
-  verdicts,
+  apart, drag, halve, is_at, make_claim, names, number, open_blank, open_page, open_sheet, place_of,
+  use_tool, use_tool_on, verdicts,
 }
 import ./lessons/examples { Example }
 import ./rules/geometry { Point, angle_between }
@@ -152,4 +152,26 @@ test "a failing position is brought into view, and the view goes back afterward"
   expect away.length() > 600.0 and place_of(tab, "R").length() < 300.0
   tab.press("escape")
   expect place_of(tab, "R") == away
+}
+
+test "Euclid's bisector on lines is first shown failing with its points well apart" {
+  set_time_limit(120s)
+  tab = open_page()
+  tab.set_reduced_motion(true)
+  tab.resize(1280, 800)
+  tab.click("New sheet")
+  use_tool(tab, "Point", [(-200, 100), (200, 100), (40, -220)])
+  use_tool_on(tab, "Line", "ABAC")
+  halve(tab, "BACDEF", 0.375)
+  make_claim(tab, "Equal angles", "BAFFAC")
+
+  // It's the pixels that count, so the choice has to follow the zoom too.
+  for _ in 0..3 {
+    wait(100ms)
+    expect verdicts(tab)[0].starts_with("Failed") and names(tab) == "A B C D E F"
+    expect tab.is_visible("Back to my figure")
+    letters = ["A", "B", "C", "D", "E", "F"]
+    expect every i, one in letters { letters[..i].all(other => apart(tab, one, other) > 25.0) }
+    for target in ["Back to my figure", "Zoom out", "Show where it fails"] { tab.click(target) }
+  }
 }

@@ -8,6 +8,15 @@ const label_distance = 22.0
 // More room than this is no better, so a label stays where it is until something crowds it.
 const ample_room = 14.0
 
+// Points that are no farther apart than this crowd each other's labels.
+const crowded_distance = 25.0
+
+pub fn are_well_apart(points: [Point]) -> Bool {
+  every i, point in points {
+    points[..i].all(other => other.distance_to(point) > crowded_distance)
+  }
+}
+
 // Returns the way from the point to the middle of its label. All of these are on the screen.
 pub fn label_offset(point: Point, shapes: [Shape]) -> Point {
   near = shapes.filter(shape => shape.distance_to(point) < label_distance + ample_room)

@@ -91,14 +91,24 @@ pub fn Report.failures(self) -> List<Size> {
   numbers
 }
 
-// The failure to show first: the gentlest shake that fails plainly, or else the one that's most
-// off.
-pub fn Report.clearest_failure(self, construction: Construction, conjecture: Conjecture) -> Size? {
+// The failure to show first: the gentlest shake that fails plainly with its points well apart, or
+// else the gentlest that fails plainly, or else the one that's most off.
+pub fn Report.clearest_failure(
+  self,
+  construction: Construction,
+  conjecture: Conjecture,
+  is_well_apart: fn(Size) -> Bool,
+) -> Size? {
   claim (result is not none) == (@verdict() == :failed)
   claim if result is some(number) { @trials[number].outcome == :broken }
 
-  @failures().min_by(number => {
+  var clearest: Size? = none, widest = 0.0
+  for number in @failures() {
     reading = conjecture.measure(Figure.of(posed(construction, @trials[number].position)))
-    -min(reading?.gap() else 0.0, plain_gap)
-  })
+    gap = min(reading?.gap() else 0.0, plain_gap)
+    if gap == plain_gap and is_well_apart(number) { return number }
+    if clearest is none or gap > widest { (clearest, widest) = (number, gap) }
+  }
+
+  clearest
 }

@@ -92,16 +92,23 @@ test "the shakes find a failure that takes a free point far from where it was dr
 }
 
 // Which failure is shown first, if a right angle's arm leans by this much in each trial.
-fn clearest(leans: [F64]) -> Size? {
+fn clearest(leans: [F64], well_apart: [Size] = []) -> Size? {
   corner = build([at(1.0, 0.0), at(0.0, 0.0), at(0.0, 1.0)])
   conjecture = Conjecture { kind: :right_angle, objects: [0, 1, 2] }
   var positions = List<Position>()
   for x in leans { positions.push([Move { id: 2, to: at(x, 1.0) }]) }
-  run(corner, conjecture, positions).clearest_failure(corner, conjecture)
+  run(corner, conjecture, positions)
+    .clearest_failure(corner, conjecture, number => well_apart.has(number))
 }
 
 test "the failure that's shown first is the earliest plain one, or else the one that's most off" {
   expect clearest([0.0, 0.25, 0.35, 9.0]) == 2
   expect clearest([0.1, 0.0, 0.2, 0.15]) == 2
   expect clearest([0.0, 1e-6]) is none
+}
+
+test "a plain failure whose points are well apart comes first, but no slight one does" {
+  expect clearest([0.0, 0.25, 0.35, 9.0, 0.4], well_apart: [0, 1, 3, 4]) == 3
+  expect clearest([0.0, 0.25, 0.35, 9.0], well_apart: [0, 1]) == 2
+  expect clearest([0.1, 0.2], well_apart: [0]) == 1
 }

@@ -1,9 +1,11 @@
 // Shows a claim's trials on the board. The sheet itself stays as it was drawn, unless the person
 // chooses to keep a position.
 import extra/gestures { Placement }
+import ../layout/labels { are_well_apart }
 import ../layout/screen
 import ../rules/branches { crossing_to_blame }
 import ../rules/figure { Figure }
+import ../rules/geometry { Point }
 import ../rules/position { Position, partway, posed }
 import ../rules/recipe { Id }
 import ./camera
@@ -77,14 +79,33 @@ fn position_in(index: Size, trial: Size) -> Position { work.reports[index].trial
 
 fn clearest_failure(index: Size) -> Size? {
   conjecture = work.sheet.assertions[index].conjecture
-  work.reports[index].clearest_failure(work.sheet.construction, conjecture)
+  work.reports[index].clearest_failure(
+    work.sheet.construction,
+    conjecture,
+    trial => are_well_apart(points_shown(index, trial)),
+  )
 }
+
+// Where a trial's points would be on the board. A hidden one shows only if the claim is about it.
+fn points_shown(index: Size, trial: Size) -> List<Point> {
+  figure = Figure.of(posed(work.sheet.construction, position_in(index, trial)))
+  placement = view_of(index, trial, home_view())
+  var points = List<Point>()
+  for id, step in work.sheet.construction.steps {
+    if step.is_hidden and not work.sheet.assertions[index].conjecture.objects.has(id) { continue }
+    points.push(screen.project(figure.point(id) else continue, placement))
+  }
+
+  points
+}
+
+fn home_view() -> Placement { @current?.home else camera.placement }
 
 action play(index: Size, stage: Stage) {
   restart if running
 
   hand.put_away()
-  home = @current?.home else camera.placement
+  home = home_view()
   @current = Review { index, stage, home }
   if stage == :shaking and not prefers_stillness() {
     for trial in acted_trials { await glide(position_in(index, trial), home, shake_ms) }
