@@ -117,6 +117,16 @@ pub fn Construction.set_hidden(edit self, id: Id, is_hidden: Bool) {
 // Makes a crossing mean the one on this side, whichever it meant before.
 pub fn Construction.set_side(edit self, id: Id, side: Side) {
   require id < @steps.size
+  claim if fails { identical(self, old self) }
+  claim @steps.size == old @steps.size
+  claim every i, step in old @steps {
+    if succeeds and i == id {
+      step.recipe is :crossing(a, b, _)
+        and identical(@steps[i], Step { ..step, recipe: :crossing(a, b, :on(side)) })
+    } else {
+      identical(@steps[i], step)
+    }
+  }
 
   :crossing(one, other, _) = @steps[id].recipe else fail Refusal.wrong_parents
   recipe: Recipe = :crossing(one, other, :on(side))

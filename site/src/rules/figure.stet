@@ -111,6 +111,33 @@ fn is_on_side(point: Point, side: Side, shapes: [Shape]) -> Bool {
   (own == marked) == side.is_same
 }
 
+// In any position, a point that's made on a ray or a segment is within its ends, or is undefined.
+pub proof fn stays_within_ends(construction: Construction, id: Id) {
+  require id < construction.steps.size
+
+  spec figure = Figure.of(construction)
+  claim if figure.point(id) is some(point) {
+    every parent in construction.steps[id].recipe.parents() {
+      if figure.curve(parent) is some(curve) { curve.reaches(point) }
+    }
+  }
+}
+
+// In any position, a crossing with a chosen side is off the line and on that side, or is undefined.
+pub proof fn stays_on_its_side(construction: Construction, id: Id) {
+  require id < construction.steps.size
+
+  spec figure = Figure.of(construction)
+  claim if construction.steps[id].recipe is :crossing(_, _, :on(side))
+      and figure.point(id) is some(point) {
+    figure.point(side.from) is some(from)
+      and figure.point(side.to) is some(to)
+      and figure.point(side.marker) is some(marker)
+      and Line { from, to }.has_on_left(marker) is some(is_left)
+      and Line { from, to }.has_on_left(point) == some(is_left == side.is_same)
+  }
+}
+
 // A step has vanished if all that it's made from is there, and it still can't be drawn.
 spec fn has_vanished(construction: Construction, id: Id) -> Bool {
   if id >= construction.steps.size { return false }
@@ -175,4 +202,32 @@ pub proof fn same_steps_same_shape(one: Construction, other: Construction, id: I
   } by {
     same_steps_same_shape(one, other, parent)
   }
+}
+
+// Rewriting some steps moves nothing else, so long as their own objects stay where they were.
+pub proof fn same_start(one: Construction, other: Construction, count: Size) {
+  require count <= one.steps.size, count <= other.steps.size
+  require every id in 0..count {
+    identical(one.steps[id].recipe, other.steps[id].recipe)
+      or identical(Figure.of(one).shapes[id], Figure.of(other).shapes[id])
+  }
+
+  claim identical(Figure.of(one).shapes[..count], Figure.of(other).shapes[..count])
+  decreases count
+
+  if count > 0 {
+    same_start(one, other, count - 1)
+    prove identical(Figure.of(one).shapes[count - 1], Figure.of(other).shapes[count - 1])
+  }
+}
+
+// Two steps that mean crossings of the same curves, and land on equal points, have the same shape.
+pub proof fn same_crossing(one: Construction, other: Construction, id: Id) {
+  require id < one.steps.size, id < other.steps.size
+  require identical(Figure.of(one).shapes[..id], Figure.of(other).shapes[..id])
+  require one.steps[id].recipe is :crossing(a, b, _)
+    and other.steps[id].recipe is :crossing(c, d, _)
+    and (a, b) == (c, d)
+  require Figure.of(one).point(id) is some(point) and Figure.of(other).point(id) == point
+  claim identical(Figure.of(one).shapes[id], Figure.of(other).shapes[id])
 }

@@ -114,11 +114,16 @@ pub fn Curve.distance_to(self, point: Point) -> F64 {
 // The order doesn't change as the curves move, so a crossing never swaps with its twin. Along a
 // line, the first comes first. For two circles, it's on the left as seen from the first center.
 pub fn crossings(a: Curve, b: Curve) -> (Point, Point)? {
-  match (a, b) {
+  claim if result is some((one, other)) and one == other { identical(one, other) }
+
+  pair = try match (a, b) {
     (:line(first), :line(second)) => cross_lines(first, second).map(point => (point, point))
     (:line(line), :circle(circle)) | (:circle(circle), :line(line)) => cut_circle(line, circle)
     (:circle(first), :circle(second)) => cross_circles(first, second)
   }
+
+  // Equal points could still differ in the sign of a zero.
+  if pair.0 == pair.1 { (pair.0, pair.0) } else { pair }
 }
 
 fn cross_lines(a: Line, b: Line) -> Point? {

@@ -78,6 +78,24 @@ pub fn Sheet.set_hidden(edit self, id: Id, is_hidden: Bool) {
 
 // Returns false, and changes nothing, if the crossing can't be given that side.
 pub fn Sheet.choose_side(edit self, id: Id, from: Id, to: Id, marker: Id) -> Bool {
+  claim if result {
+    identical(some(@construction), with_side(old @construction, id, from, to, marker))
+  } else {
+    identical(self, old self)
+  }
+
+  // Nothing moves.
+  claim identical(Figure.of(@construction).shapes, Figure.of(old @construction).shapes)
+
+  // No claim is lost, and none is rescued while the position that it kept still breaks it.
+  claim @assertions.size == old @assertions.size
+  claim every index, assertion in old @assertions {
+    @assertions[index].conjecture == assertion.conjecture
+      and if result and assertion.is_known_false(@construction) {
+        is_refuted(@assertions[index], @construction)
+      }
+  }
+
   construction = with_side(@construction, id, from, to, marker) else return false
   assertions = @assertions.map(assertion => assertion.tried_again(construction))
   self = Sheet { construction, assertions }
@@ -87,9 +105,19 @@ pub fn Sheet.choose_side(edit self, id: Id, from: Id, to: Id, marker: Id) -> Boo
 // A side changes which points a claim is built on, and a position that's kept has to place just
 // those. Any new ones are taken as they're drawn.
 fn Assertion.tried_again(self, construction: Construction) -> Assertion {
+  require @conjecture.fits(construction)
+  claim result.conjecture == @conjecture
+  claim if @is_known_false(construction) {
+    is_refuted(result, construction)
+  } else {
+    result.counterexample is none
+  }
+
   some(known) = @counterexample else return self
   if not @is_known_false(construction) { return Assertion { conjecture: @conjecture } }
-  position = position_behind(posed(construction, known), @conjecture.objects)
+  failing = posed(construction, known)
+  position = position_behind(failing, @conjecture.objects)
+  proof still_refutes(position, @conjecture, failing, construction)
   Assertion { conjecture: @conjecture, counterexample: position }
 }
 
