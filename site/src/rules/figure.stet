@@ -215,10 +215,7 @@ pub proof fn same_start(one: Construction, other: Construction, count: Size) {
   claim identical(Figure.of(one).shapes[..count], Figure.of(other).shapes[..count])
   decreases count
 
-  if count > 0 {
-    same_start(one, other, count - 1)
-    prove identical(Figure.of(one).shapes[count - 1], Figure.of(other).shapes[count - 1])
-  }
+  if count > 0 { same_start(one, other, count - 1) }
 }
 
 // Two steps that mean crossings of the same curves, and land on equal points, have the same shape.
