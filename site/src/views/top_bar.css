@@ -24,7 +24,7 @@ h1 :global(svg) { color: var(--red); }
   h1 :global(svg) { display: none; }
 
   /* A touch screen's buttons are wider than there's room for. */
-  h1 { padding-right: 0.25rem; }
+  h1 { flex: 1; padding-right: 0.25rem; }
   header > button { flex: none; padding-inline: 0.5rem; }
   header :global(.icon) { flex: 0 1 auto; min-width: 0; }
 }
