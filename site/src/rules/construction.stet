@@ -55,7 +55,7 @@ pub fn Construction.sort_of(self, id: Id) -> Sort { @steps[id].recipe.sort() }
 pub fn Construction.has_name(self, name: Str) -> Bool { @steps.any(step => step.name == name) }
 
 // Only a crossing that's on a circle has a twin to be told apart from.
-pub fn Construction.has_twin(self, id: Id) -> Bool {
+pub fn Construction.is_crossing_on_circle(self, id: Id) -> Bool {
   @steps[id].recipe is :crossing(one, other, _)
     and (@sort_of(one) == :circle or @sort_of(other) == :circle)
 }

@@ -18,13 +18,13 @@ pub view Help(on.close) {
           "Draw lines and circles through points. Pick a crossing with any drawing tool, and it gets a name that you can change under Steps."
         </p>
         <p>
-          "Ray AB starts at A and runs on through B, and segment AB ends at both. They serve wherever a line does, but a gold point stops at an end, and a crossing vanishes while it's past one."
+          "Ray AB starts at A and runs on through B, and segment AB ends at both. They serve wherever a line does, but a gold point stops at an end, a crossing vanishes while it's past one, and Lies on measures to their nearest point."
         </p>
         <p>
-          "A circle can cross a curve twice. To say which crossing you mean, press Choose its side under Steps, and pick three earlier points: two for a line, and one off it. The crossing then keeps to its side of that line, and vanishes while that side has none or two."
+          "A circle can cross a curve twice. To say which crossing you mean, press Choose its side under Steps, and pick three earlier points: two for a line, and one off it. The crossing then keeps to its side of that line, and vanishes while that side has none or two. Nothing moves, and your claims are tried again."
         </p>
         <p>
-          "A claim is tried as drawn, and in {trial_count - 1} shaken positions, with a mark for each, from gentle shakes to wild ones. One failure settles it. Surviving them all doesn't, because the next position might be the one that fails. For that, you need a proof."
+          "A claim is tried as drawn, and in {trial_count - 1} shaken positions, with a mark for each, from gentle shakes to wild ones. One failure settles it, and a clear one is shown first. Surviving them all doesn't, because the next position might be the one that fails. For that, you need a proof."
         </p>
         <p>
           "In Your sheets, Borrowed marks one that began as a shown solution or someone else's answer. It can't earn a badge."

@@ -49,7 +49,7 @@ view StepRow(id: Id, step: Step) {
     <div>
       <p id="step-{id}">{objects.describe(scene.construction, id)}</p>
       if @absence is some(absence) { <small>{absence}</small> }
-      if work.sheet.construction.has_twin(id) {
+      if work.sheet.construction.is_crossing_on_circle(id) {
         <div class="side"><SideButton crossing={id}/></div>
       }
     </div>
