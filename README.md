@@ -18,7 +18,7 @@ A web page for seeing the difference between a figure that looks right and one t
 
 ## Using it
 
-- **Build** with Point, Line, Ray, Segment, Circle and Compass, which carries a length to a new center. Pick a crossing and it gets a name, unless a named point is within reach and at most twice as far. Under Steps you can rename, hide or delete things, or choose a crossing's side.
+- **Build** with Point, Line, Ray, Segment, Circle and Compass, which carries a length to a new center. Pick a crossing and it gets a name, unless a named point is within reach and at most twice as far. Under Steps you can rename, hide or delete things, attach a free point, or choose a crossing's side.
 - **Drag** a blue point anywhere, or a gold one along its curve. All that's built on it follows.
 - **Make a claim,** such as equal lengths or a right angle. It's tried as drawn and in 199 shaken positions. If it fails, the board goes to a failing position, and you can step through the others or keep one. Of the failures that are plain to see, the first to be shown has its points over 25 pixels apart, if any does.
 - **The gallery** has eight examples, some of them false, and eight challenges whose answers are checked by the same trials. Their texts use the points' present names, and each challenge's own solution can be built by clicks, without dragging or zooming in.
@@ -45,6 +45,19 @@ Each crossing that's on a circle has a "Choose its side" button under Steps, and
 - A point that isn't earlier in Steps is refused, and so is a choice that would make it vanish as drawn. A refusal or Escape changes nothing.
 - A choice is one step of Undo, and is kept in saves and links.
 - Claims are then tried again, including in the position kept from an earlier failure. One that no longer fails anywhere may survive, and Undo brings its failure back.
+
+## Attaching a point
+
+A point that was placed by eye can be mended. Each free point but a challenge's givens has an "Attach" button under Steps, which goes back to your figure and asks for a curve, or a crossing that has no name. Picking works as for the Point tool, but the point itself is never in the way.
+
+- The point goes to that spot, and becomes the gold point or the crossing that the Point tool would have made. It keeps its name, and stays hidden if it was.
+- All that's built on it follows. Nothing else moves, and no object or claim is lost.
+- Blank paper or another named point is refused, and you may pick again. A refusal or Escape changes nothing.
+- **A point can't be attached to a curve that's built on it,** or to a crossing of one, since no step may depend on itself. Picking looks through such curves, so where one crosses another curve, the point slides on the other. If there's no other, the page says "That curve is built on D, so D can't be attached to it."
+- If a curve was drawn after the point, the point moves down in Steps to just after it, with those steps between them that are built on the point. The rest keep their order.
+- Claims that are built on the point are tried afresh, so one that had failed may survive, and may earn a badge. Any other failed claim stays failed.
+- Attaching is one step of Undo, which brings a failure back, and is kept in saves and links.
+- Attaching one of an example's own points ends the example, as deleting it does.
 
 ## Its rules
 
