@@ -6,7 +6,8 @@ import ./figure { Figure }
 import ./position { Position, posed, position_behind, retraced }
 import ./recipe { Id }
 import ./refutation { refutes, still_refutes }
-import ./removal { new_id, renumbered, without }
+import ./removal { new_ids, without }
+import ./renumbering { renumbered_position }
 import ./sides { with_side }
 import ./trials { Report }
 
@@ -151,15 +152,16 @@ pub fn Sheet.remove(edit self, id: Id) {
   claim identical(@construction, without(before, id))
   claim @assertions.size == spared.size
   claim every index, assertion in spared {
-    identical(@assertions[index], assertion.renumbered(gone))
+    identical(@assertions[index], assertion.renumbered(new_ids(gone)))
   }
 
   doomed = built_on(@construction, id)
+  ids = new_ids(doomed)
   construction = without(@construction, id)
   var assertions = List<Assertion>()
   for assertion in @assertions {
     if assertion.conjecture.objects.any(object => doomed[object]) { continue }
-    kept = assertion.renumbered(doomed)
+    kept = assertion.renumbered(ids)
     if not kept.conjecture.fits(construction) {
       panic("a claim that's kept has all of its objects")
     }
@@ -170,16 +172,13 @@ pub fn Sheet.remove(edit self, id: Id) {
   self = Sheet { construction, assertions }
 }
 
-fn Assertion.renumbered(self, doomed: [Bool]) -> Assertion {
+fn Assertion.renumbered(self, ids: [Id]) -> Assertion {
   // It says the same thing about the same objects.
   claim result.conjecture.kind == @conjecture.kind
-  claim result.conjecture.objects == @conjecture.objects.map(id => new_id(doomed, id))
+  claim result.conjecture.objects == @conjecture.objects.map(id => ids[id])
 
-  objects = @conjecture.objects.map(id => new_id(doomed, id))
-  counterexample = @counterexample.map(position => {
-    position.map(move => Move { id: new_id(doomed, move.id), to: renumbered(move.to, doomed) })
-  })
-
+  objects = @conjecture.objects.map(id => ids[id])
+  counterexample = @counterexample.map(position => renumbered_position(position, ids))
   Assertion { conjecture: Conjecture { kind: @conjecture.kind, objects }, counterexample }
 }
 
