@@ -1,0 +1,46 @@
+// Makes a free point into a rider or a crossing. Its curves may have been drawn after it, so some
+// steps may have to change places.
+import ./construction { Construction, Step, has_right_parents }
+import ./dependence { built_on, is_built_on }
+import ./recipe { Id, Recipe }
+import ./renumbering { renumbered }
+
+// `ids` has each step's new id under its old one.
+pub data Attached { construction: Construction, ids: List<Id> }
+
+// A point can't be made from anything that's built on it.
+pub spec fn can_attach(construction: Construction, point: Id, to: Recipe) -> Bool {
+  point < construction.steps.size
+    and construction.steps[point].recipe is :free(_)
+    and to is :rider(_, _) | :crossing(_, _, _)
+    and has_right_parents(to, construction.steps)
+    and every parent in to.parents() { not is_built_on(construction, parent, point) }
+}
+
+pub fn attached(construction: Construction, point: Id, to: Recipe) -> Attached? {
+  claim (result is not none) == can_attach(construction, point, to)
+
+  steps = construction.steps
+  is_built = built_on(construction, point)
+  if steps.get(point)?.recipe is not some(:free(_))
+      or to is not :rider(_, _) | :crossing(_, _, _)
+      or not has_right_parents(to, steps)
+      or to.parents().any(parent => is_built[parent]) {
+    return none
+  }
+
+  // The point and what's built on it wait for its last parent. Otherwise the order is kept.
+  is_late = List.filled_by(steps.size, id => {
+    is_built[id] or (id > point and to.parents().all(parent => parent < id))
+  })
+
+  order = List<Id>.filled_by(steps.size, id => id).sorted_by(id => is_late[id])
+  ids = List<Id>.filled_by(steps.size, id => order.find(id) else panic("no step is left out"))
+  var made = Construction()
+  for id in order {
+    recipe = renumbered(if id == point { to } else { steps[id].recipe }, ids)
+    _ = made.add(Step { ..steps[id], recipe }) catch _ { panic("a step comes after its parents") }
+  }
+
+  Attached { construction: made, ids }
+}
