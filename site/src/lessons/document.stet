@@ -3,7 +3,7 @@ import codec
 import json { Json }
 import ../rules/construction { Move }
 import ../rules/names { longest_name }
-import ../rules/recipe { Id }
+import ../rules/recipe { Id, Recipe }
 import ../rules/sheet { Sheet }
 import ./lesson { Lesson }
 
@@ -25,7 +25,27 @@ pub fn Document.remove(edit self, id: Id) {
   claim if is_given { @lesson is none } else { @lesson == old @lesson }
 
   @sheet.remove(id)
-  if @lesson is some(begun) and id < begun.sheet().construction.steps.size { @lesson = none }
+  if @is_given(id) { @lesson = none }
+}
+
+// Whether this is one of the steps that the lesson came with.
+fn Document.is_given(self, id: Id) -> Bool {
+  @lesson is some(begun) and id < begun.sheet().construction.steps.size
+}
+
+// A challenge's givens have to stay free, or an answer could be fitted to a special case.
+pub fn Document.is_attachable(self, id: Id) -> Bool {
+  @sheet.construction.steps[id].recipe is :free(_)
+    and not (@lesson is some(:challenge(_)) and @is_given(id))
+}
+
+pub fn Document.attach(edit self, point: Id, to: Recipe) {
+  // A lesson ends just when one of its own points is attached.
+  spec is_given = old @lesson is some(begun) and point < begun.sheet().construction.steps.size
+  claim if succeeds and is_given { @lesson is none } else { @lesson == old @lesson }
+
+  @sheet.attach(point, to)
+  if @is_given(point) { @lesson = none }
 }
 
 // A link or a save may name a lesson whose steps it doesn't have.

@@ -104,6 +104,40 @@ test "a lesson ends when a given is deleted, even if another step takes its plac
   expect document.lesson is none
 }
 
+test "any free point can be attached but a challenge's givens" {
+  chosen = each(example_lessons + challenge_lessons)
+  var document = Document.start_from(chosen)
+  own = document.sheet.add(Step { recipe: at(7.0, 7.0), name: "mine" })
+  for id, step in document.sheet.construction.steps {
+    expect document.is_attachable(id)
+      == (id == own or (chosen is :example(_) and step.recipe is :free(_)))
+  }
+}
+
+test "a lesson goes on when a student's own point is attached, and a borrowed one stays so" {
+  chosen = each(example_lessons + challenge_lessons)
+  var document = Document { ..Document.start_from(chosen), is_borrowed: true }
+  own = document.sheet.add(Step { recipe: at(7.0, 7.0), name: "mine" })
+  document.attach(own, :rider(document.sheet.add(Step { recipe: :line(1, 0) }), 2.0))
+  document.end_broken_lesson()
+  expect document.lesson == chosen and document.is_borrowed
+}
+
+test "an example ends when its own point is attached, even if a copy of it takes its place" {
+  var script = Script { sheet: Lesson.example(:thales).sheet() }
+  (center, end) = (1, script.free("X", 1.0, 1.0))
+  circle = script.circle(center, end)
+  far_end = script.crossing("Y", circle, script.line(end, center), branch: :second)
+  corner = script.rider("Z", circle, 1.0)
+  script.line(center, far_end)
+  script.line(end, corner)
+  last = script.line(corner, far_end)
+
+  var document = Document { sheet: script.sheet, lesson: Lesson.example(:thales) }
+  document.attach(0, :rider(last, 0.5))
+  expect Lesson.example(:thales).is_intact_on(document.sheet) and document.lesson is none
+}
+
 test "any change to a lesson is a student's own work, but a drag or a shake isn't" {
   expect not Document.start_from(none).has_own_work() and with_claims(0).has_own_work()
   var document = with_failures_noted(each(example_lessons + challenge_lessons))

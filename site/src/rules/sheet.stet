@@ -1,10 +1,11 @@
 // A sheet is a student's whole work: a construction, and what they've claimed about it.
+import ./attachment { Attached, attached, can_attach }
 import ./conjecture { Conjecture }
 import ./construction { Construction, Move, Refusal, Step }
 import ./dependence { built_on, is_built_on }
 import ./figure { Figure }
 import ./position { Position, posed, position_behind, retraced }
-import ./recipe { Id }
+import ./recipe { Id, Recipe }
 import ./refutation { refutes, still_refutes }
 import ./removal { new_ids, without }
 import ./renumbering { renumbered_position }
@@ -18,7 +19,9 @@ pub type Sheet { pub readonly construction: Construction, pub readonly assertion
   // Nothing is claimed about an object that isn't there.
   claim every assertion in @assertions { assertion.conjecture.fits(@construction) }
   // No change rescues a claim that has been seen to fail, unless it rebuilds one of its objects.
-  claim every method except [withdraw, remove, choose_side] { keeps_failures(old self, self) }
+  claim every method except [withdraw, remove, choose_side, attach] {
+    keeps_failures(old self, self)
+  }
 
 spec fn is_refuted(assertion: Assertion, construction: Construction) -> Bool {
   assertion.counterexample is some(known) and refutes(known, assertion.conjecture, construction)
@@ -120,6 +123,26 @@ fn Assertion.tried_again(self, construction: Construction) -> Assertion {
   position = position_behind(failing, @conjecture.objects)
   proof still_refutes(position, @conjecture, failing, construction)
   Assertion { conjecture: @conjecture, counterexample: position }
+}
+
+// Makes a free point into a rider or a crossing. The claims that are built on it start afresh.
+pub fn Sheet.attach(edit self, point: Id, to: Recipe) {
+  claim succeeds == can_attach(old @construction, point, to)
+  claim if fails { identical(self, old self) }
+
+  Attached { construction, ids } =
+    attached(@construction, point, to) else fail Refusal.wrong_parents
+  is_built = built_on(@construction, point)
+  assertions = @assertions.map(assertion => {
+    kept = assertion.renumbered(ids)
+    if assertion.conjecture.objects.any(object => is_built[object]) {
+      Assertion { conjecture: kept.conjecture }
+    } else {
+      kept
+    }
+  })
+
+  self = Sheet { construction, assertions }
 }
 
 // Returns the assertion's index. One that has been made already isn't added again.

@@ -1,4 +1,6 @@
 import random
+import ../words/claims
+import ./attachment { attempts }
 import ./figure { ancestors, at, build, tangle, two_circles }
 import ./recipe { Recipe }
 
@@ -202,4 +204,52 @@ test "any choice of side is refused or moves nothing, and keeps just the failure
   }
 
   expect chosen > 10
+}
+
+test "after any attachment, a sheet can be loaded again and just its other failed claims are kept" {
+  var kept = 0, dropped = 0
+  for seed in 0..10 {
+    before = tangle_of_claims(seed)
+    for (point, to) in attempts(before.construction) {
+      var after = copy before
+      after.attach(point, to) catch _ {
+        expect after == before
+        continue
+      }
+
+      expect Sheet.from_stand_in(after.stand_in()) == after
+      expect statements(after) == statements(before)
+      for index, made in before.assertions {
+        if made.counterexample is none { continue }
+        if made.conjecture.objects.any(id => ancestors(before.construction, id).has(point)) {
+          dropped += 1
+          expect after.assertions[index].counterexample is none
+        } else {
+          kept += 1
+          expect after.assertions[index].is_known_false(after.construction)
+        }
+      }
+    }
+  }
+
+  expect kept > 100 and dropped > 100
+}
+
+fn statements(sheet: Sheet) -> List<Text> {
+  sheet.conjectures().map(conjecture => claims.statement(conjecture, sheet.construction))
+}
+
+test "a failure that only a drag found outlasts attaching a point that its claim isn't built on" {
+  var sheet = broken_by_a_drag()
+  Assertion { counterexample, .. } = copy sheet.assertions[0]
+  sheet.attach(3, :rider(12, 1.0))
+  expect sheet.construction.steps[12].name == "D" and sheet.report(0, 0).failures() == [199]
+
+  // The tab remembers the position under its old ids.
+  conjecture = copy sheet.assertions[0].conjecture
+  sheet.withdraw(0)
+  _ = sheet.assert(conjecture)
+  expect sheet.report(0, 0).verdict() == :survived
+  sheet.note_failures_in([counterexample else panic("the drag broke it")])
+  expect sheet.report(0, 0).failures() == [199]
 }
