@@ -18,7 +18,7 @@ pub fn pick(tab: BrowserTab, points: Str) {
   for name in points.chars { click_at(tab, place_of(tab, "{name}")) }
 }
 
-fn places(tab: BrowserTab) -> List<Point> {
+pub fn places(tab: BrowserTab) -> List<Point> {
   names(tab).words().list().map(name => place_of(tab, name))
 }
 
@@ -60,7 +60,7 @@ test "a parallel by copied angles survives once the blamed crossing has its side
 }
 
 // Takes the crosshair from one spot to another, and picks there.
-fn pick_by_keys(tab: BrowserTab, from: Point, to: Point) {
+pub fn pick_by_keys(tab: BrowserTab, from: Point, to: Point) {
   for (offset, back, on) in [(to.x - from.x, "left", "right"), (to.y - from.y, "up", "down")] {
     (strides, key) =
       ((offset.abs() / 10.0).round().to_int_clamped(), if offset < 0.0 { back } else { on })

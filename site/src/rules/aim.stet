@@ -2,6 +2,7 @@
 import ./branches { Meeting }
 import ./conjecture { Slot, accepts }
 import ./construction { Construction }
+import ./dependence { built_on }
 import ./figure { Figure }
 import ./geometry { Point, crossings }
 import ./recipe { Branch, Id, Recipe }
@@ -62,6 +63,18 @@ pub fn Aim.any_point(self) -> Target {
   }
 
   :new(:free(@spot))
+}
+
+// The same aim, looking through this point and the curves that are built on it.
+pub fn Aim.past(self, point: Id) -> Aim {
+  var construction = copy @construction
+  for id, is_built in built_on(@construction, point) {
+    if id == point or (is_built and construction.sort_of(id) != :point) {
+      construction.set_hidden(id, true)
+    }
+  }
+
+  Aim { ..self, construction }
 }
 
 fn Aim.meeting(self) -> Meeting? {

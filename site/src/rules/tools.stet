@@ -1,4 +1,4 @@
-// Each tool asks for a few objects, one pick at a time, and then draws, claims or chooses a side.
+// Each tool asks for a few objects, one pick at a time, and then draws, claims or mends a step.
 import ./aim { Aim, Target }
 import ./conjecture { Conjecture, Kind, Slot }
 import ./construction { Step }
@@ -18,11 +18,12 @@ pub type Tool =
   | assert(Kind)
   | answer(Slot)
   | side(crossing: Id)
+  | attach(point: Id)
 
 pub fn Tool.slots(self) -> List<Slot> {
   match self {
     :move => []
-    :point => [:point]
+    :point | :attach(_) => [:point]
     :line | :ray | :segment | :circle => [:point, :point]
     :compass | :side(_) => [:point, :point, :point]
     :assert(kind) => kind.slots
@@ -33,7 +34,7 @@ pub fn Tool.slots(self) -> List<Slot> {
 pub fn Tool.makes_claims(self) -> Bool { self is :assert(_) | :answer(_) }
 
 // Whether it's put away after one use, as the toolbar's tools aren't.
-pub fn Tool.is_used_once(self) -> Bool { @makes_claims() or self is :side(_) }
+pub fn Tool.is_used_once(self) -> Bool { @makes_claims() or self is :side(_) | :attach(_) }
 
 // Picks come in groups, such as the ends of a length, and those in a group have to differ.
 fn Tool.group_size(self) -> Int {
@@ -43,7 +44,13 @@ fn Tool.group_size(self) -> Int {
 // One use of a tool, on its own copy of the sheet.
 pub data Draft { tool: Tool, sheet: Sheet, picks: List<Id> = [] }
 
-pub type Progress = unfinished | drew | asserted(index: Size) | answered(Id)
+// Attaching may end a lesson, which a draft doesn't hold, so that's left to the caller.
+pub type Progress =
+  | unfinished
+  | drew
+  | asserted(index: Size)
+  | answered(Id)
+  | attach(point: Id, to: Recipe)
 
 pub type Slip =
   | nothing_there
@@ -51,14 +58,21 @@ pub type Slip =
   | already_drawn
   | not_before(name: Text)
   | not_told_apart
+  | nothing_to_attach_to
+  | built_on(name: Text)
 
 pub fn Draft.picks_left(self) -> Int { @tool.slots().size - @picks.size }
 
 // What the next pick would be. A claim can name a crossing, but it can't make up a movable point.
-// A side takes only points that have names.
+// A side takes only points that have names, and attaching only a new rider or crossing.
 pub fn Draft.target(self, aim: Aim) -> Target? {
   slot = try @tool.slots().get(@picks.size)
   if @tool is :side(crossing) { return Target.existing(try aim.point_before(crossing)) }
+  if @tool is :attach(point) {
+    target = aim.past(point).any_point()
+    return if target is :existing(_) | :new(:free(_)) { none } else { target }
+  }
+
   if slot != :point { return Target.existing(try aim.object(slot)) }
   if @tool.makes_claims() { aim.determined_point() } else { aim.any_point() }
 }
@@ -66,6 +80,11 @@ pub fn Draft.target(self, aim: Aim) -> Target? {
 pub fn Draft.pick(edit self, aim: Aim) -> Progress {
   // A slip costs nothing that was picked before it.
   claim if fails { identical(self, old self) }
+
+  if @tool is :attach(point) {
+    some(:new(to)) = @target(aim) else fail @why_not_attached(point, aim)
+    return :attach(point, to)
+  }
 
   id = match @target(aim) else fail Slip.nothing_there {
     :existing(id) => {
@@ -81,6 +100,14 @@ pub fn Draft.pick(edit self, aim: Aim) -> Progress {
   if @picks_left() > 0 { :unfinished } else { @finish() }
 }
 
+fn Draft.why_not_attached(self, point: Id, aim: Aim) -> Slip {
+  if aim.past(point).any_point() is :new(:free(_)) and aim.object(:curve) is not none {
+    :built_on(@sheet.construction.steps[point].name)
+  } else {
+    :nothing_to_attach_to
+  }
+}
+
 // The third pick makes the choice.
 fn Draft.pick_for_side(edit self, crossing: Id, pick: Id) {
   if pick >= crossing {
@@ -91,11 +118,12 @@ fn Draft.pick_for_side(edit self, crossing: Id, pick: Id) {
   if not @sheet.choose_side(crossing, from, to, pick) { fail Slip.not_told_apart }
 }
 
-// The shapes that a pick here would add.
+// The shapes that a pick here would add, or the spot that it would attach a point at.
 pub fn Draft.preview(self, aim: Aim) -> List<Shape> {
   if @tool is :side(_) { return [] }
   var next = copy self
-  _ = next.pick(aim) catch _ { return [] }
+  reached = next.pick(aim) catch _ { return [] }
+  if reached is :attach(_, to) { _ = next.add(to) }
   Figure.of(next.sheet.construction).shapes[@sheet.construction.steps.size..]
 }
 

@@ -1,4 +1,4 @@
-import ./figure { at, two_circles }
+import ./figure { at, build, textbook_tangle, two_circles }
 import ./geometry { Point }
 import ./sheet { sheet_of }
 
@@ -71,4 +71,38 @@ test "a side takes only named points that come first, even from under a later on
   for (x, y) in [(4.0, -3.0), (8.0, -6.0)] { expect click(edit draft, x, y) fails :not_before("F") }
   click(edit draft, 0.0, 0.0)
   expect draft.picks == [0]
+}
+
+test "attaching names a chord's far end as the Point tool does, from under the point itself" {
+  chord = build([
+    at(0.0, 0.0), at(4.0, 3.0), at(9.0, 3.0), at(-4.1, 3.1), :line(3, 0), :circle(0, 0, 1),
+    :line(1, 2),
+  ])
+  var draft = Draft { tool: :attach(3), sheet: sheet_of(chord) }
+  expect click(edit draft, -4.1, 3.1) == :attach(3, :crossing(5, 6, :away_from(1)))
+  expect click(edit draft, 4.1, 3.1) fails :nothing_to_attach_to
+  expect click(edit draft, -4.1 / 2.0, 3.1 / 2.0) fails :built_on("D")
+}
+
+test "wherever a point is picked for, it's refused or can be attached within reach of that spot" {
+  var accepted = 0
+  for seed in 0..40 {
+    sheet = sheet_of(textbook_tangle(seed))
+    curves = Figure.of(sheet.construction).shapes.filter_map(shape => shape.as_curve())
+    for point, step in sheet.construction.steps {
+      if step.recipe is not :free(_) { continue }
+      for spot in curves.flat_map(curve => [curve.point_at(0.5), curve.point_at(2.0)]) {
+        var draft = Draft { tool: :attach(point), sheet: copy sheet }
+        reached = click(edit draft, spot.x, spot.y) catch _ { continue }
+        :attach(_, to) = reached else panic("one pick is enough")
+        draft.sheet.attach(point, to)
+        after = draft.sheet.construction
+        id = after.steps.find_where(made => made.name == step.name) else panic("it was lost")
+        expect Figure.of(after).shapes[id].distance_to(spot) <= 0.3
+        accepted += 1
+      }
+    }
+  }
+
+  expect accepted > 100
 }

@@ -1,7 +1,7 @@
 // Changes to the sheet that are made from the side panel.
 import unicode
 import widgets/toasts
-import ../rules/recipe { Id }
+import ../rules/recipe { Id, Recipe }
 import ./work
 
 pub fn rename(id: Id, typed: Str) {
@@ -30,6 +30,12 @@ pub fn delete(id: Id) {
     toasts.show("Deleted {steps.with_noun("step", "steps")}{also}. Undo brings them back.")
   }
 
+  work.commit_document(document)
+}
+
+pub fn attach(point: Id, to: Recipe) {
+  var document = work.document
+  document.attach(point, to) catch _ { panic("a pick looks through what's built on the point") }
   work.commit_document(document)
 }
 

@@ -7,6 +7,7 @@ import ../rules/recipe { Id, Recipe }
 import ../rules/tools { Draft, Tool }
 import ../words/prompts
 import ./camera
+import ./edits
 import ./progress { submit_answer }
 import ./review
 import ./work
@@ -80,8 +81,8 @@ pub fn choose(tool: Tool) {
 pub fn can_choose_side(id: Id) -> Bool { @figure.shapes[id].is_defined() }
 
 // The board gets the focus, so that the keyboard can go straight on to pick.
-pub fn choose_side(id: Id) {
-  choose(:side(id))
+pub fn choose_from_panel(tool: Tool) {
+  choose(tool)
   Window.focus("paper")
 }
 
@@ -153,7 +154,12 @@ fn pick(cursor: Cursor) -> Bool {
     return false
   }
 
-  if reached == :unfinished { @unfinished = next } else { work.commit(next.sheet) }
+  match reached {
+    :unfinished => @unfinished = next
+    :attach(point, to) => edits.attach(point, to)
+    else => work.commit(next.sheet)
+  }
+
   if reached is :asserted(index) { review.shake(index) }
   if reached is :answered(id) { submit_answer(id) }
   true

@@ -53,6 +53,7 @@ pub fn is_lit(id: Id) -> Bool {
     or hand.hovered == id
     or hand.draft.picks.has(id)
     or hand.tool == :side(id)
+    or hand.tool == :attach(id)
 }
 
 fn marked_conjecture() -> Conjecture? {

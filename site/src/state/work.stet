@@ -140,7 +140,7 @@ fn remember_failures(tried: Sheet) {
 // Whatever was under way refers to the sheet as it was, so every change ends it.
 fn settle(take before: Version) {
   hand.cancel()
-  if hand.tool is :answer(_) | :side(_) { hand.put_away() }
+  if hand.tool is :answer(_) | :side(_) | :attach(_) { hand.put_away() }
   review.close()
   scene.point_out(none)
   tidy()

@@ -9,7 +9,7 @@ pub view SideButton(crossing: Id) {
     class="small"
     disabled={not scene.figure.shapes[crossing].is_defined() or not hand.can_choose_side(crossing)}
     aria-describedby="step-{crossing}"
-    on.click={hand.choose_side(crossing)}
+    on.click={hand.choose_from_panel(:side(crossing))}
   >
     "Choose its side"
   </button>

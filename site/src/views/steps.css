@@ -15,7 +15,7 @@ ol { margin: 0 -0.5rem; padding: 0; list-style: none; outline: none; }
 .step.lit { background: var(--paper); }
 .step p { margin: 0; }
 .step > :global(svg) { justify-self: center; color: var(--compass); }
-.side { margin-block: 0.2rem; }
+.mend { margin-block: 0.2rem; }
 .place { color: var(--muted-foreground); font-size: 0.75rem; text-align: right; }
 
 .concealed p { color: var(--muted-foreground); }

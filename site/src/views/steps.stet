@@ -4,6 +4,7 @@ import ../rules/construction { Step }
 import ../rules/names { longest_name }
 import ../rules/recipe { Id }
 import ../state/edits
+import ../state/hand
 import ../state/scene
 import ../state/work
 import ../words/objects
@@ -50,8 +51,9 @@ view StepRow(id: Id, step: Step) {
       <p id="step-{id}">{objects.describe(scene.construction, id)}</p>
       if @absence is some(absence) { <small>{absence}</small> }
       if work.sheet.construction.is_crossing_on_circle(id) {
-        <div class="side"><SideButton crossing={id}/></div>
+        <div class="mend"><SideButton crossing={id}/></div>
       }
+      if work.document.is_attachable(id) { <div class="mend"><AttachButton point={id}/></div> }
     </div>
     <div class="actions">
       <IconButton
@@ -68,8 +70,20 @@ view StepRow(id: Id, step: Step) {
   </li>
 }
 
+view AttachButton(point: Id) {
+  <button
+    type="button"
+    class="small"
+    aria-describedby="name-{point}"
+    on.click={hand.choose_from_panel(:attach(point))}
+  >
+    "Attach"
+  </button>
+}
+
 view NameField(id: Id, step: Step) {
   <input
+    id="name-{id}"
     class.free={step.recipe is :free(_)}
     class.rider={step.recipe is :rider(_, _)}
     aria-label="Name of {step.name}"

@@ -56,7 +56,7 @@ pub view Prompt() {
     <p role="status">
       if hand.notice is some(notice) { <strong>"{notice} "</strong> }
       match review.current?.stage {
-        none => { {prompt(hand.tool, hand.draft.picks.size)} }
+        none => { {prompt(hand.draft)} }
         some(:shaking) => "Shaking the points that the claim is built on…"
         some(:failure(_)) if review.blamed is some(id) => {
           "It would hold here if {review.construction.steps[id].name} were the other crossing of its two curves."

@@ -1,7 +1,13 @@
 // What the board asks for at each pick, and what it says when a pick is no good.
-import ../rules/tools { Slip, Tool }
+import ../rules/tools { Draft, Slip, Tool }
 
-pub table prompt(tool: Tool, picked: Int) -> Str {
+pub fn prompt(draft: Draft) -> Text {
+  wording = wording_of(draft.tool, draft.picks.size)
+  :attach(point) = draft.tool else return wording
+  "{wording} for {draft.sheet.construction.steps[point].name}."
+}
+
+table wording_of(tool: Tool, picked: Int) -> Str {
   :move                                 | _      => "Drag a blue or gold point, or drag the paper to pan."
   :point                                | _      => "Place a point on blank paper, on a curve or at a crossing."
   :line                                 | 0      => "Pick a point for the line to go through."
@@ -35,6 +41,7 @@ pub table prompt(tool: Tool, picked: Int) -> Str {
   :side(_)                              | 0      => "Pick a point for the dividing line to go through."
   :side(_)                              | 1      => "Pick the dividing line's second point."
   :side(_)                              | _      => "Pick a point that's off that line."
+  :attach(_) | _ => "Pick a curve or a crossing"
 }
 
 pub table explain(slip: Slip) -> Text {
@@ -43,4 +50,6 @@ pub table explain(slip: Slip) -> Text {
   :already_drawn    => "That's already in the figure."
   :not_before(name) => "Pick a point that comes before {name}."
   :not_told_apart   => "That doesn't tell the two crossings apart."
+  :nothing_to_attach_to => "Pick a curve, or a crossing that has no name."
+  :built_on(name) => "That curve is built on {name}, so {name} can't be attached to it."
 }
