@@ -46,6 +46,11 @@ test "the top bar fits a phone that has a touch screen" {
   tab.resize(each(360, 390), 800)
   tab.visit("/")
   expect not tab.overflows_horizontally(css("html"))
+
+  // The title takes two lines of 16 pixels, and stands clear of the buttons.
+  (title, gallery) = (tab.bounding_box(css("h1 > span")), tab.bounding_box("Gallery"))
+  expect tab.texts(css("h1")) == ["Compass and Straightedge"] and title.height < 36.0
+  expect gallery.x - (title.x + title.width) >= 10.0 and tab.bounding_box("Help").width >= 32.0
 }
 
 test "random use doesn't break the page" {

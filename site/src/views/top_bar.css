@@ -17,6 +17,7 @@ h1 {
 }
 
 h1 :global(svg) { color: var(--red); }
+.unbroken { white-space: nowrap; }
 
 @media (width < 36rem) {
   header { gap: 0; padding: 0.35rem 0.25rem 0.35rem 0.75rem; }
@@ -24,7 +25,8 @@ h1 :global(svg) { color: var(--red); }
   h1 :global(svg) { display: none; }
 
   /* A touch screen's buttons are wider than there's room for. */
-  h1 { flex: 1; padding-right: 0.25rem; }
+  h1 { flex: 1; padding-right: 0.75rem; }
   header > button { flex: none; padding-inline: 0.5rem; }
+  header > button:not(.icon) :global(svg) { display: none; }
   header :global(.icon) { flex: 0 1 auto; min-width: 0; }
 }
