@@ -261,3 +261,9 @@ test "any other change gives up attaching, since the point's id may now be anoth
   tab.click(each("Delete C", "Delete D", "Undo", "New sheet"))
   expect not prompt(tab).contains("Pick a curve")
 }
+
+test "Help explains attaching" {
+  tab = helpers.open_page()
+  tab.click("Help")
+  expect tab.has_text(css("dialog"), "press its Attach under Steps, and pick a curve or a crossing")
+}

@@ -24,6 +24,9 @@ pub view Help(on.close) {
           "A circle can cross a curve twice. To say which crossing you mean, press Choose its side under Steps, and pick three earlier points: two for a line, and one off it. The crossing then keeps to its side of that line, and vanishes while that side has none or two. Nothing moves, and your claims are tried again."
         </p>
         <p>
+          "To mend a point that you placed by eye, press its Attach under Steps, and pick a curve or a crossing that has no name. It goes there, all that's built on it follows, and claims that are built on it are tried afresh. It can't be attached to a curve that's built on it, and it moves down in Steps if its curve was drawn later."
+        </p>
+        <p>
           "A claim is tried as drawn, and in {trial_count - 1} shaken positions, with a mark for each, from gentle shakes to wild ones. One failure settles it, and a clear one is shown first. Surviving them all doesn't, because the next position might be the one that fails. For that, you need a proof."
         </p>
         <p>
