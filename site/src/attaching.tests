@@ -1,10 +1,12 @@
 import test_tabs { BrowserTab, css, open_blank_tab, open_tab, wait }
 import ./helpers {
   answer, apart, click_at, copy_link, drag, is_at, make_claim, move_to, names, open_blank,
-  open_still, paper, place_of, prompt, put_point, remark, solved, steps, survivals, use_tool,
-  use_tool_on, verdicts, well_done,
+  open_sheet, open_still, paper, place_of, prompt, put_point, remark, solved, steps, survivals,
+  use_tool, use_tool_on, verdicts, well_done,
 }
+import ./lessons/script { Script }
 import ./rules/geometry { Point }
+import ./rules/sheet { rarely_false }
 import ./sides { pick_by_keys, places, side_button }
 
 with test_tabs
@@ -266,4 +268,18 @@ test "Help explains attaching" {
   tab = helpers.open_page()
   tab.click("Help")
   expect tab.has_text(css("dialog"), "press its Attach under Steps, and pick a curve or a crossing")
+}
+
+test "a claim that has failed with its point attached isn't rescued by Undo" {
+  set_time_limit(120s)
+
+  // The claim fails only when C is farther out than any shake takes it.
+  var script = Script { sheet: rarely_false() }
+  script.line(0, script.free("near", -3.0, 3.0))
+  tab = open_sheet(script.sheet)
+  expect verdicts(tab) == ["Survived 200 trials"]
+  attach(tab, "C", place_of(tab, "A").plus(Point(-280.0, 280.0)))
+  expect verdicts(tab)[0].starts_with("Failed")
+  tab.click("Undo")
+  expect steps(tab)[2] == "Free point" and verdicts(tab) == ["Failed 1 of 200 trials"]
 }

@@ -105,6 +105,10 @@ fn record(next: Version) {
 pub fn step_back() {
   before = @current
   if not hand.is_busy { @history.undo(edit @current) }
+  if before.number == @current.number {
+    for known in before.document.sheet.failures_if_freed(@sheet) { remember(known) }
+  }
+
   settle(before)
   camera.find_figure()
 }
@@ -131,10 +135,12 @@ pub fn learn_from(dragged: Sheet) {
 
 fn remember_failures(tried: Sheet) {
   for assertion in tried.assertions {
-    if assertion.counterexample is some(known) and not @failures.has(known) {
-      @failures.push(known)
-    }
+    if assertion.counterexample is some(known) { remember(known) }
   }
+}
+
+fn remember(failure: Position) {
+  if not @failures.has(failure) { @failures.push(failure) }
 }
 
 // Whatever was under way refers to the sheet as it was, so every change ends it.
