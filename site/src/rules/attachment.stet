@@ -4,7 +4,7 @@ import ./construction { Construction, Move, Step, has_right_parents }
 import ./dependence { built_on, is_built_on }
 import ./figure { Figure }
 import ./recipe { Id, Recipe }
-import ./renumbering { renumbered }
+import ./renumbering { are_distinct, carried_in_place, is_carried, is_same_place, renumbered }
 
 // `ids` has each step's new id under its old one.
 pub data Attached { construction: Construction, ids: List<Id> }
@@ -20,6 +20,19 @@ pub spec fn can_attach(construction: Construction, point: Id, to: Recipe) -> Boo
 
 pub fn attached(construction: Construction, point: Id, to: Recipe) -> Attached? {
   claim (result is not none) == can_attach(construction, point, to)
+
+  // No step is lost, and each keeps its name and its hiding. Only the point is made in a new way.
+  claim if result is some(Attached { construction: after, ids }) {
+    after.steps.size == construction.steps.size
+      and ids.size == construction.steps.size
+      and are_distinct(ids)
+      and every id, step in construction.steps {
+        ids[id] < after.steps.size and identical(after.steps[ids[id]], Step {
+          ..step,
+          recipe: renumbered(if id == point { to } else { step.recipe }, ids),
+        })
+      }
+  }
 
   steps = construction.steps
   is_built = built_on(construction, point)
@@ -38,12 +51,34 @@ pub fn attached(construction: Construction, point: Id, to: Recipe) -> Attached? 
   order = List<Id>.filled_by(steps.size, id => id).sorted_by(id => is_late[id])
   ids = List<Id>.filled_by(steps.size, id => order.find(id) else panic("no step is left out"))
   var made = Construction()
-  for id in order {
+  for count, id in order {
+    invariant made.steps.size == count and every place in 0..count {
+      identical(made.steps[place], Step {
+        ..steps[order[place]],
+        recipe: renumbered(
+          if order[place] == point { to } else { steps[order[place]].recipe },
+          ids,
+        ),
+      })
+    }
+
     recipe = renumbered(if id == point { to } else { steps[id].recipe }, ids)
     _ = made.add(Step { ..steps[id], recipe }) catch _ { panic("a step comes after its parents") }
   }
 
   Attached { construction: made, ids }
+}
+
+// Attaching moves only the point and what's built on it.
+pub proof fn moves_nothing_else(before: Construction, point: Id, to: Recipe, id: Id) {
+  require id < before.steps.size, not is_built_on(before, id, point)
+  claim if attached(before, point, to) is some(Attached { construction: after, ids }) {
+    is_same_place(Figure.of(before).shapes[id], Figure.of(after).shapes[ids[id]])
+  }
+
+  if attached(before, point, to) is some(Attached { construction: after, ids }) {
+    carried_in_place(before, after, ids, id)
+  }
 }
 
 // The construction from before a point was attached, with its points where `later` has them. Their

@@ -5,6 +5,9 @@ import ./dependence { is_built_on }
 import ./figure { Figure, same_steps_same_shape }
 import ./position { places_all, posed, recipe_in }
 import ./recipe { Id, Recipe }
+import ./renumbering {
+  are_distinct, carried_bases, carried_in_place, is_carried, is_renumbered, same_moves,
+}
 
 pub spec fn refutes(position: [Move], conjecture: Conjecture, construction: Construction) -> Bool {
   places_all(position, construction, conjecture.objects)
@@ -86,4 +89,61 @@ proof fn start_is_forgotten(position: [Move], id: Id, one: Recipe, other: Recipe
   if position.size > 0 {
     start_is_forgotten(position[..position.size - 1], id, one, other)
   }
+}
+
+// Nor do new ids rescue a conjecture, so long as its objects are made as they were.
+pub proof fn refutes_renumbered(
+  position: [Move],
+  conjecture: Conjecture,
+  earlier: Construction,
+  new_position: [Move],
+  new_conjecture: Conjecture,
+  later: Construction,
+  ids: [Id],
+) {
+  require are_distinct(ids), is_renumbered(position, new_position, ids)
+  require every object in conjecture.objects { is_carried(earlier, later, ids, object) }
+  require new_conjecture.kind == conjecture.kind
+  require new_conjecture.objects == conjecture.objects.map(id => ids[id])
+  require refutes(position, conjecture, earlier)
+  claim refutes(new_position, new_conjecture, later)
+
+  prove every object in conjecture.objects {
+    every base in 0..later.steps.size {
+      if later.steps[base].recipe.is_movable() and is_built_on(later, ids[object], base) {
+        any move in new_position {
+          move.id == base and later.steps[base].recipe.can_move_to(move.to)
+        }
+      }
+    }
+  } by {
+    carried_bases(earlier, later, ids, object, base)
+  }
+
+  prove places_all(new_position, later, new_conjecture.objects)
+
+  spec one = posed(earlier, position)
+  spec other = posed(later, new_position)
+  prove every object in conjecture.objects {
+    identical(Figure.of(one).shapes[object], Figure.of(other).shapes[ids[object]])
+  } by {
+    same_bases(earlier, one, object)
+    prove every base in 0..=object {
+      if is_built_on(earlier, object, base) {
+        identical(
+          other.steps[ids[base]].recipe,
+          renumbering.renumbered(one.steps[base].recipe, ids),
+        )
+      }
+    } by {
+      same_moves(position, new_position, ids, base, earlier.steps[base].recipe)
+    }
+
+    carried_in_place(one, other, ids, object)
+  }
+
+  prove identical(
+    conjecture.objects.map(id => Figure.of(one).shapes[id]),
+    new_conjecture.objects.map(id => Figure.of(other).shapes[id]),
+  )
 }

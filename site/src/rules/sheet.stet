@@ -6,9 +6,9 @@ import ./dependence { built_on, is_built_on }
 import ./figure { Figure }
 import ./position { Position, posed, position_behind, retraced }
 import ./recipe { Id, Recipe }
-import ./refutation { refutes, still_refutes }
+import ./refutation { refutes, refutes_renumbered, still_refutes }
 import ./removal { new_ids, without }
-import ./renumbering { renumbered_position }
+import ./renumbering { is_renumbered, renumbered_position }
 import ./sides { with_side }
 import ./trials { Report }
 
@@ -130,6 +130,24 @@ pub fn Sheet.attach(edit self, point: Id, to: Recipe) {
   claim succeeds == can_attach(old @construction, point, to)
   claim if fails { identical(self, old self) }
 
+  // No claim is lost. One that's built on the point keeps no failure, and any other stays failed.
+  claim if attached(old @construction, point, to) is some(made) {
+    identical(@construction, made.construction)
+      and @assertions.size == old @assertions.size
+      and every index, assertion in old @assertions {
+        @assertions[index].conjecture.kind == assertion.conjecture.kind
+          and @assertions[index].conjecture.objects
+            == assertion.conjecture.objects.map(id => made.ids[id])
+          and if any object in assertion.conjecture.objects {
+            is_built_on(old @construction, object, point)
+          } {
+            @assertions[index].counterexample is none
+          } else if is_refuted(assertion, old @construction) {
+            is_refuted(@assertions[index], @construction)
+          }
+      }
+  }
+
   Attached { construction, ids } =
     attached(@construction, point, to) else fail Refusal.wrong_parents
   is_built = built_on(@construction, point)
@@ -141,6 +159,27 @@ pub fn Sheet.attach(edit self, point: Id, to: Recipe) {
       kept
     }
   })
+
+  prove every index, assertion in @assertions {
+    if is_refuted(assertion, @construction)
+        and not assertion.conjecture.objects.any(object => is_built[object]) {
+      is_refuted(assertions[index], construction)
+    }
+  } by {
+    if assertion.counterexample is some(known)
+        and assertions[index].counterexample is some(kept)
+        and is_refuted(assertion, @construction) {
+      refutes_renumbered(
+        known,
+        assertion.conjecture,
+        @construction,
+        kept,
+        assertions[index].conjecture,
+        construction,
+        ids,
+      )
+    }
+  }
 
   self = Sheet { construction, assertions }
 }
@@ -219,6 +258,11 @@ fn Assertion.renumbered(self, ids: [Id]) -> Assertion {
   // It says the same thing about the same objects.
   claim result.conjecture.kind == @conjecture.kind
   claim result.conjecture.objects == @conjecture.objects.map(id => ids[id])
+
+  // Any position that it kept puts the same points in the same places.
+  claim if @counterexample is some(known) {
+    result.counterexample is some(kept) and is_renumbered(known, kept, ids)
+  }
 
   objects = @conjecture.objects.map(id => ids[id])
   counterexample = @counterexample.map(position => renumbered_position(position, ids))

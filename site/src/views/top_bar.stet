@@ -11,7 +11,10 @@ pub view TopBar() {
   var shows_help = false
 
   <header>
-    <h1><Icon name={icons.drafting_compass}/><span><span class="unbroken">"Compass and"</span>" Straightedge"</span></h1>
+    <h1>
+      <Icon name={icons.drafting_compass}/>
+      <span><span class="unbroken">"Compass and"</span>" Straightedge"</span>
+    </h1>
     <button type="button" on.click={@shows_gallery = true}>
       <Icon name={icons.book_open}/>"Gallery"
     </button>

@@ -41,15 +41,15 @@ table wording_of(tool: Tool, picked: Int) -> Str {
   :side(_)                              | 0      => "Pick a point for the dividing line to go through."
   :side(_)                              | 1      => "Pick the dividing line's second point."
   :side(_)                              | _      => "Pick a point that's off that line."
-  :attach(_) | _ => "Pick a curve or a crossing"
+  :attach(_)                            | _      => "Pick a curve or a crossing"
 }
 
 pub table explain(slip: Slip) -> Text {
-  :nothing_there    => "There's nothing of that kind there."
-  :picked_twice     => "You've just picked that one."
-  :already_drawn    => "That's already in the figure."
-  :not_before(name) => "Pick a point that comes before {name}."
-  :not_told_apart   => "That doesn't tell the two crossings apart."
+  :nothing_there        => "There's nothing of that kind there."
+  :picked_twice         => "You've just picked that one."
+  :already_drawn        => "That's already in the figure."
+  :not_before(name)     => "Pick a point that comes before {name}."
+  :not_told_apart       => "That doesn't tell the two crossings apart."
   :nothing_to_attach_to => "Pick a curve, or a crossing that has no name."
-  :built_on(name) => "That curve is built on {name}, so {name} can't be attached to it."
+  :built_on(name)       => "That curve is built on {name}, so {name} can't be attached to it."
 }
