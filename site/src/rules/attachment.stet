@@ -4,7 +4,9 @@ import ./construction { Construction, Move, Step, has_right_parents }
 import ./dependence { built_on, is_built_on }
 import ./figure { Figure }
 import ./recipe { Id, Recipe }
-import ./renumbering { are_distinct, carried_in_place, is_carried, is_same_place, renumbered }
+import ./renumbering {
+  are_distinct, carried_in_place, is_carried, is_same_place, keeps_right_parents, renumbered,
+}
 
 // `ids` has each step's new id under its old one.
 pub data Attached { construction: Construction, ids: List<Id> }
@@ -19,6 +21,7 @@ pub spec fn can_attach(construction: Construction, point: Id, to: Recipe) -> Boo
 }
 
 pub fn attached(construction: Construction, point: Id, to: Recipe) -> Attached? {
+  claim never panics
   claim (result is not none) == can_attach(construction, point, to)
 
   // No step is lost, and each keeps its name and its hiding. Only the point is made in a new way.
@@ -36,6 +39,7 @@ pub fn attached(construction: Construction, point: Id, to: Recipe) -> Attached? 
 
   steps = construction.steps
   is_built = built_on(construction, point)
+  prove is_built.size == steps.size
   if steps.get(point)?.recipe is not some(:free(_))
       or to is not :rider(_, _) | :crossing(_, _, _)
       or not has_right_parents(to, steps)
@@ -48,8 +52,7 @@ pub fn attached(construction: Construction, point: Id, to: Recipe) -> Attached? 
     is_built[id] or (id > point and to.parents().all(parent => parent < id))
   })
 
-  order = List<Id>.filled_by(steps.size, id => id).sorted_by(id => is_late[id])
-  ids = List<Id>.filled_by(steps.size, id => order.find(id) else panic("no step is left out"))
+  (order, ids) = late_ones_last(is_late)
   var made = Construction()
   for count, id in order {
     invariant made.steps.size == count and every place in 0..count {
@@ -62,11 +65,47 @@ pub fn attached(construction: Construction, point: Id, to: Recipe) -> Attached? 
       })
     }
 
-    recipe = renumbered(if id == point { to } else { steps[id].recipe }, ids)
+    was = if id == point { to } else { steps[id].recipe }
+    recipe = renumbered(was, ids)
+
+    // Its parents have been added, and its name hasn't.
+    prove has_right_parents(was, steps)
+    prove every parent in was.parents() { ids[parent] < count }
+    prove every parent in was.parents() {
+      made.sort_of(ids[parent]) == construction.sort_of(parent)
+    }
+
+    proof keeps_right_parents(was, ids, construction, made)
+    prove steps[id].name.is_empty() or not made.has_name(steps[id].name)
+    prove recipe.sort() == construction.sort_of(id)
+    prove recipe.sort() != :point or not steps[id].name.is_empty()
+    prove has_right_parents(recipe, made.steps)
     _ = made.add(Step { ..steps[id], recipe }) catch _ { panic("a step comes after its parents") }
   }
 
   Attached { construction: made, ids }
+}
+
+// The old ids in their new order, and the new ids in the old order.
+fn late_ones_last(is_late: [Bool]) -> (List<Id>, List<Id>) {
+  claim never panics
+  claim result.0.size == is_late.size and result.1.size == is_late.size
+  claim every place, id in result.0 { id < is_late.size and result.1[id] == place }
+  claim every id, place in result.1 { place < is_late.size and result.0[place] == id }
+  claim every one in 0..is_late.size {
+    every other in 0..is_late.size {
+      if (not is_late[one] and is_late[other]) or (is_late[one] == is_late[other] and one < other) {
+        result.1[one] < result.1[other]
+      }
+    }
+  }
+
+  all = List<Id>.filled_by(is_late.size, id => id)
+  spec before = all
+  order = all.sorted_by(id => (is_late[id], id))
+  proof permutation_has_same_items(order, before)
+  prove every id in 0..is_late.size { before[id] == id and order.has(id) }
+  (order, List<Id>.filled_by(is_late.size, id => order.find(id) else panic("no step is left out")))
 }
 
 // Attaching moves only the point and what's built on it.

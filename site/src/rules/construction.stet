@@ -71,6 +71,13 @@ pub fn Construction.add(edit self, step: Step) -> Id {
   }
 
   claim if fails { identical(self, old self) }
+  claim succeeds
+    == (has_right_parents(step.recipe, old @steps)
+      and if step.name.is_empty() {
+        step.recipe.sort() != :point
+      } else {
+        not old @has_name(step.name)
+      })
 
   if not has_right_parents(step.recipe, @steps) { fail Refusal.wrong_parents }
   if step.recipe.sort() == :point and step.name.is_empty() { fail Refusal.name_missing }

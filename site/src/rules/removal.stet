@@ -1,8 +1,8 @@
 // Deletes a step along with all that's built on it. The steps that are left close up.
-import ./construction { Construction, Step, has_right_parents }
+import ./construction { Construction, Step }
 import ./dependence { built_on, is_built_on }
-import ./recipe { Id, Recipe }
-import ./renumbering { renumbered }
+import ./recipe { Id }
+import ./renumbering { keeps_right_parents, renumbered }
 
 // A step's id once the doomed ones have gone.
 pub fn new_id(doomed: [Bool], id: Id) -> Id { doomed[..id].count(is_doomed => not is_doomed) }
@@ -49,7 +49,7 @@ pub fn without(construction: Construction, base: Id) -> Construction {
         and kept.sort_of(new_id(doomed, parent)) == construction.sort_of(parent)
     }
 
-    proof keeps_right_parents(step.recipe, doomed, construction, kept)
+    proof keeps_right_parents(step.recipe, ids, construction, kept)
     prove step.name.is_empty() or not kept.has_name(step.name)
     _ = kept.add(Step { ..step, recipe: renumbered(step.recipe, ids) }) catch _ {
       panic("a step that's kept has all of its parents")
@@ -57,19 +57,4 @@ pub fn without(construction: Construction, base: Id) -> Construction {
   }
 
   kept
-}
-
-proof fn keeps_right_parents(
-  recipe: Recipe,
-  doomed: [Bool],
-  before: Construction,
-  after: Construction,
-) {
-  require has_right_parents(recipe, before.steps), doomed.size == before.steps.size
-  require every parent in recipe.parents() {
-    new_id(doomed, parent) < after.steps.size
-      and after.sort_of(new_id(doomed, parent)) == before.sort_of(parent)
-  }
-
-  claim has_right_parents(renumbered(recipe, new_ids(doomed)), after.steps)
 }

@@ -1,6 +1,6 @@
 // When steps close up or change places, whatever refers to them has to follow. Here, `ids` has each
 // step's new id under its old one.
-import ./construction { Construction, Move }
+import ./construction { Construction, Move, has_right_parents }
 import ./dependence { is_built_on }
 import ./figure { Figure, Shape }
 import ./position { Position, recipe_in }
@@ -129,4 +129,18 @@ pub proof fn same_moves(position: [Move], now: [Move], ids: [Id], id: Id, drawn:
   if position.size > 0 {
     same_moves(position[..position.size - 1], now[..now.size - 1], ids, id, drawn)
   }
+}
+
+pub proof fn keeps_right_parents(
+  recipe: Recipe,
+  ids: [Id],
+  before: Construction,
+  after: Construction,
+) {
+  require has_right_parents(recipe, before.steps), ids.size == before.steps.size
+  require every parent in recipe.parents() {
+    ids[parent] < after.steps.size and after.sort_of(ids[parent]) == before.sort_of(parent)
+  }
+
+  claim has_right_parents(renumbered(recipe, ids), after.steps)
 }
