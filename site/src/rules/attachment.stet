@@ -103,7 +103,6 @@ fn late_ones_last(is_late: [Bool]) -> (List<Id>, List<Id>) {
   all = List<Id>.filled_by(is_late.size, id => id)
   spec before = all
   order = all.sorted_by(id => (is_late[id], id))
-  proof permutation_has_same_items(order, before)
   prove every id in 0..is_late.size { before[id] == id and order.has(id) }
   (order, List<Id>.filled_by(is_late.size, id => order.find(id) else panic("no step is left out")))
 }

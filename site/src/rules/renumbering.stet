@@ -107,7 +107,6 @@ pub proof fn carried_bases(
 
   decreases id
 
-  prove identical(later.steps[ids[id]].recipe, renumbered(earlier.steps[id].recipe, ids))
   prove every parent in earlier.steps[id].recipe.parents() {
     if is_built_on(later, ids[parent], base) {
       any was in 0..=id { ids[was] == base and is_built_on(earlier, id, was) }

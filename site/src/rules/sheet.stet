@@ -160,6 +160,14 @@ pub fn Sheet.attach(edit self, point: Id, to: Recipe) {
     }
   })
 
+  // Each object is still of the same sort, so the claims still fit.
+  prove every id, now in ids {
+    now < construction.steps.size and construction.sort_of(now) == @construction.sort_of(id)
+  }
+
+  prove every assertion in assertions { assertion.conjecture.fits(construction) }
+
+  // A kept position is renumbered along with all that it places.
   prove every index, assertion in @assertions {
     if is_refuted(assertion, @construction)
         and not assertion.conjecture.objects.any(object => is_built[object]) {
