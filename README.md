@@ -63,14 +63,16 @@ A point that was placed by eye can be mended. Each free point but a challenge's 
 
 | Rule | Proved | Only tested |
 |-|-|-|
-| No step depends on a later one. | It holds of every construction, including one that's loaded, or has had steps deleted or sides chosen. Moving a point changes no other step, nor what the point is made from. | That the tools add the steps that you meant. |
+| No step depends on a later one. | It holds of every construction, including one that's loaded, or has had steps deleted, sides chosen or points attached. Moving a point changes no other step, nor what the point is made from. | That the tools add the steps that you meant. |
 | When a crossing vanishes, exactly its dependents become undefined, and they return when it does. | In any position, all that's built on a vanished step is undefined, and all that's undefined is built on a vanished step. An object's place depends only on the steps that it's built on, so a drag moves nothing else, and dragging back restores it. The page's own choice between two crossings adds no parent that their curves aren't built on. | Whether a step whose parents are there can be drawn, and where it goes. How often two curves cross is compared with exact arithmetic on a small grid. |
 | A point made on a ray or a segment is on it, and a crossing with a chosen side is on that side, or else they're undefined. | In any position, such a point has passed the check for being within the ends, and such a crossing the check for being off the line and on its side. | The checks themselves, and that the point is there when it should be. Both are compared with exact arithmetic on a small grid. That a drag stops at an end, and a shake turns back. |
 | Choosing a side moves nothing as drawn, and never rescues a claim that its kept position still breaks. | Every object stays exactly where it was. The crossing's own place is checked on every call, and the rest follows. No other step changes, no claim is lost, and a refusal changes nothing. If a claim's kept position still breaks it, it keeps one that does. | That a choice is refused only for the reasons above. Picking, wording, Escape and Undo. |
+| Attaching loses no object and no claim, and moves only the point and what's built on it. | Every step is kept, with its name and its hiding, and all but the point are made from the same objects in the same way. Whatever isn't built on the point is exactly where it was, or is still undefined. Each claim says the same of the same objects. A free point can become just those riders and crossings that aren't built on it, a refusal changes nothing, and reordering the steps never panics. A lesson's text is taken away when the point is one of its own. | Picking, and that the point goes to that spot. The steps' new order, and that a lesson goes on when the student's own point is attached. Which points have the button, Escape and Undo. |
+| A failed claim that isn't built on the attached point stays failed. | If the position that it kept broke it before, that position still does. A claim that's built on the point is left with none kept. | That Undo brings a failure back, and doesn't rescue a claim that failed with its point attached. |
 | A claim is tried in many positions, and any failing one is shown. | Each claim gets 200 trials, and the first judges the figure as it's drawn. The rest are shakes, but for the last if a kept failure takes its place. A shake gives a place to every movable point that the claim is built on, and each trial reports the outcome with the points in its places. One failure fails the claim, the list of failures leaves none out, and the one that's chosen to show first is a failure. | That a shake moves the points at all, how far and in which directions. Putting a failure on the board, and choosing one whose points are well apart. |
 | A trial holds, fails or counts neither way. | It holds if its measurement is off by at most 1e-8, and fails from 1e-4. In between, or if one of its objects is undefined, it counts neither way. | The measuring itself. Every kind of claim is tried on both sides of both limits. |
 | A claim that passes has survived, and is never called proved. | It survives just when no trial failed and at least 20 held. Its headline is then "Survived N trials", and its note begins "That's evidence, not a proof." The other headlines are "Failed N of 200 trials" and "Undecided". N counts only the trials that held, or only those that failed. | The rest of the page's words. |
-| A claim that has been seen to fail stays failed, unless a chosen side mends it. | When failures are noted, a claim that fails and has no position kept gets one that breaks it. That position still breaks it after any drag, new step, new claim, renaming, hiding or fresh shakes. A claim fails whenever its kept position breaks it. One with none kept gets one if a position that the tab remembers breaks it. | That the page notes, remembers and saves failures, so that they outlast deleting another step, Undo, a canceled drag and making the claim again. A reload forgets those of claims that are no longer on the sheet, or that a side has rescued. |
+| A claim that has been seen to fail stays failed, unless a chosen side or an attached point mends it. | When failures are noted, a claim that fails and has no position kept gets one that breaks it. That position still breaks it after any drag, new step, new claim, renaming, hiding or fresh shakes. A claim fails whenever its kept position breaks it. One with none kept gets one if a position that the tab remembers breaks it. | That the page notes, remembers and saves failures, so that they outlast deleting another step, Undo, a canceled drag and making the claim again. A reload forgets those of claims that are no longer on the sheet, or that a side or an attached point has rescued. |
 | Deleting a step deletes just what's built on it. | The other steps stay, in order, and are made from the same objects in the same way, and closing them up never panics. Just the claims about a deleted object go, and the rest are about the same objects. A lesson ends just when the step is one of its own. That the claims still fit their objects is checked on every call. | That the other objects stay where they were. |
 | A challenge passes only an answer that survives the trials. | It has goals, each about the answer. It's met only if all of them are claimed of one object, and all have survived and hold as drawn. | That the goals say what the task does, that a right answer passes, and that one which meets only part of the task fails. |
 | A new badge stands just for a student's own answer that met its challenge and hasn't since failed. | A challenge has one just while an answer that earned it hasn't failed. When a sheet's trials are noted, a borrowed one changes nothing. On any other, an answer earns just if it meets the sheet's challenge, and one that has earned stops counting, for good, just if it fails there. | Which sheets are borrowed, which answers are built alike, and finding an answer's failed goal on a sheet. That the page notes the trials after each change, saves the result and shows old badges too. |
@@ -88,6 +90,8 @@ The proofs are in site/src/rules, site/src/lessons, site/src/words/claims.stet a
 - A choice of side changes only its own crossing, so a twin that has none may land on it when the figure is turned over.
 - A point that comes too late is refused by itself, and the earlier picks stay. After "That doesn't tell the two crossings apart.", all three start over. Of several points in one place, one that comes early enough is picked.
 - If a side brings more points into a claim, its kept position takes them where they're drawn. Choosing a side in an example doesn't end it.
+- A claim that's tried afresh after attaching is tried as if it had just been made, so a position that the tab remembers still counts if it breaks the claim. One that fails with its point attached stays failed after Undo, since the free point could be put in the same spot.
+- Attaching changes no other step's choice between two crossings. A chord's far end that was named while its near end was free isn't kept away from it, so it may need a side.
 - Rounding, at an end or a dividing line, is 1e-7 units, or more in a figure that's thousands of units across. A gold point that a link or another sheet's failure puts past an end is undefined there.
 
 ## The code
