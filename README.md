@@ -61,25 +61,74 @@ A point that was placed by eye can be mended. Each free point but a challenge's 
 
 ## Its rules
 
-| Rule | Proved | Only tested |
-|-|-|-|
-| No step depends on a later one. | It holds of every construction, including one that's loaded, or has had steps deleted, sides chosen or points attached. Moving a point changes no other step, nor what the point is made from. | That the tools add the steps that you meant. |
-| When a crossing vanishes, exactly its dependents become undefined, and they return when it does. | In any position, all that's built on a vanished step is undefined, and all that's undefined is built on a vanished step. An object's place depends only on the steps that it's built on, so a drag moves nothing else, and dragging back restores it. The page's own choice between two crossings adds no parent that their curves aren't built on. | Whether a step whose parents are there can be drawn, and where it goes. How often two curves cross is compared with exact arithmetic on a small grid. |
-| A point made on a ray or a segment is on it, and a crossing with a chosen side is on that side, or else they're undefined. | In any position, such a point has passed the check for being within the ends, and such a crossing the check for being off the line and on its side. | The checks themselves, and that the point is there when it should be. Both are compared with exact arithmetic on a small grid. That a drag stops at an end, and a shake turns back. |
-| Choosing a side moves nothing as drawn, and never rescues a claim that its kept position still breaks. | Every object stays exactly where it was. The crossing's own place is checked on every call, and the rest follows. No other step changes, no claim is lost, and a refusal changes nothing. If a claim's kept position still breaks it, it keeps one that does. | That a choice is refused only for the reasons above. Picking, wording, Escape and Undo. |
-| Attaching loses no object and no claim, and moves only the point and what's built on it. | Every step is kept, with its name and its hiding, and all but the point are made from the same objects in the same way. Whatever isn't built on the point is exactly where it was, or is still undefined. Each claim says the same of the same objects. A free point can become just those riders and crossings that aren't built on it, a refusal changes nothing, and reordering the steps never panics. A lesson's text is taken away when the point is one of its own. | Picking, and that the point goes to that spot. The steps' new order, and that a lesson goes on when the student's own point is attached. Which points have the button, Escape and Undo. |
-| A failed claim that isn't built on the attached point stays failed. | If the position that it kept broke it before, that position still does. A claim that's built on the point is left with none kept. | That Undo brings a failure back, and doesn't rescue a claim that failed with its point attached. |
-| A claim is tried in many positions, and any failing one is shown. | Each claim gets 200 trials, and the first judges the figure as it's drawn. The rest are shakes, but for the last if a kept failure takes its place. A shake gives a place to every movable point that the claim is built on, and each trial reports the outcome with the points in its places. One failure fails the claim, the list of failures leaves none out, and the one that's chosen to show first is a failure. | That a shake moves the points at all, how far and in which directions. Putting a failure on the board, and choosing one whose points are well apart. |
-| A trial holds, fails or counts neither way. | It holds if its measurement is off by at most 1e-8, and fails from 1e-4. In between, or if one of its objects is undefined, it counts neither way. | The measuring itself. Every kind of claim is tried on both sides of both limits. |
-| A claim that passes has survived, and is never called proved. | It survives just when no trial failed and at least 20 held. Its headline is then "Survived N trials", and its note begins "That's evidence, not a proof." The other headlines are "Failed N of 200 trials" and "Undecided". N counts only the trials that held, or only those that failed. | The rest of the page's words. |
-| A claim that has been seen to fail stays failed, unless a chosen side or an attached point mends it. | When failures are noted, a claim that fails and has no position kept gets one that breaks it. That position still breaks it after any drag, new step, new claim, renaming, hiding or fresh shakes. A claim fails whenever its kept position breaks it. One with none kept gets one if a position that the tab remembers breaks it. | That the page notes, remembers and saves failures, so that they outlast deleting another step, Undo, a canceled drag and making the claim again. A reload forgets those of claims that are no longer on the sheet, or that a side or an attached point has rescued. |
-| Deleting a step deletes just what's built on it. | The other steps stay, in order, and are made from the same objects in the same way, and closing them up never panics. Just the claims about a deleted object go, and the rest are about the same objects. A lesson ends just when the step is one of its own. That the claims still fit their objects is checked on every call. | That the other objects stay where they were. |
-| A challenge passes only an answer that survives the trials. | It has goals, each about the answer. It's met only if all of them are claimed of one object, and all have survived and hold as drawn. | That the goals say what the task does, that a right answer passes, and that one which meets only part of the task fails. |
-| A new badge stands just for a student's own answer that met its challenge and hasn't since failed. | A challenge has one just while an answer that earned it hasn't failed. When a sheet's trials are noted, a borrowed one changes nothing. On any other, an answer earns just if it meets the sheet's challenge, and one that has earned stops counting, for good, just if it fails there. | Which sheets are borrowed, which answers are built alike, and finding an answer's failed goal on a sheet. That the page notes the trials after each change, saves the result and shows old badges too. |
-| Removing a sheet asks first, and changes no other sheet and no badge. | Remove's work is done only after a question has been answered yes. | All the rest. |
-| A link carries up to 500 steps and 30 claims. | A sheet counts as shareable just when it's within both limits and no name has over 12 characters, and no link is read as a larger one. | That a link or a save reads back as the sheet that wrote it. |
+Each rule says which part of it is proved, and which is only tested. Two gaps are shared by all of them:
 
-The proofs are in site/src/rules, site/src/lessons, site/src/words/claims.stet and site/src/app.stet. Most of them speak only of calls that return, so they don't rule out a panic. Apart from Remove's question, the handlers, views and saving are only tested.
+- Apart from Remove's question, the proofs don't cover the page's controls or what it shows. Picking, drawing, Escape, Undo, saving and most of the wording are only tested.
+- Most proofs don't rule out a panic. Those for renumbering the steps after deleting or attaching do.
+
+The proofs are in site/src/rules, site/src/lessons, site/src/words/claims.stet and site/src/app.stet.
+
+### Figures
+
+**No step depends on a later one.**
+- Proved: This holds on every sheet, however it was loaded or changed. Moving a point changes no other step, nor what the point is made from.
+- Only tested: The tools add the steps that you meant.
+
+**When a crossing vanishes, exactly what's built on it becomes undefined, and returns when it does.**
+- Proved: All that's built on a vanished step is undefined, and nothing else is. An object's place depends only on what it's built on, so a drag moves nothing else, and dragging back restores it. When the page chooses between two crossings, it ties the crossing to nothing that its curves aren't built on.
+- Only tested: The geometry itself, which says whether two curves cross, and where. How often they cross is compared with exact arithmetic on a small grid.
+
+**A point on a ray or a segment keeps within its ends, and a crossing with a chosen side keeps to that side, or else they're undefined.**
+- Proved: In any position, such a point is there only if it passes the page's check of the ends or the side.
+- Only tested: Those checks are right, and the point is there when it should be. Both are compared with exact arithmetic on a small grid. A drag stops at an end, and a shake turns back.
+
+**Choosing a side moves nothing as drawn.**
+- Proved: No other step changes, no claim is lost, and a refusal changes nothing. That the crossing stays put is checked on every call, and it's proved that all else then does too.
+- Only tested: A choice is refused only for the reasons under Sides.
+
+**Attaching loses no object and no claim, and moves only the point and what's built on it.**
+- Proved: Every step keeps its name and stays hidden or shown, and only the point is made in a new way. Whatever isn't built on the point stays just as it was. Each claim says the same of the same objects. A free point can be attached to any curve or crossing that isn't built on it, and to no other, and a refusal changes nothing. Attaching one of a lesson's own points ends the lesson.
+- Only tested: The point goes to the spot that you picked, the steps' new order, which points have the button, and that a lesson goes on when your own point is attached.
+
+**Deleting a step deletes just what's built on it.**
+- Proved: The other steps keep their order, and are made as before. Only the claims about a deleted object go, and the rest are about the same objects. Deleting one of a lesson's own steps ends the lesson, and deleting another doesn't. That the remaining claims still fit their objects is checked on every call.
+- Only tested: The other objects stay where they were.
+
+### Claims
+
+**A claim is tried in many positions, and any failing one is shown.**
+- Proved: Each claim gets 200 trials, and the first is the figure as drawn. The rest are shakes, though an earlier failure may replace the last. Each trial places every movable point that the claim is built on, and reports the outcome there. One failure fails the claim. The list of failures leaves none out, and the position that's chosen to show first is one of them.
+- Only tested: A shake moves the points at all, how far, and which way. The first failure shown has its points well apart, where one does.
+
+**A trial holds, fails or counts neither way.**
+- Proved: It holds if its measurement is off by at most 1e-8, and fails from 1e-4. It counts neither way in between, or if one of its objects is undefined.
+- Only tested: The measuring itself. Every kind of claim is tried on both sides of both limits.
+
+**A claim that passes has survived, and is never called proved.**
+- Proved: It survives just when no trial failed and at least 20 held. Its headline is then "Survived N trials", and its note begins "That's evidence, not a proof." The other headlines are "Failed N of 200 trials" and "Undecided". N counts only the trials that held, or only those that failed.
+
+**A claim that has been seen to fail stays failed, unless a chosen side or an attached point mends it.**
+- Proved: When the page notes a failure, the claim keeps a position that breaks it, and fails for as long as that position does. No drag, new step, new claim, renaming, hiding or fresh shake changes that. Choosing a side doesn't rescue a claim that its kept position still breaks. Attaching a point rescues no claim that isn't built on it, and clears the kept position of each one that is.
+- Only tested: The page notes each failure, saves it, and finds it again after another step is deleted, Undo, a canceled drag, attaching, or making the claim again. **This can go wrong** after Undo of a side, after attaching to a later curve, or with two tabs (bugs 2 to 4 in REVIEWS.md).
+- A reload forgets the failures of claims that are no longer on the sheet, or that a side or an attached point has rescued.
+
+### Challenges and sheets
+
+**A challenge passes only an answer that survives the trials.**
+- Proved: Each challenge has goals, which are claims about the answer. It's met only if one object's goals have all survived, and all hold as drawn.
+- Only tested: The goals say what the task does, a right answer passes, and one that does only part of the task fails.
+
+**A badge stands just for a student's own answer that met its challenge and hasn't since failed.**
+- Proved: A borrowed sheet neither earns nor loses a badge. On any other, an answer earns one just if it meets the sheet's challenge. The badge stands until the page has marked every answer that earned it as failed, and no such mark is ever removed.
+- Only tested: Which sheets are borrowed, which answers are built alike, that the page checks after each change, and that old badges still show. So is deciding that an answer has failed, and **this can go wrong**: a false claim on another sheet can take a right answer's badge (bug 1 in REVIEWS.md).
+
+**Removing a sheet asks first, and changes no other sheet and no badge.**
+- Proved: Remove does nothing until a question has been answered yes.
+- Only tested: All the rest.
+
+**A link carries up to 500 steps and 30 claims.**
+- Proved: A sheet counts as shareable just when it's within both limits and no name has over 12 characters. No link opens as a larger sheet.
+- Only tested: A link or a save reads back as the sheet that wrote it.
 
 ## What the brief left open
 
