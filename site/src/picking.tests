@@ -1,0 +1,54 @@
+import test_tabs { BrowserTab, css }
+import ./helpers {
+  click_at, make_claim, open_blank, open_still, place_of, put_point, steps, use_tool, use_tool_on,
+  verdicts,
+}
+import ./rules/geometry { Point }
+
+with test_tabs
+
+fn middle_of(tab: BrowserTab, one: Str, other: Str) -> Point {
+  place_of(tab, one).toward(place_of(tab, other), 0.5)
+}
+
+test "a point that's put on one triangle's base slides on it, and not on the other's" {
+  set_time_limit(120s)
+  tab = open_still("Two triangles")
+  put_point(tab, middle_of(tab, "A", "B"))
+  expect steps(tab).last() == "Slides on line AB"
+  make_claim(tab, "In a line", "ADB")
+  expect verdicts(tab)[2] == "Survived 200 trials"
+}
+
+test "the two triangles' bases can both be picked for one claim" {
+  set_time_limit(120s)
+  tab = open_still("Two triangles")
+  make_claim(tab, "Parallel", "")
+  for spot in [middle_of(tab, "A", "B"), middle_of(tab, "P", "Q")] { click_at(tab, spot) }
+  expect tab.texts(css(".claim h3")).last() == "line AB ∥ line PQ"
+  expect verdicts(tab)[2].starts_with("Failed")
+}
+
+test "a point that's put on a stick slides on that stick" {
+  set_time_limit(120s)
+  tab = open_still("Three sticks")
+  put_point(tab, middle_of(tab, "P", "Q"))
+  expect steps(tab).last() == "Slides on line PQ"
+}
+
+test "where two lines overlap, a gold point, a crossing and Attach take the one that's inked" {
+  set_time_limit(120s)
+  tab = open_blank()
+  use_tool(tab, "Point", [(-300, 0), (-100, 0), (100, 0), (300, 0)])
+  use_tool_on(tab, "Line", "ABCD")
+  use_tool(tab, "Point", [(-200, 0), (200, 0), (0, 0)])
+  expect steps(tab)[6..] == ["Slides on line AB", "Slides on line CD", "Slides on line CD"]
+
+  use_tool(tab, "Line", [(250, -100), (250, 100)])
+  use_tool(tab, "Point", [(250, 0)])
+  expect steps(tab).last() == "Where line CD meets line HI"
+
+  tab.click(css(".step:has([aria-label='Name of H']) button", text: "Attach"))
+  click_at(tab, Point(-150.0, 0.0))
+  expect steps(tab)[9] == "Slides on line AB"
+}
