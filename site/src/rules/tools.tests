@@ -1,5 +1,5 @@
 import ./figure { at, build, textbook_tangle, two_circles }
-import ./geometry { Point }
+import ./geometry { Extent, Point }
 import ./sheet { sheet_of }
 
 type Small = Int where -2 <= it <= 2
@@ -105,4 +105,86 @@ test "wherever a point is picked for, it's refused or can be attached within rea
   }
 
   expect accepted > 100
+}
+
+// A line, a ray or a segment between two marks on a ruler.
+data Stroke { from: Small, to: Small, extent: Extent, is_hidden: Bool }
+type Strokes = List<Stroke> where it.size <= 6
+
+fn Stroke.is_inked_at(self, x: F64) -> Bool { F64(min(@from, @to)) <= x <= F64(max(@from, @to)) }
+
+fn Stroke.passes(self, x: F64) -> Bool {
+  is_ahead = (x - F64(@from)) * F64(@to - @from) > 0.0
+  @from != @to
+    and not @is_hidden
+    and (@is_inked_at(x) or @extent == :line or (@extent == :ray and is_ahead))
+}
+
+// Step 0 is a free point that's out of the way, then come the hidden marks, and then the strokes.
+const first_stroke = 6
+
+fn along_ruler(strokes: [Stroke], unit: Point) -> Sheet {
+  var recipes: List<Recipe> = [:free(unit.turned_left().times(9.0))]
+  for mark in -2..=2 { recipes.push(:free(unit.times(F64(mark)))) }
+  for Stroke { from, to, extent, .. } in strokes {
+    recipes.push(match extent {
+      :line => :line(from + 3, to + 3)
+      :ray => :ray(from + 3, to + 3)
+      :segment => :segment(from + 3, to + 3)
+    })
+  }
+
+  var sheet = sheet_of(build(recipes))
+  for id in 1..first_stroke { sheet.set_hidden(id, true) }
+  for i, stroke in strokes { sheet.set_hidden(first_stroke + i, stroke.is_hidden) }
+  sheet
+}
+
+// The curve that a tool takes at this spot, or the earlier of the two whose crossing it takes.
+fn curve_taken(tool: Tool, sheet: Sheet, spot: Point) -> Id? {
+  var draft = Draft { tool, sheet }
+  reached = click(edit draft, spot.x, spot.y) catch _ { return none }
+  if reached is :attach(_, to) { return to.parents().first() }
+  picked = recipes(draft)[draft.picks[0]]
+  if picked.sort() == :point { picked.parents().first() } else { draft.picks[0] }
+}
+
+test "of lines that lie along each other, every tool takes one that's inked there, if any is" (
+  strokes: Strokes,
+) {
+  for unit in [Point(1.0, 0.0), Point(0.7, -0.9), Point(-700.1, 1300.3)] {
+    sheet = along_ruler(strokes, unit)
+    for halves in -6..=6 {
+      x = F64(halves) / 2.0
+      there = List.filled_by(strokes.size, i => i).filter(i => strokes[i].passes(x))
+      inked = there.filter(i => strokes[i].is_inked_at(x))
+      meant: List<Id> = (if inked.is_empty() { there } else { inked }).map(i => first_stroke + i)
+
+      // The pick is a little off the ruler. Of several curves, the latest is taken.
+      spot = unit.times(x).plus(unit.turned_left().times(0.1 / unit.length()))
+      for tool in [Tool.point, :line, :attach(0), :assert(:parallel), :answer(:line)] {
+        expect (tool, x, curve_taken(tool, sheet, spot)) == (tool, x, meant.last())
+      }
+
+      // For a crossing it's the earliest, even if the pick is a little past the end of its ink.
+      if meant.is_empty() { continue }
+      var crossed = Draft { tool: :point, sheet: copy sheet }
+      [one, other] = [3.0, 4.0].map(far => {
+        crossed.add(:free(unit.times(x).plus(unit.turned_left().times(far))))
+      })[..] else continue
+
+      _ = crossed.add(:line(one, other))
+      beside = spot.plus(unit.times(0.1 / unit.length()))
+      for tool in [Tool.point, :circle, :attach(0), :assert(:collinear), :answer(:point)] {
+        expect (tool, x, curve_taken(tool, crossed.sheet, beside)) == (tool, x, meant.first())
+      }
+    }
+  }
+}
+
+test "ink doesn't take a pick from a nearer line that only comes close to it" {
+  // Line CD runs beside side AB, or crosses it at a slant.
+  (c, d) = each((at(6.0, 0.01), at(9.0, 0.01)), (at(6.0, 0.03), at(11.0, 0.055)))
+  sheet = sheet_of(build([at(0.0, 0.0), at(4.0, 0.0), c, d, :line(2, 3), :line(0, 1)]))
+  expect curve_taken(:point, sheet, Point(2.0, 0.1)) == 4
 }
