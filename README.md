@@ -19,6 +19,7 @@ A web page for seeing the difference between a figure that looks right and one t
 ## Using it
 
 - **Build** with Point, Line, Ray, Segment, Circle and Compass, which carries a length to a new center. Pick a crossing and it gets a name, unless a named point is within reach and at most twice as far. Under Steps you can rename, hide or delete things, attach a free point, or choose a crossing's side.
+- **Where lines, rays or segments lie along each other,** any pick means one that's inked at that spot, or at the crossing that's picked. If several are, or none is, a crossing takes the earliest of those, and any other pick the latest. Of lines that only come close, the nearer is meant.
 - **Drag** a blue point anywhere, or a gold one along its curve. All that's built on it follows.
 - **Make a claim,** such as equal lengths or a right angle. It's tried as drawn and in 199 shaken positions. If it fails, the board goes to a failing position, and you can step through the others or keep one. Of the failures that are plain to see, the first to be shown has its points over 25 pixels apart, if any does.
 - **The gallery** has eight examples, some of them false, and eight challenges whose answers are checked by the same trials. Their texts use the points' present names, and each challenge's own solution can be built by clicks, without dragging or zooming in.
@@ -141,7 +142,7 @@ The proofs are in site/src/rules, site/src/lessons, site/src/words/claims.stet a
 - If a side brings more points into a claim, its kept position takes them where they're drawn. Choosing a side in an example doesn't end it.
 - A claim that's tried afresh after attaching is tried as if it had just been made, so a position that the tab remembers still counts if it breaks the claim. One that fails with its point attached stays failed after Undo, since the free point could be put in the same spot.
 - Attaching changes no other step's choice between two crossings. A chord's far end that was named while its near end was free isn't kept away from it, so it may need a side.
-- Rounding, at an end or a dividing line, is 1e-7 units, or more in a figure that's thousands of units across. A gold point that a link or another sheet's failure puts past an end is undefined there.
+- Rounding, at an end, at a dividing line or between lines that lie along each other, is 1e-7 units, or more in a figure that's thousands of units across. A gold point that a link or another sheet's failure puts past an end is undefined there.
 
 ## The code
 

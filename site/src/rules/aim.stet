@@ -28,7 +28,20 @@ fn Aim.distance_to(self, id: Id) -> F64 { @figure.shapes[id].distance_to(@spot) 
 // A rough distance, so that things which differ only by rounding are tied.
 fn Aim.rank(self, distance: F64) -> Int { (1000.0 * distance / @reach).round().to_int_clamped() }
 
-pub fn Aim.object(self, slot: Slot) -> Id? { @in_reach(slot).first() }
+pub fn Aim.object(self, slot: Slot) -> Id? {
+  found = @in_reach(slot)
+  found.first_where(id => not @is_inked_over(id, @spot, found))
+}
+
+// Whether this is a line that has no ink at `place`, and lies along one of `others` that has.
+fn Aim.is_inked_over(self, id: Id, place: Point, others: [Id]) -> Bool {
+  some(:line(line)) = @figure.curve(id) else return false
+  not line.is_inked_at(place) and others.any(other => {
+    @figure.curve(other) is some(:line(inked))
+      and inked.is_inked_at(place)
+      and inked.lies_along(line)
+  })
+}
 
 // The nearest named point. Of several in one place, one that's before step `limit` comes first.
 pub fn Aim.point_before(self, limit: Id) -> Id? {
@@ -94,5 +107,8 @@ fn Aim.meeting(self) -> Meeting? {
 
   // Where three curves meet, the two earliest are chosen.
   meetings.retain(meeting => meeting.at.distance_to(@spot) <= @reach)
-  meetings.min_by(meeting => @rank(meeting.at.distance_to(@spot)))
+  meetings.sort_by(meeting => @rank(meeting.at.distance_to(@spot)))
+  meetings.first_where(meeting => {
+    not [meeting.one, meeting.other].any(id => @is_inked_over(id, meeting.at, curves))
+  })
 }

@@ -73,6 +73,16 @@ pub fn Line.has_on_left(self, point: Point) -> Bool? {
   if offset.abs() >= @rounding_at(point) { offset > 0.0 } else { none }
 }
 
+// Whether both of its points are on the whole of `other`, up to rounding.
+pub fn Line.lies_along(self, other: Line) -> Bool {
+  other.has_on_left(@from) is none and other.has_on_left(@to) is none
+}
+
+// Whether the whole line is inked where it's nearest to `point`. That's between its two points.
+pub fn Line.is_inked_at(self, point: Point) -> Bool {
+  Curve.line(Line { ..self, extent: :segment }).reaches(@from.toward(@to, @along_to(point)))
+}
+
 // Whether a point of the whole line or circle is on this part of it. An end itself counts.
 pub fn Curve.reaches(self, point: Point) -> Bool {
   :line(line) = self else return true
