@@ -4,6 +4,7 @@ import ./helpers {
   use_tool, use_tool_on, verdicts,
 }
 import ./lessons/examples { Example }
+import ./rules/conjecture { Kind }
 import ./rules/geometry { Point, angle_between }
 
 with test_tabs
@@ -141,6 +142,41 @@ test "a failure that comes from the choice of crossing says so" {
   make_claim(tab, "Equal angles", "BACBAD")
   wait(2s)
   expect helpers.prompt(tab) == "It would hold here if D were the other crossing of its two curves."
+}
+
+test "a crossing is blamed though its twin has a name, if the claim isn't built on that" {
+  tab = open_blank()
+  use_tool(tab, "Circle", [(0, 0), (0, 100)])
+  use_tool(tab, "Line", [(0, 0), (200, 0)])
+  use_tool(tab, "Point", [(-100, 0), (100, 0)])
+  make_claim(tab, "Equal angles", "BACBAD")
+  wait(2s)
+  expect helpers.prompt(tab) == "It would hold here if D were the other crossing of its two curves."
+}
+
+test "no crossing is blamed for a point that was placed by eye" {
+  set_time_limit(120s)
+  tab = open_blank()
+  tab.set_reduced_motion(true)
+  use_tool(tab, "Circle", [(-100, 0), (100, 0), (100, 0), (-100, 0)])
+  use_tool(tab, "Point", [(0, -173), (0, 173), (0, 0)])
+  use_tool_on(tab, "Segment", "CEED")
+  match each(Kind.collinear, :equal_lengths, :parallel) {
+    :collinear => make_claim(tab, "In a line", "CED")
+    :equal_lengths => make_claim(tab, "Equal lengths", "ECED")
+    else => {
+      make_claim(tab, "Parallel", "")
+      for y in [-80.0, 80.0] { helpers.click_at(tab, Point(0.0, y)) }
+    }
+  }
+
+  for _ in 0..3 {
+    wait(100ms)
+    expect verdicts(tab)[0].starts_with("Failed") and tab.is_visible("Back to my figure")
+    expect not helpers.prompt(tab).contains("crossing")
+    expect tab.count(css(".prompt button", text: "Choose its side")) == 0
+    tab.click("Next failing position")
+  }
 }
 
 test "a failing position is brought into view, and the view goes back afterward" {
