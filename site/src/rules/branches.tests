@@ -1,5 +1,5 @@
 import ./construction { Step }
-import ./figure { at, build, side_of, tangle }
+import ./figure { ancestors, at, build, side_of, tangle }
 import ./geometry { crossings }
 
 // Line AC cuts the circle about A at F, and again at G. The second of them is on the side of C.
@@ -80,4 +80,62 @@ test "twins that are named in either order start where they were picked, and sta
       expect both == pair or both == (pair.1, pair.0)
     }
   }
+}
+
+// A tangle in which the crossings that are named by their order have twins, each with a line to a
+// point that was placed by eye.
+fn tangle_of_twins(seed: Int) -> Construction {
+  var construction = tangle(seed)
+  by_eye = construction.add(Step { recipe: at(0.3, 0.4), name: "eye" })
+  for id, step in tangle(seed).steps {
+    if step.recipe is not :crossing(_, _, :first | :second) { continue }
+    twin = construction.add(Step { recipe: step.recipe, name: "twin {id}" })
+    construction.swap_crossing(twin)
+    for end in [id, twin] { _ = construction.add(Step { recipe: :line(by_eye, end) }) }
+  }
+
+  construction
+}
+
+fn any_conjecture(construction: Construction, figure: Figure, edit rng: random.Rng) -> Conjecture {
+  there =
+    List<Id>.filled_by(figure.shapes.size, id => id).filter(id => figure.shapes[id].is_defined())
+  kind = Kind.all[rng.below(Kind.all.size)]
+  objects = kind.slots.map(slot => {
+    fitting = there.filter(id => conjecture.accepts(slot, construction.sort_of(id)))
+    fitting[rng.below(fitting.size)]
+  })
+
+  Conjecture { kind, objects }
+}
+
+test "a crossing is blamed just when its twin mends the claim without merging two of its points" {
+  var rng = random.new(0), mended = 0, merged = 0
+  for seed in 0..40 {
+    construction = tangle_of_twins(seed)
+    figure = Figure.of(construction)
+    for _ in 0..200 {
+      claimed = any_conjecture(construction, figure, edit rng)
+      bases = Set.of(claimed.objects.flat_map(id => ancestors(construction, id)))
+      var culprits = List<Id>()
+      for id in bases {
+        var advised = copy construction
+        advised.swap_crossing(id)
+        after = Figure.of(advised)
+        if claimed.judge(figure) != :broken or claimed.judge(after) != :held { continue }
+        spot = after.point(id) else panic("the claim is built on it")
+        if bases.any(base => figure.point(base)?.coincides_with(spot) == true) {
+          merged += 1
+        } else {
+          mended += 1
+          culprits.push(id)
+        }
+      }
+
+      expect (seed, claimed, crossing_to_blame(construction, claimed))
+        == (seed, claimed, culprits.max())
+    }
+  }
+
+  expect mended > 30 and merged > 30
 }
