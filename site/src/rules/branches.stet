@@ -5,7 +5,7 @@
 import random
 import ./conjecture { Conjecture, Kind }
 import ./construction { Construction }
-import ./dependence { built_on, is_built_on }
+import ./dependence { bases_of, built_on, is_built_on }
 import ./figure { Figure }
 import ./geometry { Point }
 import ./position { posed, position_behind, shaken }
@@ -87,12 +87,19 @@ fn is_constructed(construction: Construction, kind: Kind, objects: [Id]) -> Bool
 // Many textbook constructions rely on taking the crossing on a certain side. This finds a crossing
 // whose twin would make a failing conjecture hold, so that the student can be told why it failed.
 pub fn crossing_to_blame(construction: Construction, conjecture: Conjecture) -> Id? {
-  if conjecture.judge(Figure.of(construction)) != :broken { return none }
+  figure = Figure.of(construction)
+  if conjecture.judge(figure) != :broken { return none }
+  bases = bases_of(construction, conjecture.objects)
   for id, step in reverse construction.steps {
     if step.recipe is not :crossing(_, _, :first | :second | :on(_)) { continue }
     var swapped = copy construction
     swapped.swap_crossing(id)
-    if conjecture.judge(Figure.of(swapped)) == :held { return id }
+    mended = Figure.of(swapped)
+    if conjecture.judge(mended) != :held { continue }
+
+    // Almost anything holds once two of its points are in one place.
+    twin = mended.point(id) else panic("the conjecture is built on it, and holds")
+    if not bases.any(base => figure.point(base)?.coincides_with(twin) == true) { return id }
   }
 
   none

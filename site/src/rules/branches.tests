@@ -111,10 +111,16 @@ fn any_conjecture(construction: Construction, figure: Figure, edit rng: random.R
 
 test "a crossing is blamed just when its twin mends the claim without merging two of its points" {
   var rng = random.new(0), mended = 0, merged = 0
-  for seed in 0..40 {
-    construction = tangle_of_twins(seed)
+  for seed in 0..42 {
+    // In a tangle, a crossing is hardly ever really to blame.
+    (construction, draws) = match seed {
+      40 => (diameter(:first, :second), 20_000)
+      41 => (diameter(:second, side_of(0, 1, 2, is_same: false)), 20_000)
+      else => (tangle_of_twins(seed), 200)
+    }
+
     figure = Figure.of(construction)
-    for _ in 0..200 {
+    for _ in 0..draws {
       claimed = any_conjecture(construction, figure, edit rng)
       bases = Set.of(claimed.objects.flat_map(id => ancestors(construction, id)))
       var culprits = List<Id>()

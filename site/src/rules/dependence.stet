@@ -25,3 +25,15 @@ pub fn built_on(construction: Construction, base: Id) -> List<Bool> {
 
   found
 }
+
+// These objects, and all that they're built on.
+pub fn bases_of(construction: Construction, objects: [Id]) -> Set<Id> {
+  var found = Set.of(objects)
+  for id, step in reverse construction.steps {
+    if found.has(id) {
+      for parent in step.recipe.parents() { found.add(parent) }
+    }
+  }
+
+  found
+}

@@ -2,6 +2,7 @@
 import codec
 import sha256
 import ./construction { Construction }
+import ./dependence { bases_of }
 import ./recipe { Id, Side }
 
 // This leaves out names, hiding, positions, the steps that the object isn't built on, and the order
@@ -10,13 +11,7 @@ import ./recipe { Id, Side }
 // they're made mustn't change.
 pub fn fingerprint(construction: Construction, object: Id, given_points: Size) -> Text {
   steps = construction.steps[..object + 1]
-  var needed = Set.of([object])
-  for id, step in reverse steps {
-    if needed.has(id) {
-      for parent in step.recipe.parents() { needed.add(parent) }
-    }
-  }
-
+  needed = bases_of(construction, [object])
   var prints = List<Text>.filled(steps.size, ""), placed = Map<Text, Int>()
   for id, step in steps {
     if not needed.has(id) { continue }
