@@ -117,3 +117,22 @@ test "what was undone on the open sheet can be redone after another is removed" 
     expect names(tab) == expected
   }
 }
+
+test "after the open sheet is removed, Redo brings no other, and Undo loses none" {
+  set_time_limit(120s)
+  tab = open_blank()
+  use_tool(tab, "Circle", [(-100, 0), (100, 0), (100, 0), (-100, 0)])
+  tab.click("New sheet")
+  use_tool(tab, "Line", [(0, 0), (90, 0)])
+  for target in ["Gallery", css(".kept small", text: "4 steps"), "Undo"] { tab.click(target) }
+  remove(tab, "Sheet, 3 steps")
+  tab.press("ctrl+shift+z")
+  expect names(tab) == "" and tab.is_disabled("Redo")
+
+  tab.click("New sheet")
+  for _ in 0..2 { tab.press("ctrl+z") }
+  tab.reload()
+  wait(100ms)
+  tab.click("Gallery")
+  expect listed(tab) == ["4 steps"]
+}
