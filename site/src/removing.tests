@@ -1,5 +1,9 @@
 import test_tabs { BrowserTab, css, open_blank_tab, wait }
-import ./helpers { names, open_blank, open_page, open_still, solve_by_hand, solved, use_tool }
+import ./helpers {
+  follow, names, open_blank, open_page, open_still, solve_by_hand, solved, use_tool,
+}
+import ./lessons/document { Document }
+import ./lessons/script { Script }
 import ./lessons/solutions { Solution }
 
 with test_tabs
@@ -135,4 +139,39 @@ test "after the open sheet is removed, Redo brings no other, and Undo loses none
   wait(100ms)
   tab.click("Gallery")
   expect listed(tab) == ["4 steps"]
+}
+
+fn link_to_points(count: Int) -> Text {
+  var script = Script {}
+  for i in 0..count { script.free("P{i}", F64(i), 0.0) }
+  Document { sheet: script.sheet, lesson: none }.to_fragment()
+}
+
+// Goes to both ends of the history and back, and returns each board that shows on the way.
+fn boards_in_history(tab: BrowserTab) -> Set<Text> {
+  var boards = Set.of([names(tab)])
+  for label in ["Redo", "Undo", "Redo"] {
+    while not tab.is_disabled(label) {
+      tab.click(label)
+      boards.add(names(tab))
+    }
+  }
+
+  boards
+}
+
+test "whichever sheet is removed from wherever in the history, no other is reached or lost" {
+  set_time_limit(120s)
+  (sizes, undone, removed) = ([2, 3], each(0..=2), each(2, 3))
+  tab = open_page()
+  for size in sizes { follow(tab, link_to_points(size)) }
+  for _ in 0..undone { tab.click("Undo") }
+  left = if undone == 3 - removed { "" } else { names(tab) }
+  remove(tab, "Sheet, {removed} steps")
+  expect boards_in_history(tab) == Set.of([left])
+
+  tab.click("New sheet")
+  expect boards_in_history(tab) == Set.of([left, ""])
+  tab.click("Gallery")
+  expect listed(tab) == sizes.filter(size => size != removed).map(size => "{size} steps")
 }
