@@ -26,7 +26,7 @@ A web page for seeing the difference between a figure that looks right and one t
 
 It works with a mouse, touch or the keyboard, and Help lists the keys. The sheet is saved in the browser, and a link can carry one of up to 500 steps and 30 claims. There's one sheet to a tab, and a new tab starts from the last that changed. The gallery keeps every sheet that has been worked on, until it's removed or all of its steps are deleted. Just dragging or shaking a lesson doesn't count as work. Your sheets marks each borrowed one "Borrowed".
 
-Remove asks first, and changes no other sheet and no badge. Removing the open sheet leaves a blank one. Neither a reload nor a new tab brings a removed sheet back, though another tab that has it open may keep it. Nor does Undo, which forgets all but the open sheet at a removal.
+Remove asks first, and changes no other sheet and no badge. Removing the open sheet leaves a blank one. Neither a reload nor a new tab brings a removed sheet back, though another tab that has it open may keep it. After a removal, neither Undo nor Redo reaches any sheet from before it but the one that's still open.
 
 ## Rays and segments
 

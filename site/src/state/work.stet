@@ -64,17 +64,19 @@ pub fn open_document(other: Document) {
   hand.choose(if @sheet.construction.steps.is_empty() { :point } else { :move })
 }
 
-// Takes a sheet out of the gallery, and out of reach of Undo, a reload and a new tab.
+// Takes a sheet out of the gallery, and out of reach of Undo, Redo, a reload and a new tab.
 pub fn discard(unwanted: Document) {
   shelf.remove(unwanted)
   if shelf.is_same_sheet(@document, unwanted) {
-    @current = Version { document: Document.start_from(none), number: @current.number + 1 }
+    @history.clear()
+    @current = Version { document: Document.start_from(none) }
     @own.set(@document)
     open(none)
+  } else {
+    @history = history_within(@history, @current)
   }
 
   if shelf.is_same_sheet(@latest.value, unwanted) { @latest.set(@document) }
-  @history = history_within(@history, @current)
 }
 
 // The part of a history that doesn't leave the sheet which `now` is a version of.
