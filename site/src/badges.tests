@@ -1,7 +1,7 @@
 import test_tabs { BrowserTab, css, wait }
 import ./helpers {
   answer, choose_lesson, click_at, drag, follow, is_at, open_page, open_saved, open_still, place_of,
-  pull, remark, solve_by_hand, solved, steps, use_tool, verdicts,
+  pull, remark, solve_by_hand, solved, steps, use_tool, use_tool_on, verdicts, well_done,
 }
 import ./lessons/document { checked, link_with_line_arms }
 import ./lessons/challenges { fragile_bisector }
@@ -169,4 +169,24 @@ test "a side doesn't rescue an old sheet's answer, and only the solution is mark
   tab.click("Gallery")
   expect tab.texts(css(".kept")).sorted()
     == ["Half an angle 10 steps Borrowed", "Half an angle 13 steps"]
+}
+
+test "a false claim about another line, on another sheet, doesn't take a right answer's badge" {
+  set_time_limit(180s)
+  tab = open_still("Perpendicular")
+  solve_by_hand(tab, Solution.of(:perpendicular))
+  tab.click("New sheet")
+  use_tool(tab, "Point", [(-100, 0), (100, 0), (0, -120)])
+  use_tool_on(tab, "Line", "ACAB")
+  use_tool_on(tab, "Circle", "ACBC")
+  use_tool(tab, "Line", [(0, -120), (0, 120)])
+  helpers.make_claim(tab, "Perpendicular", "")
+  for spot in [Point(0.0, 60.0), Point(-50.0, -60.0)] { click_at(tab, spot) }
+  expect tab.texts(css(".claim h3")) == ["line CD ⊥ line AC"]
+  expect verdicts(tab)[0].starts_with("Failed") and solved(tab) == ["Perpendicular"]
+
+  tab.reload()
+  choose_lesson(tab, "Perpendicular")
+  solve_by_hand(tab, Solution.of(:perpendicular))
+  expect remark(tab) == well_done
 }
