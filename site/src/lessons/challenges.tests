@@ -34,7 +34,7 @@ test "a midpoint isn't met by a point that's placed exactly, or that's only equa
 }
 
 // Adds to a challenge's solution, and returns answers that each meet all of its task but one part.
-fn near_misses(challenge: Challenge, edit script: Script, answer: Id) -> List<Id> {
+pub fn near_misses(challenge: Challenge, edit script: Script, answer: Id) -> List<Id> {
   match challenge {
     :equilateral => [
       rider_on(script.circle(a, b), edit script),
