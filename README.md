@@ -11,6 +11,7 @@ A web page for seeing the difference between a figure that looks right and one t
 
 - **A challenge is met** only by one object whose goals have all survived, and only while they all hold as drawn. Twenty trials are enough to survive. If the goals have survived and one doesn't hold as drawn, the page says "Your answer can't be measured in this position."
 - **A badge stands just for an answer of the student's own** that met its challenge, and hasn't since been seen to fail, by a drag or by fresh shakes. It goes as soon as that answer fails, unless a differently built one has earned it too and hasn't failed. Nothing else takes it away: not another, wrong answer, a vanishing, a withdrawn claim, a deletion or a removed sheet. Badges from before this rule stay.
+- **Only a failure of what the challenge asks of that answer counts,** and it counts on any sheet of the student's own, whatever order its curves were drawn in or the claim's objects were picked in. A sheet's first free points stand for the givens, in their order under Steps, and ray or segment AB stands for line AB.
 - **Two answers are built alike** if they're made from the givens by the same steps, whatever their names and positions, the order that their curves were drawn in, or what else is on the sheet. They differ if they differ in a chosen side, or in using a line, a ray or a segment. An answer that has lost its badge can't earn it again. If it survives in a tab that doesn't know where it failed, the page says "This answer survived these trials, but it has been seen to fail."
 - **A sheet is borrowed** if it came from Show a solution, or from a link with steps beyond the challenge's givens, and it stays so through edits, reloads and Your sheets. It's checked as usual, but neither earns nor loses a badge. A link leaves a sheet the student's own if it was copied from one of their own in this browser, or holds just what one of those does now. Sheets saved before this rule count as their own.
 - **The page can't detect copying.** A solution that's looked at and then rebuilt by hand earns the badge, and a student's own work from another browser doesn't. All who share a browser count as one student.
@@ -121,7 +122,7 @@ The proofs are in site/src/rules, site/src/lessons, site/src/words/claims.stet a
 
 **A badge stands just for a student's own answer that met its challenge and hasn't since failed.**
 - Proved: A borrowed sheet neither earns nor loses a badge. On any other, an answer earns one just if it meets the sheet's challenge. The badge stands until the page has marked every answer that earned it as failed, and no such mark is ever removed.
-- Only tested: Which sheets are borrowed, which answers are built alike, that the page checks after each change, and that old badges still show. So is deciding that an answer has failed, and **this can go wrong**: a false claim on another sheet can take a right answer's badge (bug 1 in REVIEWS.md).
+- Only tested: Which sheets are borrowed, which answers are built alike, that the page checks after each change, and that old badges still show. So is deciding that an answer has failed, which is tried for every challenge on sheets that are drawn in shuffled orders.
 
 **Removing a sheet asks first, and changes no other sheet and no badge.**
 - Proved: Remove does nothing until a question has been answered yes.

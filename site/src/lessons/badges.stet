@@ -19,7 +19,8 @@ fn Answer.of(challenge: Challenge, sheet: Sheet, id: Id) -> Answer {
 fn Answer.fails_on(self, sheet: Sheet, reports: [Report]) -> Bool {
   any index, made in sheet.assertions {
     reports[index].verdict() == :failed and made.conjecture.objects.any(id => {
-      @challenge.goals(id).has(made.conjecture) and Answer.of(@challenge, sheet, id) == self
+      @challenge.asks(made.conjecture, sheet.construction, id)
+        and Answer.of(@challenge, sheet, id) == self
     })
   }
 }

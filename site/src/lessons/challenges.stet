@@ -2,8 +2,9 @@
 // by eye is shown failing.
 import json { Json }
 import ../rules/conjecture { Conjecture, Kind, Slot }
+import ../rules/construction { Construction }
 import ../rules/figure { Figure }
-import ../rules/recipe { Id }
+import ../rules/recipe { Id, Recipe }
 import ../rules/sheet { Sheet }
 import ../rules/trials { Report }
 import ./script { Script }
@@ -81,6 +82,41 @@ pub fn Challenge.goals(self, answer: Id) -> List<Conjecture> {
 }
 
 fn goal(kind: Kind, objects: [Id]) -> Conjecture { Conjecture { kind, objects } }
+
+// Whether a conjecture on any sheet is one of the goals of `answer`. There the first few free points
+// are the givens, and the given curve is any that's made from them as it is.
+pub fn Challenge.asks(self, conjecture: Conjecture, construction: Construction, answer: Id) -> Bool {
+  free = construction.free_points()
+  if free.size < @given_points() { return false }
+  givens = free[..@given_points()]
+
+  // Each object gets the id that it would have in the challenge.
+  asked_of = given_curve + 1
+  var objects = List<Id>()
+  for id in conjecture.objects {
+    if id == answer {
+      objects.push(asked_of)
+    } else if @is_given_curve(construction.steps[id].recipe, givens) {
+      objects.push(given_curve)
+    } else {
+      objects.push(givens.find(id) else return false)
+    }
+  }
+
+  said = Conjecture { kind: conjecture.kind, objects }.in_order()
+  @goals(asked_of).any(wanted => wanted.in_order() == said)
+}
+
+// A goal asks only which way line AB runs, so a ray or a segment will do.
+fn Challenge.is_given_curve(self, recipe: Recipe, givens: [Id]) -> Bool {
+  match recipe {
+    :circle(center, from, to) if self == :tangent =>
+      center == givens[a] and [from, to].sorted() == givens[..=b]
+    :line(from, to) | :ray(from, to) | :segment(from, to) if self != :tangent =>
+      [from, to].sorted() == givens[..=b]
+    else => false
+  }
+}
 
 // Claims the goals of `answer`, in place of those of any earlier answer, and returns their indexes.
 pub fn Challenge.submit(self, edit sheet: Sheet, answer: Id) -> ignorable List<Size> {

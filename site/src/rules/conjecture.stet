@@ -46,6 +46,24 @@ pub fn Conjecture.fits(self, construction: Construction) -> Bool {
   }
 }
 
+// The same conjecture, in one of the orders that its objects could have been picked in.
+pub fn Conjecture.in_order(self) -> Conjecture {
+  group_size = match @kind {
+    :lies_on => return self
+    :parallel | :perpendicular | :collinear => 1
+    :equal_lengths => 2
+    :right_angle | :equal_angles => 3
+  }
+
+  // A length or an angle reads the same backward.
+  var groups = List<List<Id>>()
+  for group in @objects.chunks(group_size) {
+    groups.push(if group[0] <= group[group.size - 1] { group } else { group.reversed() })
+  }
+
+  Conjecture { kind: @kind, objects: groups.sorted().flat_map(group => group) }
+}
+
 // Angles are in radians. A `miss` is how far a point is from where it should be, beside a length
 // that's typical of the figure.
 pub type Reading =

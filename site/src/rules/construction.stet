@@ -52,6 +52,10 @@ pub fn has_right_parents(recipe: Recipe, steps: [Step]) -> Bool {
 
 pub fn Construction.sort_of(self, id: Id) -> Sort { @steps[id].recipe.sort() }
 
+pub fn Construction.free_points(self) -> List<Id> {
+  List<Id>.filled_by(@steps.size, id => id).filter(id => @steps[id].recipe is :free(_))
+}
+
 pub fn Construction.has_name(self, name: Str) -> Bool { @steps.any(step => step.name == name) }
 
 // Only a crossing that's on a circle has a twin to be told apart from.

@@ -7,16 +7,17 @@ import ./recipe { Id, Side }
 
 // This leaves out names, hiding, positions, the steps that the object isn't built on, and the order
 // in which curves were drawn or their points picked, unless it turns a ray round. The first few
-// points are givens, which can't stand in for each other. Fingerprints are saved, so the way
+// free points are givens, which can't stand in for each other. Fingerprints are saved, so the way
 // they're made mustn't change.
 pub fn fingerprint(construction: Construction, object: Id, given_points: Size) -> Text {
   steps = construction.steps[..object + 1]
   needed = bases_of(construction, [object])
+  free = construction.free_points()
   var prints = List<Text>.filled(steps.size, ""), placed = Map<Text, Int>()
   for id, step in steps {
     if not needed.has(id) { continue }
-    var outline = if id < given_points {
-      "given {id}"
+    var outline = if free.find(id) is some(place) and place < given_points {
+      "given {place}"
     } else {
       outline_of(construction, id, prints)
     }
