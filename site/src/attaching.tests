@@ -283,3 +283,40 @@ test "a claim that has failed with its point attached isn't rescued by Undo" {
   tab.click("Undo")
   expect steps(tab)[2] == "Free point" and verdicts(tab) == ["Failed 1 of 200 trials"]
 }
+
+// The angles ECD and ACD are equal until the gold point E passes C, and no shake takes it so far.
+// The last circle is drawn after D.
+fn open_late_circle() -> BrowserTab {
+  tab = open_blank_and_still()
+  use_tool(tab, "Line", [(-100, 0), (0, 0)])
+  use_tool_on(tab, "Circle", "BA")
+  use_tool(tab, "Point", [(100, 0), (150, -150), (-250, 0)])
+  use_tool_on(tab, "Circle", "AB")
+  tab
+}
+
+test "attaching to a later curve doesn't rescue a claim that the same drag still breaks" {
+  set_time_limit(120s)
+  tab = open_late_circle()
+  make_claim(tab, "Equal angles", "ECDACD")
+  expect verdicts(tab) == ["Survived 200 trials"]
+  for x in [200.0, -250.0] { drag(tab, "E", Point(x, 0.0)) }
+  attach(tab, "D", Point(-100.0, -100.0))
+  expect steps(tab).last() == "Slides on circle (A, AB)"
+  expect verdicts(tab) == ["Failed 1 of 200 trials"]
+  tab.reload()
+  expect verdicts(tab) == ["Failed 1 of 200 trials"]
+}
+
+test "a claim that failed with its point on a later curve fails when it's made again after Undo" {
+  set_time_limit(120s)
+  tab = open_late_circle()
+  attach(tab, "D", Point(-100.0, -100.0))
+  make_claim(tab, "Equal angles", "ECDACD")
+  expect verdicts(tab) == ["Survived 200 trials"]
+  drag(tab, "E", Point(200.0, 0.0))
+  for _ in 0..3 { tab.click("Undo") }
+  expect verdicts(tab).is_empty() and steps(tab)[5] == "Free point"
+  make_claim(tab, "Equal angles", "ECDACD")
+  expect verdicts(tab) == ["Failed 1 of 200 trials"]
+}
