@@ -3,7 +3,7 @@ import storage
 import extra/undo
 import ../lessons/document { Document }
 import ../lessons/lesson { Lesson }
-import ../rules/position { Position }
+import ../rules/memory { Memory }
 import ../rules/sheet { Sheet }
 import ./camera
 import ./hand
@@ -28,8 +28,7 @@ var has_twin = false
 // This decides the shakes.
 var seed = 0
 
-// Where claims have been seen to fail. Undo doesn't take these back, and nor does anything else.
-var failures = List<Position>()
+var failures = Memory()
 
 pub live document = @current.document
 pub live sheet = @document.sheet
@@ -107,10 +106,6 @@ fn record(next: Version) {
 pub fn step_back() {
   before = @current
   if not hand.is_busy { @history.undo(edit @current) }
-  if before.number == @current.number {
-    for known in before.document.sheet.failures_if_freed(@sheet) { remember(known) }
-  }
-
   settle(before)
   camera.find_figure()
 }
@@ -130,19 +125,9 @@ pub fn draw_new_shakes() {
 // Keeps the failures that a drag has found on its own copy of the sheet, even if it's given up.
 pub fn learn_from(dragged: Sheet) {
   before = @current
-  remember_failures(dragged)
+  @failures.learn(dragged)
   tidy()
   save(before)
-}
-
-fn remember_failures(tried: Sheet) {
-  for assertion in tried.assertions {
-    if assertion.counterexample is some(known) { remember(known) }
-  }
-}
-
-fn remember(failure: Position) {
-  if not @failures.has(failure) { @failures.push(failure) }
 }
 
 // Whatever was under way refers to the sheet as it was, so every change ends it.
@@ -151,6 +136,7 @@ fn settle(take before: Version) {
   if hand.tool is :answer(_) | :side(_) | :attach(_) { hand.put_away() }
   review.close()
   scene.point_out(none)
+  if before.number == @current.number { @failures.follow(before.document.sheet, @sheet) }
   tidy()
   save(before)
 }
@@ -172,7 +158,6 @@ fn save(before: Version) {
 fn tidy() {
   @current.document.end_broken_lesson()
   @current.document.sheet.note_failed_trials(@seed)
-  remember_failures(@sheet)
-  @current.document.sheet.note_failures_in(@failures)
+  @failures.remind(edit @current.document.sheet)
   progress.note(@document, @reports)
 }
