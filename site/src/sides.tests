@@ -190,3 +190,21 @@ test "only a crossing that's on a circle has a side, which can be chosen by touc
   expect not tab.overflows_horizontally(css("html"))
     and not tab.overflows_horizontally(css("aside"))
 }
+
+test "undoing a side doesn't rescue a claim that the same drag still breaks" {
+  set_time_limit(120s)
+  tab = open_blank()
+  tab.set_reduced_motion(true)
+  use_tool(tab, "Point", [(-100, 0), (0, 0), (0, -200)])
+  use_tool_on(tab, "Line", "AB")
+  use_tool_on(tab, "Circle", "BA")
+  use_tool(tab, "Point", [(100, 0), (150, -150), (-200, 0)])
+  make_claim(tab, "Equal angles", "FDEADE")
+  tab.click(side_button("D"))
+  pick(tab, "BCA")
+  expect verdicts(tab)[0].starts_with("Survived")
+  drag(tab, "F", Point(200.0, 0.0))
+  for _ in 0..2 { tab.click("Undo") }
+  expect steps(tab)[5] == "Where line AB meets circle (B, BA), away from A"
+  expect verdicts(tab) == ["Failed 1 of 200 trials"]
+}

@@ -85,7 +85,7 @@ test "a loaded counterexample that isn't one doesn't stop a real one being kept"
 
 // A tangle in which each point is claimed to lie on the last curve that was drawn before it, and to
 // be as far from A as from B.
-fn tangle_of_claims(seed: Int) -> Sheet {
+pub fn tangle_of_claims(seed: Int) -> Sheet {
   construction = tangle(seed)
   var sheet = sheet_of(construction), curve: Id = 2
   for id, step in construction.steps {
