@@ -57,7 +57,7 @@ A point that was placed by eye can be mended. Each free point but a challenge's 
 - Blank paper or another named point is refused, and you may pick again. A refusal or Escape changes nothing.
 - **A point can't be attached to a curve that's built on it,** or to a crossing of one, since no step may depend on itself. Picking looks through such curves, so where one crosses another curve, the point slides on the other. If there's no other, the page says "That curve is built on D, so D can't be attached to it."
 - If a curve was drawn after the point, the point moves down in Steps to just after it, with those steps between them that are built on the point. The rest keep their order.
-- Claims that are built on the point are tried afresh, so one that had failed may survive, and may earn a badge. Any other failed claim stays failed.
+- Claims that are built on the point are tried afresh, so one that had failed may survive, and may earn a badge. It stays failed if a position that the tab remembers still breaks it, whichever was drawn first, the point or the curve. Any other failed claim stays failed.
 - Attaching is one step of Undo, which brings a failure back, and is kept in saves and links.
 - Attaching one of an example's own points ends the example, as deleting it does.
 
@@ -111,7 +111,7 @@ The proofs are in site/src/rules, site/src/lessons, site/src/words/claims.stet a
 
 **A claim that has been seen to fail stays failed, unless a chosen side or an attached point mends it.**
 - Proved: When the page notes a failure, the claim keeps a position that breaks it, and fails for as long as that position does. No drag, new step, new claim, renaming, hiding or fresh shake changes that. Choosing a side doesn't rescue a claim that its kept position still breaks. Attaching a point rescues no claim that isn't built on it, and clears the kept position of each one that is.
-- Only tested: The page notes each failure, saves it, and finds it again after another step is deleted, Undo, a canceled drag, attaching, or making the claim again. **This can go wrong** after Undo of a side, after attaching to a later curve, or with two tabs (bugs 2 to 4 in REVIEWS.md).
+- Only tested: The page notes each failure, saves it, and finds it again after another step is deleted, Undo, a canceled drag, renaming, attaching, choosing a side, or making the claim again. Your sheets can still lose a saved failure, as Known bugs says.
 - A reload forgets the failures of claims that are no longer on the sheet, or that a side or an attached point has rescued.
 
 ### Challenges and sheets
@@ -142,7 +142,7 @@ The proofs are in site/src/rules, site/src/lessons, site/src/words/claims.stet a
 - A choice of side changes only its own crossing, so a twin that has none may land on it when the figure is turned over.
 - A point that comes too late is refused by itself, and the earlier picks stay. After "That doesn't tell the two crossings apart.", all three start over. Of several points in one place, one that comes early enough is picked.
 - If a side brings more points into a claim, its kept position takes them where they're drawn. Choosing a side in an example doesn't end it.
-- A claim that's tried afresh after attaching is tried as if it had just been made, so a position that the tab remembers still counts if it breaks the claim. One that fails with its point attached stays failed after Undo, since the free point could be put in the same spot.
+- A tab remembers the position that each failed claim has kept, which is the first that broke it. After attaching, that's tried both with the point where it has been attached, and with it dragged as near as it can go to where it was. A claim that fails with its point attached stays failed after Undo, even if it has to be made again, since the free point could be put in the same spot.
 - Attaching changes no other step's choice between two crossings. A chord's far end that was named while its near end was free isn't kept away from it, so it may need a side.
 - Rounding, at an end, at a dividing line or between lines that lie along each other, is 1e-7 units, or more in a figure that's thousands of units across. A gold point that a link or another sheet's failure puts past an end is undefined there.
 

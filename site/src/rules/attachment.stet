@@ -1,6 +1,6 @@
 // Makes a free point into a rider or a crossing. Its curves may have been drawn after it, so some
 // steps may have to change places.
-import ./construction { Construction, Move, Step, has_right_parents }
+import ./construction { Construction, Step, has_right_parents }
 import ./dependence { built_on, is_built_on }
 import ./figure { Figure }
 import ./recipe { Id, Recipe }
@@ -117,23 +117,4 @@ pub proof fn moves_nothing_else(before: Construction, point: Id, to: Recipe, id:
   if attached(before, point, to) is some(Attached { construction: after, ids }) {
     carried_in_place(before, after, ids, id)
   }
-}
-
-// The construction from before a point was attached, with its points where `later` has them. Their
-// order may have changed, so they're matched by name.
-pub fn laid_over(earlier: Construction, later: Construction) -> Construction {
-  figure = Figure.of(later)
-  var moved = earlier
-  for id, step in earlier.steps {
-    if not step.recipe.is_movable() { continue }
-    twin = later.steps.find_where(other => other.name == step.name) else continue
-    to: Recipe = match (step.recipe, later.steps[twin].recipe) {
-      (:rider(curve, _), :rider(_, along)) => :rider(curve, along)
-      else => :free(figure.point(twin) else continue)
-    }
-
-    moved.move(Move { id, to })
-  }
-
-  moved
 }

@@ -42,7 +42,7 @@ pub fn Figure.of(construction: Construction) -> Figure {
   Figure { shapes }
 }
 
-fn shape_of(id: Id, recipe: Recipe, earlier: [Shape]) -> Shape {
+pub fn shape_of(id: Id, recipe: Recipe, earlier: [Shape]) -> Shape {
   require every parent in recipe.parents() { parent < earlier.size }
 
   for parent in recipe.parents() {

@@ -3,8 +3,9 @@ import extra/undo
 import ../lessons/script { Script }
 import ./attachment { attached, attempts }
 import ./conjecture { Conjecture }
-import ./construction { Move }
+import ./construction { Move, Step }
 import ./figure { Figure }
+import ./geometry { Point }
 import ./position { posed, position_behind, shaken }
 import ./recipe { Id, Recipe }
 import ./sheet { sheet_of, tangle_of_claims }
@@ -45,7 +46,16 @@ fn dragged(take sheet: Sheet) -> Sheet {
   sheet
 }
 
-type Errand = make_claim | withdraw | attach | rename | delete | choose_side | undo | redo
+type Errand =
+  | make_claim
+  | withdraw
+  | attach
+  | rename
+  | delete
+  | choose_side
+  | undo
+  | redo
+  | leave_and_return
 
 // Does what it can of an errand, choosing any details at random.
 fn run(errand: Errand, edit sheet: Sheet, edit rng: random.Rng) {
@@ -71,7 +81,7 @@ fn run(errand: Errand, edit sheet: Sheet, edit rng: random.Rng) {
     }
     :delete => if find(sheet, "S") is some(spare) { sheet.remove(spare) }
     :choose_side => _ = sheet.choose_side(c, b, g, a)
-    :undo | :redo => {}
+    :undo | :redo | :leave_and_return => {}
   }
 }
 
@@ -93,6 +103,16 @@ test "once a drag has broken a claim, no errands rescue it while the same drag s
       match errand {
         :undo => history.undo(edit sheet)
         :redo => history.redo(edit sheet)
+        :leave_and_return => {
+          // The other sheet has the same names, and one of them is changed there.
+          var other = copy sheet
+          _ = other.add(Step { recipe: :free(Point(0.0, 9.0)), name: "other" })
+          memory.turn(sheet, other)
+          as_opened = copy other
+          run(:rename, edit other, edit rng)
+          memory.follow(as_opened, other)
+          memory.turn(other, sheet)
+        }
         else => history.change(edit sheet, it => run(errand, edit it, edit rng))
       }
 

@@ -1,5 +1,5 @@
 // A sheet is a student's whole work: a construction, and what they've claimed about it.
-import ./attachment { Attached, attached, can_attach, laid_over }
+import ./attachment { Attached, attached, can_attach }
 import ./conjecture { Conjecture }
 import ./construction { Construction, Move, Refusal, Step }
 import ./dependence { built_on, is_built_on }
@@ -192,26 +192,6 @@ pub fn Sheet.attach(edit self, point: Id, to: Recipe) {
   self = Sheet { construction, assertions }
 }
 
-// If this sheet is `earlier` with a point attached, these are its failing positions with that point
-// set free where it was.
-pub fn Sheet.failures_if_freed(self, earlier: Sheet) -> List<Position> {
-  (steps, earlier_steps) = (@construction.steps, earlier.construction.steps)
-  if steps.size != earlier_steps.size or count_free(steps) >= count_free(earlier_steps) {
-    return []
-  }
-
-  var found = List<Position>()
-  for index, assertion in earlier.assertions {
-    known = @assertions.get(index)?.counterexample else continue
-    failing = laid_over(earlier.construction, posed(@construction, known))
-    found.push(position_behind(failing, assertion.conjecture.objects))
-  }
-
-  found
-}
-
-fn count_free(steps: [Step]) -> Int { steps.count(step => step.recipe is :free(_)) }
-
 // Returns the assertion's index. One that has been made already isn't added again.
 pub fn Sheet.assert(edit self, conjecture: Conjecture) -> Size {
   claim succeeds == conjecture.fits(old @construction)
@@ -372,6 +352,29 @@ pub fn Sheet.note_failures_here(edit self) {
       @assertions[index].counterexample = position_behind(@construction, conjecture.objects)
     }
   }
+}
+
+// The same for another position.
+pub fn Sheet.note_failures_at(edit self, position: [Move]) {
+  claim identical(@construction, old @construction) and @assertions.size == old @assertions.size
+  claim every index, assertion in old @assertions {
+    if assertion.counterexample is none
+        and assertion.conjecture.judge(Figure.of(posed(@construction, position))) == :broken {
+      @assertions[index].conjecture == assertion.conjecture
+        and is_refuted(@assertions[index], @construction)
+    } else {
+      identical(@assertions[index], assertion)
+    }
+  }
+
+  figure = Figure.of(posed(@construction, position))
+  @assertions = @assertions.map(assertion => {
+    if assertion.counterexample is none and assertion.conjecture.judge(figure) == :broken {
+      Assertion { ..assertion, counterexample: copy position }.tried_again(@construction)
+    } else {
+      assertion
+    }
+  })
 }
 
 // The same for positions in which claims were seen to fail, on this version of the sheet or

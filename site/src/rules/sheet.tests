@@ -253,28 +253,3 @@ test "a failure that only a drag found outlasts attaching a point that its claim
   sheet.note_failures_in([counterexample else panic("the drag broke it")])
   expect sheet.report(0, 0).failures() == [199]
 }
-
-test "whatever fails once a point is attached also fails with the point free in the same spot" {
-  var carried = 0
-  for seed in 0..10 {
-    before = tangle_of_claims(seed)
-    expect before.failures_if_freed(before).is_empty()
-    for (point, to) in attempts(before.construction) {
-      var after = copy before
-      after.attach(point, to) catch _ { continue }
-      after.note_failures_here()
-      failed = List
-        .filled_by(after.assertions.size, index => index)
-        .filter(index => after.assertions[index].counterexample is not none)
-      positions = after.failures_if_freed(before)
-      expect positions.size == failed.size
-      for i, index in failed {
-        freed = Assertion { ..before.assertions[index], counterexample: positions[i] }
-        expect freed.is_known_false(before.construction) and freed.fits(before.construction)
-        carried += 1
-      }
-    }
-  }
-
-  expect carried > 100
-}

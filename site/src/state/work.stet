@@ -68,6 +68,7 @@ pub fn discard(unwanted: Document) {
   shelf.remove(unwanted)
   if shelf.is_same_sheet(@document, unwanted) {
     @history.clear()
+    @failures.turn(@sheet, Sheet())
     @current = Version { document: Document.start_from(none) }
     @own.set(@document)
     open(none)
@@ -136,7 +137,12 @@ fn settle(take before: Version) {
   if hand.tool is :answer(_) | :side(_) | :attach(_) { hand.put_away() }
   review.close()
   scene.point_out(none)
-  if before.number == @current.number { @failures.follow(before.document.sheet, @sheet) }
+  if before.number == @current.number {
+    @failures.follow(before.document.sheet, @sheet)
+  } else {
+    @failures.turn(before.document.sheet, @sheet)
+  }
+
   tidy()
   save(before)
 }
