@@ -83,9 +83,14 @@ pub fn Challenge.goals(self, answer: Id) -> List<Conjecture> {
 
 fn goal(kind: Kind, objects: [Id]) -> Conjecture { Conjecture { kind, objects } }
 
-// Whether a conjecture on any sheet is one of the goals of `answer`. There the first few free points
-// are the givens, and the given curve is any that's made from them as it is.
-pub fn Challenge.asks(self, conjecture: Conjecture, construction: Construction, answer: Id) -> Bool {
+// Whether a conjecture on any sheet is one of the goals of `answer`. There the first few free
+// points are the givens, and the given curve is any that's made from them as it is.
+pub fn Challenge.asks(
+  self,
+  conjecture: Conjecture,
+  construction: Construction,
+  answer: Id,
+) -> Bool {
   free = construction.free_points()
   if free.size < @given_points() { return false }
   givens = free[..@given_points()]
