@@ -6,6 +6,7 @@ import ./helpers {
 }
 import ./lessons/document { Document }
 import ./lessons/examples { Example }
+import ./lessons/script { Script }
 import ./rules/construction { Move }
 import ./rules/geometry { Point }
 import ./rules/sheet { rarely_false }
@@ -197,4 +198,17 @@ test "no detours make a claim survive once it has been seen to fail" {
 
     expect (detour, verdicts(tab)) == (detour, ["Failed 1 of 200 trials"])
   }
+}
+
+test "a circle of no radius meets a line through its center, in every trial" {
+  var script = Script {}
+  (a, b) = (script.free("A", -3.0, 1.0), script.free("B", 3.0, 0.4))
+  c = script.free("C", 0.2, -2.6)
+  (one, other) = (script.line(a, c), script.line(c, b))
+  y = script.crossing("Y", other, script.circle(script.crossing("X", one, other), c))
+  script.assert(:lies_on, [y, one])
+  script.assert(:equal_lengths, [y, c, c, c])
+  tab = open_page()
+  helpers.follow(tab, Document { sheet: script.sheet, lesson: none }.to_fragment())
+  expect verdicts(tab) == ["Survived 200 trials", "Survived 200 trials"]
 }
