@@ -306,3 +306,44 @@ test "however it's shaken, a crossing with a chosen side is on that side, or und
 
   expect seen > 100
 }
+
+test "a circle of no radius meets every curve through its center there, and no other" {
+  (size, middle) = (each(0.01, 1.0, 1000.0), each(Point(0.0, 0.0), Point(3e4, -7e4)))
+  stray = each(0.0, size)
+  var rng = random.new(0)
+  for _ in 0..100 {
+    // F is where lines AC and BC cross, so it's C but for rounding. G is only near it.
+    [a, b, c] = [size, size, stray].map(far => {
+      middle.plus(Point(rng.normal(), rng.normal()).times(far))
+    })[..] else continue
+
+    near = c.plus(c.minus(b).plus(c.minus(b).turned_left()).times(1e-4 / b.distance_to(c)))
+    start: List<Recipe> = [
+      :free(a),
+      :free(b),
+      :free(c),
+      :line(0, 2),
+      :line(2, 1),
+      :crossing(3, 4, :first),
+      :free(near),
+    ]
+    for dot in [Recipe.circle(5, 5, 2), :circle(2, 2, 5), :circle(5, 0, 0), :circle(6, 5, 2)] {
+      for curve in [
+        Recipe.line(2, 1), :line(1, 2), :ray(2, 1), :ray(1, 2), :segment(2, 1), :circle(1, 1, 2),
+      ] {
+        shapes = Figure.of(
+          build(start + [dot, curve, :crossing(7, 8, :first), :crossing(8, 7, :second)])
+        ).shapes
+        for crossing in shapes[9..] {
+          is_right = if dot is :circle(6, _, _) {
+            not crossing.is_defined()
+          } else {
+            crossing.distance_to(c) < 1e-7
+          }
+
+          expect (dot, curve, is_right) == (dot, curve, true)
+        }
+      }
+    }
+  }
+}
