@@ -138,7 +138,7 @@ The proofs are in site/src/rules, site/src/lessons, site/src/words/claims.stet a
 - Measurements use floating point. A claim holds if it's off by at most 1e-8, and fails from 1e-4, as radians or as a share of the figure's size, which is taken to be at least one unit. In between, the trial is too close to call, and counts neither way. Nor does one with an angle whose arm is under 1e-4 units, or with an object beyond 1e150. With no failure and fewer than 20 trials that held, a claim is "Undecided".
 - Of two crossings, a step with no chosen side keeps the one on the same side as the figure moves. The far end of a chord and the last corner of a parallelogram are instead kept away from the point opposite, if their curves are built on it, and their twins nearer to it. A construction that relies on some other choice of side can fail when it's turned over. If one crossing is to blame, the page says which, even if its side was chosen.
 - A crossing isn't blamed if, in that position, its other crossing is where a point already is that the claim is about or built on. That's the one rule, and it has limits: such a crossing goes unblamed even when it's really at fault, and a right one can still be blamed if its other crossing would bring two other points together.
-- On a ray or a segment, a side chooses among the whole line's crossings. If both are on that side, it vanishes even though one is past an end, so that it never jumps. Curves that touch have one crossing.
+- On a ray or a segment, a side chooses among the whole line's crossings. If both are on that side, it vanishes even though one is past an end, so that it never jumps. Curves that touch have one crossing, and a circle of no radius has one at its center with any curve through it.
 - A choice of side changes only its own crossing, so a twin that has none may land on it when the figure is turned over.
 - A point that comes too late is refused by itself, and the earlier picks stay. After "That doesn't tell the two crossings apart.", all three start over. Of several points in one place, one that comes early enough is picked.
 - If a side brings more points into a claim, its kept position takes them where they're drawn. Choosing a side in an example doesn't end it.

@@ -146,19 +146,29 @@ fn cut_circle(line: Line, circle: Circle) -> (Point, Point)? {
   direction = line.direction()
   middle = line.from.plus(direction.times(circle.center.minus(line.from).dot(direction)))
   size = circle.radius + line.from.distance_to(circle.center)
-  reach = direction.times(try half_chord(circle.radius, middle.distance_to(circle.center), size))
+  distance = middle.distance_to(circle.center)
+  if circle.radius < hair { return meet_at_center(circle, distance, size) }
+  reach = direction.times(try half_chord(circle.radius, distance, size))
   (middle.minus(reach), middle.plus(reach))
 }
 
 fn cross_circles(a: Circle, b: Circle) -> (Point, Point)? {
   if a.center.coincides_with(b.center) { return none }
   apart = a.center.distance_to(b.center)
+  if a.radius < hair { return meet_at_center(a, (apart - b.radius).abs(), b.radius) }
+  if b.radius < hair { return meet_at_center(b, (apart - a.radius).abs(), a.radius) }
   direction = Line { from: a.center, to: b.center }.direction()
   to_chord = (apart + (a.radius - b.radius) * (a.radius + b.radius) / apart) / 2.0
   middle = a.center.plus(direction.times(to_chord))
   reach =
     direction.turned_left().times(try half_chord(a.radius, to_chord.abs(), a.radius + b.radius))
   (middle.plus(reach), middle.minus(reach))
+}
+
+// Where a circle of no radius meets a curve that's this far from it. The size may be nothing too,
+// so a share of it wouldn't be enough to allow for rounding.
+fn meet_at_center(dot: Circle, distance: F64, size: F64) -> (Point, Point)? {
+  if distance < max(hair, size * touching_share) { (dot.center, dot.center) } else { none }
 }
 
 // Half the length of the chord that's this far from a circle's center.
