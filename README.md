@@ -11,7 +11,7 @@ A web page for seeing the difference between a figure that looks right and one t
 
 - **A challenge is met** only by one object whose goals have all survived, and only while they all hold as drawn. Twenty trials are enough to survive. If the goals have survived and one doesn't hold as drawn, the page says "Your answer can't be measured in this position."
 - **A badge stands just for an answer of the student's own** that met its challenge, and hasn't since been seen to fail, by a drag or by fresh shakes. It goes as soon as that answer fails, unless a differently built one has earned it too and hasn't failed. Nothing else takes it away: not another, wrong answer, a vanishing, a withdrawn claim, a deletion or a removed sheet. Badges from before this rule stay.
-- **Only a failure of what the challenge asks of that answer counts,** and it counts on any sheet of the student's own, whatever order its curves were drawn in or the claim's objects were picked in. A sheet's first free points stand for the givens, in their order under Steps, and ray or segment AB stands for line AB.
+- **Only a failure of what the challenge asks of that answer counts,** and it counts on any sheet of the student's own, whatever order its curves were drawn in or the claim's objects were picked in. A sheet's first free points stand for the givens, in their order under Steps, and the claim may name ray or segment AB in place of line AB.
 - **Two answers are built alike** if they're made from the givens by the same steps, whatever their names and positions, the order that their curves were drawn in, or what else is on the sheet. They differ if they differ in a chosen side, or in using a line, a ray or a segment. An answer that has lost its badge can't earn it again. If it survives in a tab that doesn't know where it failed, the page says "This answer survived these trials, but it has been seen to fail."
 - **A sheet is borrowed** if it came from Show a solution, or from a link with steps beyond the challenge's givens, and it stays so through edits, reloads and Your sheets. It's checked as usual, but neither earns nor loses a badge. A link leaves a sheet the student's own if it was copied from one of their own in this browser, or holds just what one of those does now. Sheets saved before this rule count as their own.
 - **The page can't detect copying.** A solution that's looked at and then rebuilt by hand earns the badge, and a student's own work from another browser doesn't. All who share a browser count as one student.
@@ -57,7 +57,7 @@ A point that was placed by eye can be mended. Each free point but a challenge's 
 - Blank paper or another named point is refused, and you may pick again. A refusal or Escape changes nothing.
 - **A point can't be attached to a curve that's built on it,** or to a crossing of one, since no step may depend on itself. Picking looks through such curves, so where one crosses another curve, the point slides on the other. If there's no other, the page says "That curve is built on D, so D can't be attached to it."
 - If a curve was drawn after the point, the point moves down in Steps to just after it, with those steps between them that are built on the point. The rest keep their order.
-- Claims that are built on the point are tried afresh, so one that had failed may survive, and may earn a badge. It stays failed if a position that the tab remembers still breaks it, whichever was drawn first, the point or the curve. Any other failed claim stays failed.
+- Claims that are built on the point are tried afresh, so one that had failed may survive, and may earn a badge. But it stays failed if a position that the tab remembers still breaks it, whichever was drawn first, the point or the curve. Any other failed claim stays failed.
 - Attaching is one step of Undo, which brings a failure back, and is kept in saves and links.
 - Attaching one of an example's own points ends the example, as deleting it does.
 
@@ -74,7 +74,7 @@ The proofs are in site/src/rules, site/src/lessons, site/src/words/claims.stet a
 
 **No step depends on a later one.**
 - Proved: This holds on every sheet, however it was loaded or changed. Moving a point changes no other step, nor what the point is made from.
-- Only tested: The tools add the steps that you meant.
+- Only tested: The tools add the steps that you meant, and take the inked one of lines that lie along each other.
 
 **When a crossing vanishes, exactly what's built on it becomes undefined, and returns when it does.**
 - Proved: All that's built on a vanished step is undefined, and nothing else is. An object's place depends only on what it's built on, so a drag moves nothing else, and dragging back restores it. When the page chooses between two crossings, it ties the crossing to nothing that its curves aren't built on.
@@ -100,7 +100,7 @@ The proofs are in site/src/rules, site/src/lessons, site/src/words/claims.stet a
 
 **A claim is tried in many positions, and any failing one is shown.**
 - Proved: Each claim gets 200 trials, and the first is the figure as drawn. The rest are shakes, though an earlier failure may replace the last. Each trial places every movable point that the claim is built on, and reports the outcome there. One failure fails the claim. The list of failures leaves none out, and the position that's chosen to show first is one of them.
-- Only tested: A shake moves the points at all, how far, and which way. The first failure shown has its points well apart, where one does.
+- Only tested: A shake moves the points at all, how far, and which way. The first failure shown has its points well apart, where one does. Which crossing is blamed.
 
 **A trial holds, fails or counts neither way.**
 - Proved: It holds if its measurement is off by at most 1e-8, and fails from 1e-4. It counts neither way in between, or if one of its objects is undefined.
@@ -122,15 +122,21 @@ The proofs are in site/src/rules, site/src/lessons, site/src/words/claims.stet a
 
 **A badge stands just for a student's own answer that met its challenge and hasn't since failed.**
 - Proved: A borrowed sheet neither earns nor loses a badge. On any other, an answer earns one just if it meets the sheet's challenge. The badge stands until the page has marked every answer that earned it as failed, and no such mark is ever removed.
-- Only tested: Which sheets are borrowed, which answers are built alike, that the page checks after each change, and that old badges still show. So is deciding that an answer has failed, which is tried for every challenge on sheets that are drawn in shuffled orders.
+- Only tested: Which sheets are borrowed, which answers are built alike, that the page checks after each change, and that old badges still show. So is deciding that an answer has failed, which is tried for every challenge on sheets that are drawn in shuffled orders. An edited link can still make a right answer fail, as Known bugs says.
 
 **Removing a sheet asks first, and changes no other sheet and no badge.**
 - Proved: Remove does nothing until a question has been answered yes.
-- Only tested: All the rest.
+- Only tested: All the rest, including that Undo and Redo then reach and lose no other sheet.
 
 **A link carries up to 500 steps and 30 claims.**
 - Proved: A sheet counts as shareable just when it's within both limits and no name has over 12 characters. No link opens as a larger sheet.
 - Only tested: A link or a save reads back as the sheet that wrote it.
+
+## Known bugs
+
+- **A second tab can wipe a saved failure.** If a drag breaks a claim in one tab and is undone, and a second tab that had the same sheet open then leaves it, Your sheets keeps the second tab's copy. There the claim has survived.
+- **So can one's own earlier link.** If a link was copied before such a failure and is opened after a reload, its copy replaces the failed one in Your sheets.
+- **An edited link can take a right answer's badge for good.** If its points are as far out as 1e13, rounding makes true claims fail. The tab remembers that position, and the student's own answer then fails in it too. No way is known to get so far out by hand.
 
 ## What the brief left open
 
@@ -138,12 +144,14 @@ The proofs are in site/src/rules, site/src/lessons, site/src/words/claims.stet a
 - Measurements use floating point. A claim holds if it's off by at most 1e-8, and fails from 1e-4, as radians or as a share of the figure's size, which is taken to be at least one unit. In between, the trial is too close to call, and counts neither way. Nor does one with an angle whose arm is under 1e-4 units, or with an object beyond 1e150. With no failure and fewer than 20 trials that held, a claim is "Undecided".
 - Of two crossings, a step with no chosen side keeps the one on the same side as the figure moves. The far end of a chord and the last corner of a parallelogram are instead kept away from the point opposite, if their curves are built on it, and their twins nearer to it. A construction that relies on some other choice of side can fail when it's turned over. If one crossing is to blame, the page says which, even if its side was chosen.
 - A crossing isn't blamed if, in that position, its other crossing is where a point already is that the claim is about or built on. That's the one rule, and it has limits: such a crossing goes unblamed even when it's really at fault, and a right one can still be blamed if its other crossing would bring two other points together.
-- On a ray or a segment, a side chooses among the whole line's crossings. If both are on that side, it vanishes even though one is past an end, so that it never jumps. Curves that touch have one crossing, and a circle of no radius has one at its center with any curve through it.
+- On a ray or a segment, a side chooses among the whole line's crossings. If both are on that side, it vanishes even though one is past an end, so that it never jumps.
+- Curves that touch have one crossing. A circle of no radius, up to rounding, has one at its center with any curve through that.
 - A choice of side changes only its own crossing, so a twin that has none may land on it when the figure is turned over.
 - A point that comes too late is refused by itself, and the earlier picks stay. After "That doesn't tell the two crossings apart.", all three start over. Of several points in one place, one that comes early enough is picked.
 - If a side brings more points into a claim, its kept position takes them where they're drawn. Choosing a side in an example doesn't end it.
 - A tab remembers the position that each failed claim has kept, which is the first that broke it. After attaching, that's tried both with the point where it has been attached, and with it dragged as near as it can go to where it was. A claim that fails with its point attached stays failed after Undo, even if it has to be made again, since the free point could be put in the same spot.
 - Attaching changes no other step's choice between two crossings. A chord's far end that was named while its near end was free isn't kept away from it, so it may need a side.
+- A failing position can be partly out of sight until you pan, on a phone that's held sideways or at the smallest zoom.
 - Rounding, at an end, at a dividing line or between lines that lie along each other, is 1e-7 units, or more in a figure that's thousands of units across. A gold point that a link or another sheet's failure puts past an end is undefined there.
 
 ## The code
