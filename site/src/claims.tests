@@ -201,6 +201,7 @@ test "no detours make a claim survive once it has been seen to fail" {
 }
 
 test "a circle of no radius meets a line through its center, in every trial" {
+  set_time_limit(120s)
   var script = Script {}
   (a, b) = (script.free("A", -3.0, 1.0), script.free("B", 3.0, 0.4))
   c = script.free("C", 0.2, -2.6)

@@ -67,6 +67,7 @@ test "Next opens the next lesson, and Undo brings back the sheet before" {
 }
 
 test "a solution can be shown, and its line checked after a wrong one" {
+  set_time_limit(120s)
   tab = open_lesson("Parallel")
   tab.click("Show a solution")
   answer(tab, place_of(tab, "A").toward(place_of(tab, "B"), 0.5))

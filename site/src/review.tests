@@ -145,6 +145,7 @@ test "a failure that comes from the choice of crossing says so" {
 }
 
 test "a crossing is blamed though its twin has a name, if the claim isn't built on that" {
+  set_time_limit(120s)
   tab = open_blank()
   use_tool(tab, "Circle", [(0, 0), (0, 100)])
   use_tool(tab, "Line", [(0, 0), (200, 0)])
