@@ -1,6 +1,6 @@
 import random
-import test_tabs { BrowserTab, css, open_blank_tab, wait }
-import ./helpers { apart, is_at, names, open_blank, open_page, paper, place_of }
+import test_tabs { BrowserTab, css, wait }
+import ./helpers { apart, is_at, names, open_blank, open_page, open_touch_phone, paper, place_of }
 import ./rules/geometry { Point }
 
 with test_tabs
@@ -41,10 +41,7 @@ test "the page and its help fit a phone" {
 }
 
 test "the top bar fits a phone that has a touch screen" {
-  tab = open_blank_tab()
-  tab.add_touch_screen()
-  tab.resize(each(360, 390), 800)
-  tab.visit("/")
+  tab = open_touch_phone(width: each(360, 390))
   expect not tab.overflows_horizontally(css("html"))
 
   // The title takes two lines of 16 pixels, and stands clear of the buttons.

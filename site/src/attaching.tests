@@ -1,32 +1,17 @@
-import test_tabs { BrowserTab, css, open_blank_tab, open_tab, wait }
+import test_tabs { BrowserTab, css, open_tab, wait }
 import ./helpers {
-  answer, apart, click_at, copy_link, drag, is_at, make_claim, move_to, names, open_blank,
-  open_sheet, open_still, paper, place_of, prompt, put_point, remark, solved, steps, survivals,
-  use_tool, use_tool_on, verdicts, well_done,
+  answer, apart, attach, attach_button, click_at, copy_link, drag, is_at, make_claim, make_claim_at,
+  move_to, names, open_blank, open_blank_and_still, open_page, open_sheet, open_still,
+  open_touch_phone, pick_by_keys, place_of, places, prompt, put_point, remark, side_button, solved,
+  steps, survivals, touch_at, use_tool, use_tool_on, verdicts, well_done,
 }
 import ./lessons/script { Script }
 import ./rules/geometry { Point }
 import ./rules/sheet { rarely_false }
-import ./sides { pick_by_keys, places, side_button }
 
 with test_tabs
 
 const refusal = "Pick a curve, or a crossing that has no name."
-
-fn attach_button(name: Str) -> Text {
-  css(".step:has([aria-label='Name of {name}']) button", text: "Attach")
-}
-
-fn attach(tab: BrowserTab, name: Str, spot: Point) {
-  tab.click(attach_button(name))
-  click_at(tab, spot)
-}
-
-fn open_blank_and_still() -> BrowserTab {
-  tab = open_blank()
-  tab.set_reduced_motion(true)
-  tab
-}
 
 // BC is a diameter, and D is placed by eye, outside the circle.
 fn draw_thales(tab: BrowserTab) {
@@ -119,8 +104,7 @@ test "attaching to a segment mends just the claim that it makes true, and the po
   tab = open_blank_and_still()
   use_tool(tab, "Segment", [(-200, 0), (200, 0)])
   use_tool(tab, "Point", [(0, -60)])
-  make_claim(tab, "Lies on", "C")
-  click_at(tab, Point(100.0, 0.0))
+  make_claim_at(tab, "Lies on", [place_of(tab, "C"), Point(100.0, 0.0)])
   tab.press("escape")
   make_claim(tab, "Equal lengths", "ACCB")
   expect verdicts(tab).map(said => said.starts_with("Failed")) == [true, true]
@@ -132,19 +116,11 @@ test "attaching to a segment mends just the claim that it makes true, and the po
   expect is_at(tab, "C", Point(200.0, 0.0))
 }
 
-fn open_touch_phone() -> BrowserTab {
-  tab = open_blank_tab()
-  tab.add_touch_screen()
-  tab.resize(390, 800)
-  tab.visit("/")
-  tab.tap("New sheet")
-  tab
-}
-
 test "a point that's attached to a crossing vanishes and returns with it, by mouse or touch" {
   set_time_limit(120s)
   is_phone = each(false, true)
-  (tab, scale) = if is_phone { (open_touch_phone(), 1) } else { (open_blank(), 2) }
+  (tab, scale) = if is_phone { (open_touch_phone(), 1) } else { (open_page(), 2) }
+  if is_phone { tab.tap("New sheet") } else { tab.click("New sheet") }
   use_tool(tab, "Segment", [(-100 * scale, 0), (100 * scale, 0)])
   use_tool(tab, "Circle", [(0, 30 * scale), (0, 80 * scale)])
   use_tool(tab, "Point", [(40 * scale, -60 * scale)])
@@ -152,8 +128,7 @@ test "a point that's attached to a crossing vanishes and returns with it, by mou
   crossing = Point(F64(40 * scale), 0.0)
   if is_phone {
     tab.tap(attach_button("E"))
-    tab.finger_down(paper, crossing.x, crossing.y)
-    tab.finger_up()
+    touch_at(tab, crossing)
   } else {
     attach(tab, "E", crossing)
   }
@@ -265,7 +240,7 @@ test "any other change gives up attaching, since the point's id may now be anoth
 }
 
 test "Help explains attaching" {
-  tab = helpers.open_page()
+  tab = open_page()
   tab.click("Help")
   expect tab.has_text(css("dialog"), "press its Attach under Steps, and pick a curve or a crossing")
 }

@@ -1,13 +1,13 @@
 import test_tabs { BrowserTab, css, wait }
 import ./helpers {
-  answer, choose_lesson, click_at, drag, follow, is_at, open_page, open_saved, open_still, place_of,
-  pull, remark, solve_by_hand, solved, steps, use_tool, use_tool_on, verdicts, well_done,
+  answer, choose_lesson, click_at, drag, follow, is_at, make_claim_at, open_page, open_saved,
+  open_still, pick, place_of, pull, remark, side_button, solve_by_hand, solved, steps, use_tool,
+  use_tool_on, verdicts, well_done,
 }
 import ./lessons/document { checked, link_with_line_arms }
 import ./lessons/challenges { fragile_bisector }
 import ./lessons/solutions { Solution }
 import ./rules/geometry { Point }
-import ./sides { pick, side_button }
 
 with test_tabs
 
@@ -180,8 +180,7 @@ test "a false claim about another line, on another sheet, doesn't take a right a
   use_tool_on(tab, "Line", "ACAB")
   use_tool_on(tab, "Circle", "ACBC")
   use_tool(tab, "Line", [(0, -120), (0, 120)])
-  helpers.make_claim(tab, "Perpendicular", "")
-  for spot in [Point(0.0, 60.0), Point(-50.0, -60.0)] { click_at(tab, spot) }
+  make_claim_at(tab, "Perpendicular", [Point(0.0, 60.0), Point(-50.0, -60.0)])
   expect tab.texts(css(".claim h3")) == ["line CD ⊥ line AC"]
   expect verdicts(tab)[0].starts_with("Failed") and solved(tab) == ["Perpendicular"]
 

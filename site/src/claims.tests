@@ -2,7 +2,7 @@ import random
 import test_tabs { BrowserTab, css, in_row, wait }
 import ./helpers {
   click_at, drag, make_claim, move_to, names, number, open_blank, open_page, open_sheet, place_of,
-  prompt, pull, use_tool, verdicts,
+  prompt, pull, start_claim, use_tool, verdicts,
 }
 import ./lessons/document { Document }
 import ./lessons/examples { Example }
@@ -163,7 +163,7 @@ test "a claim fails as soon as a drag breaks it, and for good, however the drag 
 
 // Makes the claim of `rarely_false`, some of whose points can only be told apart from close up.
 fn claim_rarely_false(tab: BrowserTab) {
-  make_claim(tab, "Equal angles", "")
+  start_claim(tab, "Equal angles")
   for (near, far) in [("C", "["), ("B", "Y")] {
     for _ in 0..14 { tab.press("=") }
     for name in ["A", near] { click_at(tab, place_of(tab, name)) }

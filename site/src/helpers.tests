@@ -17,6 +17,14 @@ pub fn open_page() -> BrowserTab {
   tab
 }
 
+pub fn open_touch_phone(width: Int = 390) -> BrowserTab {
+  tab = open_blank_tab()
+  tab.add_touch_screen()
+  tab.resize(width, 800)
+  tab.visit("/")
+  tab
+}
+
 pub fn names(tab: BrowserTab) -> Text { tab.texts(css(".point text")).join(" ") }
 
 pub fn steps(tab: BrowserTab) -> List<Text> { tab.texts(css(".step p")) }
@@ -26,6 +34,14 @@ pub fn place_of(tab: BrowserTab, name: Str) -> Point {
   transform = tab.attribute(css(".point", text: name), "transform") else panic("no transform")
   numbers = transform.replace("translate(", "").replace(")", "").words().list()
   Point(number(numbers[0]), number(numbers[1]))
+}
+
+pub fn places(tab: BrowserTab) -> List<Point> {
+  names(tab).words().list().map(name => place_of(tab, name))
+}
+
+pub fn middle_of(tab: BrowserTab, one: Str, other: Str) -> Point {
+  place_of(tab, one).toward(place_of(tab, other), 0.5)
 }
 
 pub fn number(text: Str?) -> F64 { (text else "").to_float() else panic("not a number") }
@@ -59,10 +75,38 @@ pub fn open_blank() -> BrowserTab {
   tab
 }
 
+pub fn open_blank_and_still() -> BrowserTab {
+  tab = open_blank()
+  tab.set_reduced_motion(true)
+  tab
+}
+
 pub fn click_at(tab: BrowserTab, spot: Point) {
   move_to(tab, spot)
   tab.pointer_down()
   tab.pointer_up()
+}
+
+pub fn touch_at(tab: BrowserTab, spot: Point) {
+  tab.finger_down(paper, spot.x, spot.y)
+  tab.finger_up()
+}
+
+// Clicks the points that have these one-letter names.
+pub fn pick(tab: BrowserTab, points: Str) {
+  for name in points.chars { click_at(tab, place_of(tab, "{name}")) }
+}
+
+// Takes the crosshair from one spot to another, and picks there.
+pub fn pick_by_keys(tab: BrowserTab, from: Point, to: Point) {
+  for (offset, back, on) in [(to.x - from.x, "left", "right"), (to.y - from.y, "up", "down")] {
+    (strides, key) =
+      ((offset.abs() / 10.0).round().to_int_clamped(), if offset < 0.0 { back } else { on })
+    for _ in 0..strides / 5 { tab.press("shift+{key}") }
+    for _ in 0..strides % 5 { tab.press(key) }
+  }
+
+  tab.press("enter")
 }
 
 pub fn use_tool(tab: BrowserTab, tool: Str, spots: [(Int, Int)]) {
@@ -70,10 +114,9 @@ pub fn use_tool(tab: BrowserTab, tool: Str, spots: [(Int, Int)]) {
   for (x, y) in spots { click_at(tab, Point(F64(x), F64(y))) }
 }
 
-// Uses a tool on the points that have these one-letter names.
 pub fn use_tool_on(tab: BrowserTab, tool: Str, points: Str) {
   tab.click(tool)
-  for name in points.chars { click_at(tab, place_of(tab, "{name}")) }
+  pick(tab, points)
 }
 
 pub fn put_point(tab: BrowserTab, spot: Point) {
@@ -104,11 +147,39 @@ pub fn survivals(tab: BrowserTab) -> List<Int> {
 
 pub fn prompt(tab: BrowserTab) -> Text { tab.texts(css(".prompt p")).join("") }
 
-// Picks the points that have these one-letter names.
-pub fn make_claim(tab: BrowserTab, kind: Str, points: Str) {
+pub fn start_claim(tab: BrowserTab, kind: Str) {
   tab.click("Make a claim")
   tab.click(kind)
-  for name in points.chars { click_at(tab, place_of(tab, "{name}")) }
+}
+
+pub fn make_claim(tab: BrowserTab, kind: Str, points: Str) {
+  start_claim(tab, kind)
+  pick(tab, points)
+}
+
+// Makes a claim about whatever is at these spots, such as two curves.
+pub fn make_claim_at(tab: BrowserTab, kind: Str, spots: [Point]) {
+  start_claim(tab, kind)
+  for spot in spots { click_at(tab, spot) }
+}
+
+// A button under Steps, in the row of the point that has this name.
+fn step_button(name: Str, label: Str) -> Text {
+  css(".step:has([aria-label='Name of {name}']) button", text: label)
+}
+
+pub fn side_button(name: Str) -> Text { step_button(name, "Choose its side") }
+
+pub fn attach_button(name: Str) -> Text { step_button(name, "Attach") }
+
+pub fn attach(tab: BrowserTab, name: Str, spot: Point) {
+  tab.click(attach_button(name))
+  click_at(tab, spot)
+}
+
+pub fn rename(tab: BrowserTab, from: Str, to: Str) {
+  tab.type("Name of {from}", to)
+  tab.press("enter")
 }
 
 pub fn verdicts(tab: BrowserTab) -> List<Text> { tab.texts(css(".verdict")) }
@@ -170,7 +241,7 @@ pub fn solve_by_hand(tab: BrowserTab, solution: Solution) {
       continue
     }
 
-    (key, picks): (Str, List<Int>) = match solution.sheet.construction.steps[id].recipe {
+    (key, ids): (Str, List<Int>) = match solution.sheet.construction.steps[id].recipe {
       :line(from, to) => ("l", [from, to])
       :circle(center, from, to) if center == from => ("c", [center, to])
       :circle(center, from, to) => ("k", [from, to, center])
@@ -179,7 +250,7 @@ pub fn solve_by_hand(tab: BrowserTab, solution: Solution) {
 
     before = tab.count(css(".step"))
     tab.press(key)
-    for pick in picks { click_at(tab, pixel_on(shapes[pick])) }
+    for picked in ids { click_at(tab, pixel_on(shapes[picked])) }
     expect tab.count(css(".step")) == before + 1
   }
 

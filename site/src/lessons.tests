@@ -1,8 +1,8 @@
 import json
 import test_tabs { BrowserTab, css, open_blank_tab, wait }
 import ./helpers {
-  answer, choose_lesson, click_at, names, open_lesson, open_page, place_of, prompt, remark,
-  solve_by_hand, use_tool, verdicts,
+  answer, choose_lesson, click_at, names, open_lesson, open_page, place_of, prompt, remark, rename,
+  solve_by_hand, use_tool, use_tool_on, verdicts,
 }
 import ./lessons/document { Document }
 import ./lessons/lesson { Lesson, challenge_lessons, example_lessons }
@@ -18,8 +18,7 @@ fn apex(tab: BrowserTab) -> Point {
 
 test "a constructed answer meets the challenge" {
   tab = open_lesson("Equilateral triangle")
-  tab.click("Circle")
-  for name in ["A", "B", "B", "A"] { click_at(tab, place_of(tab, name)) }
+  use_tool_on(tab, "Circle", "ABBA")
   answer(tab, apex(tab))
   expect tab.texts(css(".claim h3")) == ["AC = AB", "BC = AB"]
   expect tab.texts(css(".met")) == ["Well done. Your answer survived the trials."]
@@ -99,11 +98,6 @@ test "deleting a given ends the challenge, even if the student's own steps are j
   expect tab.is_visible("Check my answer")
   tab.click("Delete B")
   expect names(tab) == "A C" and not tab.is_visible("Check my answer")
-}
-
-fn rename(tab: BrowserTab, from: Str, to: Str) {
-  tab.type("Name of {from}", to)
-  tab.press("enter")
 }
 
 test "a task follows a point that's renamed, and not a new one that takes its name" {

@@ -1,15 +1,11 @@
-import test_tabs { BrowserTab, css }
+import test_tabs { css }
 import ./helpers {
-  click_at, make_claim, open_blank, open_still, place_of, put_point, steps, use_tool, use_tool_on,
-  verdicts,
+  attach, make_claim, make_claim_at, middle_of, open_blank, open_still, put_point, steps, use_tool,
+  use_tool_on, verdicts,
 }
 import ./rules/geometry { Point }
 
 with test_tabs
-
-fn middle_of(tab: BrowserTab, one: Str, other: Str) -> Point {
-  place_of(tab, one).toward(place_of(tab, other), 0.5)
-}
 
 test "a point that's put on one triangle's base slides on it, and not on the other's" {
   set_time_limit(120s)
@@ -23,8 +19,7 @@ test "a point that's put on one triangle's base slides on it, and not on the oth
 test "the two triangles' bases can both be picked for one claim" {
   set_time_limit(120s)
   tab = open_still("Two triangles")
-  make_claim(tab, "Parallel", "")
-  for spot in [middle_of(tab, "A", "B"), middle_of(tab, "P", "Q")] { click_at(tab, spot) }
+  make_claim_at(tab, "Parallel", [middle_of(tab, "A", "B"), middle_of(tab, "P", "Q")])
   expect tab.texts(css(".claim h3")).last() == "line AB ∥ line PQ"
   expect verdicts(tab)[2].starts_with("Failed")
 }
@@ -48,7 +43,6 @@ test "where two lines overlap, a gold point, a crossing and Attach take the one 
   use_tool(tab, "Point", [(250, 0)])
   expect steps(tab).last() == "Where line CD meets line HI"
 
-  tab.click(css(".step:has([aria-label='Name of H']) button", text: "Attach"))
-  click_at(tab, Point(-150.0, 0.0))
+  attach(tab, "H", Point(-150.0, 0.0))
   expect steps(tab)[9] == "Slides on line AB"
 }

@@ -1,16 +1,15 @@
 import test_tabs { BrowserTab, css, wait }
 import ./helpers {
-  answer, click_at, drag, drawn, halve, is_at, make_claim, names, open_blank, open_page, open_still,
-  paper, place_of, prompt, put_point, remark, solved, steps, survivals, use_tool, use_tool_on,
-  verdicts, well_done,
+  answer, click_at, drag, drawn, halve, is_at, make_claim, make_claim_at, names, open_blank,
+  open_blank_and_still, open_page, open_still, paper, place_of, prompt, put_point, remark, solved,
+  start_claim, steps, survivals, use_tool, use_tool_on, verdicts, well_done,
 }
 import ./rules/geometry { Point }
 
 with test_tabs
 
 fn claim_lies_on(tab: BrowserTab, name: Str, spot: Point) {
-  make_claim(tab, "Lies on", name)
-  click_at(tab, spot)
+  make_claim_at(tab, "Lies on", [place_of(tab, name), spot])
   wait(2s)
 }
 
@@ -74,7 +73,7 @@ test "R and S draw from the keyboard, and nothing is drawn or marked past an end
   expect steps(tab) == ["Free point", "Free point", "Ray AB", "Free point", "Segment BC"]
   pencil = drawn(tab, ".curve .pencil", ["x1", "x2"])
   expect pencil[0] == 0.0 and pencil[1] > 500.0 and tab.count(css(".curve .ink")) == 2
-  make_claim(tab, "Perpendicular", "")
+  start_claim(tab, "Perpendicular")
   click_at(tab, Point(50.0, 25.0))
   expect drawn(tab, ".marks line", ["x1", "y1", "x2", "y2"]) == [50.0, 0.0, 50.0, 50.0]
 }
@@ -120,8 +119,7 @@ test "Euclid's bisector solves Half an angle, and keeps its badge while D is at 
 
 test "a triangle of segments has halving lines that meet, though many trials count neither way" {
   set_time_limit(120s)
-  tab = open_blank()
-  tab.set_reduced_motion(true)
+  tab = open_blank_and_still()
   use_tool(tab, "Point", [(-220, 130), (220, 130), (-40, -220)])
   use_tool_on(tab, "Segment", "ABBCCA")
   halve(tab, "BACDEF", 0.25)

@@ -1,6 +1,7 @@
-import test_tabs { BrowserTab, css, open_blank_tab, wait }
+import test_tabs { BrowserTab, css, wait }
 import ./helpers {
-  follow, names, open_blank, open_page, open_still, solve_by_hand, solved, use_tool,
+  follow, names, open_blank, open_page, open_still, open_touch_phone, solve_by_hand, solved,
+  use_tool,
 }
 import ./lessons/document { Document }
 import ./lessons/script { Script }
@@ -63,10 +64,7 @@ fn expect_nothing_left(tab: BrowserTab) {
 
 test "a sheet can be removed by touch" {
   set_time_limit(120s)
-  tab = open_blank_tab()
-  tab.add_touch_screen()
-  tab.resize(390, 800)
-  tab.visit("/")
+  tab = open_touch_phone()
   make_two_sheets(tab)
   for label in ["Gallery", "Remove Sheet, 1 step", "Remove"] { tab.tap(label) }
   expect listed(tab) == ["2 steps"]

@@ -1,7 +1,7 @@
 import test_tabs { BrowserTab, css, in_row, role, wait }
 import ./helpers {
-  apart, drag, halve, is_at, make_claim, names, number, open_blank, open_page, open_sheet, place_of,
-  use_tool, use_tool_on, verdicts,
+  apart, drag, halve, is_at, make_claim, make_claim_at, names, number, open_blank,
+  open_blank_and_still, open_page, open_sheet, place_of, use_tool, use_tool_on, verdicts,
 }
 import ./lessons/examples { Example }
 import ./rules/conjecture { Kind }
@@ -157,18 +157,14 @@ test "a crossing is blamed though its twin has a name, if the claim isn't built 
 
 test "no crossing is blamed for a point that was placed by eye" {
   set_time_limit(120s)
-  tab = open_blank()
-  tab.set_reduced_motion(true)
+  tab = open_blank_and_still()
   use_tool(tab, "Circle", [(-100, 0), (100, 0), (100, 0), (-100, 0)])
   use_tool(tab, "Point", [(0, -173), (0, 173), (0, 0)])
   use_tool_on(tab, "Segment", "CEED")
   match each(Kind.collinear, :equal_lengths, :parallel) {
     :collinear => make_claim(tab, "In a line", "CED")
     :equal_lengths => make_claim(tab, "Equal lengths", "ECED")
-    else => {
-      make_claim(tab, "Parallel", "")
-      for y in [-80.0, 80.0] { helpers.click_at(tab, Point(0.0, y)) }
-    }
+    else => make_claim_at(tab, "Parallel", [Point(0.0, -80.0), Point(0.0, 80.0)])
   }
 
   for _ in 0..3 {

@@ -1,7 +1,7 @@
 import json
 import random
 import test_tabs { BrowserTab, css, open_blank_tab, open_tab, wait }
-import ./helpers { names, open_blank, open_page, open_sheet, use_tool, verdicts }
+import ./helpers { copy_link, names, open_blank, open_page, open_sheet, use_tool, verdicts }
 import ./lessons/document { Document, with_claims }
 import ./lessons/lesson { Lesson }
 
@@ -29,9 +29,7 @@ test "a tab keeps its sheet through a reload even if it has only looked at it" {
 test "a shared link opens elsewhere, and a reload doesn't open it again" {
   tab = open_page()
   tab.click("Next")
-  tab.click("Copy a link")
-  fragment = (tab.copied() else "").cut('#').1 else panic("no link was copied")
-  friend = open_tab("/#{fragment}", browser: "friend")
+  friend = open_tab("/#{copy_link(tab)}", browser: "friend")
   wait(100ms)
   expect friend.is_visible("Three sticks") and verdicts(friend) == verdicts(tab)
   friend.click("Undo")

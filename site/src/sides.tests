@@ -1,26 +1,15 @@
-import test_tabs { BrowserTab, css, open_blank_tab, open_tab, wait }
+import test_tabs { BrowserTab, css, open_tab, wait }
 import ./helpers {
-  answer, apart, click_at, copy_link, drag, is_at, make_claim, names, open_blank, open_still, paper,
-  place_of, prompt, put_point, remark, solved, steps, survivals, use_tool, use_tool_on, verdicts,
-  well_done,
+  answer, apart, copy_link, drag, is_at, make_claim, make_claim_at, names, open_blank,
+  open_blank_and_still, open_still, open_touch_phone, pick, pick_by_keys, place_of, places, prompt,
+  put_point, remark, side_button, solved, steps, survivals, touch_at, use_tool, use_tool_on,
+  verdicts, well_done,
 }
 import ./rules/geometry { Point }
 
 with test_tabs
 
 const offer = css(".prompt button", text: "Choose its side")
-
-pub fn side_button(name: Str) -> Text {
-  css(".step:has([aria-label='Name of {name}']) button", text: "Choose its side")
-}
-
-pub fn pick(tab: BrowserTab, points: Str) {
-  for name in points.chars { click_at(tab, place_of(tab, "{name}")) }
-}
-
-pub fn places(tab: BrowserTab) -> List<Point> {
-  names(tab).words().list().map(name => place_of(tab, name))
-}
 
 // Copies angle BAC to C, as far as F. E is beyond C if `way` is 1, and short of it if that's -1.
 fn copy_angle(tab: BrowserTab, way: F64) {
@@ -59,30 +48,16 @@ test "a parallel by copied angles survives once the blamed crossing has its side
   expect remark(tab) == well_done
 }
 
-// Takes the crosshair from one spot to another, and picks there.
-pub fn pick_by_keys(tab: BrowserTab, from: Point, to: Point) {
-  for (offset, back, on) in [(to.x - from.x, "left", "right"), (to.y - from.y, "up", "down")] {
-    (strides, key) =
-      ((offset.abs() / 10.0).round().to_int_clamped(), if offset < 0.0 { back } else { on })
-    for _ in 0..strides / 5 { tab.press("shift+{key}") }
-    for _ in 0..strides % 5 { tab.press(key) }
-  }
-
-  tab.press("enter")
-}
-
 test "the other side can be chosen by keyboard, follows its marker across, and goes in a link" {
   set_time_limit(180s)
-  tab = open_blank()
-  tab.set_reduced_motion(true)
+  tab = open_blank_and_still()
   use_tool(tab, "Point", [(-150, 150), (-50, 150), (30, -90)])
   use_tool_on(tab, "Ray", "AB")
   use_tool_on(tab, "Line", "AC")
   copy_angle(tab, -1.0)
   expect is_at(tab, "E", Point(-30.0, -10.0)) and is_at(tab, "F", Point(-70.0, -90.0))
   use_tool_on(tab, "Segment", "CF")
-  make_claim(tab, "Parallel", "")
-  for spot in [Point(100.0, 150.0), Point(-20.0, -90.0)] { click_at(tab, spot) }
+  make_claim_at(tab, "Parallel", [Point(100.0, 150.0), Point(-20.0, -90.0)])
   expect tab.is_visible("ray AB ∥ segment CF") and verdicts(tab)[0].starts_with("Failed")
 
   tab.press("escape")
@@ -169,10 +144,7 @@ test "a choice that's given up changes nothing, and one that's made replaces the
 
 test "only a crossing that's on a circle has a side, which can be chosen by touch on a phone" {
   set_time_limit(120s)
-  tab = open_blank_tab()
-  tab.add_touch_screen()
-  tab.resize(390, 800)
-  tab.visit("/")
+  tab = open_touch_phone()
   tab.tap("New sheet")
   use_tool(tab, "Segment", [(-150, 0), (150, 0), (-60, -100), (-60, 100)])
   use_tool(tab, "Point", [(-60, 0)])
@@ -180,12 +152,7 @@ test "only a crossing that's on a circle has a side, which can be chosen by touc
   use_tool(tab, "Point", [(40, 0)])
   expect tab.count(css(".step button", text: "Choose its side")) == 1
   tab.tap(side_button("F"))
-  for name in ["C", "D", "B"] {
-    spot = place_of(tab, name)
-    tab.finger_down(paper, spot.x, spot.y)
-    tab.finger_up()
-  }
-
+  for name in ["C", "D", "B"] { touch_at(tab, place_of(tab, name)) }
   expect steps(tab).last() == "Where segment AB meets circle (E, EC), on the same side of CD as B"
   expect not tab.overflows_horizontally(css("html"))
     and not tab.overflows_horizontally(css("aside"))
@@ -193,8 +160,7 @@ test "only a crossing that's on a circle has a side, which can be chosen by touc
 
 test "undoing a side doesn't rescue a claim that the same drag still breaks" {
   set_time_limit(120s)
-  tab = open_blank()
-  tab.set_reduced_motion(true)
+  tab = open_blank_and_still()
   use_tool(tab, "Point", [(-100, 0), (0, 0), (0, -200)])
   use_tool_on(tab, "Line", "AB")
   use_tool_on(tab, "Circle", "BA")

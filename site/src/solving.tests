@@ -1,7 +1,7 @@
 import test_tabs { wait }
 import ./helpers {
   apart, choose_lesson, click_at, drag, names, open_lesson, open_page, open_still, place_of, pull,
-  remark, solve_by_hand, solved, verdicts, well_done,
+  remark, solve_by_hand, solved, use_tool_on, verdicts, well_done,
 }
 import ./lessons/challenges { Challenge, fleeting_midpoint }
 import ./lessons/solutions { Solution }
@@ -10,8 +10,7 @@ with test_tabs
 
 test "a click on Half an angle's first crossing names it, though C is within reach" {
   tab = open_lesson("Half an angle")
-  tab.click("Circle")
-  for name in ["A", "B"] { click_at(tab, place_of(tab, name)) }
+  use_tool_on(tab, "Circle", "AB")
   share = apart(tab, "A", "B") / apart(tab, "A", "C")
   crossing = place_of(tab, "A").toward(place_of(tab, "C"), share)
   expect crossing.distance_to(place_of(tab, "C")) < 13.0
