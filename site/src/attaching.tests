@@ -1,9 +1,9 @@
 import test_tabs { BrowserTab, css, open_tab, wait }
 import ./helpers {
   answer, apart, attach, attach_button, click_at, copy_link, drag, is_at, make_claim, make_claim_at,
-  move_to, names, open_blank, open_blank_and_still, open_page, open_sheet, open_still,
-  open_touch_phone, pick_by_keys, place_of, places, prompt, put_point, remark, side_button, solved,
-  steps, survivals, touch_at, use_tool, use_tool_on, verdicts, well_done,
+  move_to, names, open_blank, open_blank_and_still, open_late_circle, open_page, open_sheet,
+  open_still, open_touch_phone, pick_by_keys, place_of, places, prompt, put_point, remark,
+  side_button, solved, steps, survivals, touch_at, use_tool, use_tool_on, verdicts, well_done,
 }
 import ./lessons/script { Script }
 import ./rules/geometry { Point }
@@ -257,17 +257,6 @@ test "a claim that has failed with its point attached isn't rescued by Undo" {
   expect verdicts(tab)[0].starts_with("Failed")
   tab.click("Undo")
   expect steps(tab)[2] == "Free point" and verdicts(tab) == ["Failed 1 of 200 trials"]
-}
-
-// The angles ECD and ACD are equal until the gold point E passes C, and no shake takes it so far.
-// The last circle is drawn after D.
-fn open_late_circle() -> BrowserTab {
-  tab = open_blank_and_still()
-  use_tool(tab, "Line", [(-100, 0), (0, 0)])
-  use_tool_on(tab, "Circle", "BA")
-  use_tool(tab, "Point", [(100, 0), (150, -150), (-250, 0)])
-  use_tool_on(tab, "Circle", "AB")
-  tab
 }
 
 test "attaching to a later curve doesn't rescue a claim that the same drag still breaks" {

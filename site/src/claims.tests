@@ -1,8 +1,9 @@
 import random
 import test_tabs { BrowserTab, css, in_row, wait }
 import ./helpers {
-  click_at, drag, make_claim, move_to, names, number, open_blank, open_page, open_sheet, place_of,
-  prompt, pull, start_claim, use_tool, verdicts,
+  click_at, drag, make_claim, make_claim_at, move_to, names, number, open_blank,
+  open_blank_and_still, open_page, open_sheet, place_of, prompt, pull, start_claim, use_tool,
+  use_tool_on, verdicts,
 }
 import ./lessons/document { Document }
 import ./lessons/examples { Example }
@@ -212,4 +213,36 @@ test "a circle of no radius meets a line through its center, in every trial" {
   tab = open_page()
   helpers.follow(tab, Document { sheet: script.sheet, lesson: none }.to_fragment())
   expect verdicts(tab) == ["Survived 200 trials", "Survived 200 trials"]
+}
+
+fn open_three_points() -> BrowserTab {
+  tab = open_blank_and_still()
+  use_tool(tab, "Point", [(-100, 0), (100, 0), (0, -150)])
+  tab
+}
+
+test "an object is picked just once for a claim, unless it's in two lengths or two angles" {
+  set_time_limit(120s)
+  tab = open_three_points()
+  for kind in ["In a line", "Right angle"] {
+    make_claim(tab, kind, "ABA")
+    expect prompt(tab).starts_with("You've just picked that one.")
+  }
+
+  make_claim(tab, "Equal lengths", "ABBA")
+  make_claim(tab, "Equal angles", "ABCCBA")
+  expect tab.texts(css(".claim h3")) == ["AB = BA", "∠ABC = ∠CBA"]
+  expect verdicts(tab) == ["Survived 200 trials", "Survived 200 trials"]
+
+  use_tool_on(tab, "Line", "AB")
+  make_claim_at(tab, "Parallel", [Point(0.0, 0.0), Point(0.0, 0.0)])
+  expect prompt(tab) == "You've just picked that one. Pick the second line."
+}
+
+test "three points in a line are marked as one thing, which isn't an angle" {
+  set_time_limit(120s)
+  tab = open_three_points()
+  make_claim(tab, "In a line", "ABC")
+  expect tab.texts(css(".claim h3")) == ["A, B and C are in a line"]
+  expect tab.count(css(".marks g")) == 2 and tab.count(css(".marks g:not(.second) line")) == 2
 }

@@ -140,6 +140,21 @@ pub fn halve(tab: BrowserTab, letters: Str, share: F64) {
   put_point(tab, middle.toward(from, -0.866 * one.distance_to(other) / middle.distance_to(from)))
 }
 
+// The angles ECD and ACD are equal until the gold point E passes C, and no shake takes it so far.
+pub fn draw_fragile_angle(tab: BrowserTab) {
+  use_tool(tab, "Line", [(-100, 0), (0, 0)])
+  use_tool_on(tab, "Circle", "BA")
+  use_tool(tab, "Point", [(100, 0), (150, -150), (-250, 0)])
+}
+
+// That figure, with a last circle that's drawn after D.
+pub fn open_late_circle() -> BrowserTab {
+  tab = open_blank_and_still()
+  draw_fragile_angle(tab)
+  use_tool_on(tab, "Circle", "AB")
+  tab
+}
+
 // How many trials each claim has survived, which is 0 for one that hasn't.
 pub fn survivals(tab: BrowserTab) -> List<Int> {
   verdicts(tab).map(said => said.strip_prefix("Survived ")?.cut(' ').0.to_int() else 0)

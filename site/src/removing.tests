@@ -1,11 +1,12 @@
 import test_tabs { BrowserTab, css, wait }
 import ./helpers {
-  follow, names, open_blank, open_page, open_still, open_touch_phone, solve_by_hand, solved,
-  use_tool,
+  click_at, follow, make_claim, names, open_blank, open_page, open_still, open_touch_phone,
+  solve_by_hand, solved, use_tool,
 }
 import ./lessons/document { Document }
 import ./lessons/script { Script }
 import ./lessons/solutions { Solution }
+import ./rules/geometry { Point }
 
 with test_tabs
 
@@ -60,6 +61,21 @@ fn expect_nothing_left(tab: BrowserTab) {
   expect names(tab) == "" and tab.is_disabled("Undo") and solved(tab) == ["Equilateral triangle"]
   tab.click("Gallery")
   expect listed(tab).is_empty()
+}
+
+test "removing the open sheet leaves a blank one, with the tool and the view of a new sheet" {
+  set_time_limit(120s)
+  tab = open_still("Midpoint")
+  use_tool(tab, "Point", [(0, -200)])
+  tab.click("Move")
+  remove(tab, "Midpoint, 4 steps")
+  expect names(tab) == "" and tab.texts(css("aside h2")) == ["Claims", "Steps"]
+  expect tab.attribute("Point", "aria-pressed") == "true"
+  expect tab.is_disabled("Undo") and tab.is_disabled("Redo")
+
+  for x in [0.0, 100.0] { click_at(tab, Point(x, 0.0)) }
+  make_claim(tab, "Equal lengths", "ABAB")
+  expect tab.texts(css(".measured span")) == ["AB = 2.00", "AB = 2.00"]
 }
 
 test "a sheet can be removed by touch" {

@@ -1,7 +1,7 @@
 import json
 import random
 import test_tabs { BrowserTab, css, open_blank_tab, open_tab, wait }
-import ./helpers { copy_link, names, open_blank, open_page, open_sheet, use_tool, verdicts }
+import ./helpers { copy_link, follow, names, open_blank, open_page, open_sheet, use_tool, verdicts }
 import ./lessons/document { Document, with_claims }
 import ./lessons/lesson { Lesson }
 
@@ -35,6 +35,18 @@ test "a shared link opens elsewhere, and a reload doesn't open it again" {
   friend.click("Undo")
   friend.reload()
   expect friend.is_visible("Two triangles")
+}
+
+test "a link to the very sheet that's open leaves nothing to undo, and nothing to keep" {
+  set_time_limit(120s)
+  tab = open_page()
+  link = copy_link(tab)
+  expect tab.is_visible("Copied a link to this sheet.")
+  follow(tab, link)
+  expect tab.is_visible("Opened a shared sheet. Undo brings back your own.")
+  expect tab.is_disabled("Undo") and tab.is_disabled("Redo")
+  tab.click("Gallery")
+  expect tab.count(css(".kept")) == 0
 }
 
 test "a sheet that's too large for a link is kept, but can't be shared" {

@@ -174,3 +174,39 @@ test "undoing a side doesn't rescue a claim that the same drag still breaks" {
   expect steps(tab)[5] == "Where line AB meets circle (B, BA), away from A"
   expect verdicts(tab) == ["Failed 1 of 200 trials"]
 }
+
+// The circles about A and B cross at D, which comes after C and before E.
+fn open_crossing_between_points() -> BrowserTab {
+  tab = open_blank()
+  use_tool(tab, "Point", [(-50, 0), (50, 0), (0, -200)])
+  use_tool_on(tab, "Circle", "ABBA")
+  use_tool(tab, "Point", [(0, -87), (200, 200)])
+  tab
+}
+
+test "a change to the sheet starts a claim over, but gives up a choice of side" {
+  set_time_limit(120s)
+  tab = open_crossing_between_points()
+  make_claim(tab, "Right angle", "AB")
+  tab.click("Hide E")
+  expect prompt(tab) == "Pick a point on one arm of the angle."
+
+  tab.click(side_button("D"))
+  pick(tab, "AB")
+  tab.click("Show E")
+  expect prompt(tab).starts_with("Drag")
+  expect steps(tab)[5] == "Where circle (A, AB) meets circle (B, BA)"
+}
+
+test "a point that comes too late is refused by itself, and the choice is one step of Undo" {
+  set_time_limit(120s)
+  tab = open_crossing_between_points()
+  before = steps(tab)
+  tab.click(side_button("D"))
+  pick(tab, "AE")
+  expect prompt(tab) == "Pick a point that comes before D. Pick the dividing line's second point."
+  pick(tab, "BC")
+  expect steps(tab)[5].ends_with("on the same side of AB as C")
+  tab.click("Undo")
+  expect steps(tab) == before
+}
