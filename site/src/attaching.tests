@@ -6,8 +6,8 @@ import ./helpers {
   side_button, solved, steps, survivals, touch_at, use_tool, use_tool_on, verdicts, well_done,
 }
 import ./lessons/script { Script }
+import ./rules/fixtures { rarely_false }
 import ./rules/geometry { Point }
-import ./rules/sheet { rarely_false }
 
 with test_tabs
 

@@ -9,8 +9,8 @@ import ./lessons/document { Document }
 import ./lessons/examples { Example }
 import ./lessons/script { Script }
 import ./rules/construction { Move }
+import ./rules/fixtures { rarely_false }
 import ./rules/geometry { Point }
-import ./rules/sheet { rarely_false }
 
 with test_tabs
 
@@ -165,7 +165,7 @@ test "a claim fails as soon as a drag breaks it, and for good, however the drag 
 // Makes the claim of `rarely_false`, some of whose points can only be told apart from close up.
 fn claim_rarely_false(tab: BrowserTab) {
   start_claim(tab, "Equal angles")
-  for (near, far) in [("C", "["), ("B", "Y")] {
+  for (near, far) in [("C", "A1"), ("B", "Y")] {
     for _ in 0..14 { tab.press("=") }
     for name in ["A", near] { click_at(tab, place_of(tab, name)) }
     tab.press("0")

@@ -1,6 +1,6 @@
 import ../rules/conjecture { accepts }
 import ../rules/construction { Move }
-import ../rules/figure { at }
+import ../rules/fixtures { at }
 import ./solutions { Solution }
 
 fn passes(challenge: Challenge, edit sheet: Sheet, answer: Id, seed: Int) -> Bool {

@@ -1,6 +1,6 @@
 import ../rules/conjecture { Conjecture }
 import ../rules/construction { Move, Step }
-import ../rules/figure { at }
+import ../rules/fixtures { at }
 import ../words/objects { describe }
 import ./challenges { Challenge }
 import ./lesson { challenge_lessons, example_lessons }

@@ -1,5 +1,5 @@
 import ./construction { Move, Step }
-import ./figure { at, build, tangle, two_circles }
+import ./fixtures { at, build, tangle, two_circles }
 
 fn point_at(construction: Construction, x: F64, y: F64) -> Target {
   figure = Figure.of(construction)

@@ -1,7 +1,7 @@
-import random
 import ../words/objects { describe, title }
 import ./construction { Move }
-import ./figure { Figure, ancestors, at, build, side_of, tangle, textbook_tangle, two_circles }
+import ./figure { Figure }
+import ./fixtures { ancestors, at, attempts, build, tangle, textbook_tangle, two_circles }
 import ./geometry { Point }
 import ./recipe { Branch }
 
@@ -53,22 +53,6 @@ test "only a free point is attached, and only to curves that aren't built on it"
   )
   expect attached(two_circles(), point, to) is none
   expect attached(two_circles(), 1, :rider(8, 0.5)) is not none
-}
-
-// Each free point, with riders and crossings on curves that are chosen at random.
-pub fn attempts(construction: Construction) -> List<(Id, Recipe)> {
-  all: List<Id> = List.filled_by(construction.steps.size, id => id)
-  var curves = all.filter(id => construction.sort_of(id) != :point)
-  var rng = random.new(0), found = List<(Id, Recipe)>()
-  for point in all.filter(id => construction.steps[id].recipe is :free(_)) {
-    for branch in [Branch.first, :second, :away_from(0), side_of(0, 1, 0)] {
-      rng.shuffle(edit curves)
-      found.push((point, :rider(curves[0], rng.float())))
-      found.push((point, :crossing(curves[0], curves[1], branch)))
-    }
-  }
-
-  found
 }
 
 test "an attached point goes where a new one would, and takes along just what's built on it" {

@@ -1,5 +1,5 @@
 import ./construction { Step }
-import ./figure { ancestors, at, build, side_of, tangle }
+import ./fixtures { ancestors, at, build, side_of, tangle }
 import ./geometry { crossings }
 
 // Line AC cuts the circle about A at F, and again at G. The second of them is on the side of C.

@@ -1,13 +1,4 @@
-import ./figure { at, build, two_circles }
-
-// ABCD is a rectangle of 4 by 3, and E is on line AB. Then come lines AB, CD and BC, and the circle
-// about A through C.
-pub fn rectangle() -> Construction {
-  build([
-    at(0.0, 0.0), at(4.0, 0.0), at(4.0, 3.0), at(0.0, 3.0), at(-5.0, 0.0),
-    :line(0, 1), :line(2, 3), :line(1, 2), :circle(0, 0, 2),
-  ])
-}
+import ./fixtures { at, build, rectangle, two_circles }
 
 fn outcome(construction: Construction, kind: Kind, objects: [Id]) -> Outcome {
   Conjecture { kind, objects }.judge(Figure.of(construction))

@@ -1,28 +1,8 @@
 import random
 import ./construction { Move, Step }
 import ./dependence { built_on }
+import ./fixtures { ancestors, at, build, side_of, tangle, textbook_tangle, two_circles }
 import ./position { posed, position_behind, shaken }
-
-// Each point is named after its place, so step 0 is A.
-pub fn build(recipes: [Recipe]) -> Construction {
-  var construction = Construction()
-  for id, recipe in recipes {
-    name = if recipe.sort() == :point { "{Char(u8(65 + id))}" } else { "" }
-    _ = construction.add(Step { recipe, name }) catch _ { panic("step {id} was refused") }
-  }
-
-  construction
-}
-
-pub fn at(x: F64, y: F64) -> Recipe { :free(Point(x, y)) }
-
-// Circles of radius 5 about A and C cross at F. Steps 6 and 7 are built on F, and step 8 isn't.
-pub fn two_circles() -> Construction {
-  build([
-    at(0.0, 0.0), at(-5.0, 0.0), at(8.0, 0.0), :circle(0, 0, 1), :circle(2, 0, 1),
-    :crossing(3, 4, :first), :line(0, 5), :rider(6, 2.0), :line(0, 2),
-  ])
-}
 
 test "each object is drawn from its parents" {
   figure = Figure.of(two_circles())
@@ -53,56 +33,6 @@ test "the other crossing stays apart from the known one as a line swings round" 
     :crossing(3, 4, :away_from(1)),
   ]))
   expect figure.point(5) == Point(-4.0, 3.0)
-}
-
-// A construction of thirty steps of every kind, which are chosen at random.
-pub fn tangle(seed: Int) -> Construction {
-  var rng = random.new(seed), recipes: List<Recipe> = [at(0.0, 0.0), at(1.0, 0.0), :line(0, 1)]
-  var points: List<Id> = [0, 1], curves: List<Id> = [2]
-  while recipes.size < 30 {
-    rng.shuffle(edit points)
-    rng.shuffle(edit curves)
-    (point, curve) = (points[points.size - 1], curves[curves.size - 1])
-    recipe: Recipe = match rng.below(7) {
-      0 => at(rng.normal(), rng.normal())
-      1 => :rider(curve, rng.normal())
-      2 => :line(points[0], points[1])
-      3 => :circle(point, points[0], points[1])
-      4 if recipes.size % 3 == 0 => :crossing(curves[0], curve, :toward(point))
-      4 => :crossing(curves[0], curve, :away_from(point))
-      else => :crossing(curves[0], curve, if rng.chance(0.5) { :first } else { :second })
-    }
-
-    if recipe.sort() == :point { points.push(recipes.size) } else { curves.push(recipes.size) }
-    recipes.push(recipe)
-  }
-
-  build(recipes)
-}
-
-// A tangle in which two lines in three have become rays or segments, and some crossings have sides.
-pub fn textbook_tangle(seed: Int) -> Construction {
-  var recipes = List<Recipe>(), points = List<Id>(), rng = random.new(seed)
-  for id, step in tangle(seed).steps {
-    rng.shuffle(edit points)
-    recipes.push(match step.recipe {
-      :line(from, to) => [step.recipe, :ray(from, to), :segment(from, to)][(id + seed) % 3]
-      :rider(curve, along) => :rider(curve, along.floor_mod(1.0))
-      :crossing(one, other, :first) if points[..] is [from, to, marker, ..] => {
-        :crossing(one, other, :on(Side { from, to, marker, is_same: rng.chance(0.5) }))
-      }
-      else => step.recipe
-    })
-
-    if step.recipe.sort() == :point { points.push(id) }
-  }
-
-  build(recipes)
-}
-
-// A step and all that it's made from, found the slow way.
-pub fn ancestors(construction: Construction, id: Id) -> List<Id> {
-  construction.steps[id].recipe.parents().flat_map(parent => ancestors(construction, parent)) + [id]
 }
 
 test "moving a point changes only what's built on it, and moving it back restores everything" {
@@ -151,7 +81,7 @@ fn is_drawn_right(recipe: Recipe, shape: Shape, parents: [Shape]) -> Bool {
   }
 }
 
-test "only crossings and lines ever vanish, and all else is drawn where its step says" {
+test "among lines and circles, a step is drawn where it says, or has a reason to vanish" {
   construction = tangle(each(0..200))
   shapes = Figure.of(construction).shapes
   for id, step in construction.steps {
@@ -226,10 +156,6 @@ test "however it's shaken, a point that's made on a ray or a segment is on it, o
       }
     }
   }
-}
-
-pub fn side_of(from: Id, to: Id, marker: Id, is_same: Bool = true) -> Branch {
-  :on(Side { from, to, marker, is_same })
 }
 
 // Twice the area of a triangle, with a sign for the way it turns. Nothing is rounded.

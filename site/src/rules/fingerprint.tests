@@ -1,6 +1,7 @@
 import random
 import ./dependence { built_on }
-import ./figure { Figure, at, build, side_of, tangle }
+import ./figure { Figure }
+import ./fixtures { at, build, side_of, tangle }
 import ./position { posed, position_behind, shaken }
 import ./recipe { Branch, Recipe }
 import ./removal { new_id, without }

@@ -1,14 +1,14 @@
 import random
 import extra/undo
 import ../lessons/script { Script }
-import ./attachment { attached, attempts }
+import ./attachment { attached }
 import ./conjecture { Conjecture }
 import ./construction { Move, Step }
 import ./figure { Figure }
+import ./fixtures { attempts, sheet_of, tangle_of_claims }
 import ./geometry { Point }
 import ./position { posed, position_behind, shaken }
 import ./recipe { Id, Recipe }
-import ./sheet { sheet_of, tangle_of_claims }
 
 // The angles ECD and ACD are equal until the gold point E passes C, and no shake takes it so far.
 // Some curves were drawn before D and some after, and some are built on other points.

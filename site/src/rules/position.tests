@@ -1,25 +1,4 @@
-import ./figure { at, build }
-
-// A and B are free, D slides on their line, and F slides on their circle.
-pub fn sliders(width: F64, along: F64) -> Construction {
-  build([
-    at(3.0, 7.0),
-    at(3.0 + width, 7.0),
-    :line(0, 1),
-    :rider(2, along),
-    :circle(0, 0, 1),
-    :rider(4, 1.0),
-  ])
-}
-
-// How far a move takes its point. A rider's shift along its curve is given as x.
-pub fn shift(construction: Construction, move: Move) -> Point {
-  match (construction.steps[move.id].recipe, move.to) {
-    (:free(from), :free(to)) => to.minus(from)
-    (:rider(curve, from), :rider(same, to)) if curve == same => Point(to - from, 0.0)
-    else => panic("no drag could make this move")
-  }
-}
+import ./fixtures { at, build, comes_up_to, shift, sliders }
 
 // The shifts of A, B, D and F in each of a thousand shakes.
 fn shifts(construction: Construction, strength: F64) -> List<List<Point>> {
@@ -28,11 +7,6 @@ fn shifts(construction: Construction, strength: F64) -> List<List<Point>> {
   List.filled_by(1000, _ => {
     shaken(construction, drawn, strength, edit rng).map(move => shift(construction, move))
   })
-}
-
-// Whether the largest of these is within the limit, and not far short of it.
-pub fn comes_up_to(values: [F64], limit: F64) -> Bool {
-  values.all(value => value <= limit) and values.any(value => value > 0.85 * limit)
 }
 
 test "a free point is shaken in every direction, by up to its share of the figure's width" {

@@ -1,27 +1,8 @@
 import random
 import ../words/claims
-import ./attachment { attempts }
-import ./figure { ancestors, at, build, tangle, two_circles }
-import ./recipe { Recipe }
-
-pub fn sheet_of(construction: Construction) -> Sheet { Sheet { construction, assertions: [] } }
-
-// Claims that C is inside a circle about A whose radius is AB doubled many times. That's false, but
-// with ten doublings no shake takes C so far.
-pub fn rarely_false(doublings: Int = 10) -> Sheet {
-  var recipes: List<Recipe> = [at(0.0, 0.0), at(1.0, 0.0), at(0.0, 2.0), :line(0, 1), :line(0, 2)]
-  var end: Id = 1
-  for _ in 0..doublings {
-    recipes.push(:circle(end, end, 0))
-    recipes.push(:crossing(3, recipes.size - 1, :second))
-    end = recipes.size - 1
-  }
-
-  recipes.push(:circle(0, 0, end))
-  recipes.push(:crossing(4, recipes.size - 1, :second))
-  var sheet = sheet_of(build(recipes))
-  _ = sheet.assert(Conjecture { kind: :equal_angles, objects: [0, 2, recipes.size - 1, 0, 1, end] })
-  sheet
+import ./fixtures {
+  ancestors, at, attempts, broken_by_a_drag, build, rarely_false, sheet_of, tangle_of_claims,
+  two_circles,
 }
 
 test "a claim that's made twice is listed once, and one about nothing is refused" {
@@ -83,24 +64,6 @@ test "a loaded counterexample that isn't one doesn't stop a real one being kept"
   expect sheet.report(0, 0).verdict() == :failed
 }
 
-// A tangle in which each point is claimed to lie on the last curve that was drawn before it, and to
-// be as far from A as from B.
-pub fn tangle_of_claims(seed: Int) -> Sheet {
-  construction = tangle(seed)
-  var sheet = sheet_of(construction), curve: Id = 2
-  for id, step in construction.steps {
-    if step.recipe.sort() == :point {
-      _ = sheet.assert(Conjecture { kind: :lies_on, objects: [id, curve] })
-      _ = sheet.assert(Conjecture { kind: :equal_lengths, objects: [0, id, 1, id] })
-    } else {
-      curve = id
-    }
-  }
-
-  sheet.note_failures_here()
-  sheet
-}
-
 test "after any deletion, a sheet can be loaded again and its failed claims still fail" {
   before = tangle_of_claims(each(0..10))
   expect before.assertions.any(made => made.counterexample is not none)
@@ -143,20 +106,6 @@ test "positions that broke other claims don't count against a true one" {
     tangle_of_claims(each(0..5)).assertions.filter_map(made => made.counterexample)
   )
   expect sheet.assertions[0].counterexample is none
-}
-
-// N halves angle BAC until G, which slides on line AB, is twice as far along as B. No shake takes
-// it so far, but a drag has. N isn't built on the free point D.
-fn broken_by_a_drag() -> Sheet {
-  var sheet = sheet_of(build([
-    at(0.0, 0.0), at(2.0, 0.0), at(1.0, -2.0), at(-3.0, 4.0), :line(0, 1), :line(0, 2),
-    :rider(4, 2.5), :circle(1, 1, 6), :crossing(4, 7, :away_from(6)), :circle(0, 0, 8),
-    :crossing(5, 9, :second), :circle(8, 8, 10), :circle(10, 10, 8), :crossing(11, 12, :first),
-  ]))
-  _ = sheet.assert(Conjecture { kind: :equal_angles, objects: [1, 0, 13, 13, 0, 2] })
-  sheet.note_failures_here()
-  sheet.move(Move { id: 6, to: :rider(4, -0.75) })
-  sheet
 }
 
 test "a kept position outlasts sides that bring in a point and leave it out again" {

@@ -1,6 +1,5 @@
-import ./figure { at, build, textbook_tangle, two_circles }
+import ./fixtures { at, build, sheet_of, textbook_tangle, two_circles }
 import ./geometry { Extent, Point }
-import ./sheet { sheet_of }
 
 type Small = Int where -2 <= it <= 2
 

@@ -1,26 +1,11 @@
 import ./conjecture { Kind }
 import ./construction { Move }
-import ./figure { at, build, two_circles }
-import ./position { comes_up_to, shift, sliders }
+import ./fixtures { at, build, comes_up_to, shift, sliders, two_circles }
 import ./recipe { Id }
 
 fn report(construction: Construction, kind: Kind, objects: [Id], seed: Int) -> Report {
   conjecture = Conjecture { kind, objects }
   run(construction, conjecture, positions_to_try(construction, conjecture, seed))
-}
-
-// A report whose trials have these outcomes.
-pub fn report_of(outcomes: [Outcome]) -> Report {
-  corner = build([at(4.0, 0.0), at(0.0, 0.0), at(0.0, 3.0)])
-  var positions = List<Position>()
-  for outcome in outcomes { positions.push([Move { id: 2, to: at(lean(outcome), 3.0) }]) }
-  run(corner, Conjecture { kind: :right_angle, objects: [0, 1, 2] }, positions)
-}
-
-table lean(outcome: Outcome) -> F64 {
-  :held    => 0.0
-  :unclear => 1e-6
-  :broken  => 1.0
 }
 
 test "Euclid's triangle survives every trial" {

@@ -1,7 +1,6 @@
-import ../rules/conjecture { Kind, Outcome, rectangle }
-import ../rules/figure { at, build }
+import ../rules/conjecture { Kind, Outcome }
+import ../rules/fixtures { at, build, rectangle, report_of }
 import ../rules/recipe { Id }
-import ../rules/trials { report_of }
 
 fn worded(construction: Construction, kind: Kind, objects: [Id]) -> Text {
   conjecture = Conjecture { kind, objects }

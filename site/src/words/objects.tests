@@ -1,4 +1,4 @@
-import ../rules/figure { at, build, side_of, two_circles }
+import ../rules/fixtures { at, build, side_of, two_circles }
 
 test "each kind of step is described" {
   construction = two_circles()
