@@ -4,8 +4,7 @@ import ./helpers {
   open_still, pick, place_of, pull, remark, side_button, solve_by_hand, solved, steps, use_tool,
   use_tool_on, verdicts, well_done,
 }
-import ./lessons/document { checked, link_with_line_arms }
-import ./lessons/challenges { fragile_bisector }
+import ./lessons/samples { checked, fragile_bisector, link_with_line_arms }
 import ./lessons/solutions { Solution }
 import ./rules/geometry { Point }
 

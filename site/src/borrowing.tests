@@ -5,8 +5,9 @@ import ./helpers {
   remark, solve_by_hand, solved, use_tool, verdicts, well_done,
 }
 import ./lessons/challenges { Challenge }
-import ./lessons/document { Document, checked }
+import ./lessons/document { Document }
 import ./lessons/lesson { Lesson }
+import ./lessons/samples { checked }
 import ./lessons/solutions { Solution }
 import ./rules/geometry { Point }
 

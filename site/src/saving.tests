@@ -2,8 +2,9 @@ import json
 import random
 import test_tabs { BrowserTab, css, open_blank_tab, open_tab, wait }
 import ./helpers { copy_link, follow, names, open_blank, open_page, open_sheet, use_tool, verdicts }
-import ./lessons/document { Document, with_claims }
+import ./lessons/document { Document }
 import ./lessons/lesson { Lesson }
+import ./lessons/samples { with_claims }
 
 with test_tabs
 

@@ -3,7 +3,8 @@ import ./helpers {
   apart, choose_lesson, click_at, drag, names, open_lesson, open_page, open_still, place_of, pull,
   remark, solve_by_hand, solved, use_tool_on, verdicts, well_done,
 }
-import ./lessons/challenges { Challenge, fleeting_midpoint }
+import ./lessons/challenges { Challenge }
+import ./lessons/samples { fleeting_midpoint }
 import ./lessons/solutions { Solution }
 
 with test_tabs

@@ -6,8 +6,7 @@ import ../rules/position
 import ../rules/recipe { Recipe }
 import ../rules/renumbering { renumbered }
 import ../rules/trials
-import ./challenges { fleeting_midpoint, fragile_bisector, near_misses }
-import ./document { checked }
+import ./samples { checked, fleeting_midpoint, fragile_bisector, near_misses }
 import ./script { Script }
 import ./solutions { Solution }
 

@@ -1,6 +1,7 @@
 import ../rules/conjecture { accepts }
 import ../rules/construction { Move }
 import ../rules/fixtures { at }
+import ./samples { fleeting_midpoint, near_misses }
 import ./solutions { Solution }
 
 fn passes(challenge: Challenge, edit sheet: Sheet, answer: Id, seed: Int) -> Bool {
@@ -31,41 +32,6 @@ test "a midpoint isn't met by a point that's placed exactly, or that's only equa
   }
 
   expect not passes(:midpoint, edit script.sheet, answer, 0)
-}
-
-// Adds to a challenge's solution, and returns answers that each meet all of its task but one part.
-pub fn near_misses(challenge: Challenge, edit script: Script, answer: Id) -> List<Id> {
-  match challenge {
-    :equilateral => [
-      rider_on(script.circle(a, b), edit script),
-      rider_on(script.circle(b, a), edit script),
-    ]
-    :midpoint => [
-      rider_on(script.line(a, b), edit script),
-      script.crossing("Y", script.circle(a, b), script.circle(b, a)),
-    ]
-    :perpendicular => [script.line(a, c), axis(a, b, edit script)]
-    :bisector => [rider_on(axis(b, c, edit script), edit script)]
-    :square_corner => [
-      rider_on(script.circle(b, a), edit script),
-      rider_on(script.line(b, answer), edit script),
-    ]
-    :parallel => [script.line(a, c), given_curve]
-    :circumcircle => [(a, b), (b, c), (c, a)].map(((one, other)) => {
-      script.circle(rider_on(axis(one, other, edit script), edit script), one)
-    })
-    // The solution's last curve is the circle that has AC as a diameter.
-    :tangent => [rider_on(given_curve, edit script), rider_on(answer - 1, edit script)]
-  }
-}
-
-fn rider_on(curve: Id, edit script: Script) -> Id { script.rider("R{curve}", curve, 0.7) }
-
-// The perpendicular bisector of two points.
-fn axis(from: Id, to: Id, edit script: Script) -> Id {
-  (one, other) = (script.circle(from, to), script.circle(to, from))
-  first = script.crossing("P{one}", one, other)
-  script.line(first, script.crossing("Q{one}", one, other, branch: :second))
 }
 
 test "an answer that's constructed to meet only part of a task fails on the rest" {
@@ -151,34 +117,12 @@ test "the goals for a point hold of just the points that the task describes" {
   expect right_points(:tangent, on_a_grid(:tangent, 5.0, 7.0, 1.0)) == [(3, 4), (4, -3)]
 }
 
-// A midpoint that vanishes when the gold point, which is step 3, is less than halfway to B.
-pub fn fleeting_midpoint() -> Solution {
-  var script = Script { sheet: Challenge.midpoint.givens() }
-  gold = script.rider("C", 2, 0.75)
-  (one, other) = (script.circle(a, gold), script.compass(a, gold, b))
-  first = script.crossing("D", one, other)
-  chord = script.line(first, script.crossing("E", one, other, branch: :second))
-  answer = script.crossing("F", 2, chord)
-  Solution { sheet: script.sheet, answer }
-}
-
 test "an answer that has survived meets its challenge only while it's there" {
   var solution = fleeting_midpoint()
   along = each(0.25, 0.75)
   solution.sheet.move(Move { id: 3, to: :rider(2, along) })
   expect passes(:midpoint, edit solution.sheet, solution.answer, 0) == (along > 0.5)
   expect Challenge.midpoint.has_survivor(solution.sheet, solution.sheet.reports(0))
-}
-
-// Half an angle on the lines that it once had, but only until the gold point, which is step 5, is
-// twice as far along as B. No shake takes it so far from where it starts.
-pub fn fragile_bisector(along: F64 = -0.75) -> Solution {
-  var script = Script { sheet: Challenge.bisector.givens(has_line_arms: true) }
-  gold = script.rider("D", 3, along)
-  e = script.crossing("E", 3, script.circle(b, gold), branch: :away_from(gold))
-  f = script.crossing("F", 4, script.circle(a, e), branch: :second)
-  answer = script.crossing("G", script.circle(e, f), script.circle(f, e))
-  Solution { sheet: script.sheet, answer }
 }
 
 test "Euclid's bisector survives on rays and fails on lines, whichever shakes are drawn" {

@@ -2,10 +2,9 @@ import ../rules/conjecture { Conjecture }
 import ../rules/construction { Move, Step }
 import ../rules/fixtures { at }
 import ../words/objects { describe }
-import ./challenges { Challenge }
 import ./lesson { challenge_lessons, example_lessons }
+import ./samples { link_with_line_arms, with_claims }
 import ./script { Script }
-import ./solutions { Solution }
 
 fn with_failures_noted(chosen: Lesson) -> Document {
   var document = Document.start_from(chosen)
@@ -69,17 +68,6 @@ test "a link may have 500 steps, and no more" {
       expect (Document.from_fragment(document.to_fragment()) is none) == (count == 501)
     }
   }
-}
-
-// A line, and this many points that are each claimed to lie on it.
-pub fn with_claims(count: Int) -> Document {
-  var script = Script {}
-  line = script.line(script.free("A", 0.0, 0.0), script.free("B", 1.0, 0.0))
-  for number in 0..count {
-    script.assert(:lies_on, [script.rider("P{number}", line, F64(number + 2)), line])
-  }
-
-  Document { sheet: script.sheet, lesson: none }
 }
 
 test "a link may have 30 claims, and no more" {
@@ -176,13 +164,6 @@ test "a crossing that's nearer to a point still is after a deletion, and in a li
   expect describe(opened.sheet.construction, 4) == "Where circle (A, AB) meets line AB, nearer to B"
 }
 
-// A challenge's sheet, with this solution's answer checked.
-pub fn checked(challenge: Challenge, solution: Solution) -> Document {
-  var sheet = copy solution.sheet
-  challenge.submit(edit sheet, solution.answer)
-  Document { sheet, lesson: Lesson.challenge(challenge) }
-}
-
 test "a link is borrowed just if it adds steps to a challenge and isn't one's own, whatever it says" {
   chosen = each(example_lessons + challenge_lessons)
   var document = Document { ..Document.start_from(chosen), is_borrowed: each(true, false) }
@@ -192,19 +173,6 @@ test "a link is borrowed just if it adds steps to a challenge and isn't one's ow
   expect document.received(false).is_borrowed == (chosen is :challenge(_))
   expect not document.received(true).is_borrowed
 }
-
-// A link to Half an angle with only its givens, as the page wrote it before there were rays.
-pub const link_with_line_arms = codec.base64_url(
-  [
-    `{"sheet":{"steps":[`,
-    `{"recipe":{"free":{"x":-1.1,"y":0.5}},"name":"A","is_hidden":false},`,
-    `{"recipe":{"free":{"x":1.1,"y":0.5}},"name":"B","is_hidden":false},`,
-    `{"recipe":{"free":{"x":0.5,"y":-1.2}},"name":"C","is_hidden":false},`,
-    `{"recipe":{"line":[0,1]},"name":"","is_hidden":false},`,
-    `{"recipe":{"line":[0,2]},"name":"","is_hidden":false}],`,
-    `"assertions":[]},"lesson":{"challenge":"bisector"},"is_borrowed":false}`,
-  ].join("")
-)
 
 test "Half an angle on lines is still the lesson, and is neither work nor borrowed" {
   var document = Document.from_fragment(link_with_line_arms) else panic("the link was refused")
