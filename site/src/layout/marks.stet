@@ -1,5 +1,5 @@
 // The marks that pick out what a claim is about, as a highlighter would.
-import ../rules/conjecture { Kind }
+import ../rules/conjecture { Conjecture, Term, term_of }
 import ../rules/figure { Shape }
 import ../rules/geometry { Curve, Line, Point }
 
@@ -11,29 +11,24 @@ pub type Form = spot(Point) | segment(Line) | curve(Curve) | corner(outline: Lis
 // The second of two things that are compared has a color of its own.
 pub data Mark { form: Form, is_second: Bool }
 
-// `shapes` are the claim's objects on the screen, or as many as have been picked so far.
-pub fn marks(kind: Kind, shapes: [Shape]) -> List<Mark> {
-  var found = List<Mark>(), is_second = false
-  for term in shapes.chunks(term_size(kind)) {
-    for form in forms_of(kind, term) { found.push(Mark { form, is_second }) }
-    is_second = true
+// `on_screen` has every object of the figure. The conjecture may be one that's only partly picked.
+pub fn marks(conjecture: Conjecture, on_screen: [Shape]) -> List<Mark> {
+  var found = List<Mark>()
+  for place, ids in conjecture.terms() {
+    for form in forms_of(term_of(conjecture.kind), ids.map(id => on_screen[id])) {
+      found.push(Mark { form, is_second: place > 0 })
+    }
   }
 
   found
 }
 
-table term_size(kind: Kind) -> Int {
-  :equal_lengths                              => 2
-  :right_angle or :equal_angles or :collinear => 3
-  :parallel or :perpendicular or :lies_on     => 1
-}
-
-fn forms_of(kind: Kind, term: [Shape]) -> List<Form> {
-  match term {
+fn forms_of(term: Term, shapes: [Shape]) -> List<Form> {
+  match shapes {
     [:curve(curve)] => [:curve(curve)]
     [:point(point)] => [:spot(point)]
     [:point(a), :point(b)] => [segment(a, b)]
-    [:point(a), :point(b), :point(c)] if kind == :collinear => [segment(a, b), segment(b, c)]
+    [:point(a), :point(b), :point(c)] if term == :row => [segment(a, b), segment(b, c)]
     [:point(a), :point(b), :point(c)] => [segment(a, b), segment(b, c), :corner(outline(a, b, c))]
     else => []
   }

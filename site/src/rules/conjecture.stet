@@ -36,8 +36,30 @@ pub table Kind  | title: Str      | slots: List<Slot> {
   lies_on       | "Lies on"       | [:point, :curve]
 }
 
-// An angle is three points, with its corner in the middle.
+// A conjecture's objects are grouped into terms, which are the things that it speaks of. An angle
+// has its corner in the middle, and a row is points that are said to be in a line.
+pub table Term | size: Int {
+  object       | 1
+  length       | 2
+  angle        | 3
+  row          | 3
+}
+
+pub table term_of(kind: Kind) -> Term {
+  :equal_lengths                          => :length
+  :right_angle or :equal_angles           => :angle
+  :collinear                              => :row
+  :parallel or :perpendicular or :lies_on => :object
+}
+
 pub data Conjecture { kind: Kind, objects: List<Id> }
+
+// The objects of each term. While they're still being picked, the last term may be short.
+pub fn Conjecture.terms(self) -> List<List<Id>> {
+  var terms = List<List<Id>>()
+  for term in @objects.chunks(term_of(@kind).size) { terms.push(term) }
+  terms
+}
 
 pub fn Conjecture.fits(self, construction: Construction) -> Bool {
   @objects.size == @kind.slots.size and every i in 0..@objects.size {
@@ -48,20 +70,19 @@ pub fn Conjecture.fits(self, construction: Construction) -> Bool {
 
 // The same conjecture, in one of the orders that its objects could have been picked in.
 pub fn Conjecture.in_order(self) -> Conjecture {
-  group_size = match @kind {
-    :lies_on => return self
-    :parallel | :perpendicular | :collinear => 1
-    :equal_lengths => 2
-    :right_angle | :equal_angles => 3
-  }
+  // Its point and its curve can't change places, as two terms of any other kind can.
+  if @kind == :lies_on { return self }
+  terms = @terms().map(ids => term_of(@kind).in_order(ids))
+  Conjecture { kind: @kind, objects: terms.sorted().flat_map(ids => ids) }
+}
 
-  // A length or an angle reads the same backward.
-  var groups = List<List<Id>>()
-  for group in @objects.chunks(group_size) {
-    groups.push(if group[0] <= group[group.size - 1] { group } else { group.reversed() })
+// A length or an angle reads the same backward, and a row in any order.
+fn Term.in_order(self, ids: [Id]) -> List<Id> {
+  match self {
+    :object => ids
+    :length | :angle => if ids[0] <= ids[ids.size - 1] { ids } else { ids.reversed() }
+    :row => ids.sorted()
   }
-
-  Conjecture { kind: @kind, objects: groups.sorted().flat_map(group => group) }
 }
 
 // Angles are in radians. A `miss` is how far a point is from where it should be, beside a length

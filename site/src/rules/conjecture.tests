@@ -110,3 +110,20 @@ test "a conjecture fits only if its objects are there, and of the right sorts" {
   objects: List<Id> = each([6], [6, 3], [6, 9], [6, 8, 8])
   expect not Conjecture { kind: :parallel, objects }.fits(two_circles())
 }
+
+fn in_order(kind: Kind, objects: [Id]) -> List<Id> {
+  Conjecture { kind, objects }.in_order().objects
+}
+
+test in_order {
+  :equal_lengths, [3, 1, 2, 0]      => [0, 2, 1, 3]
+  :right_angle, [2, 0, 1]           => [1, 0, 2]
+  :equal_angles, [5, 0, 4, 3, 1, 2] => [2, 1, 3, 4, 0, 5]
+  :parallel, [7, 5]                 => [5, 7]
+  :collinear, [2, 0, 1]             => [0, 1, 2]
+  :lies_on, [7, 5]                  => [7, 5]
+}
+
+test "every kind's objects make whole terms" {
+  for kind in Kind.all { expect kind.slots.size % term_of(kind).size == 0 }
+}

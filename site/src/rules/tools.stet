@@ -1,6 +1,6 @@
 // Each tool asks for a few objects, one pick at a time, and then draws, claims or mends a step.
 import ./aim { Aim, Target }
-import ./conjecture { Conjecture, Kind, Slot }
+import ./conjecture { Conjecture, Kind, Slot, Term, term_of }
 import ./construction { Step }
 import ./figure { Figure, Shape }
 import ./names { next_name }
@@ -35,11 +35,6 @@ pub fn Tool.makes_claims(self) -> Bool { self is :assert(_) | :answer(_) }
 
 // Whether it's put away after one use, as the toolbar's tools aren't.
 pub fn Tool.is_used_once(self) -> Bool { @makes_claims() or self is :side(_) | :attach(_) }
-
-// Picks come in groups, such as the ends of a length, and those in a group have to differ.
-fn Tool.group_size(self) -> Int {
-  if self is :compass | :assert(:equal_lengths) { 2 } else { 3 }
-}
 
 // One use of a tool, on its own copy of the sheet.
 pub data Draft { tool: Tool, sheet: Sheet, picks: List<Id> = [] }
@@ -88,7 +83,7 @@ pub fn Draft.pick(edit self, aim: Aim) -> Progress {
 
   id = match @target(aim) else fail Slip.nothing_there {
     :existing(id) => {
-      if @picks[@picks.size - @picks.size % @tool.group_size()..].has(id) { fail Slip.picked_twice }
+      if @is_picked_twice(id) { fail Slip.picked_twice }
       if @would_repeat(id) { fail Slip.already_drawn }
       if @tool is :side(crossing) { @pick_for_side(crossing, id) }
       id
@@ -152,6 +147,18 @@ fn curve_from(tool: Tool, picks: [Id]) -> Recipe? {
     (:compass, [from, to, center]) => Recipe.circle(center, from, to)
     else => none
   }
+}
+
+// Two lengths or two angles may share points, and a compass may be centered on an end of its
+// length. Otherwise all of a tool's picks have to differ.
+fn Draft.is_picked_twice(self, pick: Id) -> Bool {
+  term: Term = match @tool {
+    :assert(kind) if term_of(kind) is :length | :angle => term_of(kind)
+    :compass => :length
+    else => return @picks.has(pick)
+  }
+
+  @picks.last_items(@picks.size % term.size).has(pick)
 }
 
 fn Draft.would_repeat(self, pick: Id) -> Bool {

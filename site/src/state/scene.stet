@@ -33,7 +33,7 @@ pub live marked_index: Size? = match (review.current, @pointed_out) {
 }
 
 pub live claim_marks: List<Mark> = match marked_conjecture() {
-  some(Conjecture { kind, objects }) => marks(kind, objects.map(id => @on_screen[id]))
+  some(conjecture) => marks(conjecture, @on_screen)
   none => []
 }
 

@@ -41,8 +41,7 @@ view Task(challenge: Challenge, givens: Construction) {
   Solution { sheet, answer } = Solution.of(challenge)
   solved = Figure.of(sheet.construction).shapes
   shapes = shrunk(solved, solved[..givens.steps.size] + [solved[answer]])
-  goal_marks =
-    challenge.goals(answer).flat_map(goal => marks(goal.kind, goal.objects.map(id => shapes[id])))
+  goal_marks = challenge.goals(answer).flat_map(goal => marks(goal, shapes))
 
   <g class="wanted">
     for i, mark in goal_marks key i {

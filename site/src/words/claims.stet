@@ -1,29 +1,31 @@
 // How claims, their measurements and their verdicts are worded.
-import ../rules/conjecture { Conjecture }
+import ../rules/conjecture { Conjecture, term_of }
 import ../rules/construction { Construction }
 import ../rules/figure { Figure }
 import ../rules/trials { Report }
 import ./objects { points, title }
 
-// The lengths, angles or objects that a conjecture is about.
-fn terms(conjecture: Conjecture, construction: Construction) -> List<Text> {
-  ids = conjecture.objects
-  match conjecture.kind {
-    :equal_lengths => [points(construction, ids[..2]), points(construction, ids[2..])]
-    :right_angle => ["∠{points(construction, ids)}"]
-    :equal_angles => ["∠{points(construction, ids[..3])}", "∠{points(construction, ids[3..])}"]
-    else => ids.map(id => title(construction, id))
-  }
+// What each of a conjecture's terms is called.
+fn titles(conjecture: Conjecture, construction: Construction) -> List<Text> {
+  conjecture.terms().map(ids => match term_of(conjecture.kind) {
+    :object => title(construction, ids[0])
+    :length => points(construction, ids)
+    :angle => "∠{points(construction, ids)}"
+    :row => {
+      names = ids.map(id => title(construction, id))
+      "{names[0]}, {names[1]} and {names[2]}"
+    }
+  })
 }
 
 pub fn statement(conjecture: Conjecture, construction: Construction) -> Text {
-  parts = terms(conjecture, construction)
+  parts = titles(conjecture, construction)
   match conjecture.kind {
     :equal_lengths | :equal_angles => parts.join(" = ")
     :right_angle => "{parts[0]} is a right angle"
     :parallel => parts.join(" ∥ ")
     :perpendicular => parts.join(" ⊥ ")
-    :collinear => "{parts[0]}, {parts[1]} and {parts[2]} are in a line"
+    :collinear => "{parts[0]} are in a line"
     :lies_on => parts.join(" lies on ")
   }
 }
@@ -34,7 +36,7 @@ pub fn measurements(
   construction: Construction,
   figure: Figure,
 ) -> List<Text> {
-  parts = terms(conjecture, construction)
+  parts = titles(conjecture, construction)
   must_differ = conjecture.judge(figure) != :held
   match conjecture.measure(figure) else return [] {
     :lengths(a, b) => {
