@@ -12,7 +12,8 @@ import ./lesson { Lesson }
 pub data Answer { challenge: Challenge, fingerprint: Text }
 
 fn Answer.of(challenge: Challenge, sheet: Sheet, id: Id) -> Answer {
-  Answer { challenge, fingerprint: fingerprint(sheet.construction, id, challenge.given_points()) }
+  givens = challenge.given_points_on(sheet.construction)
+  Answer { challenge, fingerprint: fingerprint(sheet.construction, id, givens) }
 }
 
 // One failed goal is enough, even if the others have been withdrawn or the lesson has ended.
@@ -97,7 +98,12 @@ fn Badges.note_failures(edit self, sheet: Sheet, reports: [Report]) {
 }
 
 // Whether all that meets the challenge on this sheet has been seen to fail at another time.
-pub fn Badges.refutes(self, challenge: Challenge, sheet: Sheet, reports: [Report]) -> Bool {
+pub fn Badges.has_seen_all_fail(
+  self,
+  challenge: Challenge,
+  sheet: Sheet,
+  reports: [Report],
+) -> Bool {
   every id in 0..sheet.construction.steps.size {
     not challenge.is_met_by(id, sheet, reports) or @failed.has(Answer.of(challenge, sheet, id))
   }

@@ -34,14 +34,21 @@ pub table task_of(challenge: Challenge) -> Str {
   :tangent       => "Construct a point where a line from [C] would just touch the circle."
 }
 
-// The givens always come in this order, so that the goals can refer to them.
+// On a challenge's own sheet, the given points come first. Only some challenges have a C.
 pub const a: Id = 0
 pub const b: Id = 1
 pub const c: Id = 2
-pub const given_curve: Id = 3
 
 pub fn Challenge.given_points(self) -> Size {
   if self is :equilateral | :midpoint | :square_corner { 2 } else { 3 }
+}
+
+// The line, ray or circle that's made from A and B. It comes straight after the points.
+pub fn Challenge.given_curve(self) -> Id { @given_points() }
+
+// On any sheet, the first free points stand for the given ones. There may be too few.
+pub fn Challenge.given_points_on(self, construction: Construction) -> List<Id> {
+  construction.free_points().first_items(@given_points())
 }
 
 // Half an angle's arms were lines before there were rays, and sheets from then keep them.
@@ -61,66 +68,81 @@ pub fn Challenge.givens(self, has_line_arms: Bool = false) -> Sheet {
   script.sheet
 }
 
+// A goal speaks of its objects by their roles, since their ids differ from sheet to sheet.
+type Role = a | b | c | given_curve | answer
+type Goal = (Kind, List<Role>)
+
 // What has to be true of the answer.
+table goals_of(challenge: Challenge) -> List<Goal> {
+  :equilateral   => [(:equal_lengths, [:a, :answer, :a, :b]), (:equal_lengths, [:b, :answer, :a, :b])]
+  :midpoint      => [(:equal_lengths, [:a, :answer, :answer, :b]), (:collinear, [:a, :answer, :b])]
+  :perpendicular => [(:perpendicular, [:answer, :given_curve]), (:lies_on, [:c, :answer])]
+  :bisector      => [(:equal_angles, [:b, :a, :answer, :answer, :a, :c])]
+  :square_corner => [(:right_angle, [:a, :b, :answer]), (:equal_lengths, [:a, :b, :b, :answer])]
+  :parallel      => [(:parallel, [:answer, :given_curve]), (:lies_on, [:c, :answer])]
+  :circumcircle  => [(:lies_on, [:a, :answer]), (:lies_on, [:b, :answer]), (:lies_on, [:c, :answer])]
+  :tangent       => [(:right_angle, [:a, :answer, :c]), (:lies_on, [:answer, :given_curve])]
+}
+
+// The goals, as they're claimed of `answer` on the challenge's own sheet.
 pub fn Challenge.goals(self, answer: Id) -> List<Conjecture> {
   // With no goals, or one that left the answer out, anything could pass.
   claim not result.is_empty() and every wanted in result { wanted.objects.has(answer) }
 
-  match self {
-    :equilateral => [
-      goal(:equal_lengths, [a, answer, a, b]),
-      goal(:equal_lengths, [b, answer, a, b]),
-    ]
-    :midpoint => [goal(:equal_lengths, [a, answer, answer, b]), goal(:collinear, [a, answer, b])]
-    :perpendicular => [goal(:perpendicular, [answer, given_curve]), goal(:lies_on, [c, answer])]
-    :bisector => [goal(:equal_angles, [b, a, answer, answer, a, c])]
-    :square_corner => [goal(:right_angle, [a, b, answer]), goal(:equal_lengths, [a, b, b, answer])]
-    :parallel => [goal(:parallel, [answer, given_curve]), goal(:lies_on, [c, answer])]
-    :circumcircle => [a, b, c].map(corner => goal(:lies_on, [corner, answer]))
-    :tangent => [goal(:right_angle, [a, answer, c]), goal(:lies_on, [answer, given_curve])]
+  goals_of(self).map(((kind, roles)) => {
+    Conjecture { kind, objects: roles.map(role => @id_of(role, answer)) }
+  })
+}
+
+fn Challenge.id_of(self, role: Role, answer: Id) -> Id {
+  match role {
+    :a => a
+    :b => b
+    :c => c
+    :given_curve => @given_curve()
+    :answer => answer
   }
 }
 
-fn goal(kind: Kind, objects: [Id]) -> Conjecture { Conjecture { kind, objects } }
-
-// Whether a conjecture on any sheet is one of the goals of `answer`. There the first few free
-// points are the givens, and the given curve is any that's made from them as it is.
+// Whether a conjecture on any sheet is one of the goals of `answer`, however it was picked.
 pub fn Challenge.asks(
   self,
   conjecture: Conjecture,
   construction: Construction,
   answer: Id,
 ) -> Bool {
-  free = construction.free_points()
-  if free.size < @given_points() { return false }
-  givens = free[..@given_points()]
+  points = @given_points_on(construction)
+  if points.size < @given_points() { return false }
 
-  // Each object gets the id that it would have in the challenge.
-  asked_of = given_curve + 1
-  var objects = List<Id>()
+  var cast = Map<Role, Id>()
   for id in conjecture.objects {
-    if id == answer {
-      objects.push(asked_of)
-    } else if @is_given_curve(construction.steps[id].recipe, givens) {
-      objects.push(given_curve)
-    } else {
-      objects.push(givens.find(id) else return false)
-    }
+    role = if id == answer { some(Role.answer) } else { @given_role(id, construction, points) }
+    cast[role else return false] = id
   }
 
-  said = Conjecture { kind: conjecture.kind, objects }.in_order()
-  @goals(asked_of).any(wanted => wanted.in_order() == said)
+  goals_of(self).any(((kind, roles)) => {
+    objects = roles.filter_map(role => cast.get(role))
+    objects.size == roles.size and Conjecture { kind, objects }.in_order() == conjecture.in_order()
+  })
 }
 
-// A goal asks only which way line AB runs, so a ray or a segment will do.
-fn Challenge.is_given_curve(self, recipe: Recipe, givens: [Id]) -> Bool {
-  match recipe {
-    :circle(center, from, to) if self == :tangent =>
-      center == givens[a] and [from, to].sorted() == givens[..=b]
-    :line(from, to) | :ray(from, to) | :segment(from, to) if self != :tangent =>
-      [from, to].sorted() == givens[..=b]
+// Which of the givens this step stands for, on a sheet where `points` stand for A, B and any C.
+fn Challenge.given_role(self, id: Id, construction: Construction, points: [Id]) -> Role? {
+  if points.find(id) is some(place) { return [Role.a, :b, :c][place] }
+  ends = [points[a], points[b]]
+  is_given_curve = match construction.steps[id].recipe {
+    :circle(center, from, to) => {
+      self == :tangent and center == points[a] and [from, to].sorted() == ends
+    }
+
+    // A goal asks only which way line AB runs, so a ray or a segment will do.
+    :line(from, to) | :ray(from, to) | :segment(from, to) => {
+      self != :tangent and [from, to].sorted() == ends
+    }
     else => false
   }
+
+  if is_given_curve { Role.given_curve } else { none }
 }
 
 // Claims the goals of `answer`, in place of those of any earlier answer, and returns their indexes.
@@ -145,20 +167,21 @@ fn Challenge.indexes_of_goals(self, sheet: Sheet, answer: Id) -> List<Size>? {
   if indexes.size == goals.size { indexes } else { none }
 }
 
+// Whether this one object meets all of the goals, both in the trials and as it's drawn.
+spec fn meets_goals(challenge: Challenge, answer: Id, sheet: Sheet, reports: [Report]) -> Bool {
+  every wanted in challenge.goals(answer) {
+    any index, made in sheet.assertions {
+      made.conjecture == wanted
+        and reports[index].verdict() == :survived
+        and made.conjecture.judge(Figure.of(sheet.construction)) == :held
+    }
+  }
+}
+
 pub fn Challenge.is_met(self, sheet: Sheet, reports: [Report]) -> Bool {
   require reports.size == sheet.assertions.size
-
-  // One object has to meet all of the goals, both in the trials and as it's drawn.
   claim if result {
-    any answer in 0..sheet.construction.steps.size {
-      every wanted in @goals(answer) {
-        any index, made in sheet.assertions {
-          made.conjecture == wanted
-            and reports[index].verdict() == :survived
-            and made.conjecture.judge(Figure.of(sheet.construction)) == :held
-        }
-      }
-    }
+    any answer in 0..sheet.construction.steps.size { meets_goals(self, answer, sheet, reports) }
   }
 
   any answer in 0..sheet.construction.steps.size { @is_met_by(answer, sheet, reports) }
@@ -168,15 +191,7 @@ pub fn Challenge.is_met_by(self, answer: Id, sheet: Sheet, reports: [Report]) ->
   require reports.size == sheet.assertions.size
 
   // The claims about badges rest on this one.
-  claim if result {
-    every wanted in @goals(answer) {
-      any index, made in sheet.assertions {
-        made.conjecture == wanted
-          and reports[index].verdict() == :survived
-          and made.conjecture.judge(Figure.of(sheet.construction)) == :held
-      }
-    }
-  }
+  claim if result { meets_goals(self, answer, sheet, reports) }
 
   indexes = @surviving_goals(answer, sheet, reports) else return false
   figure = Figure.of(sheet.construction)

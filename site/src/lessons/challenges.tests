@@ -82,7 +82,7 @@ test "a new answer replaces the last one's goals, and leaves the student's own c
   script.assert(:lies_on, [first, 2])
   for answer in [first, second] { Challenge.midpoint.submit(edit script.sheet, answer) }
   expect script.sheet.assertions.map(made => made.conjecture)
-    == [goal(:lies_on, [first, 2])] + Challenge.midpoint.goals(second)
+    == [Conjecture { kind: :lies_on, objects: [first, 2] }] + Challenge.midpoint.goals(second)
 }
 
 // The givens, with A at the origin and B to its right.
@@ -135,4 +135,10 @@ test "Euclid's bisector survives on rays and fails on lines, whichever shakes ar
     expect passes(:bisector, edit script.sheet, answer, seed) == not has_line_arms
     expect has_line_arms or script.sheet.report(0, seed).count(:held) >= 195
   }
+}
+
+test "every challenge's given curve is made from A and B" {
+  challenge = each(Challenge.all)
+  curve = challenge.givens().construction.steps[challenge.given_curve()].recipe
+  expect [Recipe.line(a, b), :ray(a, b), :circle(a, a, b)].has(curve)
 }

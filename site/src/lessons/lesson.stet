@@ -2,7 +2,7 @@
 import ../rules/recipe { Id }
 import ../rules/sheet { Sheet }
 import ../words/objects { points }
-import ./challenges { Challenge, given_curve, task_of }
+import ./challenges { Challenge, task_of }
 import ./examples { Example, note }
 
 pub type Lesson = example(Example) | challenge(Challenge)
@@ -53,7 +53,7 @@ pub fn Lesson.sheet(self) -> Sheet {
 // The version of the lesson that this sheet started from.
 pub fn Lesson.start_of(self, sheet: Sheet) -> Sheet {
   :challenge(challenge) = self else return @sheet()
-  first_arm = sheet.construction.steps.get(given_curve)?.recipe
+  first_arm = sheet.construction.steps.get(challenge.given_curve())?.recipe
   challenge.givens(has_line_arms: first_arm is some(:line(_, _)))
 }
 

@@ -1,7 +1,7 @@
 // The answers, documents and links that several files' tests share.
 import codec
 import ../rules/recipe { Id }
-import ./challenges { Challenge, a, b, c, given_curve }
+import ./challenges { Challenge, a, b, c }
 import ./document { Document }
 import ./lesson { Lesson }
 import ./script { Script }
@@ -24,12 +24,12 @@ pub fn near_misses(challenge: Challenge, edit script: Script, answer: Id) -> Lis
       rider_on(script.circle(b, a), edit script),
       rider_on(script.line(b, answer), edit script),
     ]
-    :parallel => [script.line(a, c), given_curve]
+    :parallel => [script.line(a, c), challenge.given_curve()]
     :circumcircle => [(a, b), (b, c), (c, a)].map(((one, other)) => {
       script.circle(rider_on(axis(one, other, edit script), edit script), one)
     })
     // The solution's last curve is the circle that has AC as a diameter.
-    :tangent => [rider_on(given_curve, edit script), rider_on(answer - 1, edit script)]
+    :tangent => [rider_on(challenge.given_curve(), edit script), rider_on(answer - 1, edit script)]
   }
 }
 

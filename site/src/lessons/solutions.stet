@@ -1,12 +1,8 @@
 // A textbook solution to each challenge.
 import ../rules/recipe { Id }
 import ../rules/sheet { Sheet }
-import ./challenges { Challenge, a, b, c, given_curve }
+import ./challenges { Challenge, a, b, c }
 import ./script { Script }
-
-// Where only A and B are given, their line comes next. An angle's second arm follows its first.
-const line_ab: Id = 2
-const ray_ac: Id = 4
 
 pub data Solution { sheet: Sheet, answer: Id }
 
@@ -29,20 +25,23 @@ fn bisect(edit script: Script, from: Id, to: Id, names: Str) -> Id {
 
 // Returns the answer.
 fn solve(edit script: Script, challenge: Challenge) -> Id {
+  given_curve = challenge.given_curve()
   match challenge {
     :equilateral => script.crossing("X", script.circle(a, b), script.circle(b, a))
-    :midpoint => script.crossing("X", line_ab, bisect(edit script, a, b, "PQ"))
+    :midpoint => script.crossing("X", given_curve, bisect(edit script, a, b, "PQ"))
     :perpendicular => {
       (one, other) = (script.circle(a, c), script.circle(b, c))
       chord(edit script, one, other, "PQ")
     }
     :bisector => {
+      ray_ac = script.sheet.construction.steps.find_where(step => step.recipe == :ray(a, c))
+        else panic("both arms are given")
       d = script.crossing("D", ray_ac, script.circle(a, b), branch: :second)
       script.crossing("X", script.circle(b, a), script.circle(d, a), branch: :away_from(a))
     }
     :square_corner => {
       circle = script.circle(b, a)
-      d = script.crossing("D", line_ab, circle, branch: :second)
+      d = script.crossing("D", given_curve, circle, branch: :second)
       script.crossing("X", circle, bisect(edit script, a, d, "PQ"))
     }
     :parallel => {

@@ -6,17 +6,16 @@ import ./dependence { bases_of }
 import ./recipe { Id, Side }
 
 // This leaves out names, hiding, positions, the steps that the object isn't built on, and the order
-// in which curves were drawn or their points picked, unless it turns a ray round. The first few
-// free points are givens, which can't stand in for each other. Fingerprints are saved, so the way
-// they're made mustn't change.
-pub fn fingerprint(construction: Construction, object: Id, given_points: Size) -> Text {
+// in which curves were drawn or their points picked, unless it turns a ray round. The `givens` are
+// points that can't stand in for each other. Fingerprints are saved, so the way they're made
+// mustn't change.
+pub fn fingerprint(construction: Construction, object: Id, givens: [Id]) -> Text {
   steps = construction.steps[..object + 1]
   needed = bases_of(construction, [object])
-  free = construction.free_points()
   var prints = List<Text>.filled(steps.size, ""), placed = Map<Text, Int>()
   for id, step in steps {
     if not needed.has(id) { continue }
-    var outline = if free.find(id) is some(place) and place < given_points {
+    var outline = if givens.find(id) is some(place) {
       "given {place}"
     } else {
       outline_of(construction, id, prints)

@@ -15,7 +15,7 @@ test "an object keeps its fingerprint through drags, and the deletion of other s
     (after, gone) = (without(dragged, base), built_on(before, base))
     for id, is_gone in gone {
       if not is_gone {
-        expect fingerprint(after, new_id(gone, id), 2) == fingerprint(before, id, 2)
+        expect fingerprint(after, new_id(gone, id), [0, 1]) == fingerprint(before, id, [0, 1])
       }
     }
   }
@@ -48,7 +48,7 @@ test "however its curves are drawn, a crossing shares its fingerprint with just 
     spot = Figure.of(left).point(5) else panic("the curves cross")
     for right in built {
       is_same = Figure.of(right).shapes[5].distance_to(spot) < 1e-6
-      expect (fingerprint(left, 5, 3) == fingerprint(right, 5, 3)) == is_same
+      expect (fingerprint(left, 5, [0, 1, 2]) == fingerprint(right, 5, [0, 1, 2])) == is_same
     }
   }
 }
@@ -65,7 +65,7 @@ test "a crossing is built differently on a line, a segment or either ray, whiche
     construction =
       build([at(0.0, 0.0), at(4.0, 0.0), straight, :circle(0, 0, 1), :crossing(2, 3, branch)])
     expect Figure.of(construction).point(4) == Figure.of(construction).point(1)
-    prints.push(fingerprint(construction, 4, 2))
+    prints.push(fingerprint(construction, 4, [0, 1]))
   }
 
   expect Set.of(prints).size == 4 and prints[3] == prints[4]
@@ -87,7 +87,7 @@ test "crossings differ if their chosen sides do, but not by the order of the lin
         :crossing(4, 5, branch),
       ]),
       6,
-      3,
+      [0, 1, 2],
     )
   })
 
@@ -99,7 +99,7 @@ test "a fingerprint tells the givens apart, and two sliding points from one" {
     at(0.0, 0.0), at(4.0, 0.0), at(1.0, 2.0), :line(0, 1), :rider(3, 0.3), :rider(3, 0.6),
     :circle(0, 0, 4), :circle(1, 1, 4), :circle(2, 2, 4), :circle(4, 4, 0), :circle(5, 4, 0),
   ])
-  expect Set.of(List.filled_by(5, i => fingerprint(construction, 6 + i, 2))).size == 5
+  expect Set.of(List.filled_by(5, i => fingerprint(construction, 6 + i, [0, 1]))).size == 5
 }
 
 test "the fingerprints that browsers have saved still match" {
@@ -108,6 +108,6 @@ test "the fingerprints that browsers have saved still match" {
     :crossing(3, 5, :first), :circle(6, 6, 1), :crossing(5, 7, :second),
     :crossing(3, 7, :away_from(1)), :crossing(5, 7, :toward(0)), :circle(8, 9, 10),
   ])
-  expect fingerprint(construction, 11, 2)
+  expect fingerprint(construction, 11, [0, 1])
     == "fbf1316f757ba4c8191fd4374e94ae91e3b11918d8daa4b4d4658c0546bd0565"
 }

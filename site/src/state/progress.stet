@@ -27,7 +27,7 @@ pub fn note(document: Document, reports: [Report]) {
 pub table Remark | text: Str {
   well_done      | "Well done. Your answer survived the trials."
   borrowed       | "This answer survived the trials. Build your own to solve the challenge."
-  refuted        | "This answer survived these trials, but it has been seen to fail."
+  seen_to_fail   | "This answer survived these trials, but it has been seen to fail."
   unmeasured     | "Your answer can't be measured in this position."
 }
 
@@ -46,8 +46,8 @@ fn remark_on(challenge: Challenge) -> Remark? {
   // The draft has the figure as it's drawn, even in the middle of a drag.
   if not challenge.is_met(hand.draft.sheet, work.reports) { return :unmeasured }
   if work.document.is_borrowed { return :borrowed }
-  if @badges.value.refutes(challenge, hand.draft.sheet, work.reports) {
-    :refuted
+  if @badges.value.has_seen_all_fail(challenge, hand.draft.sheet, work.reports) {
+    :seen_to_fail
   } else {
     :well_done
   }
