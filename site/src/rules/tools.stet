@@ -6,6 +6,7 @@ import ./figure { Figure, Shape }
 import ./names { next_name }
 import ./recipe { Id, Recipe }
 import ./sheet { Sheet }
+import ./wants { Slip, Want }
 
 pub type Tool =
   | move
@@ -20,117 +21,103 @@ pub type Tool =
   | side(crossing: Id)
   | attach(point: Id)
 
-pub fn Tool.slots(self) -> List<Slot> {
-  match self {
-    :move => []
-    :point | :attach(_) => [:point]
-    :line | :ray | :segment | :circle => [:point, :point]
-    :compass | :side(_) => [:point, :point, :point]
-    :assert(kind) => kind.slots
-    :answer(slot) => [slot]
-  }
-}
-
-pub fn Tool.makes_claims(self) -> Bool { self is :assert(_) | :answer(_) }
+// Whether it was taken up for one step or for the open challenge. Any change to the sheet puts such
+// a tool away, since that step may have a new id, and the challenge may have ended. Other tools
+// make sense on any sheet, so they only start over.
+pub fn Tool.is_tied_to_sheet(self) -> Bool { self is :answer(_) | :side(_) | :attach(_) }
 
 // Whether it's put away after one use, as the toolbar's tools aren't.
-pub fn Tool.is_used_once(self) -> Bool { @makes_claims() or self is :side(_) | :attach(_) }
+pub fn Tool.is_used_once(self) -> Bool { self is :assert(_) or @is_tied_to_sheet() }
+
+// What each of its picks has to be.
+fn Tool.wants(self) -> List<Want> {
+  match self {
+    :move => []
+    :point => [:any_point]
+    :line | :ray | :segment | :circle => [:any_point, :any_point]
+    :compass => [:any_point, :any_point, :any_point]
+    :assert(kind) => kind.slots.map(Want.for_claim)
+    :answer(slot) => [Want.for_claim(slot)]
+    :side(crossing) => List.filled(3, Want.point_before(crossing))
+    :attach(point) => [:place_for(point)]
+  }
+}
 
 // One use of a tool, on its own copy of the sheet.
 pub data Draft { tool: Tool, sheet: Sheet, picks: List<Id> = [] }
 
-// Attaching may end a lesson, which a draft doesn't hold, so that's left to the caller.
+// What a pick has led to. A tool is `refused` if each of its picks would do, but not all of them
+// together, and they then have to start over. Attaching may end a lesson, which a draft doesn't
+// hold, so the caller drops the draft and attaches the point itself.
 pub type Progress =
   | unfinished
   | drew
   | asserted(index: Size)
   | answered(Id)
-  | attach(point: Id, to: Recipe)
+  | chose_side
+  | to_attach(point: Id, to: Recipe)
+  | refused(Slip)
 
-pub type Slip =
-  | nothing_there
-  | picked_twice
-  | already_drawn
-  | not_before(name: Text)
-  | not_told_apart
-  | nothing_to_attach_to
-  | built_on(name: Text)
+pub fn Draft.picks_left(self) -> Int { @tool.wants().size - @picks.size }
 
-pub fn Draft.picks_left(self) -> Int { @tool.slots().size - @picks.size }
+fn Draft.next_want(self) -> Want? { @tool.wants().get(@picks.size) }
 
-// What the next pick would be. A claim can name a crossing, but it can't make up a movable point.
-// A side takes only points that have names, and attaching only a new rider or crossing.
-pub fn Draft.target(self, aim: Aim) -> Target? {
-  slot = try @tool.slots().get(@picks.size)
-  if @tool is :side(crossing) { return Target.existing(try aim.point_before(crossing)) }
-  if @tool is :attach(point) {
-    target = aim.past(point).any_point()
-    return if target is :existing(_) | :new(:free(_)) { none } else { target }
-  }
-
-  if slot != :point { return Target.existing(try aim.object(slot)) }
-  if @tool.makes_claims() { aim.determined_point() } else { aim.any_point() }
-}
+// What the next pick would be, though it may still be a slip.
+pub fn Draft.target(self, aim: Aim) -> Target? { (try @next_want()).target(aim) }
 
 pub fn Draft.pick(edit self, aim: Aim) -> Progress {
-  // A slip costs nothing that was picked before it.
+  // A slip costs nothing that was picked before it, and a refusal leaves the sheet as it was.
   claim if fails { identical(self, old self) }
+  claim if succeeds and result is :refused(_) { identical(@sheet, old @sheet) }
 
-  if @tool is :attach(point) {
-    some(:new(to)) = @target(aim) else fail @why_not_attached(point, aim)
-    return :attach(point, to)
-  }
+  @add_pick(aim)
+  if @picks_left() > 0 { :unfinished } else { @finish() }
+}
 
-  id = match @target(aim) else fail Slip.nothing_there {
+// The shapes that a pick here would add.
+pub fn Draft.preview(self, aim: Aim) -> List<Shape> {
+  var next = copy self
+  next.add_pick(aim) catch _ { return [] }
+  (before, after) = (@sheet.construction, next.sheet.construction)
+  if after.steps.size == before.steps.size { return [] }
+  Figure.of(after).shapes[before.steps.size..]
+}
+
+// Adds the pick, with any new point that it names and any curve that it completes.
+fn Draft.add_pick(edit self, aim: Aim) {
+  id = match (@next_want() else fail Slip.nothing_there).accept(aim) {
     :existing(id) => {
       if @is_picked_twice(id) { fail Slip.picked_twice }
       if @would_repeat(id) { fail Slip.already_drawn }
-      if @tool is :side(crossing) { @pick_for_side(crossing, id) }
       id
     }
     :new(recipe) => @add(recipe)
   }
 
   @picks.push(id)
-  if @picks_left() > 0 { :unfinished } else { @finish() }
-}
-
-fn Draft.why_not_attached(self, point: Id, aim: Aim) -> Slip {
-  if aim.past(point).any_point() is :new(:free(_)) and aim.object(:curve) is not none {
-    :built_on(@sheet.construction.steps[point].name)
-  } else {
-    :nothing_to_attach_to
-  }
-}
-
-// The third pick makes the choice.
-fn Draft.pick_for_side(edit self, crossing: Id, pick: Id) {
-  if pick >= crossing {
-    fail Slip.not_before(@sheet.construction.steps[crossing].name)
-  }
-
-  [from, to] = @picks[..] else return
-  if not @sheet.choose_side(crossing, from, to, pick) { fail Slip.not_told_apart }
-}
-
-// The shapes that a pick here would add, or the spot that it would attach a point at.
-pub fn Draft.preview(self, aim: Aim) -> List<Shape> {
-  if @tool is :side(_) { return [] }
-  var next = copy self
-  reached = next.pick(aim) catch _ { return [] }
-  if reached is :attach(_, to) { _ = next.add(to) }
-  Figure.of(next.sheet.construction).shapes[@sheet.construction.steps.size..]
-}
-
-fn Draft.finish(edit self) -> Progress {
   if curve_from(@tool, @picks) is some(recipe) { _ = @add(recipe) }
-  if @tool is :answer(_) { return :answered(@picks[0]) }
-  :assert(kind) = @tool else return :drew
-  index = @sheet.assert(Conjecture { kind, objects: @picks }) catch _ {
-    panic("picks fit their slots")
-  }
+}
 
-  :asserted(index)
+// Does what the tool is for, now that it has all of its picks.
+fn Draft.finish(edit self) -> Progress {
+  match @tool {
+    :move | :point | :line | :ray | :segment | :circle | :compass => :drew
+    :assert(kind) => {
+      index = @sheet.assert(Conjecture { kind, objects: @picks }) catch _ {
+        panic("picks fit their slots")
+      }
+
+      :asserted(index)
+    }
+    :answer(_) => :answered(@picks[0])
+    :side(crossing) => {
+      is_chosen = @sheet.choose_side(crossing, @picks[0], @picks[1], @picks[2])
+      if is_chosen { :chose_side } else { :refused(:not_told_apart) }
+    }
+
+    // The point becomes what the Point tool would have made there.
+    :attach(point) => :to_attach(point, @sheet.construction.steps[@picks[0]].recipe)
+  }
 }
 
 fn Draft.add(edit self, recipe: Recipe) -> Id {

@@ -72,15 +72,30 @@ test "a side takes only named points that come first, even from under a later on
   expect draft.picks == [0]
 }
 
+test "a side is chosen by its third pick, unless the three don't tell the crossings apart" {
+  // The circles about A and B cross on both sides of line AB, and both on B's side of line AC.
+  sheet = sheet_of(build([
+    at(0.0, 0.0), at(4.0, 0.0), at(0.0, 9.0), :circle(0, 0, 1), :circle(1, 1, 0),
+    :crossing(3, 4, :first),
+  ]))
+  (spots, expected): (List<(F64, F64)>, Progress) = each(
+    ([(0.0, 0.0), (4.0, 0.0), (0.0, 9.0)], :chose_side),
+    ([(0.0, 0.0), (0.0, 9.0), (4.0, 0.0)], :refused(:not_told_apart)),
+  )
+  var draft = Draft { tool: :side(5), sheet }
+  expect spots.map(((x, y)) => click(edit draft, x, y)) == [:unfinished, :unfinished, expected]
+  expect draft.sheet.construction.has_sides() == (expected == :chose_side)
+}
+
 test "attaching names a chord's far end as the Point tool does, from under the point itself" {
   chord = build([
     at(0.0, 0.0), at(4.0, 3.0), at(9.0, 3.0), at(-4.1, 3.1), :line(3, 0), :circle(0, 0, 1),
     :line(1, 2),
   ])
   var draft = Draft { tool: :attach(3), sheet: sheet_of(chord) }
-  expect click(edit draft, -4.1, 3.1) == :attach(3, :crossing(5, 6, :away_from(1)))
   expect click(edit draft, 4.1, 3.1) fails :nothing_to_attach_to
   expect click(edit draft, -4.1 / 2.0, 3.1 / 2.0) fails :built_on("D")
+  expect click(edit draft, -4.1, 3.1) == :to_attach(3, :crossing(5, 6, :away_from(1)))
 }
 
 test "wherever a point is picked for, it's refused or can be attached within reach of that spot" {
@@ -93,9 +108,10 @@ test "wherever a point is picked for, it's refused or can be attached within rea
       for spot in curves.flat_map(curve => [curve.point_at(0.5), curve.point_at(2.0)]) {
         var draft = Draft { tool: :attach(point), sheet: copy sheet }
         reached = click(edit draft, spot.x, spot.y) catch _ { continue }
-        :attach(_, to) = reached else panic("one pick is enough")
-        draft.sheet.attach(point, to)
-        after = draft.sheet.construction
+        :to_attach(_, to) = reached else panic("one pick is enough")
+        var mended = copy sheet
+        mended.attach(point, to)
+        after = mended.construction
         id = after.steps.find_where(made => made.name == step.name) else panic("it was lost")
         expect Figure.of(after).shapes[id].distance_to(spot) <= 0.3
         accepted += 1
@@ -143,7 +159,7 @@ fn along_ruler(strokes: [Stroke], unit: Point) -> Sheet {
 fn curve_taken(tool: Tool, sheet: Sheet, spot: Point) -> Id? {
   var draft = Draft { tool, sheet }
   reached = click(edit draft, spot.x, spot.y) catch _ { return none }
-  if reached is :attach(_, to) { return to.parents().first() }
+  if reached is :to_attach(_, to) { return to.parents().first() }
   picked = recipes(draft)[draft.picks[0]]
   if picked.sort() == :point { picked.parents().first() } else { draft.picks[0] }
 }

@@ -71,6 +71,11 @@ pub fn put_away() {
   @tool = :move
 }
 
+// Drops whatever refers to the sheet as it was before a change.
+pub fn let_go_of_sheet() {
+  if @tool.is_tied_to_sheet() { put_away() } else { cancel() }
+}
+
 pub fn choose(tool: Tool) {
   cancel()
   review.close()
@@ -144,23 +149,28 @@ fn move_point(id: Id, spot: Point) {
   @unfinished = moved
 }
 
-// Returns false if the pick was refused.
+// Returns false if the pick was a slip.
 fn pick(cursor: Cursor) -> Bool {
   var next = @draft
   reached = next.pick(aim(cursor)) catch slip {
-    // Any of the three picks may be at fault, so they start over.
-    if slip == :not_told_apart { @unfinished = none }
     @notice = prompts.explain(slip)
     return false
   }
 
   match reached {
     :unfinished => @unfinished = next
-    :attach(point, to) => edits.attach(point, to)
-    else => work.commit(next.sheet)
+    :drew | :chose_side => work.commit(next.sheet)
+    :asserted(index) => {
+      work.commit(next.sheet)
+      review.shake(index)
+    }
+    :answered(id) => {
+      work.commit(next.sheet)
+      submit_answer(id)
+    }
+    :to_attach(point, to) => edits.attach(point, to)
+    :refused(slip) => (@unfinished, @notice) = (none, prompts.explain(slip))
   }
 
-  if reached is :asserted(index) { review.shake(index) }
-  if reached is :answered(id) { submit_answer(id) }
   true
 }

@@ -133,8 +133,7 @@ pub fn learn_from(dragged: Sheet) {
 
 // Whatever was under way refers to the sheet as it was, so every change ends it.
 fn settle(take before: Version) {
-  hand.cancel()
-  if hand.tool is :answer(_) | :side(_) | :attach(_) { hand.put_away() }
+  hand.let_go_of_sheet()
   review.close()
   scene.point_out(none)
   if before.number == @current.number {
