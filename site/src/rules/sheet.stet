@@ -1,4 +1,5 @@
-// A sheet is a student's whole work: a construction, and what they've claimed about it.
+// A sheet is a student's whole work: a construction, and what they've claimed about it. This file
+// has the ways to edit one.
 import ./attachment { Attached, attached, can_attach }
 import ./conjecture { Conjecture }
 import ./construction { Construction, Move, Refusal, Step }
@@ -11,6 +12,8 @@ import ./removal { new_ids, without }
 import ./renumbering { is_renumbered, renumbered_position }
 import ./sides { with_side }
 import ./trials { Report }
+
+part sheet/failures, sheet/loading, sheet/reports
 
 // Fresh shakes could miss a rare failure, so the first one that's found is kept.
 pub data Assertion { conjecture: Conjecture, counterexample: Position? = none }
@@ -255,195 +258,4 @@ fn Assertion.renumbered(self, ids: [Id]) -> Assertion {
   objects = @conjecture.objects.map(id => ids[id])
   counterexample = @counterexample.map(position => renumbered_position(position, ids))
   Assertion { conjecture: Conjecture { kind: @conjecture.kind, objects }, counterexample }
-}
-
-// The trials of one assertion. If the shakes miss a known counterexample, it takes the last one's
-// place.
-pub fn Sheet.report(self, index: Size, seed: Int) -> Report {
-  spec claimed = @assertions[index].conjecture
-  claim result.trials.size == 200
-  claim result.trials[0].outcome == claimed.judge(Figure.of(@construction))
-  claim every trial in result.trials {
-    trial.outcome == claimed.judge(Figure.of(posed(@construction, trial.position)))
-  }
-
-  // The trials are the shakes, and only a counterexample can take the place of one.
-  spec shakes = trials.positions_to_try(@construction, claimed, seed)
-  claim every number, trial in result.trials {
-    identical(trial.position, shakes[number])
-      or (number == 199 and identical(@assertions[index].counterexample, some(trial.position)))
-  }
-
-  // Nothing survives while a position is known in which it's false.
-  claim if @assertions[index].counterexample is some(known) {
-    @assertions[index].conjecture.judge(Figure.of(posed(@construction, known))) != :broken
-      or result.verdict() == :failed
-  }
-
-  Assertion { conjecture, counterexample } = @assertions[index]
-  var positions = trials.positions_to_try(@construction, conjecture, seed)
-  report = trials.run(@construction, conjecture, positions)
-  if report.verdict() == :failed { return report }
-  positions[positions.size - 1] = counterexample else return report
-  trials.run(@construction, conjecture, positions)
-}
-
-pub fn Sheet.reports(self, seed: Int) -> List<Report> {
-  claim result.size == @assertions.size
-  claim every index, report in result { identical(report, @report(index, seed)) }
-
-  List.filled_by(@assertions.size, index => @report(index, seed))
-}
-
-// Keeps a counterexample for each assertion that fails one of these trials, and for no other.
-pub fn Sheet.note_failed_trials(edit self, seed: Int) {
-  claim identical(@construction, old @construction) and @assertions.size == old @assertions.size
-  claim every index, assertion in @assertions {
-    identical(assertion, (old self).after_trials(index, seed))
-  }
-
-  @assertions = List.filled_by(@assertions.size, index => @after_trials(index, seed))
-}
-
-fn Sheet.after_trials(self, index: Size, seed: Int) -> Assertion {
-  claim result.conjecture == @assertions[index].conjecture
-  claim if @assertions[index].is_known_false(@construction) {
-    identical(result, @assertions[index])
-  } else if @report(index, seed).verdict() == :failed {
-    is_refuted(result, @construction)
-  } else {
-    result.counterexample is none
-  }
-
-  assertion = @assertions[index]
-  if assertion.is_known_false(@construction) { return assertion }
-  for trial in @report(index, seed).trials {
-    if trial.outcome == :broken {
-      return Assertion { ..assertion, counterexample: trial.position }
-    }
-  }
-
-  Assertion { conjecture: assertion.conjecture }
-}
-
-// A counterexample that came in a link or a save may not be one.
-fn Assertion.is_known_false(self, construction: Construction) -> Bool {
-  @counterexample is some(known)
-    and @conjecture.judge(Figure.of(posed(construction, known))) == :broken
-}
-
-// The same for just the position that's drawn, which is quick enough to do all through a drag.
-pub fn Sheet.note_failures_here(edit self) {
-  claim identical(@construction, old @construction) and @assertions.size == old @assertions.size
-  claim every index, assertion in old @assertions {
-    if assertion.counterexample is none
-        and assertion.conjecture.judge(Figure.of(@construction)) == :broken {
-      @assertions[index].conjecture == assertion.conjecture
-        and is_refuted(@assertions[index], @construction)
-    } else {
-      identical(@assertions[index], assertion)
-    }
-  }
-
-  figure = Figure.of(@construction)
-  for index in 0..@assertions.size {
-    Assertion { conjecture, counterexample } = @assertions[index]
-    if counterexample is none and conjecture.judge(figure) == :broken {
-      @assertions[index].counterexample = position_behind(@construction, conjecture.objects)
-    }
-  }
-}
-
-// The same for another position.
-pub fn Sheet.note_failures_at(edit self, position: [Move]) {
-  claim identical(@construction, old @construction) and @assertions.size == old @assertions.size
-  claim every index, assertion in old @assertions {
-    if assertion.counterexample is none
-        and assertion.conjecture.judge(Figure.of(posed(@construction, position))) == :broken {
-      @assertions[index].conjecture == assertion.conjecture
-        and is_refuted(@assertions[index], @construction)
-    } else {
-      identical(@assertions[index], assertion)
-    }
-  }
-
-  figure = Figure.of(posed(@construction, position))
-  @assertions = @assertions.map(assertion => {
-    if assertion.counterexample is none and assertion.conjecture.judge(figure) == :broken {
-      Assertion { ..assertion, counterexample: copy position }.tried_again(@construction)
-    } else {
-      assertion
-    }
-  })
-}
-
-// The same for positions in which claims were seen to fail, on this version of the sheet or
-// another.
-pub fn Sheet.note_failures_in(edit self, seen: [Position]) {
-  claim identical(@construction, old @construction) and @assertions.size == old @assertions.size
-  claim every index, assertion in old @assertions {
-    identical(@assertions[index], assertion.after_retracing(@construction, seen))
-  }
-
-  @assertions = @assertions.map(assertion => assertion.after_retracing(@construction, seen))
-}
-
-fn Assertion.after_retracing(self, construction: Construction, seen: [Position]) -> Assertion {
-  spec behind = position_behind(construction, @conjecture.objects)
-  spec is_broken = any known in seen {
-    @conjecture.judge(Figure.of(posed(construction, retraced(behind, known)))) == :broken
-      or (construction.has_sides()
-        and @conjecture.judge(Figure.of(posed(construction, known))) == :broken)
-  }
-
-  claim result.conjecture == @conjecture
-  claim if @counterexample is none and is_broken {
-    is_refuted(result, construction)
-  } else {
-    identical(result, self)
-  }
-
-  if @counterexample is not none { return self }
-  drawn = position_behind(construction, @conjecture.objects)
-  for known in seen {
-    tried = Assertion { ..self, counterexample: retraced(drawn, known) }
-    if tried.is_known_false(construction) { return tried }
-
-    // A side can bring in more points, which upsets their order but not their ids.
-    if not construction.has_sides() { continue }
-    by_id = Assertion { ..self, counterexample: known }.tried_again(construction)
-    if by_id.counterexample is not none { return by_id }
-  }
-
-  self
-}
-
-pub data SavedSheet { steps: List<Step>, assertions: List<Assertion> }
-
-// A sheet is loaded by taking its steps one at a time, so no saved text or link can get round the
-// rules.
-pub Sheet is StandIn {
-  fn stand_in(self) -> SavedSheet {
-    SavedSheet { steps: @construction.steps, assertions: @assertions }
-  }
-
-  fn from_stand_in(take saved: SavedSheet) -> Sheet? {
-    claim if result is some(sheet) { identical(sheet.stand_in(), saved) }
-
-    var construction = Construction()
-    for step in saved.steps {
-      _ = construction.add(step) catch _ { return none }
-    }
-
-    if not saved.assertions.all(assertion => assertion.fits(construction)) { return none }
-    Sheet { construction, assertions: saved.assertions }
-  }
-}
-
-fn Assertion.fits(self, construction: Construction) -> Bool {
-  if not @conjecture.fits(construction) { return false }
-  known = @counterexample else return true
-  drawn = position_behind(construction, @conjecture.objects)
-  known.size == drawn.size
-    and every i, move in drawn { move.id == known[i].id and move.to.can_move_to(known[i].to) }
 }
