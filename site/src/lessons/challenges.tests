@@ -1,6 +1,7 @@
 import ../rules/conjecture { accepts }
 import ../rules/construction { Move }
 import ../rules/fixtures { at }
+import ../rules/position { as_drawn }
 import ./samples { fleeting_midpoint, near_misses }
 import ./solutions { Solution }
 
@@ -69,7 +70,7 @@ test "checking the same answer again doesn't forget where it failed" {
   var script = Script { sheet: Challenge.midpoint.givens() }
   answer = script.rider("M", 2, 0.4)
   Challenge.midpoint.submit(edit script.sheet, answer)
-  script.sheet.note_failures_here()
+  script.sheet.note_failures_at(as_drawn)
   var again = copy script.sheet
   expect Challenge.midpoint.submit(edit again, answer) == [0, 1]
   expect again.assertions[0].counterexample is not none

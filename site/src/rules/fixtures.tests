@@ -3,7 +3,7 @@ import random
 import ./conjecture { Conjecture, Outcome }
 import ./construction { Construction, Move, Step }
 import ./geometry { Point }
-import ./position { Position }
+import ./position { Position, as_drawn }
 import ./recipe { Branch, Id, Recipe, Side }
 import ./sheet { Sheet }
 import ./trials { Report, run }
@@ -194,7 +194,7 @@ pub fn tangle_of_claims(seed: Int) -> Sheet {
     }
   }
 
-  sheet.note_failures_here()
+  sheet.note_failures_at(as_drawn)
   sheet
 }
 
@@ -207,7 +207,7 @@ pub fn broken_by_a_drag() -> Sheet {
     :crossing(5, 9, :second), :circle(8, 8, 10), :circle(10, 10, 8), :crossing(11, 12, :first),
   ]))
   _ = sheet.assert(Conjecture { kind: :equal_angles, objects: [1, 0, 13, 13, 0, 2] })
-  sheet.note_failures_here()
+  sheet.note_failures_at(as_drawn)
   sheet.move(Move { id: 6, to: :rider(4, -0.75) })
   sheet
 }

@@ -5,10 +5,11 @@ import ./attachment { attached }
 import ./conjecture { Conjecture }
 import ./construction { Move, Step }
 import ./figure { Figure }
-import ./fixtures { attempts, sheet_of, tangle_of_claims }
+import ./fixtures { ancestors, attempts, broken_by_a_drag, sheet_of, tangle_of_claims, two_circles }
 import ./geometry { Point }
-import ./position { posed, position_behind, shaken }
+import ./position { as_drawn, posed, position_behind, shaken }
 import ./recipe { Id, Recipe }
+import ./sheet { Assertion }
 
 // The angles ECD and ACD are equal until the gold point E passes C, and no shake takes it so far.
 // Some curves were drawn before D and some after, and some are built on other points.
@@ -42,7 +43,7 @@ fn dragged(take sheet: Sheet) -> Sheet {
   id = find(sheet, "E") else panic("it's never deleted")
   :rider(line, _) = sheet.construction.steps[id].recipe else panic("it slides")
   sheet.move(Move { id, to: :rider(line, 3.0) })
-  sheet.note_failures_here()
+  sheet.note_failures_at(as_drawn)
   sheet
 }
 
@@ -140,7 +141,7 @@ test "once a drag has broken a claim, no errands rescue it while the same drag s
 fn is_recalled(seen: Sheet, claimed: Conjecture, take later: Sheet, again: Conjecture) -> Bool {
   var memory = Memory(), failing = copy seen
   _ = failing.assert(claimed) catch _ { panic("it fits") }
-  failing.note_failures_here()
+  failing.note_failures_at(as_drawn)
   memory.learn(failing)
   memory.follow(seen, later)
   _ = later.assert(again) catch _ { panic("it fits") }
@@ -179,4 +180,70 @@ test "a failure is found again with any point attached or set free, wherever the
   }
 
   expect recalled > 1000
+}
+
+test "a failure is found with a point where it's been attached, if dragging it back would hide that" {
+  // D is straight beyond C, so on the last circle it would be dragged back onto C.
+  var free = fragile_angle()
+  [b, c, d] = ["B", "C", "D"].filter_map(letter => find(free, letter)) else panic("they're there")
+  free.move(Move { id: d, to: :free(Point(5.0, 0.0)) })
+  circle = free.add(Step { recipe: :circle(b, b, c) })
+  var bound = copy free
+  bound.attach(d, :rider(circle, 1.0))
+  expect is_recalled(dragged(free), equal_angles(free), bound, equal_angles(bound))
+}
+
+test "failures that are found after a deletion still count once it's undone" {
+  noted = tangle_of_claims(each(0..5))
+  for base in 0..noted.construction.steps.size by 3 {
+    var after = copy noted
+    after.remove(base)
+    spared = noted.assertions.filter(made => {
+      made.conjecture.objects.all(id => not ancestors(noted.construction, id).has(base))
+    })
+
+    for index, made in spared {
+      found = after.assertions[index].counterexample else continue
+      var rng = random.new(0)
+      drawn = position_behind(noted.construction, made.conjecture.objects)
+      dragged = shaken(noted.construction, drawn, 1.0, edit rng)
+      expect by_order(dragged, found) == made.counterexample
+    }
+  }
+}
+
+test "positions that broke other claims don't count against a true one" {
+  var sheet = sheet_of(two_circles())
+  _ = sheet.assert(Conjecture { kind: :lies_on, objects: [7, 6] })
+  recall_by_order_or_id(
+    edit sheet,
+    tangle_of_claims(each(0..5)).assertions.filter_map(made => made.counterexample),
+  )
+  expect sheet.assertions[0].counterexample is none
+}
+
+test "a failure from before a side brought in a point is found when the claim is made again" {
+  var sheet = broken_by_a_drag()
+  Assertion { conjecture, counterexample } = copy sheet.assertions[0]
+  sheet.withdraw(0)
+  expect sheet.choose_side(13, 8, 10, 3)
+  _ = sheet.assert(conjecture)
+  expect sheet.report(0, 0).verdict() == :survived
+  recall_by_order_or_id(edit sheet, [counterexample else panic("the drag broke it")])
+  expect sheet.report(0, 0).failures() == [199]
+}
+
+test "a failure that only a drag found outlasts attaching a point that its claim isn't built on" {
+  var sheet = broken_by_a_drag()
+  Assertion { counterexample, .. } = copy sheet.assertions[0]
+  sheet.attach(3, :rider(12, 1.0))
+  expect sheet.construction.steps[12].name == "D" and sheet.report(0, 0).failures() == [199]
+
+  // The tab remembers the position under its old ids.
+  conjecture = copy sheet.assertions[0].conjecture
+  sheet.withdraw(0)
+  _ = sheet.assert(conjecture)
+  expect sheet.report(0, 0).verdict() == :survived
+  recall_by_order_or_id(edit sheet, [counterexample else panic("the drag broke it")])
+  expect sheet.report(0, 0).failures() == [199]
 }

@@ -7,6 +7,9 @@ import ./recipe { Id, Recipe }
 
 pub type Position = List<Move>
 
+// The position that moves no point.
+pub const as_drawn: Position = []
+
 // Where a position puts step `id`. Its last move counts, and with none it stays as it's drawn.
 pub spec fn recipe_in(position: [Move], id: Id, drawn: Recipe) -> Recipe {
   claim identical(result, drawn) or drawn.can_move_to(result)
@@ -106,25 +109,6 @@ fn width_of(position: [Move]) -> F64 {
   var width = 1.0
   for point in points { width = max(width, point.distance_to(points[0])) }
   width
-}
-
-// Puts the points of `drawn` where `seen` has its own. They're matched by their order, which a
-// deletion doesn't change, though it does change their ids.
-pub fn retraced(drawn: [Move], seen: [Move]) -> Position {
-  claim result.size == drawn.size
-  claim every i, move in drawn {
-    result[i].id == move.id and move.to.can_move_to(result[i].to) == move.to.is_movable()
-  }
-
-  claim every i, move in seen {
-    if i < drawn.size and drawn[i].to.can_move_to(move.to) { identical(result[i].to, move.to) }
-  }
-
-  List.filled_by(drawn.size, i => match (drawn[i].to, seen.get(i)?.to) {
-    (:free(_), some(:free(at))) => Move { id: drawn[i].id, to: :free(at) }
-    (:rider(curve, _), some(:rider(_, along))) => Move { id: drawn[i].id, to: :rider(curve, along) }
-    else => drawn[i]
-  })
 }
 
 // A position that's this share of the way from the construction's own to `goal`.

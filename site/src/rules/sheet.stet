@@ -5,7 +5,7 @@ import ./conjecture { Conjecture }
 import ./construction { Construction, Move, Refusal, Step }
 import ./dependence { built_on, is_built_on }
 import ./figure { Figure }
-import ./position { Position, posed, position_behind, retraced }
+import ./position { Position, posed, position_behind }
 import ./recipe { Id, Recipe }
 import ./refutation { refutes, refutes_renumbered, still_refutes }
 import ./removal { new_ids, without }
@@ -26,7 +26,7 @@ pub type Sheet { pub readonly construction: Construction, pub readonly assertion
     keeps_failures(old self, self)
   }
 
-spec fn is_refuted(assertion: Assertion, construction: Construction) -> Bool {
+pub spec fn is_refuted(assertion: Assertion, construction: Construction) -> Bool {
   assertion.counterexample is some(known) and refutes(known, assertion.conjecture, construction)
 }
 
@@ -104,14 +104,14 @@ pub fn Sheet.choose_side(edit self, id: Id, from: Id, to: Id, marker: Id) -> Boo
   }
 
   construction = with_side(@construction, id, from, to, marker) else return false
-  assertions = @assertions.map(assertion => assertion.tried_again(construction))
+  assertions = @assertions.map(assertion => assertion.after_side(construction))
   self = Sheet { construction, assertions }
   true
 }
 
-// A side changes which points a claim is built on, and a position that's kept has to place just
-// those. Any new ones are taken as they're drawn.
-fn Assertion.tried_again(self, construction: Construction) -> Assertion {
+// A side may mend a claim where it failed. If it doesn't, it may still change which points the
+// claim is built on, so the counterexample is made afresh.
+fn Assertion.after_side(self, construction: Construction) -> Assertion {
   require @conjecture.fits(construction)
   claim result.conjecture == @conjecture
   claim if @is_known_false(construction) {
@@ -122,10 +122,7 @@ fn Assertion.tried_again(self, construction: Construction) -> Assertion {
 
   some(known) = @counterexample else return self
   if not @is_known_false(construction) { return Assertion { conjecture: @conjecture } }
-  failing = posed(construction, known)
-  position = position_behind(failing, @conjecture.objects)
-  proof still_refutes(position, @conjecture, failing, construction)
-  Assertion { conjecture: @conjecture, counterexample: position }
+  Assertion.broken_at(known, @conjecture, construction)
 }
 
 // Makes a free point into a rider or a crossing. The claims that are built on it start afresh.

@@ -4,6 +4,7 @@ import ./fixtures {
   ancestors, at, attempts, broken_by_a_drag, build, rarely_false, sheet_of, tangle_of_claims,
   two_circles,
 }
+import ./position { as_drawn }
 
 test "a claim that's made twice is listed once, and one about nothing is refused" {
   var sheet = sheet_of(two_circles())
@@ -19,7 +20,7 @@ test "a claim that a drag has broken stays failed, though the shakes miss that p
   seed = each(0..5)
   expect sheet.report(0, seed).verdict() == :survived
   sheet.move(Move { id: 2, to: at(0.0, 2000.0) })
-  if each(true, false) { sheet.note_failures_here() } else { sheet.note_failed_trials(seed) }
+  if each(true, false) { sheet.note_failures_at(as_drawn) } else { sheet.note_failed_trials(seed) }
   sheet.move(Move { id: 2, to: at(0.0, 2.0) })
   expect sheet.report(0, seed).count(:broken) == 1
 }
@@ -29,7 +30,7 @@ test "deleting a step drops the claims about it, and the others keep their count
     sheet_of(build([at(9.0, 9.0), at(0.0, 0.0), at(1.0, 0.0), :line(1, 2), :rider(3, 0.4)]))
   _ = sheet.assert(Conjecture { kind: :lies_on, objects: [0, 3] })
   _ = sheet.assert(Conjecture { kind: :equal_lengths, objects: [1, 4, 4, 2] })
-  sheet.note_failures_here()
+  sheet.note_failures_at(as_drawn)
   sheet.remove(0)
   expect sheet.assertions == [
     Assertion {
@@ -59,7 +60,7 @@ test "a loaded counterexample that isn't one doesn't stop a real one being kept"
   sheet.note_failed_trials(0)
   expect sheet.report(0, 0).verdict() == :survived
   sheet.move(Move { id: 2, to: at(0.0, 2000.0) })
-  sheet.note_failures_here()
+  sheet.note_failures_at(as_drawn)
   sheet.move(Move { id: 2, to: at(0.0, 2.0) })
   expect sheet.report(0, 0).verdict() == :failed
 }
@@ -80,34 +81,6 @@ test "after any deletion, a sheet can be loaded again and its failed claims stil
   }
 }
 
-test "failures that are found after a deletion still count once it's undone" {
-  noted = tangle_of_claims(each(0..5))
-  for base in 0..noted.construction.steps.size by 3 {
-    var after = copy noted
-    after.remove(base)
-    spared = noted.assertions.filter(made => {
-      made.conjecture.objects.all(id => not ancestors(noted.construction, id).has(base))
-    })
-
-    for index, made in spared {
-      found = after.assertions[index].counterexample else continue
-      var rng = random.new(0)
-      drawn = position_behind(noted.construction, made.conjecture.objects)
-      dragged = position.shaken(noted.construction, drawn, 1.0, edit rng)
-      expect retraced(dragged, found) == made.counterexample
-    }
-  }
-}
-
-test "positions that broke other claims don't count against a true one" {
-  var sheet = sheet_of(two_circles())
-  _ = sheet.assert(Conjecture { kind: :lies_on, objects: [7, 6] })
-  sheet.note_failures_in(
-    tangle_of_claims(each(0..5)).assertions.filter_map(made => made.counterexample)
-  )
-  expect sheet.assertions[0].counterexample is none
-}
-
 test "a kept position outlasts sides that bring in a point and leave it out again" {
   var sheet = broken_by_a_drag()
   for (marker, placed) in [(3, 5), (0, 4)] {
@@ -116,17 +89,6 @@ test "a kept position outlasts sides that bring in a point and leave it out agai
     expect sheet.assertions[0].counterexample?.size == placed
     expect Sheet.from_stand_in(sheet.stand_in()) == sheet
   }
-}
-
-test "a failure from before a side brought in a point is found when the claim is made again" {
-  var sheet = broken_by_a_drag()
-  Assertion { conjecture, counterexample } = copy sheet.assertions[0]
-  sheet.withdraw(0)
-  expect sheet.choose_side(13, 8, 10, 3)
-  _ = sheet.assert(conjecture)
-  expect sheet.report(0, 0).verdict() == :survived
-  sheet.note_failures_in([counterexample else panic("the drag broke it")])
-  expect sheet.report(0, 0).failures() == [199]
 }
 
 test "any choice of side is refused or moves nothing, and keeps just the failures that still fail" {
@@ -186,19 +148,4 @@ test "after any attachment, a sheet can be loaded again and just its other faile
 
 fn statements(sheet: Sheet) -> List<Text> {
   sheet.conjectures().map(conjecture => claims.statement(conjecture, sheet.construction))
-}
-
-test "a failure that only a drag found outlasts attaching a point that its claim isn't built on" {
-  var sheet = broken_by_a_drag()
-  Assertion { counterexample, .. } = copy sheet.assertions[0]
-  sheet.attach(3, :rider(12, 1.0))
-  expect sheet.construction.steps[12].name == "D" and sheet.report(0, 0).failures() == [199]
-
-  // The tab remembers the position under its old ids.
-  conjecture = copy sheet.assertions[0].conjecture
-  sheet.withdraw(0)
-  _ = sheet.assert(conjecture)
-  expect sheet.report(0, 0).verdict() == :survived
-  sheet.note_failures_in([counterexample else panic("the drag broke it")])
-  expect sheet.report(0, 0).failures() == [199]
 }

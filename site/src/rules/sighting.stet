@@ -1,5 +1,4 @@
-// Where a claim's points were when it failed, by their names. Attaching a point or choosing a side
-// changes the points' ids, their order and which of them can be moved, but no name.
+// Where a claim's points were when it failed, by their names. memory.stet says what that's for.
 import ./construction { Construction, Move }
 import ./dependence { bases_of }
 import ./figure { Figure, Shape, shape_of }

@@ -3,6 +3,7 @@ import ../rules/aim { Aim }
 import ../rules/construction { Move }
 import ../rules/figure { Figure, Shape }
 import ../rules/geometry { Point }
+import ../rules/position { as_drawn }
 import ../rules/recipe { Id, Recipe }
 import ../rules/tools { Draft, Tool }
 import ../words/prompts
@@ -144,7 +145,7 @@ fn move_point(id: Id, spot: Point) {
 
   var moved = @draft
   moved.sheet.move(Move { id, to })
-  moved.sheet.note_failures_here()
+  moved.sheet.note_failures_at(as_drawn)
   if moved.sheet.assertions != @draft.sheet.assertions { work.learn_from(moved.sheet) }
   @unfinished = moved
 }

@@ -1,4 +1,5 @@
-// How a claim comes to keep a position that breaks it.
+// How a claim comes to keep a position that breaks it: from its own trials, or from any one
+// position that it's shown. memory.stet has the ways to find an earlier failure's position again.
 part of sheet
 
 // Keeps a counterexample for each assertion that fails one of these trials, and for no other.
@@ -38,33 +39,14 @@ fn Assertion.is_known_false(self, construction: Construction) -> Bool {
     and @conjecture.judge(Figure.of(posed(construction, known))) == :broken
 }
 
-// The same for just the position that's drawn, which is quick enough to do all through a drag.
-pub fn Sheet.note_failures_here(edit self) {
+// Keeps this position for each assertion that it breaks, or for `only` one of them, unless that has
+// a counterexample already. It draws just one figure, so it's quick enough to do all through a
+// drag.
+pub fn Sheet.note_failures_at(edit self, position: [Move], only: Size? = none) {
   claim identical(@construction, old @construction) and @assertions.size == old @assertions.size
   claim every index, assertion in old @assertions {
-    if assertion.counterexample is none
-        and assertion.conjecture.judge(Figure.of(@construction)) == :broken {
-      @assertions[index].conjecture == assertion.conjecture
-        and is_refuted(@assertions[index], @construction)
-    } else {
-      identical(@assertions[index], assertion)
-    }
-  }
-
-  figure = Figure.of(@construction)
-  for index in 0..@assertions.size {
-    Assertion { conjecture, counterexample } = @assertions[index]
-    if counterexample is none and conjecture.judge(figure) == :broken {
-      @assertions[index].counterexample = position_behind(@construction, conjecture.objects)
-    }
-  }
-}
-
-// The same for another position.
-pub fn Sheet.note_failures_at(edit self, position: [Move]) {
-  claim identical(@construction, old @construction) and @assertions.size == old @assertions.size
-  claim every index, assertion in old @assertions {
-    if assertion.counterexample is none
+    if (only is none or only == index)
+        and assertion.counterexample is none
         and assertion.conjecture.judge(Figure.of(posed(@construction, position))) == :broken {
       @assertions[index].conjecture == assertion.conjecture
         and is_refuted(@assertions[index], @construction)
@@ -74,52 +56,28 @@ pub fn Sheet.note_failures_at(edit self, position: [Move]) {
   }
 
   figure = Figure.of(posed(@construction, position))
-  @assertions = @assertions.map(assertion => {
-    if assertion.counterexample is none and assertion.conjecture.judge(figure) == :broken {
-      Assertion { ..assertion, counterexample: copy position }.tried_again(@construction)
-    } else {
-      assertion
+  for index in 0..@assertions.size {
+    if only is some(wanted) and wanted != index { continue }
+    Assertion { conjecture, counterexample } = @assertions[index]
+    if counterexample is none and conjecture.judge(figure) == :broken {
+      @assertions[index] = Assertion.broken_at(position, conjecture, @construction)
     }
-  })
+  }
 }
 
-// The same for positions in which claims were seen to fail, on this version of the sheet or
-// another.
-pub fn Sheet.note_failures_in(edit self, seen: [Position]) {
-  claim identical(@construction, old @construction) and @assertions.size == old @assertions.size
-  claim every index, assertion in old @assertions {
-    identical(@assertions[index], assertion.after_retracing(@construction, seen))
-  }
+// A counterexample has to place all the points that its claim is built on, so that no drag can mend
+// it. Any that `position` lacks are taken as they're drawn, and any others are left out.
+fn Assertion.broken_at(
+  position: [Move],
+  conjecture: Conjecture,
+  construction: Construction,
+) -> Assertion {
+  require conjecture.fits(construction)
+  proved require conjecture.judge(Figure.of(posed(construction, position))) == :broken
+  claim result.conjecture == conjecture and is_refuted(result, construction)
 
-  @assertions = @assertions.map(assertion => assertion.after_retracing(@construction, seen))
-}
-
-fn Assertion.after_retracing(self, construction: Construction, seen: [Position]) -> Assertion {
-  spec behind = position_behind(construction, @conjecture.objects)
-  spec is_broken = any known in seen {
-    @conjecture.judge(Figure.of(posed(construction, retraced(behind, known)))) == :broken
-      or (construction.has_sides()
-        and @conjecture.judge(Figure.of(posed(construction, known))) == :broken)
-  }
-
-  claim result.conjecture == @conjecture
-  claim if @counterexample is none and is_broken {
-    is_refuted(result, construction)
-  } else {
-    identical(result, self)
-  }
-
-  if @counterexample is not none { return self }
-  drawn = position_behind(construction, @conjecture.objects)
-  for known in seen {
-    tried = Assertion { ..self, counterexample: retraced(drawn, known) }
-    if tried.is_known_false(construction) { return tried }
-
-    // A side can bring in more points, which upsets their order but not their ids.
-    if not construction.has_sides() { continue }
-    by_id = Assertion { ..self, counterexample: known }.tried_again(construction)
-    if by_id.counterexample is not none { return by_id }
-  }
-
-  self
+  failing = posed(construction, position)
+  counterexample = position_behind(failing, conjecture.objects)
+  proof still_refutes(counterexample, conjecture, failing, construction)
+  Assertion { conjecture, counterexample }
 }
