@@ -5,6 +5,7 @@ import sha256
 import storage
 import ../lessons/document { Document }
 import ../lessons/lesson { Lesson }
+import ../lessons/version { Change }
 import ../rules/conjecture { Conjecture }
 import ../rules/construction { Step }
 
@@ -24,9 +25,28 @@ live linked = storage.slot("linked", Linked {})
 pub live documents =
   @store.all.values().sorted_by(kept => -kept.changed.ms()).map(kept => kept.document)
 
-pub fn has(document: Document) -> Bool { @store.all.has(key_of(document)) }
+// Whether the last edit made the open sheet just like one that was kept already. They then share
+// one place, which the next edit mustn't empty.
+var shares_its_place = false
 
-pub fn put(document: Document) {
+// Keeps up with the open sheet. A sheet that's left stays, and one that's edited is kept just as
+// it now is.
+pub fn follow(change: Change, before: Document, after: Document) {
+  match change {
+    :another_sheet => {
+      put(before)
+      @shares_its_place = false
+    }
+    :same_sheet => {
+      if not @shares_its_place { remove(before) }
+      @shares_its_place = @store.all.has(key_of(after))
+    }
+  }
+
+  put(after)
+}
+
+fn put(document: Document) {
   if document.has_own_work() {
     @store.set(key_of(document), Kept { document, changed: Clock.now() })
   }
@@ -45,7 +65,7 @@ pub fn is_own(shared: Document, open: Document) -> Bool {
   @store.all.has(key) or @linked.value.keys.has(key) or key == key_of(open)
 }
 
-pub fn is_same_sheet(one: Document, other: Document) -> Bool { key_of(one) == key_of(other) }
+pub fn have_same_contents(one: Document, other: Document) -> Bool { key_of(one) == key_of(other) }
 
 // A sheet is known by what a person put in it. So one that's opened twice is kept once, and one
 // that two tabs change in different ways is kept twice. A borrowed one is kept apart from any own
